@@ -1,0 +1,16 @@
+# Notes
+
+## Open questions
+- **Are 256 grey levels enough?** The spec doesn't give a depth, so a pixel is one byte. A 16-bit micrograph has to be reduced first.
+- **What if the whole picture is rejected?** That region has no ancestor to be lowered to, so it's always kept, and the background stays at the inverted picture's darkest level instead of going to 0.
+
+## Rules that must always hold
+1. I get the same picture as if I had thresholded at every level and judged each connected region by itself.
+2. Filtering never brightens a pixel of the inverted picture.
+3. Neighbours that were equal stay equal, so I never measure an edge that the filter made.
+4. A region that I keep is untouched, and one that I reject drops to the level of its nearest kept ancestor.
+5. One tree serves any number of settings, and no filtering affects a later one.
+6. Sixteen million pixels take seconds and a few words each, and no picture can overflow the stack.
+
+## Other rules
+- A picture has at least one pixel.
