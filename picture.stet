@@ -1,0 +1,62 @@
+// A greyscale picture, with one byte for each pixel.
+
+// Pixels and regions are numbered in 32 bits, and up to this size their moments fit in 128.
+pub const max_pixels = 1 << 31
+
+pub type Side = Int where 1 <= it <= max_pixels
+
+// The pixels go row by row from the top left. 0 is black and 255 is white.
+pub type Picture {
+  pub readonly width: Side,
+  pub readonly height: Side,
+  pub readonly pixels: List<u8>,
+} where pixels.size == width * height and pixels.size <= max_pixels
+
+Picture is Equal
+
+pub type PictureError = empty | too_large | wrong_pixel_count(expected: Int, found: Int)
+
+PictureError is Shown {
+  fn text(self) -> Text {
+    match self {
+      :empty => "a picture's width and height have to be at least 1"
+      :too_large => "a picture can have at most {max_pixels} pixels"
+      :wrong_pixel_count(expected, found) => "expected {expected} pixels, but found {found}"
+    }
+  }
+}
+
+// Returns how many pixels a picture of this size has, or fails if there can be no such picture.
+pub fn pixel_count(width: Int, height: Int) -> Size fails PictureError {
+  claim succeeds == (width >= 1 and height >= 1 and width * height <= max_pixels)
+  claim if succeeds { result == width * height }
+
+  if width < 1 or height < 1 { fail :empty }
+  if i128(width) * height > max_pixels { fail :too_large }
+  width * height
+}
+
+pub fn Picture.new(width: Int, height: Int, take pixels: List<u8>) -> Picture fails PictureError {
+  claim succeeds == (width >= 1 and height >= 1 and width * height == (old pixels).size <= 1 << 31)
+  claim if succeeds {
+    result.width == width and result.height == height and result.pixels == old pixels
+  }
+
+  expected = pixel_count(width, height)
+  if pixels.size != expected { fail :wrong_pixel_count(expected, pixels.size) }
+  Picture { width, height, pixels }
+}
+
+pub fn Picture.at(self, x: Int, y: Int) -> u8 {
+  require 0 <= x < @width, 0 <= y < @height
+
+  @pixels[y * @width + x]
+}
+
+// Returns the negative, in which a micrograph's dark graphite is bright.
+pub fn Picture.inverted(self) -> Picture {
+  claim result.width == @width and result.height == @height
+  claim every i, pixel in @pixels { result.pixels[i] == 255 - pixel }
+
+  Picture { width: @width, height: @height, pixels: @pixels.map(pixel => 255 - pixel) }
+}
