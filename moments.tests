@@ -1,0 +1,44 @@
+fn rectangle(left: Int, top: Int, width: Int, height: Int) -> Moments {
+  var moments = Moments {}
+  for y in top..top + height {
+    for x in left..left + width { moments.add_pixel(x, y) }
+  }
+
+  moments
+}
+
+test "a rectangle's elongation is length / width + width / length" {
+  expect rectangle(0, 0, 1, 1).elongation() == 2.0
+  expect rectangle(0, 0, 9, 9).elongation() == 2.0
+  expect rectangle(0, 0, 2, 1).elongation() == 2.5
+  expect rectangle(0, 0, 10, 1).elongation() == 10.1
+  expect rectangle(5, 7, 3, 30).elongation() == 10.1
+}
+
+test "a disc is a little less elongated than a square" {
+  var disc = Moments {}
+  for y in -30..=30 {
+    for x in -30..=30 {
+      if x * x + y * y <= 900 { disc.add_pixel(x + 30, y + 30) }
+    }
+  }
+
+  expect 1.9 < disc.elongation() < 1.92
+}
+
+test "a cross of two flakes is elongated, though it has no long axis" {
+  var cross = rectangle(0, 20, 41, 1)
+  cross.add(rectangle(20, 0, 1, 20))
+  cross.add(rectangle(20, 21, 1, 20))
+  expect cross.area == 81 and cross.elongation() > 20.0
+}
+
+test "no precision is lost at the far end of the longest row" {
+  expect rectangle((1 << 31) - 10, 0, 10, 1).elongation() == 10.1
+}
+
+test "the longest row doesn't overflow" {
+  n = 1 << 31
+  sum_squares = i128(n - 1) * n * (2 * n - 1) / 6
+  expect Moments { area: n, sum_x: n * (n - 1) / 2, sum_squares }.elongation() == F64(n)
+}
