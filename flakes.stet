@@ -3,8 +3,11 @@
 pub module
 
 import ./picture
+import ./tree
 
 pub type Side = picture.Side
 
 pub type Picture = picture.Picture
 pub type PictureError = picture.PictureError
+pub type Tree = tree.Tree
+pub type Region = tree.Region

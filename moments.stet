@@ -8,6 +8,8 @@ pub type Moments {
   sum_squares: i128 = 0,  // Of x² + y², which passes 2^63 in a row of three million pixels.
 }
 
+pub fn Moments.new() -> Moments { Moments {} }
+
 pub fn Moments.add_pixel(edit self, x: Int, y: Int) {
   @area += 1
   @sum_x += x

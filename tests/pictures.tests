@@ -1,0 +1,33 @@
+// Pictures for the tests.
+
+import random
+import ../picture { Picture }
+
+// Makes a micrograph from rows of digits, each of which is a pixel's level once it's inverted.
+pub fn drawn(rows: [Str]) -> Picture {
+  pixels = rows.flat_map(row => row.bytes.map(digit => 255 - (digit - '0')))
+  Picture.new(rows[0].size, rows.size, pixels) catch e { panic("{e}") }
+}
+
+// Noise with few greys has plateaus and ties, and noise with many nests deeply.
+pub data Noise {
+  width: Int where 1 <= it <= 14,
+  height: Int where 1 <= it <= 14,
+  greys: Int where 1 <= it <= 256,
+  seed: u32,
+}
+
+pub fn Noise.picture(self) -> Picture { noise(@width, @height, @greys, @seed) }
+
+// The greys are spread evenly from black to white.
+pub fn noise(width: Int, height: Int, greys: Int, seed: Int) -> Picture {
+  var rng = random.new(seed)
+  pixels = List.filled_by(width * height, _ => u8(rng.below(greys) * 255 / max(greys - 1, 1)))
+  Picture.new(width, height, pixels) catch e { panic("{e}") }
+}
+
+// Returns the picture whose pixels are the digits of `number` in base `greys`.
+pub fn numbered(width: Int, height: Int, greys: Int, number: Int) -> Picture {
+  pixels = List.filled_by(width * height, i => u8(number / greys.pow(i) % greys))
+  Picture.new(width, height, pixels) catch e { panic("{e}") }
+}

@@ -1,0 +1,63 @@
+// The spec's slow method, which the package is tested against: threshold the inverted picture at
+// every level, and judge each connected region separately. It shares no code with the package.
+
+pub data Shape { area: Int, elongation: F64 }
+
+// A region of the inverted picture. Its level is that of its darkest pixel.
+pub data Found { level: u8, shape: Shape, pixels: List<Int> }
+
+// Visits each distinct region once. A region that's the same at several thresholds is visited at
+// the highest of them, and darker regions come first.
+pub fn each_region(width: Int, micrograph: [u8], visit: fn(Found)) {
+  inverted = micrograph.map(pixel => 255 - pixel)
+  for threshold in 0..256 {
+    level = u8(threshold)
+    if not inverted.has(level) { continue }
+
+    var is_unvisited = inverted.map(pixel => pixel >= level)
+    for start, pixel in inverted {
+      if pixel == level and is_unvisited[start] {
+        pixels = connected_to(start, width, edit is_unvisited)
+        visit(Found { level, shape: shape_of(pixels, width), pixels })
+      }
+    }
+  }
+}
+
+fn connected_to(start: Int, width: Int, edit is_unvisited: [Bool]) -> List<Int> {
+  height = is_unvisited.size / width
+  var pixels: List<Int> = [start], done = 0
+  is_unvisited[start] = false
+  while done < pixels.size {
+    (x, y) = (pixels[done] % width, pixels[done] / width)
+    done += 1
+    for near_y in max(y - 1, 0)..min(y + 2, height) {
+      for near_x in max(x - 1, 0)..min(x + 2, width) {
+        near = near_y * width + near_x
+        if is_unvisited[near] {
+          is_unvisited[near] = false
+          pixels.push(near)
+        }
+      }
+    }
+  }
+
+  pixels
+}
+
+// Finds the centre first, and then adds up each pixel's inertia about it. Distances are multiplied
+// by the area to keep them whole, so that a tie with a threshold is still a tie.
+fn shape_of(pixels: [Int], width: Int) -> Shape {
+  area = i128(pixels.size)
+  centre_x = pixels.sum(pixel => pixel % width)
+  centre_y = pixels.sum(pixel => pixel / width)
+  var squared_distances: i128 = 0
+  for pixel in pixels {
+    (dx, dy) = (area * (pixel % width) - centre_x, area * (pixel / width) - centre_y)
+    squared_distances += dx * dx + dy * dy
+  }
+
+  // This is 12 × inertia × area. A unit square's inertia about its own centre is 1/6.
+  scaled_inertia = 12 * (squared_distances / area) + 2 * area * area
+  Shape { area: pixels.size, elongation: F64(scaled_inertia) / F64(area * area * area) }
+}

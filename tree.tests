@@ -1,0 +1,61 @@
+import ./tests/pictures { Noise, drawn, numbered }
+import ./tests/slow_method
+
+// Expects the tree to have the slow method's regions and no others, nested in the same way.
+fn expect_slow_regions(tree: Tree, micrograph: Picture) {
+  var is_matched = List.filled(tree.region_count(), false)
+
+  // Darker regions come first, so the last one that covered a pixel is the next one's parent.
+  var covering = List<Int?>.filled(micrograph.pixels.size, none)
+  slow_method.each_region(micrograph.width, micrograph.pixels, found => {
+    own_pixel = found.pixels[0]
+    number = tree.region_at(own_pixel % tree.width, own_pixel / tree.width)
+    expect not is_matched[number]
+    expect tree.region(number) == Region {
+      level: found.level,
+      area: found.shape.area,
+      elongation: found.shape.elongation,
+      parent: covering[own_pixel],
+    }
+
+    is_matched[number] = true
+    for pixel in found.pixels { covering[pixel] = number }
+  })
+
+  expect is_matched.all(matched => matched)
+  for pixel, number in covering {
+    expect number == tree.region_at(pixel % tree.width, pixel / tree.width)
+  }
+}
+
+test "regions nest, and each counts the ones inside it" {
+  tree = Tree(drawn(["1111111", "1373351", "1111111"]))
+  (peak, ridge, whole) = (tree.region_at(2, 1), tree.region_at(1, 1), tree.region_at(0, 0))
+  expect tree.region_count() == 4
+  expect tree.region(peak) == Region { level: 7, area: 1, elongation: 2.0, parent: ridge }
+  expect tree.region(ridge) == Region { level: 3, area: 5, elongation: 5.2, parent: whole }
+  expect tree.region(whole).area == 21 and tree.region(whole).parent is none
+}
+
+test "a flake that runs diagonally is one region" {
+  tree = Tree(drawn(["500", "050", "005"]))
+  expect tree.region(tree.region_at(0, 0)).area == 3
+}
+
+test "a ramp nests all 256 levels" {
+  ramp = Picture.new(256, 1, List.filled_by(256, x => u8(x)))
+  expect Tree(ramp).region_count() == 256
+  expect_slow_regions(Tree(ramp), ramp)
+}
+
+test "the regions of every 3 by 2 picture of three greys are the slow method's" {
+  for number in 0..3.pow(6) {
+    micrograph = numbered(3, 2, 3, number)
+    expect_slow_regions(Tree(micrograph), micrograph)
+  }
+}
+
+test "the regions of noise are the slow method's" (noise: Noise) {
+  micrograph = noise.picture()
+  expect_slow_regions(Tree(micrograph), micrograph)
+}
