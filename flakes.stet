@@ -2,8 +2,11 @@
 
 pub module
 
+import ./criteria
 import ./picture
 import ./tree
+
+pub type ElongationLimit = criteria.ElongationLimit
 
 pub type Side = picture.Side
 
@@ -11,3 +14,4 @@ pub type Picture = picture.Picture
 pub type PictureError = picture.PictureError
 pub type Tree = tree.Tree
 pub type Region = tree.Region
+pub type Criteria = criteria.Criteria

@@ -1,5 +1,6 @@
 // The max-tree of an inverted micrograph.
 
+import ./criteria { Criteria }
 import ./flood
 import ./moments { Moments }
 import ./picture { Picture, Side }
@@ -65,4 +66,22 @@ pub fn Tree.region_at(self, x: Int, y: Int) -> Int {
   require 0 <= x < @width, 0 <= y < @height
 
   @region_of[y * @width + x]
+}
+
+// Returns the inverted picture, with only the regions that meet the criteria.
+pub fn Tree.filter(self, criteria: Criteria) -> Picture {
+  @filter_by(region => criteria.accepts(region.area, region.elongation))
+}
+
+// Returns the inverted picture, with each rejected region's own pixels lowered to the level of its
+// nearest kept ancestor. The whole picture has no ancestor, so it's kept without asking.
+pub fn Tree.filter_by(self, keeps: pure fn(Region) -> Bool) -> Picture {
+  var new_levels = @levels
+  for number in reverse 0..@parents.size - 1 {
+    if not keeps(@region(number)) { new_levels[number] = new_levels[@parents[number]] }
+  }
+
+  Picture.new(@width, @height, @region_of.map(region => new_levels[region])) catch _ {
+    panic("a tree has a region for each pixel")
+  }
 }

@@ -6,6 +6,19 @@ pub data Shape { area: Int, elongation: F64 }
 // A region of the inverted picture. Its level is that of its darkest pixel.
 pub data Found { level: u8, shape: Shape, pixels: List<Int> }
 
+// Returns the inverted picture in which each pixel has the level of the brightest kept region that
+// holds it. The whole picture is always kept.
+pub fn filter(width: Int, micrograph: [u8], keeps: fn(Shape) -> Bool) -> List<u8> {
+  var filtered = List.filled(micrograph.size, u8(0))
+  each_region(width, micrograph, found => {
+    if found.shape.area == micrograph.size or keeps(found.shape) {
+      for pixel in found.pixels { filtered[pixel] = max(filtered[pixel], found.level) }
+    }
+  })
+
+  filtered
+}
+
 // Visits each distinct region once. A region that's the same at several thresholds is visited at
 // the highest of them, and darker regions come first.
 pub fn each_region(width: Int, micrograph: [u8], visit: fn(Found)) {

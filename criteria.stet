@@ -1,0 +1,16 @@
+// The settings of a filter.
+
+// Every comparison with NaN is false, so as a limit it would quietly remove everything.
+pub type ElongationLimit = F64 where not it.is_nan()
+
+// A region is kept if it's within all four limits, and one that's exactly at a limit is within it.
+pub data Criteria {
+  min_area: Int = 0,
+  max_area: Int = Int.max_value(),
+  min_elongation: ElongationLimit = 0.0,
+  max_elongation: ElongationLimit = F64.infinity(),
+}
+
+pub fn Criteria.accepts(self, area: Int, elongation: F64) -> Bool {
+  @min_area <= area <= @max_area and @min_elongation <= elongation <= @max_elongation
+}

@@ -1,0 +1,128 @@
+import ./tests/pictures { Noise, drawn, numbered }
+import ./tests/slow_method
+
+// The rows are the filtered picture's levels.
+fn levels(rows: [Str]) -> Picture { drawn(rows).inverted() }
+
+// A flake, a pit and a speck.
+const specimen: [Str] = [
+  "11111111111",
+  "17777777711",
+  "11111111111",
+  "18881111111",
+  "18881111911",
+  "18881111111",
+]
+
+test "elongation keeps the flake, and removes the pit and the speck" {
+  expect Tree(drawn(specimen)).filter(Criteria { min_elongation: 4.0 }) == levels([
+    "11111111111",
+    "17777777711",
+    "11111111111",
+    "11111111111",
+    "11111111111",
+    "11111111111",
+  ])
+}
+
+test "the limits can also keep only the pit" {
+  expect Tree(drawn(specimen)).filter(Criteria { min_area: 2, max_elongation: 4.0 }) == levels([
+    "11111111111",
+    "11111111111",
+    "11111111111",
+    "18881111111",
+    "18881111111",
+    "18881111111",
+  ])
+}
+
+test "a region that's exactly at a limit is kept" {
+  tree = Tree(drawn(["05555555555"]))
+  exact = Criteria { min_area: 10, max_area: 10, min_elongation: 10.1, max_elongation: 10.1 }
+  expect tree.filter(exact) == levels(["05555555555"])
+  expect tree.filter(Criteria { min_area: 11 }) == levels(["00000000000"])
+  expect tree.filter(Criteria { max_area: 9 }) == levels(["00000000000"])
+}
+
+test "a rejected region drops to its nearest kept ancestor, past any rejected ones" {
+  expect Tree(drawn(["1335795331"])).filter(Criteria { min_area: 5 }) == levels(["1333333331"])
+}
+
+test "a kept flake inside a rejected blot keeps its own level" {
+  tree = Tree(drawn(["0444440", "0444440", "0999990", "0444440"]))
+  expect tree.filter(Criteria { min_elongation: 4.0 })
+    == levels(["0000000", "0000000", "0999990", "0000000"])
+}
+
+test "the whole picture is kept even if everything is rejected" {
+  expect Tree(drawn(["395"])).filter_by(_ => false) == levels(["333"])
+  expect Tree(drawn(["7"])).filter(Criteria { min_area: 2 }) == levels(["7"])
+}
+
+test "with no limits, the result is the inverted picture" (noise: Noise) {
+  expect Tree(noise.picture()).filter(Criteria {}) == noise.picture().inverted()
+}
+
+type Quarters = Int where 7 <= it <= 20
+
+// Limits that small regions often fall on either side of, or exactly at.
+data Setting {
+  min_area: Int where 0 <= it <= 8,
+  max_area: u8?,
+  min_quarters: Quarters,
+  max_quarters: Quarters?,
+}
+
+fn Setting.criteria(self) -> Criteria {
+  Criteria {
+    min_area: @min_area,
+    max_area: @max_area else 1000,
+    min_elongation: F64(@min_quarters) / 4.0,
+    max_elongation: F64(@max_quarters else 1000) / 4.0,
+  }
+}
+
+fn slow_filter(micrograph: Picture, limits: Criteria) -> List<u8> {
+  slow_method.filter(micrograph.width, micrograph.pixels, shape => {
+    is_too_small = shape.area < limits.min_area or shape.elongation < limits.min_elongation
+    is_too_large = shape.area > limits.max_area or shape.elongation > limits.max_elongation
+    not is_too_small and not is_too_large
+  })
+}
+
+test "one tree matches the slow method for each of several settings" (
+  noise: Noise,
+  settings: [Setting; 3],
+) {
+  micrograph = noise.picture()
+  tree = Tree(micrograph)
+  for setting in settings {
+    expect tree.filter(setting.criteria()).pixels == slow_filter(micrograph, setting.criteria())
+  }
+}
+
+test "every 3 by 3 picture of two greys matches the slow method" {
+  for number in 0..2.pow(9) {
+    micrograph = numbered(3, 3, 2, number)
+    limits = Criteria { min_area: 2, min_elongation: 3.0 }
+    expect Tree(micrograph).filter(limits).pixels == slow_filter(micrograph, limits)
+  }
+}
+
+test "no pixel is brightened and no edge appears, whatever is kept" (noise: Noise, choices: u64) {
+  before = noise.picture().inverted()
+  after = Tree(noise.picture())
+    .filter_by(region => { ((choices >> ((region.area + region.level) % 64)) & 1) == 1 })
+
+  for y in 0..before.height {
+    for x in 0..before.width {
+      expect after.at(x, y) <= before.at(x, y)
+      for (near_x, near_y) in [(x + 1, y), (x - 1, y + 1), (x, y + 1), (x + 1, y + 1)] {
+        is_inside = 0 <= near_x < before.width and near_y < before.height
+        if is_inside and before.at(near_x, near_y) == before.at(x, y) {
+          expect after.at(near_x, near_y) == after.at(x, y)
+        }
+      }
+    }
+  }
+}
