@@ -8,9 +8,10 @@
 1. I get the same picture as if I had thresholded at every level and judged each connected region by itself.
 2. Filtering never brightens a pixel of the inverted picture.
 3. Neighbours that were equal stay equal, so I never measure an edge that the filter made.
-4. A region that I keep is untouched, and one that I reject drops to the level of its nearest kept ancestor.
+4. A kept region's own pixels are untouched, and a rejected region's drop to the level of its nearest kept ancestor.
 5. One tree serves any number of settings, and no filtering affects a later one.
 6. Sixteen million pixels take seconds and a few words each, and no picture can overflow the stack.
 
 ## Other rules
 - A picture has at least one pixel.
+- A flake that runs out of the picture is judged by the part that's inside it.

@@ -4,14 +4,18 @@ pub module
 
 import ./criteria
 import ./picture
+import ./sample
 import ./tree
-
-pub type ElongationLimit = criteria.ElongationLimit
-
-pub type Side = picture.Side
 
 pub type Picture = picture.Picture
 pub type PictureError = picture.PictureError
+pub type Side = picture.Side
+
 pub type Tree = tree.Tree
 pub type Region = tree.Region
+
 pub type Criteria = criteria.Criteria
+pub type ElongationLimit = criteria.ElongationLimit
+
+pub type Specimen = sample.Specimen
+pub type Feature = sample.Feature

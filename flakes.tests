@@ -5,7 +5,7 @@ import ./tests/slow_method
 fn levels(rows: [Str]) -> Picture { drawn(rows).inverted() }
 
 // A flake, a pit and a speck.
-const specimen: [Str] = [
+const three_shapes: [Str] = [
   "11111111111",
   "17777777711",
   "11111111111",
@@ -15,7 +15,7 @@ const specimen: [Str] = [
 ]
 
 test "elongation keeps the flake, and removes the pit and the speck" {
-  expect Tree(drawn(specimen)).filter(Criteria { min_elongation: 4.0 }) == levels([
+  expect Tree(drawn(three_shapes)).filter(Criteria { min_elongation: 4.0 }) == levels([
     "11111111111",
     "17777777711",
     "11111111111",
@@ -26,7 +26,7 @@ test "elongation keeps the flake, and removes the pit and the speck" {
 }
 
 test "the limits can also keep only the pit" {
-  expect Tree(drawn(specimen)).filter(Criteria { min_area: 2, max_elongation: 4.0 }) == levels([
+  expect Tree(drawn(three_shapes)).filter(Criteria { min_area: 2, max_elongation: 4.0 }) == levels([
     "11111111111",
     "11111111111",
     "11111111111",
@@ -125,4 +125,25 @@ test "no pixel is brightened and no edge appears, whatever is kept" (noise: Nois
       }
     }
   }
+}
+
+test "a specimen's flakes keep their outlines, and its pits and specks fade into the iron" {
+  specimen = Specimen.draw(400, 300, seed: 3)
+  before = specimen.micrograph.inverted()
+  after = Tree(specimen.micrograph).filter(Criteria { min_area: 60, min_elongation: 10.0 })
+
+  // The frame cuts one flake down to a stub of 33 pixels, which is too small to keep.
+  var stub_area = 0
+  for pixel, feature in specimen.features {
+    is_stub = feature == :flake and 136 <= pixel % 400 <= 142 and pixel / 400 >= 287
+    if is_stub { stub_area += 1 }
+
+    if feature is :pit | :speck or is_stub {
+      expect after.pixels[pixel] < 90
+    } else if feature == :flake {
+      expect (after.pixels[pixel] >= 128) == (before.pixels[pixel] >= 128)
+    }
+  }
+
+  expect stub_area == 33
 }
