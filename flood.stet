@@ -1,25 +1,38 @@
-// Finds how a picture's bright regions nest, by flooding it from one corner. The flood always
+// Finds how the bright regions of one tile nest, by flooding it from a corner. The flood always
 // carries on from the brightest pixel that it has reached, so it finishes each region before the
 // one around it. This is Salembier's algorithm, with a stack of pixels for each level in place of
 // its recursion, and it takes a constant time for each pixel.
 
 import ./picture { Picture }
 
-// Regions are numbered so that a child comes before its parent. The last is the whole picture,
-// which is its own parent.
+// With a margin around it, a tile of this size has 2^16 cells, and its flood stays in the cache.
+pub const max_tile_side = 254
+
+pub type TileSide = Int where 1 <= it <= max_tile_side
+
+// Where a tile is in its picture.
+pub data Frame { left: Size, top: Size, width: TileSide, height: TileSide }
+
+// Regions are numbered so that a child comes before its parent. The last is the whole tile, which
+// is its own parent.
 pub data Nesting {
-  parents: List<u32> = [],
+  parents: List<u16> = [],
   levels: List<u8> = [],
-  region_of: List<u32> = [],  // For each pixel, the smallest region that holds it.
+  region_of: List<u16> = [],  // For each pixel, the smallest region that holds it.
 }
 
 // The pixels that the flood has reached and not yet spread from, as a linked stack for each level.
 // Cell 0 is in the margin, so it can stand for the end of a stack.
-type Frontier { tops: [u32; 256] = [0; 256], below: List<u32> }
+type Frontier {
+  tops: [u16; 256] = [0; 256],
+  below: List<u16>,
+  unfinished: [u64; 4] = [0; 4],  // A bit for each level that has an unfinished region.
+}
 
 fn Frontier.push(edit self, cell: Int, level: u8) {
   @below[cell] = @tops[level]
-  @tops[level] = u32(cell)
+  @tops[level] = u16(cell)
+  @unfinished[level / 64] |= u64(1) << (level % 64)
 }
 
 fn Frontier.pop(edit self, level: u8) -> Int? {
@@ -29,26 +42,34 @@ fn Frontier.pop(edit self, level: u8) -> Int? {
   Int(cell)
 }
 
-fn Frontier.brightest_below(self, level: u8) -> u8? {
-  u8(try @tops[..level].find_last_where(top => top != 0))
+// Ends the brightest unfinished region, and returns the level of the one around it.
+fn Frontier.finish(edit self, level: u8) -> u8? {
+  @unfinished[level / 64] &= ~(u64(1) << (level % 64))
+  for word in reverse 0..=level / 64 {
+    if @unfinished[word] != 0 { return u8(word * 64 + @unfinished[word].bit_width() - 1) }
+  }
+
+  none
 }
 
-pub fn flood(picture: Picture) -> Nesting {
-  // A margin of cells that count as reached saves testing for the picture's edges.
-  stride = picture.width + 2
-  cell_count = stride * (picture.height + 2)
+// Floods the negative of a part of the micrograph.
+pub fn flood(micrograph: Picture, frame: Frame) -> Nesting {
+  // A margin of cells that count as reached saves testing for the tile's edges.
+  stride = frame.width + 2
+  cell_count = stride * (frame.height + 2)
   var greys = List.filled(cell_count, u8(0)), is_dry = List.filled(cell_count, false)
-  for y in 0..picture.height {
+  for y in 0..frame.height {
     start = (y + 1) * stride + 1
-    greys[start..start + picture.width].copy_from(picture.pixels.chunk(y, picture.width))
-    is_dry[start..start + picture.width].fill(true)
+    row = micrograph.pixels.chunk(frame.top + y, micrograph.width)[frame.left..]
+    for x, edit grey in greys[start..start + frame.width] { grey = 255 - row[x] }
+    is_dry[start..start + frame.width].fill(true)
   }
 
   // A region only gets its number when it's finished, so until then it goes by a ticket. At most
   // one region of each level is unfinished, and the next one's ticket is always ready.
-  var tickets = List.filled_by(256, level => u32(level)), numbers = List.filled(256, u32(0))
-  var ticket_of = List.filled(cell_count, u32(0))
-  var nesting = Nesting {}, frontier = Frontier { below: List.filled(cell_count, u32(0)) }
+  var tickets = List.filled_by(256, level => u16(level)), numbers = List.filled(256, u16(0))
+  var ticket_of = List.filled(cell_count, u16(0))
+  var nesting = Nesting {}, frontier = Frontier { below: List.filled(cell_count, u16(0)) }
 
   steps = [-1, 1, -stride - 1, -stride, -stride + 1, stride - 1, stride, stride + 1]
   var level = greys[stride + 1]
@@ -57,9 +78,11 @@ pub fn flood(picture: Picture) -> Nesting {
   loop {
     while frontier.pop(level) is some(cell) {
       ticket_of[cell] = tickets[level]
-      for step in steps {
-        near = cell + step
-        if not is_dry[near] { continue }
+      var dry_steps: u32 = 0
+      for k in 0..8 { dry_steps |= u32(Int(is_dry[cell + steps[k]])) << k }
+      while dry_steps != 0 {
+        near = cell + steps[dry_steps.trailing_zeros()]
+        dry_steps &= dry_steps - 1
         is_dry[near] = false
         frontier.push(near, greys[near])
 
@@ -72,21 +95,22 @@ pub fn flood(picture: Picture) -> Nesting {
       }
     }
 
-    parent_level = frontier.brightest_below(level) else level
-    numbers[tickets[level]] = u32(nesting.levels.size)
+    parent_level = frontier.finish(level) else level
+    numbers[tickets[level]] = u16(nesting.levels.size)
     nesting.levels.push(level)
     nesting.parents.push(tickets[parent_level])
     if parent_level == level { break }
 
-    tickets[level] = u32(numbers.size)
+    tickets[level] = u16(numbers.size)
     numbers.push(0)
     level = parent_level
   }
 
   for edit parent in nesting.parents { parent = numbers[parent] }
-  for y in 0..picture.height {
-    for x in 0..picture.width {
-      nesting.region_of.push(numbers[ticket_of[(y + 1) * stride + x + 1]])
+  nesting.region_of.reserve_exact(frame.width * frame.height)
+  for y in 0..frame.height {
+    for ticket in ticket_of.chunk(y + 1, stride)[1..=frame.width] {
+      nesting.region_of.push(numbers[ticket])
     }
   }
 

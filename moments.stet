@@ -1,6 +1,34 @@
 // The sums over a region's pixels that give its area and elongation. They're exact integers, so the
 // order in which pixels and children are added never changes a result.
 
+// The moments of some pixels of one tile, measured from its corner. A tile is less than 256 pixels
+// on a side, so they fit in 32 bits.
+pub data TileMoments { area: u32 = 0, sum_x: u32 = 0, sum_y: u32 = 0, sum_squares: u32 = 0 }
+
+pub fn TileMoments.add_pixel(edit self, x: u8, y: u8) {
+  @add(TileMoments { area: 1, sum_x: x, sum_y: y, sum_squares: u32(x) * x + u32(y) * y })
+}
+
+// Adds a region that shares no pixel with this one.
+pub fn TileMoments.add(edit self, other: TileMoments) {
+  @area += other.area
+  @sum_x += other.sum_x
+  @sum_y += other.sum_y
+  @sum_squares += other.sum_squares
+}
+
+// Returns the same moments measured from the picture's corner, given where the tile's is.
+pub fn TileMoments.placed(self, left: Int, top: Int) -> Moments {
+  Moments {
+    area: @area,
+    sum_x: @sum_x + left * @area,
+    sum_y: @sum_y + top * @area,
+    sum_squares: i128(left * left + top * top) * @area
+      + 2 * (left * @sum_x + top * @sum_y)
+      + @sum_squares,
+  }
+}
+
 pub type Moments {
   pub readonly area: Int = 0,
   sum_x: Int = 0,
@@ -9,13 +37,6 @@ pub type Moments {
 }
 
 pub fn Moments.new() -> Moments { Moments {} }
-
-pub fn Moments.add_pixel(edit self, x: Int, y: Int) {
-  @area += 1
-  @sum_x += x
-  @sum_y += y
-  @sum_squares += x * x + y * y
-}
 
 // Adds a region that shares no pixel with this one.
 pub fn Moments.add(edit self, other: Moments) {

@@ -1,10 +1,10 @@
 fn rectangle(left: Int, top: Int, width: Int, height: Int) -> Moments {
-  var moments = Moments {}
-  for y in top..top + height {
-    for x in left..left + width { moments.add_pixel(x, y) }
+  var moments = TileMoments {}
+  for y in 0..height {
+    for x in 0..width { moments.add_pixel(u8(x), u8(y)) }
   }
 
-  moments
+  moments.placed(left, top)
 }
 
 test "a rectangle's elongation is length / width + width / length" {
@@ -15,15 +15,17 @@ test "a rectangle's elongation is length / width + width / length" {
   expect rectangle(5, 7, 3, 30).elongation() == 10.1
 }
 
+test "the largest tile's moments fit" { expect rectangle(0, 0, 255, 255).elongation() == 2.0 }
+
 test "a disc is a little less elongated than a square" {
-  var disc = Moments {}
+  var disc = TileMoments {}
   for y in -30..=30 {
     for x in -30..=30 {
-      if x * x + y * y <= 900 { disc.add_pixel(x + 30, y + 30) }
+      if x * x + y * y <= 900 { disc.add_pixel(u8(x + 30), u8(y + 30)) }
     }
   }
 
-  expect 1.9 < disc.elongation() < 1.92
+  expect 1.9 < disc.placed(0, 0).elongation() < 1.92
 }
 
 test "a cross of two flakes is elongated, though it has no long axis" {

@@ -1,9 +1,11 @@
 // The max-tree of an inverted micrograph.
 
 import ./criteria { Criteria }
-import ./flood
-import ./moments { Moments }
+import ./flood { TileSide, max_tile_side }
 import ./picture { Picture, Side }
+import ./regions { Regions }
+import ./seams
+import ./tiles { Grid }
 
 // A connected set of pixels that are all at least as bright as `level` in the inverted picture, and
 // whose other neighbours are all darker. Pixels that touch at a corner are neighbours.
@@ -20,43 +22,46 @@ pub type Tree {
   pub readonly width: Side,
   pub readonly height: Side,
   region_of: List<u32>,  // For each pixel, the region whose own pixel it is.
-  parents: List<u32>,
-  levels: List<u8>,
-  areas: List<u32>,
-  elongations: List<F64>,
+  regions: Regions,
 }
 
 // Inverts a micrograph, so that its graphite is bright, and builds the tree of the bright regions.
-pub fn Tree.new(micrograph: Picture) -> Tree {
-  (width, height) = (micrograph.width, micrograph.height)
-  flood.Nesting { parents, levels, region_of } = flood.flood(micrograph.inverted())
+pub fn Tree.new(micrograph: Picture) -> Tree { build(micrograph, max_tile_side) }
 
-  var moments = List.filled(parents.size, Moments())
-  for y in 0..height {
-    for x, region in region_of.chunk(y, width) { moments[region].add_pixel(x, y) }
+// The size of the tiles only changes how the regions are numbered. Each tile's whole regions come
+// first, and then those that cross seams.
+fn build(micrograph: Picture, tile_side: TileSide) -> Tree {
+  grid = Grid(micrograph, tile_side)
+  seams.Stitched { regions: crossing, region_of: crossing_of, first_pieces } = seams.stitch(grid)
+  whole_count = grid.tiles.sum(tile => tile.whole.count())
+  piece_numbers = crossing_of.map(region => u32(whole_count + region))
+
+  // For each tile, what its regions are called in the tree.
+  var numbers = List<List<u32>>(), regions = Regions.with_room_for(whole_count + crossing.count())
+  for i, tile in grid.tiles {
+    numbers.push(
+      List.filled_by(tile.whole.count(), region => u32(regions.count() + region))
+        + piece_numbers[first_pieces[i]..][..tile.pieces.size]
+    )
+
+    regions.extend(tile.whole, numbers[i])
   }
 
-  for child in 0..parents.size - 1 {
-    finished = moments[child]
-    moments[parents[child]].add(finished)
-  }
-
-  areas = moments.map(region => u32(region.area))
-  elongations = moments.map(region => region.elongation())
-  Tree { width, height, region_of, parents, levels, areas, elongations }
+  regions.extend(crossing, piece_numbers)
+  Tree { width: grid.width, height: grid.height, regions, region_of: grid.label_pixels(numbers) }
 }
 
 // Regions are numbered from 0, with each one before its parent.
-pub fn Tree.region_count(self) -> Size { @parents.size }
+pub fn Tree.region_count(self) -> Size { @regions.parents.size }
 
 pub fn Tree.region(self, number: Int) -> Region {
   require 0 <= number < @region_count()
 
-  parent = Int(@parents[number])
+  parent = Int(@regions.parents[number])
   Region {
-    level: @levels[number],
-    area: @areas[number],
-    elongation: @elongations[number],
+    level: @regions.levels[number],
+    area: @regions.areas[number],
+    elongation: @regions.elongations[number],
     parent: if parent == number { none } else { parent },
   }
 }
@@ -76,9 +81,9 @@ pub fn Tree.filter(self, criteria: Criteria) -> Picture {
 // Returns the inverted picture, with each rejected region's own pixels lowered to the level of its
 // nearest kept ancestor. The whole picture has no ancestor, so it's kept without asking.
 pub fn Tree.filter_by(self, keeps: pure fn(Region) -> Bool) -> Picture {
-  var new_levels = @levels
-  for number in reverse 0..@parents.size - 1 {
-    if not keeps(@region(number)) { new_levels[number] = new_levels[@parents[number]] }
+  var new_levels = @regions.levels
+  for number in reverse 0..@regions.parents.size - 1 {
+    if not keeps(@region(number)) { new_levels[number] = new_levels[@regions.parents[number]] }
   }
 
   Picture.new(@width, @height, @region_of.map(region => new_levels[region])) catch _ {

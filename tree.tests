@@ -51,11 +51,34 @@ test "a ramp nests all 256 levels" {
 test "the regions of every 3 by 2 picture of three greys are the slow method's" {
   for number in 0..3.pow(6) {
     micrograph = numbered(3, 2, 3, number)
-    expect_slow_regions(Tree(micrograph), micrograph)
+    for tile_side in 1..=3 {
+      expect_slow_regions(build(micrograph, tile_side), micrograph)
+    }
   }
 }
 
 test "the regions of noise are the slow method's" (noise: Noise) {
   micrograph = noise.picture()
+  expect_slow_regions(Tree(micrograph), micrograph)
+}
+
+type SmallSide = Int where 1 <= it <= 7
+
+test "seams between tiles change no region" (noise: Noise, tile_side: SmallSide) {
+  micrograph = noise.picture()
+  expect_slow_regions(build(micrograph, tile_side), micrograph)
+}
+
+test "regions join across the corner where four tiles meet" {
+  for micrograph in [
+    drawn(["0000", "0700", "0070", "0000"]),
+    drawn(["0000", "0070", "0700", "0000"]),
+  ] {
+    expect build(micrograph, 2).region_count() == 2
+  }
+}
+
+test "noise that overflows a tile of the real size has the slow method's regions" {
+  micrograph = pictures.noise(260, 257, 3, 1)
   expect_slow_regions(Tree(micrograph), micrograph)
 }
