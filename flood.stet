@@ -52,17 +52,26 @@ fn Frontier.finish(edit self, level: u8) -> u8? {
   none
 }
 
+// Returns a byte for each neighbour, in the order of `steps`, which is 1 if that cell is dry.
+// Testing the eight one by one would mispredict a branch at most of them. Each load takes a byte
+// too many.
+fn dry_neighbours(dry: [u8], cell: Int, stride: Int) -> u64 {
+  above = u64(dry.load_le32(cell - stride - 1)) & 0xff_ffff
+  below = u64(dry.load_le32(cell + stride - 1)) & 0xff_ffff
+  u64(dry[cell - 1]) | (u64(dry[cell + 1]) << 8) | (above << 16) | (below << 40)
+}
+
 // Floods the negative of a part of the micrograph.
 pub fn flood(micrograph: Picture, frame: Frame) -> Nesting {
   // A margin of cells that count as reached saves testing for the tile's edges.
   stride = frame.width + 2
   cell_count = stride * (frame.height + 2)
-  var greys = List.filled(cell_count, u8(0)), is_dry = List.filled(cell_count, false)
+  var greys = List.filled(cell_count, u8(0)), dry = List.filled(cell_count + 1, u8(0))
   for y in 0..frame.height {
     start = (y + 1) * stride + 1
     row = micrograph.pixels.chunk(frame.top + y, micrograph.width)[frame.left..]
     for x, edit grey in greys[start..start + frame.width] { grey = 255 - row[x] }
-    is_dry[start..start + frame.width].fill(true)
+    dry[start..start + frame.width].fill(1)
   }
 
   // A region only gets its number when it's finished, so until then it goes by a ticket. At most
@@ -73,17 +82,16 @@ pub fn flood(micrograph: Picture, frame: Frame) -> Nesting {
 
   steps = [-1, 1, -stride - 1, -stride, -stride + 1, stride - 1, stride, stride + 1]
   var level = greys[stride + 1]
-  is_dry[stride + 1] = false
+  dry[stride + 1] = 0
   frontier.push(stride + 1, level)
   loop {
     while frontier.pop(level) is some(cell) {
       ticket_of[cell] = tickets[level]
-      var dry_steps: u32 = 0
-      for k in 0..8 { dry_steps |= u32(Int(is_dry[cell + steps[k]])) << k }
+      var dry_steps = dry_neighbours(dry, cell, stride)
       while dry_steps != 0 {
-        near = cell + steps[dry_steps.trailing_zeros()]
+        near = cell + steps[dry_steps.trailing_zeros() / 8]
         dry_steps &= dry_steps - 1
-        is_dry[near] = false
+        dry[near] = 0
         frontier.push(near, greys[near])
 
         // The other neighbours have to wait, or they'd be taken as part of the brighter region.

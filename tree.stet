@@ -1,5 +1,6 @@
 // The max-tree of an inverted micrograph.
 
+import parallel
 import ./criteria { Criteria }
 import ./flood { TileSide, max_tile_side }
 import ./picture { Picture, Side }
@@ -86,7 +87,7 @@ pub fn Tree.filter_by(self, keeps: pure fn(Region) -> Bool) -> Picture {
     if not keeps(@region(number)) { new_levels[number] = new_levels[@regions.parents[number]] }
   }
 
-  Picture.new(@width, @height, @region_of.map(region => new_levels[region])) catch _ {
+  Picture.new(@width, @height, parallel.map(@region_of, region => new_levels[region])) catch _ {
     panic("a tree has a region for each pixel")
   }
 }
