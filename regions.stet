@@ -35,3 +35,47 @@ pub fn Regions.extend(edit self, more: Regions, numbers: [u32]) {
   @areas.extend(more.areas)
   @elongations.extend(more.elongations)
 }
+
+// Whether the last region is the root, and each other one has a later and darker parent.
+pub fn Regions.is_tree(self) -> Bool {
+  count = @count()
+  count > 0
+    and @levels.size == count
+    and @areas.size == count
+    and @elongations.size == count
+    and @parents[count - 1] == count - 1
+    and every child in 0..count - 1 {
+      child < @parents[child] < count and @levels[@parents[child]] < @levels[child]
+    }
+}
+
+// The first of a region and its ancestors that's kept, or else the root.
+pub spec fn Regions.nearest_kept(self, is_kept: [Bool], number: Int) -> Int {
+  require @is_tree(), is_kept.size == @count(), 0 <= number < @count()
+  decreases @count() - number
+  claim number <= result < @count()
+
+  if is_kept[number] or number == @count() - 1 { return number }
+  @nearest_kept(is_kept, @parents[number])
+}
+
+// Returns the level that a filter gives to each region's own pixels.
+pub fn Regions.lowered_levels(self, is_kept: [Bool]) -> List<u8> {
+  proved require @is_tree(), is_kept.size == @count()
+  claim result.size == @count()
+  claim every number, level in result { level == @levels[@nearest_kept(is_kept, number)] }
+  claim every number, level in result { level <= @levels[number] }
+
+  var lowered = @levels
+  for number in reverse 0..@count() - 1 {
+    invariant lowered.size == @count()
+    invariant every i in 0..number { lowered[i] == @levels[i] }
+    invariant every i in number..@count() {
+      lowered[i] == @levels[@nearest_kept(is_kept, i)] and lowered[i] <= @levels[i]
+    }
+
+    if not is_kept[number] { lowered[number] = lowered[@parents[number]] }
+  }
+
+  lowered
+}

@@ -3,7 +3,7 @@
 import parallel
 import ./criteria { Criteria }
 import ./flood { TileSide, max_tile_side }
-import ./picture { Picture, Side }
+import ./picture { Picture, Side, max_pixels }
 import ./regions { Regions }
 import ./seams
 import ./tiles { Grid }
@@ -25,6 +25,10 @@ pub type Tree {
   region_of: List<u32>,  // For each pixel, the region whose own pixel it is.
   regions: Regions,
 }
+  where region_of.size == width * height
+    and region_of.size <= max_pixels
+    and regions.is_tree()
+    and every number in region_of { number < regions.count() }
 
 // Inverts a micrograph, so that its graphite is bright, and builds the tree of the bright regions.
 pub fn Tree.new(micrograph: Picture) -> Tree { build(micrograph, max_tile_side) }
@@ -80,14 +84,28 @@ pub fn Tree.filter(self, criteria: Criteria) -> Picture {
 }
 
 // Returns the inverted picture, with each rejected region's own pixels lowered to the level of its
-// nearest kept ancestor. The whole picture has no ancestor, so it's kept without asking.
+// nearest kept ancestor. The whole picture has no ancestor, so it's kept whatever `keeps` says.
 pub fn Tree.filter_by(self, keeps: pure fn(Region) -> Bool) -> Picture {
-  var new_levels = @regions.levels
-  for number in reverse 0..@regions.parents.size - 1 {
-    if not keeps(@region(number)) { new_levels[number] = new_levels[@regions.parents[number]] }
+  @paint(parallel.filled_by(@region_count(), number => keeps(@region(number))))
+}
+
+fn Tree.paint(self, is_kept: [Bool]) -> Picture {
+  require is_kept.size == @region_count()
+  claim result.width == @width and result.height == @height
+  claim every pixel, number in @region_of {
+    result.pixels[pixel] == @regions.levels[@regions.nearest_kept(is_kept, number)]
   }
 
-  Picture.new(@width, @height, parallel.map(@region_of, region => new_levels[region])) catch _ {
+  // No pixel is brightened, and no edge appears among a region's own pixels.
+  claim every pixel, number in @region_of { result.pixels[pixel] <= @regions.levels[number] }
+  claim every a, number in @region_of {
+    every b, other in @region_of {
+      if number == other { result.pixels[a] == result.pixels[b] }
+    }
+  }
+
+  new_levels = @regions.lowered_levels(is_kept)
+  Picture.new(@width, @height, parallel.map(@region_of, number => new_levels[number])) catch _ {
     panic("a tree has a region for each pixel")
   }
 }
