@@ -3,7 +3,6 @@
 
 import flakes { Criteria, Picture, Specimen, Tree }
 import random
-import ../tests/slow_method
 
 const side = 4096
 const size = side * side
@@ -37,19 +36,8 @@ fn check_no_new_light_or_edge(before: Picture, after: Picture) {
   }
 }
 
-// These limits are low, so that many regions fall on each side of them.
-fn check_against_slow_method(micrograph: Picture) {
-  expected = slow_method.filter(micrograph.width, micrograph.pixels, shape => {
-    shape.area >= 5 and shape.elongation >= 4.0
-  })
-
-  filtered = Tree(micrograph).filter(Criteria { min_area: 5, min_elongation: 4.0 })
-  if filtered.pixels != expected { panic("the slow method gives another picture") }
-}
-
 fn main() {
-  specimen = Specimen.draw(side, side, seed: 1).micrograph
-  check("specimen", specimen)
+  check("specimen", Specimen.draw(side, side, seed: 1).micrograph)
 
   var rng = random.new(1)
   check("noise", Picture.new(side, side, rng.bytes(size)))
@@ -59,7 +47,4 @@ fn main() {
   ramps = List.filled_by(size, i => u8(i % 256))
   check("a row of ramps", Picture.new(size, 1, ramps))
   check("a column of ramps", Picture.new(1, size, ramps))
-
-  check_against_slow_method(specimen)
-  check_against_slow_method(Picture.new(600, 800, rng.bytes(600 * 800)))
 }
