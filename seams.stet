@@ -7,9 +7,11 @@ import ./moments { Moments }
 import ./regions { Regions }
 import ./tiles { Grid }
 
+// The regions that the pieces make up, with each one before its parent. Their `parents` are numbers
+// of pieces, since a parent has no place of its own yet when its child is added.
 pub data Stitched {
-  regions: Regions,  // Each is before its parent, which is given as one of that one's pieces.
-  region_of: List<u32>,  // For each piece, its place in `regions`.
+  regions: Regions,
+  region_of: List<u32>,     // For each piece, its place in `regions`.
   first_pieces: List<Int>,  // For each tile, the number of its first piece.
 }
 

@@ -53,13 +53,9 @@ fn Tile.new(micrograph: Picture, frame: Frame) -> Tile {
   is_piece = find_pieces(nesting, frame, micrograph)
   moments = measure(nesting, frame, is_piece)
 
-  piece_count = is_piece.count(it_is => it_is)
+  piece_count = is_piece.count(piece => piece)
   whole_count = is_piece.size - piece_count
-  var next = [0, whole_count]
-  numbers = is_piece.map(it_is => {
-    next[Int(it_is)] += 1
-    u16(next[Int(it_is)] - 1)
-  })
+  numbers = number_pieces_last(is_piece, whole_count)
 
   var whole = Regions.with_room_for(whole_count), pieces = List<Piece>()
   pieces.reserve_exact(piece_count)
@@ -114,4 +110,15 @@ fn measure(nesting: Nesting, frame: Frame, is_piece: [Bool]) -> List<TileMoments
   }
 
   moments
+}
+
+// Returns each region's new number. Whole regions stay in order, and so do pieces. A piece's parent
+// is a piece, so each child is still before its parent.
+fn number_pieces_last(is_piece: [Bool], whole_count: Int) -> List<u16> {
+  var next_whole = 0, next_piece = whole_count
+  is_piece.map(piece => {
+    edit next = if piece { next_piece } else { next_whole }
+    next += 1
+    u16(next - 1)
+  })
 }
