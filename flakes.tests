@@ -147,3 +147,5 @@ test "a specimen's flakes keep their outlines, and its pits and specks fade into
 
   expect stub_area == 33
 }
+
+test "NaN can't be a limit" { expect ElongationLimit.of(0.0 / 0.0) is none }
