@@ -13,5 +13,5 @@
 6. Sixteen million pixels take seconds and a few words each, and no picture can overflow the stack.
 
 ## Other rules
-- A picture has at least one pixel.
 - A flake that runs out of the picture is judged by the part that's inside it.
+- A made-up micrograph never has a pit or a speck that touches a flake.
