@@ -1,7 +1,7 @@
 // The sums over a region's pixels that give its area and elongation. They're exact integers, so the
 // order in which pixels and children are added never changes a result.
 
-// The moments of some pixels of one tile, measured from its corner. A tile is less than 256 pixels
+// The moments of some pixels of one tile, measured from its corner. A tile is at most 256 pixels
 // on a side, so they fit in 32 bits.
 pub data TileMoments { area: u32 = 0, sum_x: u32 = 0, sum_y: u32 = 0, sum_squares: u32 = 0 }
 

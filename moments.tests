@@ -15,7 +15,7 @@ test "a rectangle's elongation is length / width + width / length" {
   expect rectangle(5, 7, 3, 30).elongation() == 10.1
 }
 
-test "the largest tile's moments fit" { expect rectangle(0, 0, 255, 255).elongation() == 2.0 }
+test "the largest tile's moments fit" { expect rectangle(0, 0, 256, 256).elongation() == 2.0 }
 
 test "a disc is a little less elongated than a square" {
   var disc = TileMoments {}

@@ -4,7 +4,8 @@
 // rest are pieces, which seams.stet joins into regions.
 
 import parallel
-import ./flood { Frame, Nesting, TileSide }
+import ./nesting { Nesting }
+import ./relief { Frame, TileSide }
 import ./moments { TileMoments }
 import ./picture { Picture, Side }
 import ./regions { Regions }
@@ -49,7 +50,7 @@ pub fn Grid.label_pixels(self, numbers: [List<u32>]) -> List<u32> {
 }
 
 fn Tile.new(micrograph: Picture, frame: Frame) -> Tile {
-  nesting = flood.flood(micrograph, frame)
+  nesting = Nesting(micrograph, frame)
   is_piece = find_pieces(nesting, frame, micrograph)
   moments = measure(nesting, frame, is_piece)
 

@@ -2,7 +2,7 @@
 
 import parallel
 import ./criteria { Criteria }
-import ./flood { TileSide, max_tile_side }
+import ./relief { TileSide, max_tile_side }
 import ./picture { Picture, Side, max_pixels }
 import ./regions { Regions }
 import ./seams

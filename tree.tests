@@ -1,4 +1,4 @@
-import ./tests/pictures { Noise, drawn, numbered }
+import ./tests/pictures { Hillside, Noise, drawn, numbered, plotted }
 import ./tests/slow_method
 
 // Expects the tree to have the slow method's regions and no others, nested in the same way.
@@ -80,5 +80,15 @@ test "regions join across the corner where four tiles meet" {
 
 test "noise that overflows a tile of the real size has the slow method's regions" {
   micrograph = pictures.noise(260, 257, 3, 1)
+  expect_slow_regions(Tree(micrograph), micrograph)
+}
+
+test "the regions of a hillside are the slow method's" (hillside: Hillside) {
+  micrograph = hillside.picture()
+  expect_slow_regions(Tree(micrograph), micrograph)
+}
+
+test "a tile can have a peak in every fourth pixel" {
+  micrograph = plotted(256, 256, (x, y) => if x % 2 == 0 and y % 2 == 0 { 0 } else { 255 })
   expect_slow_regions(Tree(micrograph), micrograph)
 }

@@ -26,6 +26,30 @@ pub fn noise(width: Int, height: Int, greys: Int, seed: Int) -> Picture {
   Picture.new(width, height, pixels) catch e { panic("{e}") }
 }
 
+// Grain on a slope, with scattered holes. It's wide enough for whole vectors, and has long climbs
+// and long chains of regions.
+pub data Hillside {
+  width: Int where 1 <= it <= 100,
+  height: Int where 1 <= it <= 8,
+  rise_x: Int where -9 <= it <= 9,
+  rise_y: Int where -9 <= it <= 9,
+  grain: Int where 1 <= it <= 12,
+  seed: u32,
+}
+
+pub fn Hillside.picture(self) -> Picture {
+  var rng = random.new(@seed)
+  plotted(@width, @height, (x, y) => {
+    grey = (x * @rise_x + y * @rise_y) / 4 + rng.below(@grain)
+    if rng.below(30) == 0 { 255 } else { u8.wrap(grey) }
+  })
+}
+
+pub fn plotted(width: Int, height: Int, grey_at: fn(Int, Int) -> u8) -> Picture {
+  pixels = List.filled_by(width * height, i => grey_at(i % width, i / width))
+  Picture.new(width, height, pixels) catch e { panic("{e}") }
+}
+
 // Returns the picture whose pixels are the digits of `number` in base `greys`.
 pub fn numbered(width: Int, height: Int, greys: Int, number: Int) -> Picture {
   pixels = List.filled_by(width * height, i => u8(number / greys.pow(i) % greys))

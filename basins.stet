@@ -1,0 +1,135 @@
+// Divides a tile into basins. A basin is a peak and all the pixels whose slopes lead up to it.
+
+import ./relief { Relief, TileSide, margin, steps }
+import ./relief { east, north, north_east, north_west, south, south_east, south_west, west }
+import ./scan
+
+// No two peaks touch, so a tile has at most 2^14.
+pub const max_basins = 1 << 14
+
+pub type Basin = u16 where it < max_basins
+
+const unknown = u16.max_value()
+
+// Basins are numbered from the highest peak down.
+pub data Basins {
+  peaks: List<u8>,      // The level of each basin's peak.
+  basin_of: List<u16>,  // For each of the relief's cells.
+}
+
+pub simd fn Basins.new(land: Relief) -> Basins {
+  (width, area, start) = (land.frame.width, land.frame.area(), margin(land.frame.width))
+  levels = land.levels[start..]
+  in_order = scan.positions(land.slopes[start..start + area], slope => slope == 0)
+  peak_pixels = highest_first(in_order, 0, pixel => levels[pixel])
+  var basin_of = List.filled(land.levels.size, unknown)
+  for basin, pixel in peak_pixels { basin_of[start + pixel] = u16(basin) }
+
+  // Most climbs are short, so a few sweeps leave little to follow a pixel at a time.
+  for _ in 0..2 {
+    sweep(land, edit basin_of, start + (area - 1) / 32 * 32, -32)
+    sweep(land, edit basin_of, start, 32)
+  }
+
+  offsets = steps(width)
+  for pixel in scan.positions(basin_of[start..start + area], basin => basin == unknown) {
+    climb(land.slopes, edit basin_of, offsets, start + pixel)
+  }
+
+  Basins { peaks: peak_pixels.map(pixel => levels[pixel]), basin_of }
+}
+
+// Gives each pixel the basin of the neighbour that it slopes up to. Each 32 are stored only after
+// the next 32 are read, since a load that overlapped a fresh store would stall.
+simd fn sweep(land: Relief, edit basin_of: [u16], from: Size, step: Int) {
+  (slopes, width) = (land.slopes[..], land.frame.width)
+  var at = from, basins = basins_uphill(slopes, basin_of, width, from)
+  for _ in 0..land.frame.area().ceil_div(32) {
+    next = basins_uphill(slopes, basin_of, width, at + step)
+    edit row = basin_of[at..at + 32]
+    for k in 0..32 { row[k] = basins[k] }
+    (at, basins) = (at + step, next)
+  }
+}
+
+inline fn basins_uphill(slopes: [u8], basin_of: [u16], width: TileSide, at: Size) -> [u16; 32] {
+  require width < at, at + width + 33 <= slopes.size, basin_of.size == slopes.size
+
+  var bits = [u16(0); 32], basins = [u16(0); 32]
+  for k in 0..32 { bits[k] = slopes[at + k] }
+  for k in 0..32 { basins[k] = basin_of[at + k] }
+  follow(bits, east, basin_of, at + 1, edit basins)
+  follow(bits, north_east, basin_of, at - width + 1, edit basins)
+  follow(bits, north, basin_of, at - width, edit basins)
+  follow(bits, north_west, basin_of, at - width - 1, edit basins)
+  follow(bits, west, basin_of, at - 1, edit basins)
+  follow(bits, south_west, basin_of, at + width - 1, edit basins)
+  follow(bits, south, basin_of, at + width, edit basins)
+  follow(bits, south_east, basin_of, at + width + 1, edit basins)
+  basins
+}
+
+inline fn follow(slopes: [u16; 32], bit: u16, basin_of: [u16], at: Size, edit basins: [u16; 32]) {
+  require at + 32 <= basin_of.size
+
+  for k in 0..32 {
+    near = basin_of[at + k]
+    basins[k] = if slopes[k] == bit { near } else { basins[k] }
+  }
+}
+
+// Follows the slopes from a cell to one whose basin is known, and gives that to all on the way.
+inline fn climb(slopes: [u8], edit basin_of: [u16], offsets: [Int; 8], from: Int) {
+  var top = from
+  while basin_of[top] == unknown { top += offsets[slopes[top].trailing_zeros()] }
+
+  var at = from
+  while at != top {
+    basin_of[at] = basin_of[top]
+    at += offsets[slopes[at].trailing_zeros()]
+  }
+}
+
+// Two basins that are in one region at this level and below.
+pub data Saddle { one: Basin = 0, other: Basin = 0, level: u8 = 0 }
+
+// Returns enough saddles to make every join between basins, highest first.
+pub simd fn Basins.saddles(self, land: Relief) -> List<Saddle> {
+  (start, offsets) = (margin(land.frame.width), steps(land.frame.width))
+  pixels = scan.positions(land.hills[start..start + land.frame.area()], hills => {
+    (hills & (hills -% 1)) != 0
+  })
+
+  var saddles = List<Saddle>()
+  saddles.reserve(2 * pixels.size)
+  for pixel in pixels {
+    at = start + pixel
+    var hills = land.hills[at]
+    one = @basin_of[at + offsets[hills.trailing_zeros()]]
+    hills &= hills - 1
+    while hills != 0 {
+      other = @basin_of[at + offsets[hills.trailing_zeros()]]
+      saddles.push(Saddle { one, other, level: land.levels[at] })
+      hills &= hills - 1
+    }
+  }
+
+  highest_first(saddles, Saddle {}, saddle => saddle.level)
+}
+
+// A counting sort. `blank` can be any item.
+inline fn highest_first<T: Plain>(items: [T], blank: T, level_of: fn(T) -> u8) -> List<T> {
+  var places = [0; 256], total = 0
+  for item in items { places[level_of(item)] += 1 }
+  for level in reverse 0..256 { total += replace(edit places[level], total) }
+
+  var sorted = List.filled(items.size, blank)
+  for item in items {
+    level = level_of(item)
+    place = places[level]
+    places[level] = place + 1
+    sorted[place] = item
+  }
+
+  sorted
+}

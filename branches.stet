@@ -1,0 +1,156 @@
+// Joins a tile's basins at their saddles, from the highest down.
+//
+// A branch is the chain of regions whose highest peak is one basin's. It runs from that peak down
+// to the level where it joins the branch of a higher peak, which is called its elder. Each level of
+// each branch has a rung, which is where its region will be if it has one.
+
+import hint
+import cpu/simd
+import cpu/simd512
+import ./basins { Basin, Saddle, max_basins }
+import ./scan
+
+// Basins and their branches have the same numbers.
+pub type Branches {
+  pub readonly order: List<u16>,  // Each branch comes before its elder, and their rungs do too.
+  pub readonly rung_count: Size,
+  spans: List<Span>,
+
+  // For each basin, the 16 branches that hold it at its floor, one level below that, and so on.
+  lineages: List<u32>,
+}
+
+// A branch's floor, which is its lowest level, in 9 bits, and above that the rung that its level 0
+// would have. They share a word so that one gather reads both.
+type Span = u32
+
+inline fn floor(span: Span) -> u32 { span & 511 }
+inline fn rung(span: Span, level: u32) -> u32 { (span >> 9) - level }
+
+pub simd fn Branches.new(peaks: [u8], saddles: [Saddle]) -> Branches {
+  simd512.enable()
+  joins = join_basins(peaks.size, saddles)
+  var spans = List.filled(peaks.size, Span(0)), rung_count = 0
+  for join in joins {
+    spans[join.branch] = u32(((rung_count + peaks[join.branch]) << 9) | join.floor)
+    rung_count += Int(peaks[join.branch]) + 1 - join.floor
+  }
+
+  // Below its floor, a branch's lineage is its elder's.
+  var lineages = List.filled(16 * peaks.size, u32(0))
+  for join in reverse joins {
+    (from, to) = (16 * Int(join.elder), 16 * Int(join.branch))
+    drop = u32(join.floor) - floor(spans[join.elder])
+    var elders = [u32(0); 16], lineage = [u32(0); 16]
+    for k in 0..16 { elders[k] = lineages[from + k] }
+    for k in 0..16 {
+      inherited = elders[(max(depths[k], drop) - drop) & 15]
+      lineage[k] = if depths[k] == 0 { join.branch } else { inherited }
+    }
+
+    for k in 0..16 { lineages[to + k] = lineage[k] }
+  }
+
+  Branches { order: joins.map(join => join.branch), rung_count, spans, lineages }
+}
+
+const depths: [u32; 16] = [0, 1, 2, 3, 4, 5, 6, 7, 8, 9, 10, 11, 12, 13, 14, 15]
+
+data Join { branch: u16 = 0, elder: u16 = 0, floor: u16 = 0 }
+
+// Returns where each branch ends, highest first. The last goes down to 0, and is its own elder.
+fn join_basins(basin_count: Size, saddles: [Saddle]) -> List<Join> {
+  hint.no_inline()
+  var links = [Basin(0); max_basins]
+  for basin in 0..basin_count { links[basin] = u16(basin) }
+
+  var joins = List.filled(basin_count, Join {}), count = 0, open = [Saddle {}; 128]
+  for batch in saddles.chunks(open.size) {
+    // Each join has to wait for the one before, so the searching is mostly done first, where it can
+    // overlap. Whether two basins are joined already can't be predicted, so both loops write their
+    // item either way, and only count it if it's needed.
+    var open_count = 0
+    for saddle in batch {
+      (one, other) = (links[links[links[saddle.one]]], links[links[links[saddle.other]]])
+      links[saddle.one] = one
+      links[saddle.other] = other
+      open[open_count] = Saddle { one, other, level: saddle.level }
+      open_count += Int(one != other)
+    }
+
+    for saddle in open[..open_count] {
+      (one, other) = (leader(edit links, saddle.one), leader(edit links, saddle.other))
+      (elder, branch) = (min(one, other), max(one, other))
+      links[branch] = elder
+      joins[count] = Join { branch, elder, floor: u16(saddle.level) + 1 }
+      count += Int(one != other)
+    }
+  }
+
+  joins[count] = Join {}
+  joins
+}
+
+inline fn leader(edit links: [Basin; max_basins], basin: Basin) -> Basin {
+  var at: Basin = links[links[basin]]
+  while links[at] != at {
+    next = links[links[at]]
+    links[at] = next
+    at = next
+  }
+
+  at
+}
+
+// Returns the rung of the region that holds a basin's peak at some level.
+pub fn Branches.rung_at(self, basin: u16, level: u8) -> u32 {
+  var branch = u32(basin)
+  while level < floor(@spans[branch]) {
+    branch = @lineages[16 * branch + min(floor(@spans[branch]) - level, 15)]
+  }
+
+  rung(@spans[branch], level)
+}
+
+pub fn Branches.floor(self, branch: u16) -> Int { floor(@spans[branch]) }
+
+// Returns `rung_at` for each pixel.
+pub simd fn Branches.rungs(self, basin_of: [u16], levels: [u8]) -> List<u32> {
+  require basin_of.size == levels.size
+
+  simd.enable_gathers()
+  simd512.enable()
+  hint.no_inline()
+  (spans, lineages) = (@spans[..], @lineages[..])
+  var rungs = List.filled(levels.size, too_deep), at: Size = 0
+  while at + 16 <= levels.size {
+    var basin = [u32(0); 16], level = [u32(0); 16], place = [u32(0); 16]
+    for k in 0..16 { (basin[k], level[k]) = (basin_of[at + k], levels[at + k]) }
+    own = gather(spans, basin)
+    for k in 0..16 {
+      place[k] = 16 * basin[k] + min(max(floor(own[k]), level[k]) - level[k], 15)
+    }
+
+    span = gather(spans, gather(lineages, place))
+    for k in 0..16 {
+      found = rung(span[k], level[k])
+      rungs[at + k] = if level[k] < floor(span[k]) { too_deep } else { found }
+    }
+
+    at += 16
+  }
+
+  for pixel in scan.positions(rungs, rung => rung == too_deep) {
+    rungs[pixel] = @rung_at(basin_of[pixel], levels[pixel])
+  }
+
+  rungs
+}
+
+const too_deep = u32.max_value()
+
+inline fn gather(items: [u32], indexes: [u32; 16]) -> [u32; 16] {
+  var found = [u32(0); 16]
+  for k in 0..16 { found[k] = items[indexes[k]] }
+  found
+}
