@@ -8,11 +8,14 @@ import hint
 import cpu/simd
 import cpu/simd512
 import ./basins { Basin, Saddle, max_basins }
-import ./scan
+import ./scan { gather }
 
-// Basins and their branches have the same numbers.
+// The levels of a branch from `top` down to `floor`.
+pub data Chain { branch: u16 = 0, top: u8 = 0, floor: u8 = 0 }
+
+// Basins and their branches have the same numbers. A branch's rungs come before its elder's.
 pub type Branches {
-  pub readonly order: List<u16>,  // Each branch comes before its elder, and their rungs do too.
+  pub readonly chains: List<Chain>,  // Each branch that has rungs, in the rungs' order.
   pub readonly rung_count: Size,
   spans: List<Span>,
 
@@ -27,14 +30,25 @@ type Span = u32
 inline fn floor(span: Span) -> u32 { span & 511 }
 inline fn rung(span: Span, level: u32) -> u32 { (span >> 9) - level }
 
+// Where to look for a level in a branch's lineage. If it's deeper, the search goes on from the end.
+inline fn depth(span: Span, level: u32) -> u32 { min(max(floor(span), level) - level, 15) }
+
 pub simd fn Branches.new(peaks: [u8], saddles: [Saddle]) -> Branches {
   simd512.enable()
   joins = join_basins(peaks.size, saddles)
   var spans = List.filled(peaks.size, Span(0)), rung_count = 0
+  var chains = List.filled(peaks.size, Chain {}), chain_count = 0
   for join in joins {
-    spans[join.branch] = u32(((rung_count + peaks[join.branch]) << 9) | join.floor)
-    rung_count += Int(peaks[join.branch]) + 1 - join.floor
+    top = peaks[join.branch]
+    spans[join.branch] = u32(((rung_count + top) << 9) | join.floor)
+    rung_count += Int(top) + 1 - join.floor
+
+    // A peak that joins another at its own level has no rungs, so the next chain overwrites it.
+    chains[chain_count] = Chain { branch: join.branch, top, floor: u8(min(join.floor, top)) }
+    chain_count += Int(join.floor <= top)
   }
+
+  chains.truncate(chain_count)
 
   // Below its floor, a branch's lineage is its elder's.
   var lineages = List.filled(16 * peaks.size, u32(0))
@@ -51,7 +65,7 @@ pub simd fn Branches.new(peaks: [u8], saddles: [Saddle]) -> Branches {
     for k in 0..16 { lineages[to + k] = lineage[k] }
   }
 
-  Branches { order: joins.map(join => join.branch), rung_count, spans, lineages }
+  Branches { chains, rung_count, spans, lineages }
 }
 
 const depths: [u32; 16] = [0, 1, 2, 3, 4, 5, 6, 7, 8, 9, 10, 11, 12, 13, 14, 15]
@@ -102,17 +116,20 @@ inline fn leader(edit links: [Basin; max_basins], basin: Basin) -> Basin {
   at
 }
 
-// Returns the rung of the region that holds a basin's peak at some level.
-pub fn Branches.rung_at(self, basin: u16, level: u8) -> u32 {
+// Returns the branch that holds a basin's peak at some level.
+pub inline fn Branches.branch_at(self, basin: u16, level: u8) -> u32 {
   var branch = u32(basin)
-  while level < floor(@spans[branch]) {
-    branch = @lineages[16 * branch + min(floor(@spans[branch]) - level, 15)]
+  loop {
+    branch = @lineages[16 * Int(branch) + depth(@spans[branch], level)]
+    if level >= floor(@spans[branch]) { return branch }
   }
-
-  rung(@spans[branch], level)
 }
 
-pub fn Branches.floor(self, branch: u16) -> Int { floor(@spans[branch]) }
+pub inline fn Branches.rung_at(self, basin: u16, level: u8) -> u32 {
+  @rung_on(@branch_at(basin, level), level)
+}
+
+pub inline fn Branches.rung_on(self, branch: u32, level: u8) -> u32 { rung(@spans[branch], level) }
 
 // Returns `rung_at` for each pixel.
 pub simd fn Branches.rungs(self, basin_of: [u16], levels: [u8]) -> List<u32> {
@@ -128,7 +145,7 @@ pub simd fn Branches.rungs(self, basin_of: [u16], levels: [u8]) -> List<u32> {
     for k in 0..16 { (basin[k], level[k]) = (basin_of[at + k], levels[at + k]) }
     own = gather(spans, basin)
     for k in 0..16 {
-      place[k] = 16 * basin[k] + min(max(floor(own[k]), level[k]) - level[k], 15)
+      place[k] = 16 * u32(basin_of[at + k]) + depth(own[k], level[k])
     }
 
     span = gather(spans, gather(lineages, place))
@@ -148,9 +165,3 @@ pub simd fn Branches.rungs(self, basin_of: [u16], levels: [u8]) -> List<u32> {
 }
 
 const too_deep = u32.max_value()
-
-inline fn gather(items: [u32], indexes: [u32; 16]) -> [u32; 16] {
-  var found = [u32(0); 16]
-  for k in 0..16 { found[k] = items[indexes[k]] }
-  found
-}

@@ -12,5 +12,9 @@ pub data Criteria {
 }
 
 pub fn Criteria.accepts(self, area: Int, elongation: F64) -> Bool {
-  @min_area <= area <= @max_area and @min_elongation <= elongation <= @max_elongation
+  // `&` takes no branch, and lets a loop over regions run on vectors.
+  (@min_area <= area)
+    & (area <= @max_area)
+    & (@min_elongation <= elongation)
+    & (elongation <= @max_elongation)
 }

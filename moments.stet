@@ -5,8 +5,22 @@
 // on a side, so they fit in 32 bits.
 pub data TileMoments { area: u32 = 0, sum_x: u32 = 0, sum_y: u32 = 0, sum_squares: u32 = 0 }
 
-pub fn TileMoments.add_pixel(edit self, x: u8, y: u8) {
-  @add(TileMoments { area: 1, sum_x: x, sum_y: y, sum_squares: u32(x) * x + u32(y) * y })
+// The moments of up to 128 pixels of a tile, packed so that one addition adds all four. From the
+// top, they're the area, and the sums of x, y and x² + y² in 15, 15 and 24 bits.
+pub type Tally = Int where 0 <= it < 129 << 54
+
+pub inline fn tally_of_column(x: u8) -> Int { (1 << 54) + (Int(x) << 39) + Int(x) * x }
+
+// A pixel's tally is the sum of its column's and its row's.
+pub inline fn tally_of_row(y: u8) -> Int { (Int(y) << 24) + Int(y) * y }
+
+pub inline fn TileMoments.new(tally: Tally) -> TileMoments {
+  TileMoments {
+    area: u32(tally >> 54),
+    sum_x: u32((tally >> 39) & 0x7fff),
+    sum_y: u32((tally >> 24) & 0x7fff),
+    sum_squares: u32(tally & 0xff_ffff),
+  }
 }
 
 // Adds a region that shares no pixel with this one.
@@ -15,6 +29,16 @@ pub fn TileMoments.add(edit self, other: TileMoments) {
   @sum_x += other.sum_x
   @sum_y += other.sum_y
   @sum_squares += other.sum_squares
+}
+
+// The area times the inertia of the pixels' centres.
+pub inline fn TileMoments.spread(self) -> Int {
+  Int(@area) * @sum_squares - Int(@sum_x) * @sum_x - Int(@sum_y) * @sum_y
+}
+
+// What `Moments.elongation` returns, without the 128-bit arithmetic.
+pub inline fn TileMoments.elongation(self) -> F64 {
+  F64(12 * @spread() + 2 * Int(@area) * @area) / F64(Int(@area) * @area * @area)
 }
 
 // Returns the same moments measured from the picture's corner, given where the tile's is.

@@ -1,3 +1,7 @@
+fn TileMoments.add_pixel(edit self, x: u8, y: u8) {
+  @add(TileMoments(tally_of_column(x) + tally_of_row(y)))
+}
+
 fn rectangle(left: Int, top: Int, width: Int, height: Int) -> Moments {
   var moments = TileMoments {}
   for y in 0..height {
@@ -43,4 +47,9 @@ test "the longest row doesn't overflow" {
   n = 1 << 31
   sum_squares = i128(n - 1) * n * (2 * n - 1) / 6
   expect Moments { area: n, sum_x: n * (n - 1) / 2, sum_squares }.elongation() == F64(n)
+}
+
+test "a full tally's sums don't run into each other" {
+  expect TileMoments(128 * (tally_of_column(255) + tally_of_row(255)))
+    == TileMoments { area: 128, sum_x: 128 * 255, sum_y: 128 * 255, sum_squares: 256 * 255 * 255 }
 }

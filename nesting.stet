@@ -1,58 +1,146 @@
 // Finds how the bright regions of one tile nest.
+//
+// Most of a tile's regions touch no other tile. Those are whole. The rest are pieces, which
+// seams.stet joins into regions.
 
 import hint
 import ./basins { Basins }
-import ./branches { Branches }
+import ./branches { Branches, Chain }
 import ./picture { Picture }
 import ./relief { Frame, Relief, margin }
 import ./scan
 
-// Regions are numbered so that a child comes before its parent. The last is the whole tile, which
-// is its own parent.
+// The whole regions are numbered first and then the pieces, each before its parent. The last piece
+// is all of the tile, and is its own parent.
 pub data Nesting {
+  frame: Frame,
+  whole_count: Size,
   parents: List<u16>,
   levels: List<u8>,
   region_of: List<u16>,  // For each pixel, the smallest region that holds it.
 }
 
+pub fn Nesting.piece_count(self) -> Size { @parents.size - @whole_count }
+
+// For a loop over the rows, which would otherwise wait for memory at the start of each page.
+pub inline fn Nesting.prefetch_below(self, y: Int) {
+  for x in 0..@frame.width by 32 { @region_of.prefetch((y + 4) * @frame.width + x) }
+}
+
 pub simd fn Nesting.new(micrograph: Picture, frame: Frame) -> Nesting {
+  tested claim every child in 0..result.parents.size - 1 {
+    child < result.parents[child] and result.levels[result.parents[child]] < result.levels[child]
+  }
+
   land = Relief(micrograph, frame)
   basins = Basins(land)
   branches = Branches(basins.peaks, basins.saddles(land))
   start = margin(frame.width)
   pixels = land.levels[start..start + frame.area()]
-  rungs = branches.rungs(basins.basin_of[start..start + frame.area()], pixels)
+  basin_of = basins.basin_of[start..start + frame.area()]
+  rungs = branches.rungs(basin_of, pixels)
 
-  // A rung has a region if some pixel is on it.
+  // A rung has a region if some pixel is on it. Its mark is then replaced by the region's number.
   var on_rung = mark(rungs, pixels, branches.rung_count)
-  used = scan.positions(on_rung, mark => mark != 0)
+
+  // For each branch, the level above its highest piece, or 0 if it has none. All of the tile always
+  // counts as a piece, so that the tree's root comes from the pieces even if there's only one tile.
+  var whole_from = List.filled(basins.peaks.size, u16(0))
+  whole_from[0] = on_rung.last_where(mark => mark != 0) else panic("a tile has pixels")
+  each_pixel_beside_a_seam(frame, micrograph, pixel => {
+    edit lowest = whole_from[branches.branch_at(basin_of[pixel], pixels[pixel])]
+    lowest = max(lowest, u16(pixels[pixel]) + 1)
+  })
+
+  (whole, pieces) = split_chains(branches, edit whole_from)
+  (used, whole_count) = used_rungs(branches, pieces, edit on_rung)
   var levels = List.filled(used.size, u8(0))
   for region, rung in used {
-    levels[region] = ~u8.wrap(replace(edit on_rung[rung], u16(region)))
+    levels[region] = u8(replace(edit on_rung[rung], u16(region)) - 1)
   }
 
-  // A region's parent is the next on its branch, unless it's the last there.
-  var parents = List.filled_by(used.size, region => u16(min(region + 1, used.size - 1)))
-  var end = used.size
-  for branch in reverse branches.order {
-    (peak, floor) = (basins.peaks[branch], branches.floor(branch))
-    if peak < floor { continue }
-    if floor > 0 {
-      parents[end - 1] = on_rung[branches.rung_at(branch, u8(floor - 1))]
-    }
-
-    end = on_rung[branches.rung_at(branch, peak)]
-  }
-
-  Nesting { parents, levels, region_of: look_up(on_rung, rungs) }
+  // A region's parent is the next on its chain, unless it's the last there.
+  var parents = List.filled(used.size, u16(used.size - 1))
+  for region, edit parent in parents[..u16(used.size - 1)] { parent = u16(region + 1) }
+  link_chains(branches, whole, on_rung, edit parents[..whole_count])
+  link_chains(branches, pieces, on_rung, edit parents)
+  Nesting { frame, whole_count, parents, levels, region_of: look_up(on_rung, rungs) }
 }
 
+inline fn each_pixel_beside_a_seam(frame: Frame, picture: Picture, visit: fn(Int)) {
+  for x in 0..frame.width {
+    if frame.top > 0 { visit(x) }
+    if frame.top + frame.height < picture.height { visit(frame.area() - frame.width + x) }
+  }
+
+  for y in 0..frame.height {
+    if frame.left > 0 { visit(y * frame.width) }
+    if frame.left + frame.width < picture.width { visit((y + 1) * frame.width - 1) }
+  }
+}
+
+// Returns the chains of whole regions, and the chains of pieces. A piece's parent is a piece too.
+fn split_chains(branches: Branches, edit whole_from: [u16]) -> (List<Chain>, List<Chain>) {
+  var whole = List<Chain>(), pieces = List<Chain>()
+  whole.reserve_exact(branches.chains.size)
+  for chain in branches.chains {
+    cut = whole_from[chain.branch]
+    if cut == 0 {
+      whole.push(chain)
+      continue
+    }
+
+    if cut <= chain.top { whole.push(Chain { ..chain, floor: u8(cut) }) }
+    pieces.push(Chain { ..chain, top: u8(cut - 1) })
+    if chain.floor > 0 {
+      edit lowest = whole_from[branches.branch_at(chain.branch, chain.floor - 1)]
+      lowest = max(lowest, chain.floor)
+    }
+  }
+
+  (whole, pieces)
+}
+
+// Returns the marked rungs with the pieces' last, and how many come before those.
+simd fn used_rungs(branches: Branches, pieces: [Chain], edit marks: [u16]) -> (List<u32>, Size) {
+  // The pieces' marks are lifted while the others are found.
+  var lifted = List<(u32, u16)>()
+  for chain in pieces {
+    first = branches.rung_on(chain.branch, chain.top)
+    for rung in first..=first + (chain.top - chain.floor) {
+      if marks[rung] != 0 { lifted.push((u32(rung), replace(edit marks[rung], 0))) }
+    }
+  }
+
+  var used = scan.positions(marks, mark => mark != 0)
+  whole_count = used.size
+  for (rung, mark) in lifted {
+    used.push(rung)
+    marks[rung] = mark
+  }
+
+  (used, whole_count)
+}
+
+// Sets the parent of each chain's last region. The last chain's is the last of `parents`.
+fn link_chains(branches: Branches, chains: [Chain], on_rung: [u16], edit parents: [u16]) {
+  var end = parents.size
+  for chain in reverse chains {
+    if chain.floor > 0 {
+      parents[end - 1] = on_rung[branches.rung_at(chain.branch, chain.floor - 1)]
+    }
+
+    end = on_rung[branches.rung_on(chain.branch, chain.top)]
+  }
+}
+
+// Returns one more than the level of each rung that has a pixel on it, and 0 for the others.
 fn mark(rungs: [u32], levels: [u8], rung_count: Size) -> List<u16> {
   require rungs.size == levels.size
 
   hint.no_inline()
   var marks = List.filled(rung_count, u16(0))
-  for pixel, rung in rungs { marks[rung] = ~u16(levels[pixel]) }
+  for pixel, rung in rungs { marks[rung] = u16(levels[pixel]) + 1 }
   marks
 }
 

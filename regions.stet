@@ -1,4 +1,4 @@
-// The flat arrays of a tree, or of a part of one.
+// The flat arrays of the regions that reach a seam between tiles. They make a tree by themselves.
 
 import ./moments { Moments }
 
@@ -10,15 +10,6 @@ pub data Regions {
   elongations: List<F64> = [],
 }
 
-pub fn Regions.with_room_for(count: Size) -> Regions {
-  var regions = Regions {}
-  regions.parents.reserve_exact(count)
-  regions.levels.reserve_exact(count)
-  regions.areas.reserve_exact(count)
-  regions.elongations.reserve_exact(count)
-  regions
-}
-
 pub fn Regions.count(self) -> Size { @parents.size }
 
 pub fn Regions.push(edit self, parent: u32, level: u8, moments: Moments) {
@@ -26,14 +17,6 @@ pub fn Regions.push(edit self, parent: u32, level: u8, moments: Moments) {
   @levels.push(level)
   @areas.push(u32(moments.area))
   @elongations.push(moments.elongation())
-}
-
-// Adds more regions. `numbers` says what each of their parents is called here.
-pub fn Regions.extend(edit self, more: Regions, numbers: [u32]) {
-  for parent in more.parents { @parents.push(numbers[parent]) }
-  @levels.extend(more.levels)
-  @areas.extend(more.areas)
-  @elongations.extend(more.elongations)
 }
 
 // Whether the last region is the root, and each other one has a later and darker parent.

@@ -1,4 +1,4 @@
-// Finds the few items that matter in a tile's long lists, 64 at a time.
+// Searches and looks things up in a tile's long lists, a vector at a time.
 
 import masks
 
@@ -40,3 +40,10 @@ simd fn set_bits(found: [u64], total: Size) -> List<u32> {
 }
 
 const batch = 8
+
+// This is one instruction, in a function that calls `simd.enable_gathers`.
+pub inline fn gather(items: [u32], indexes: [u32; 16]) -> [u32; 16] {
+  var found = [u32(0); 16]
+  for k in 0..16 { found[k] = items[indexes[k]] }
+  found
+}

@@ -3,61 +3,57 @@
 //
 // Here all the tiles' pieces are numbered together, a tile at a time.
 
-import ./moments { Moments }
+import ./moments { Moments, TileMoments }
 import ./regions { Regions }
 import ./tiles { Grid }
 
-// The regions that the pieces make up, with each one before its parent. Their `parents` are numbers
-// of pieces, since a parent has no place of its own yet when its child is added.
+// The regions that the pieces make up, with each one before its parent.
 pub data Stitched {
   regions: Regions,
-  region_of: List<u32>,     // For each piece, its place in `regions`.
-  first_pieces: List<Int>,  // For each tile, the number of its first piece.
+  region_of: List<u32>,  // For each piece, its place in `regions`.
 }
 
-pub fn stitch(grid: Grid) -> Stitched {
+pub fn stitch(grid: Grid, moments: [List<TileMoments>]) -> Stitched {
   var forest = Forest(grid)
   forest.join_seams(grid)
-  forest.measure(grid)
+  forest.measure(grid, moments)
 }
 
 // A link to a piece of the same level says that both are in one region. Following those leads to
 // the region's leader, whose link is to a piece of the parent region, or to itself in a root.
-type Forest { links: List<u32>, levels: List<u8>, first_pieces: List<Int> }
+type Forest { links: List<u32>, levels: List<u8> }
 
 fn Forest.new(grid: Grid) -> Forest {
-  var forest = Forest { links: [], levels: [], first_pieces: [] }
+  var forest = Forest { links: [], levels: [] }
   for tile in grid.tiles {
     first = forest.links.size
-    forest.first_pieces.push(first)
-    for piece in tile.pieces {
-      forest.links.push(u32(first + piece.parent - tile.whole.count()))
-      forest.levels.push(piece.level)
+    for parent in tile.parents[tile.whole_count..] {
+      forest.links.push(u32(first + parent - tile.whole_count))
     }
+
+    forest.levels.extend(tile.levels[tile.whole_count..])
   }
 
   forest
 }
 
 // Returns the piece that owns a pixel which is beside a seam.
-fn Forest.piece_at(self, grid: Grid, x: Int, y: Int) -> u32 {
-  number = y / grid.side * grid.columns + x / grid.side
-  tile = grid.tiles[number]
-  region = tile.region_of[(y - tile.frame.top) * tile.frame.width + x - tile.frame.left]
-  u32(@first_pieces[number] + region - tile.whole.count())
+fn piece_at(grid: Grid, x: Int, y: Int) -> u32 {
+  (tile, region) = grid.find(x, y)
+  u32(grid.piece_starts[tile] + region - grid.tiles[tile].whole_count)
 }
 
 // Each seam runs right across the picture, so it covers the tiles that only meet at a corner too.
 fn Forest.join_seams(edit self, grid: Grid) {
   for x in grid.side..grid.width by grid.side {
-    left = List.filled_by(grid.height, y => @piece_at(grid, x - 1, y))
-    right = List.filled_by(grid.height, y => @piece_at(grid, x, y))
+    left = List.filled_by(grid.height, y => piece_at(grid, x - 1, y))
+    right = List.filled_by(grid.height, y => piece_at(grid, x, y))
     @join_lines(left, right)
   }
 
   for y in grid.side..grid.height by grid.side {
-    above = List.filled_by(grid.width, x => @piece_at(grid, x, y - 1))
-    below = List.filled_by(grid.width, x => @piece_at(grid, x, y))
+    above = List.filled_by(grid.width, x => piece_at(grid, x, y - 1))
+    below = List.filled_by(grid.width, x => piece_at(grid, x, y))
     @join_lines(above, below)
   }
 }
@@ -117,7 +113,7 @@ const no_piece = u32.max_value()
 
 // Visits every piece after all those that link to it. The links lead back up, so the walk needs no
 // stack, and since only one region of each level is unfinished at a time, it needs only 256 sums.
-fn Forest.measure(take self, grid: Grid) -> Stitched {
+fn Forest.measure(take self, grid: Grid, moments: [List<TileMoments>]) -> Stitched {
   var first_child = List.filled(@links.size, no_piece), next_sibling = copy first_child
   var root: u32 = 0
   for piece, link in @links {
@@ -138,7 +134,7 @@ fn Forest.measure(take self, grid: Grid) -> Stitched {
     }
 
     (level, link) = (@levels[piece], @links[piece])
-    sums[level].add(@moments_of(grid, piece))
+    sums[level].add(moments_of(grid, moments, piece))
     if @is_leader(piece) {
       finished = replace(edit sums[level], Moments())
       sums[@levels[link]].add(finished)
@@ -151,11 +147,12 @@ fn Forest.measure(take self, grid: Grid) -> Stitched {
   }
 
   for follower in 0..@links.size { region_of[follower] = region_of[@leader(u32(follower))] }
-  Stitched { regions, region_of, first_pieces: take @first_pieces }
+  for edit parent in regions.parents { parent = region_of[parent] }
+  Stitched { regions, region_of }
 }
 
-fn Forest.moments_of(self, grid: Grid, piece: u32) -> Moments {
-  number = @first_pieces.partition_point(first => first <= piece) - 1
-  tile = grid.tiles[number]
-  tile.pieces[piece - @first_pieces[number]].moments.placed(tile.frame.left, tile.frame.top)
+fn moments_of(grid: Grid, moments: [List<TileMoments>], piece: u32) -> Moments {
+  number = grid.piece_starts.partition_point(first => first <= piece) - 1
+  frame = grid.tiles[number].frame
+  moments[number][piece - grid.piece_starts[number]].placed(frame.left, frame.top)
 }

@@ -3,9 +3,13 @@
 import parallel
 import ./criteria { Criteria }
 import ./relief { TileSide, max_tile_side }
-import ./picture { Picture, Side, max_pixels }
+import ./moments { TileMoments }
+import ./nesting { Nesting }
+import ./painting
+import ./picture { Picture, Side }
 import ./regions { Regions }
 import ./seams
+import ./shapes { Shapes }
 import ./tiles { Grid }
 
 // A connected set of pixels that are all at least as bright as `level` in the inverted picture, and
@@ -17,65 +21,85 @@ pub data Region {
   parent: Int?,     // The number of the smallest region around it. The whole picture has none.
 }
 
-// Regions are numbered so that a child comes before its parent. The last is the whole picture,
-// which is stored as its own parent.
+// Regions are numbered so that a child comes before its parent. Each tile's whole regions come
+// first, and then those that are made of pieces. The last is the whole picture.
 pub type Tree {
   pub readonly width: Side,
   pub readonly height: Side,
-  region_of: List<u32>,  // For each pixel, the region whose own pixel it is.
-  regions: Regions,
-}
-  where region_of.size == width * height
-    and region_of.size <= max_pixels
-    and regions.is_tree()
-    and every number in region_of { number < regions.count() }
+  grid: Grid,
+  shapes: List<Shapes>,  // For each tile.
+  crossing: Regions,
+  crossing_of: List<u32>,  // For each piece, its place in `crossing`.
+} where width == grid.width and height == grid.height and crossing.is_tree()
 
 // Inverts a micrograph, so that its graphite is bright, and builds the tree of the bright regions.
 pub fn Tree.new(micrograph: Picture) -> Tree { build(micrograph, max_tile_side) }
 
-// The size of the tiles only changes how the regions are numbered. Each tile's whole regions come
-// first, and then those that cross seams.
+// The size of the tiles only changes how the regions are numbered.
 fn build(micrograph: Picture, tile_side: TileSide) -> Tree {
   grid = Grid(micrograph, tile_side)
-  seams.Stitched { regions: crossing, region_of: crossing_of, first_pieces } = seams.stitch(grid)
-  whole_count = grid.tiles.sum(tile => tile.whole.count())
-  piece_numbers = crossing_of.map(region => u32(whole_count + region))
-
-  // For each tile, what its regions are called in the tree.
-  var numbers = List<List<u32>>(), regions = Regions.with_room_for(whole_count + crossing.count())
-  for i, tile in grid.tiles {
-    numbers.push(
-      List.filled_by(tile.whole.count(), region => u32(regions.count() + region))
-        + piece_numbers[first_pieces[i]..][..tile.pieces.size]
-    )
-
-    regions.extend(tile.whole, numbers[i])
+  var whole = List<Shapes>(), pieces = List<List<TileMoments>>()
+  for tile in take parallel.map(grid.tiles, tile => shapes.measure(tile)) {
+    whole.push(take tile.whole)
+    pieces.push(take tile.pieces)
   }
 
-  regions.extend(crossing, piece_numbers)
-  Tree { width: grid.width, height: grid.height, regions, region_of: grid.label_pixels(numbers) }
+  seams.Stitched { regions: crossing, region_of: crossing_of } = seams.stitch(grid, pieces)
+  Tree { width: grid.width, height: grid.height, grid, shapes: whole, crossing, crossing_of }
 }
 
 // Regions are numbered from 0, with each one before its parent.
-pub fn Tree.region_count(self) -> Size { @regions.parents.size }
+pub fn Tree.region_count(self) -> Size { @grid.whole_count() + @crossing.count() }
 
 pub fn Tree.region(self, number: Int) -> Region {
   require 0 <= number < @region_count()
 
-  parent = Int(@regions.parents[number])
+  if number >= @grid.whole_count() { return @crossing_region(number - @grid.whole_count()) }
+  tile = @grid.whole_starts.partition_point(start => start <= number) - 1
+  @whole_region(tile, number - @grid.whole_starts[tile])
+}
+
+inline fn Tree.crossing_region(self, place: Int) -> Region {
+  parent = @crossing.parents[place]
   Region {
-    level: @regions.levels[number],
-    area: @regions.areas[number],
-    elongation: @regions.elongations[number],
-    parent: if parent == number { none } else { parent },
+    level: @crossing.levels[place],
+    area: @crossing.areas[place],
+    elongation: @crossing.elongations[place],
+    parent: if parent == place { none } else { @grid.whole_count() + parent },
   }
+}
+
+inline fn Tree.whole_region(self, tile: Int, region: Int) -> Region {
+  (area, elongation) = @shapes[tile].of(region)
+  parent = @number(tile, @grid.tiles[tile].parents[region])
+  Region { level: @grid.tiles[tile].levels[region], area, elongation, parent }
+}
+
+// Returns what one of a tile's regions is called in the tree.
+inline fn Tree.number(self, tile: Int, region: u16) -> Int {
+  piece = region - @grid.tiles[tile].whole_count
+  if piece < 0 { return @grid.whole_starts[tile] + region }
+  @grid.whole_count() + @crossing_of[@grid.piece_starts[tile] + piece]
+}
+
+// Returns `number` for each of a tile's regions.
+fn Tree.numbers(self, tile: Int) -> List<u32> {
+  var numbers =
+    List.filled_by(@grid.tiles[tile].whole_count, i => u32(@grid.whole_starts[tile] + i))
+  for place in @places_of_pieces(tile) { numbers.push(u32(@grid.whole_count() + place)) }
+  numbers
+}
+
+fn Tree.places_of_pieces(self, tile: Int) -> [u32] {
+  @crossing_of[@grid.piece_starts[tile]..@grid.piece_starts[tile + 1]]
 }
 
 // Returns the number of the smallest region that holds a pixel.
 pub fn Tree.region_at(self, x: Int, y: Int) -> Int {
   require 0 <= x < @width, 0 <= y < @height
 
-  @region_of[y * @width + x]
+  (tile, region) = @grid.find(x, y)
+  @number(tile, region)
 }
 
 // Returns the inverted picture, with only the regions that meet the criteria.
@@ -86,26 +110,65 @@ pub fn Tree.filter(self, criteria: Criteria) -> Picture {
 // Returns the inverted picture, with each rejected region's own pixels lowered to the level of its
 // nearest kept ancestor. The whole picture has no ancestor, so it's kept whatever `keeps` says.
 pub fn Tree.filter_by(self, keeps: pure fn(Region) -> Bool) -> Picture {
-  @paint(parallel.filled_by(@region_count(), number => keeps(@region(number))))
+  var is_kept = List.filled(@region_count(), false)
+  parallel.parts(edit is_kept, @grid.whole_starts, (tile, edit part) => {
+    (areas, elongations) = @shapes[tile].all()
+    Nesting { parents, levels, .. } = @grid.tiles[tile]
+    numbers = @numbers(tile)
+    for i, edit kept in part {
+      parent = Int(numbers[parents[i]])
+      kept = keeps(Region { level: levels[i], area: areas[i], elongation: elongations[i], parent })
+    }
+  })
+
+  is_kept[@grid.whole_count()..].parallel_chunks(1 << 14, (start, edit part) => {
+    for i, edit kept in part { kept = keeps(@crossing_region(start + i)) }
+  })
+
+  @paint(is_kept)
+}
+
+spec fn Tree.region_of(self, pixel: Int) -> Int { @region_at(pixel % @width, pixel / @width) }
+
+// The first of a region and its ancestors that's kept, or else the root.
+spec fn Tree.nearest_kept(self, is_kept: [Bool], number: Int) -> Int {
+  decreases is_kept.size - number
+
+  parent = @region(number).parent else number
+  if is_kept[number] or not number < parent < is_kept.size { return number }
+  @nearest_kept(is_kept, parent)
 }
 
 fn Tree.paint(self, is_kept: [Bool]) -> Picture {
   require is_kept.size == @region_count()
-  claim result.width == @width and result.height == @height
-  claim every pixel, number in @region_of {
-    result.pixels[pixel] == @regions.levels[@regions.nearest_kept(is_kept, number)]
+  tested claim result.width == @width and result.height == @height
+  tested claim every pixel, level in result.pixels {
+    level == @region(@nearest_kept(is_kept, @region_of(pixel))).level
   }
 
   // No pixel is brightened, and no edge appears among a region's own pixels.
-  claim every pixel, number in @region_of { result.pixels[pixel] <= @regions.levels[number] }
-  claim every a, number in @region_of {
-    every b, other in @region_of {
-      if number == other { result.pixels[a] == result.pixels[b] }
+  tested claim every pixel, level in result.pixels { level <= @region(@region_of(pixel)).level }
+  tested claim every a, level in result.pixels {
+    every b, other in result.pixels {
+      if @region_of(a) == @region_of(b) { level == other }
     }
   }
 
-  new_levels = @regions.lowered_levels(is_kept)
-  Picture.new(@width, @height, parallel.map(@region_of, number => new_levels[number])) catch _ {
-    panic("a tree has a region for each pixel")
-  }
+  crossing = @crossing.lowered_levels(is_kept[@grid.whole_count()..])
+  @grid.paint((number, edit pixels) => {
+    tile = @grid.tiles[number]
+    kept = is_kept[@grid.whole_starts[number]..][..tile.whole_count]
+    var levels = @with_pieces(number, tile.levels[..tile.whole_count], crossing)
+    painting.lower(edit levels, tile.parents[..tile.whole_count], kept)
+    painting.by_region(tile, levels, @width, edit pixels)
+  })
+}
+
+// Returns the levels of some of a tile's whole regions, followed by those of its pieces.
+fn Tree.with_pieces(self, tile: Int, whole: [u8], crossing: [u8]) -> List<u8> {
+  places = @places_of_pieces(tile)
+  var levels = List.filled(whole.size + places.size, u8(0))
+  levels[..whole.size].copy_from(whole)
+  for piece, edit level in levels[whole.size..] { level = crossing[places[piece]] }
+  levels
 }

@@ -1,3 +1,4 @@
+import ./sample
 import ./tests/pictures { Hillside, Noise, drawn, numbered, plotted }
 import ./tests/slow_method
 
@@ -91,4 +92,15 @@ test "the regions of a hillside are the slow method's" (hillside: Hillside) {
 test "a tile can have a peak in every fourth pixel" {
   micrograph = plotted(256, 256, (x, y) => if x % 2 == 0 and y % 2 == 0 { 0 } else { 255 })
   expect_slow_regions(Tree(micrograph), micrograph)
+}
+
+test "a large region isn't taken for small when its last tally has a few pixels far apart" {
+  width = each(124..132)
+  micrograph = plotted(width, 5, (x, y) => if y == 0 or x == 0 or x == width - 1 { 0 } else { 9 })
+  expect_slow_regions(Tree(micrograph), micrograph)
+}
+
+test "the regions of a specimen are the slow method's" {
+  micrograph = sample.Specimen.draw(130, 60, seed: 2).micrograph
+  expect_slow_regions(build(micrograph, 100), micrograph)
 }

@@ -1,0 +1,148 @@
+// The areas and elongations of a tile's whole regions.
+
+import arrays
+import hint
+import cpu/simd512
+import ./moments { Tally, TileMoments, tally_of_column, tally_of_row }
+import ./nesting { Nesting }
+import ./scan
+
+// A region of fewer pixels than this is small. In a grainy picture, nine in ten are.
+pub const least_large_area = 16
+
+// A small region's shape takes three bytes, and its elongation is worked out when it's asked for.
+pub type Shapes {
+  small_areas: List<u8>,  // For each whole region. A large one has 0.
+  details: List<u16>,  // A small region's spread, or a large one's place in the lists below.
+  pub readonly large: List<u16>,  // The large regions, in order.
+  pub readonly large_areas: List<u16>,
+  pub readonly large_elongations: List<F64>,
+}
+
+// A piece's moments cover its own pixels and the whole regions inside it, but no other piece.
+pub data Measured { whole: Shapes, pieces: List<TileMoments> }
+
+// Adds each pixel to its region, and then each whole region to its parent.
+pub simd fn measure(tile: Nesting) -> Measured {
+  var tallies = List.filled(tile.parents.size, Tally(0)), spills = List<Spill>()
+  for y in 0..tile.frame.height {
+    tile.prefetch_below(y)
+    tally_row(tile.region_of.chunk(y, tile.frame.width), u8(y), edit tallies, edit spills)
+  }
+
+  for child, parent in tile.parents[..tile.whole_count] {
+    add(edit tallies, edit spills, parent, tallies[child])
+  }
+
+  var small_areas = List.filled(tile.whole_count, u8(0))
+  var details = List.filled(tile.whole_count, u16(0))
+  has_spilled = around_spills(tile, spills)
+  describe_small(tallies[..tile.whole_count], has_spilled, edit small_areas, edit details)
+  large = scan.positions(small_areas, area => area == 0).map(region => u16(region))
+  for place, region in large { details[region] = u16(place) }
+  var whole = Shapes { small_areas, details, large, large_areas: [], large_elongations: [] }
+
+  // What was spilled still has to reach the regions around it.
+  var sums = List.filled(whole.large.size + tile.piece_count(), TileMoments {})
+  for spill in spills {
+    sums[whole.place_of(spill.region)].add(TileMoments(spill.tally))
+  }
+
+  for place, region in whole.large {
+    spilled = sums[place]
+    sums[whole.place_of(tile.parents[region])].add(spilled)
+    sums[place].add(TileMoments(tallies[region]))
+  }
+
+  var pieces = sums.split_off(whole.large.size)
+  for i, edit piece in pieces { piece.add(TileMoments(tallies[tile.whole_count + i])) }
+  whole.large_areas = sums.map(sum => u16(sum.area))
+  whole.large_elongations = sums.map(sum => sum.elongation())
+  Measured { whole, pieces }
+}
+
+// Some of a region's pixels, for which its tally had no room.
+data Spill { region: u16, tally: Tally }
+
+const of_columns: [Tally; 256] = arrays.filled_by(x => tally_of_column(u8(x)))
+
+fn tally_row(regions: [u16], y: u8, edit tallies: [Tally], edit spills: List<Spill>) {
+  require regions.size <= of_columns.size
+
+  hint.no_inline()
+  of_row = tally_of_row(y)
+  for x, region in regions {
+    add(edit tallies, edit spills, region, of_columns[x] + of_row)
+  }
+}
+
+inline fn add(edit tallies: [Tally], edit spills: List<Spill>, region: u16, more: Int) {
+  before = tallies[region]
+  if Tally.of(before + more) is some(sum) {
+    tallies[region] = sum
+  } else {
+    hint.cold_path()
+    tallies[region] = more
+    spills.push(Spill { region, tally: before })
+  }
+}
+
+// Says which whole regions have pixels that aren't in their tallies.
+fn around_spills(tile: Nesting, spills: [Spill]) -> List<Bool> {
+  var has_spilled = List.filled(tile.whole_count, false)
+  for spill in spills {
+    var region = spill.region
+    while region < has_spilled.size and not has_spilled[region] {
+      has_spilled[region] = true
+      region = tile.parents[region]
+    }
+  }
+
+  has_spilled
+}
+
+simd fn describe_small(
+  tallies: [Tally],
+  has_spilled: [Bool],
+  edit areas: [u8],
+  edit spreads: [u16],
+) {
+  require has_spilled.size == tallies.size, areas.size == tallies.size, spreads.size == tallies.size
+
+  simd512.enable()
+  for i, tally in tallies {
+    is_large = has_spilled[i] | (TileMoments(tally).area >= least_large_area)
+    small = TileMoments(if is_large { 0 } else { tally })
+    (areas[i], spreads[i]) = (u8(small.area), u16(small.spread()))
+  }
+}
+
+// Numbers the regions that aren't small: first the large whole ones, and then the pieces.
+pub inline fn Shapes.place_of(self, region: u16) -> Int {
+  if region < @details.size { @details[region] } else { @large.size + region - @details.size }
+}
+
+// Returns a whole region's area and elongation.
+pub inline fn Shapes.of(self, region: Int) -> (Int, F64) {
+  (area, detail) = (@small_areas[region], @details[region])
+  if area == 0 { return (@large_areas[detail], @large_elongations[detail]) }
+  (area, small_elongation(area, detail))
+}
+
+// Returns what `of` does for every whole region, much faster than asking for each.
+pub simd fn Shapes.all(self) -> (List<u16>, List<F64>) {
+  var areas = @small_areas.map(area => u16(area))
+  var elongations = List.filled(areas.size, 0.0)
+  details = @details[..areas.size]
+  for i, area in @small_areas { elongations[i] = small_elongation(area, details[i]) }
+  for place, region in @large {
+    (areas[region], elongations[region]) = (@large_areas[place], @large_elongations[place])
+  }
+
+  (areas, elongations)
+}
+
+// `TileMoments.elongation`, with numbers narrow enough for vectors to convert.
+inline fn small_elongation(area: u8, spread: u16) -> F64 {
+  F64(12 * i32(spread) + 2 * i32(area) * area) / F64(i32(area) * area * area)
+}
