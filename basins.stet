@@ -2,7 +2,7 @@
 
 import ./relief { Relief, TileSide, margin, steps }
 import ./relief { east, north, north_east, north_west, south, south_east, south_west, west }
-import ./scan
+import ./scan { highest_first }
 
 // No two peaks touch, so a tile has at most 2^14.
 pub const max_basins = 1 << 14
@@ -115,21 +115,4 @@ pub simd fn Basins.saddles(self, land: Relief) -> List<Saddle> {
   }
 
   highest_first(saddles, Saddle {}, saddle => saddle.level)
-}
-
-// A counting sort. `blank` can be any item.
-inline fn highest_first<T: Plain>(items: [T], blank: T, level_of: fn(T) -> u8) -> List<T> {
-  var places = [0; 256], total = 0
-  for item in items { places[level_of(item)] += 1 }
-  for level in reverse 0..256 { total += replace(edit places[level], total) }
-
-  var sorted = List.filled(items.size, blank)
-  for item in items {
-    level = level_of(item)
-    place = places[level]
-    places[level] = place + 1
-    sorted[place] = item
-  }
-
-  sorted
 }

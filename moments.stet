@@ -80,5 +80,10 @@ pub fn Moments.elongation(self) -> F64 {
 
   // This is the area times the inertia of the pixels' centres. Each square has another 1/6.
   spread = area * @sum_squares - i128(@sum_x) * @sum_x - i128(@sum_y) * @sum_y
-  F64(12 * spread + 2 * area * area) / F64(area * area * area)
+  to_float(12 * spread + 2 * area * area) / to_float(area * area * area)
+}
+
+// Both ways round to the nearest float, and the first is much faster.
+inline fn to_float(number: i128) -> F64 {
+  if Int.of(number) is some(narrow) { F64(narrow) } else { F64(number) }
 }

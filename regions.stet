@@ -1,23 +1,9 @@
 // The flat arrays of the regions that reach a seam between tiles. They make a tree by themselves.
 
-import ./moments { Moments }
-
 // Each list has an item for each region.
-pub data Regions {
-  parents: List<u32> = [],
-  levels: List<u8> = [],
-  areas: List<u32> = [],
-  elongations: List<F64> = [],
-}
+pub data Regions { parents: List<u32>, levels: List<u8>, areas: List<u32>, elongations: List<F64> }
 
 pub fn Regions.count(self) -> Size { @parents.size }
-
-pub fn Regions.push(edit self, parent: u32, level: u8, moments: Moments) {
-  @parents.push(parent)
-  @levels.push(level)
-  @areas.push(u32(moments.area))
-  @elongations.push(moments.elongation())
-}
 
 // Whether the last region is the root, and each other one has a later and darker parent.
 pub fn Regions.is_tree(self) -> Bool {

@@ -47,3 +47,20 @@ pub inline fn gather(items: [u32], indexes: [u32; 16]) -> [u32; 16] {
   for k in 0..16 { found[k] = items[indexes[k]] }
   found
 }
+
+// A counting sort. `blank` can be any item.
+pub inline fn highest_first<T: Plain>(items: [T], blank: T, level_of: fn(T) -> u8) -> List<T> {
+  var places = [0; 256], total = 0
+  for item in items { places[level_of(item)] += 1 }
+  for level in reverse 0..256 { total += replace(edit places[level], total) }
+
+  var sorted = List.filled(items.size, blank)
+  for item in items {
+    level = level_of(item)
+    place = places[level]
+    places[level] = place + 1
+    sorted[place] = item
+  }
+
+  sorted
+}

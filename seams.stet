@@ -3,20 +3,103 @@
 //
 // Here all the tiles' pieces are numbered together, a tile at a time.
 
+import hint
+import parallel
 import ./moments { Moments, TileMoments }
 import ./regions { Regions }
+import ./scan { highest_first }
 import ./tiles { Grid }
 
-// The regions that the pieces make up, with each one before its parent.
-pub data Stitched {
-  regions: Regions,
-  region_of: List<u32>,  // For each piece, its place in `regions`.
+// Two pieces that touch across a seam.
+pub data Contact { one: u32, other: u32 }
+
+// Returns the contacts along each seam, on all cores. A seam runs right across the picture, so it
+// covers the tiles that only meet at a corner too.
+pub fn contacts(grid: Grid) -> List<List<Contact>> {
+  upright = grid.columns - 1
+  parallel.filled_by(upright + grid.tiles.size / grid.columns - 1, seam => {
+    if seam < upright { return contacts_after_column(grid, seam) }
+    contacts_below_row(grid, seam - upright)
+  })
 }
 
-pub fn stitch(grid: Grid, moments: [List<TileMoments>]) -> Stitched {
+fn contacts_after_column(grid: Grid, column: Int) -> List<Contact> {
+  var left = Line {}, right = Line {}
+  for tile in column..grid.tiles.size by grid.columns {
+    frame = grid.tiles[tile + 1].frame
+    left.extend(grid, tile, grid.side - 1, grid.side, frame.height)
+    right.extend(grid, tile + 1, 0, frame.width, frame.height)
+  }
+
+  contacts_between(left, right, grid.side)
+}
+
+fn contacts_below_row(grid: Grid, row: Int) -> List<Contact> {
+  var above = Line {}, below = Line {}
+  for tile in row * grid.columns..(row + 1) * grid.columns {
+    frame = grid.tiles[tile].frame
+    above.extend(grid, tile, frame.area() - frame.width, 1, frame.width)
+    below.extend(grid, tile + grid.columns, 0, 1, frame.width)
+  }
+
+  contacts_between(above, below, grid.side)
+}
+
+// The pixels along one side of a seam.
+data Line { pieces: List<u32> = [], levels: List<u8> = [] }
+
+// Adds `count` of a tile's pixels, which are `step` apart.
+fn Line.extend(edit self, grid: Grid, number: Int, first: Int, step: Int, count: Int) {
+  tile = grid.tiles[number]
+  for i in 0..count { tile.region_of.prefetch(first + i * step) }
+  for i in 0..count {
+    region = tile.region_of[first + i * step]
+    @pieces.push(u32(grid.piece_starts[number] + region - tile.whole_count))
+    @levels.push(tile.levels[region])
+  }
+}
+
+// Leaves out the contacts that others imply.
+fn contacts_between(near: Line, far: Line, tile_side: Int) -> List<Contact> {
+  // Facing pixels are joined by way of the next pair along, unless they're brighter than that is.
+  // The pair has to be in the same two tiles, or crossing seams would each rely on the other.
+  shared = List.filled_by(near.levels.size, i => min(near.levels[i], far.levels[i]))
+  var found = List<Contact>()
+  for start in 0..shared.size by tile_side {
+    end = min(start + tile_side, shared.size)
+    for i in start..end {
+      if (i == start or shared[i] > shared[i - 1]) & (i + 1 == end or shared[i] >= shared[i + 1]) {
+        found.push(Contact { one: near.pieces[i], other: far.pieces[i] })
+      }
+    }
+  }
+
+  // Opposite corners of a square are joined by way of the other two, unless both are darker.
+  for i in 1..shared.size {
+    for (a, b) in [(i - 1, i), (i, i - 1)] {
+      if min(near.levels[a], far.levels[b]) > max(near.levels[b], far.levels[a]) {
+        found.push(Contact { one: near.pieces[a], other: far.pieces[b] })
+      }
+    }
+  }
+
+  found
+}
+
+// The regions that the pieces make up, from the brightest down.
+pub data Stitched {
+  parents: List<u32>,
+  levels: List<u8>,
+  region_of: List<u32>,  // For each piece.
+}
+
+pub fn stitch(grid: Grid, seams: [List<Contact>]) -> Stitched {
   var forest = Forest(grid)
-  forest.join_seams(grid)
-  forest.measure(grid, moments)
+  for seam in seams {
+    for contact in seam { forest.join(contact.one, contact.other) }
+  }
+
+  forest.finish()
 }
 
 // A link to a piece of the same level says that both are in one region. Following those leads to
@@ -35,42 +118,6 @@ fn Forest.new(grid: Grid) -> Forest {
   }
 
   forest
-}
-
-// Returns the piece that owns a pixel which is beside a seam.
-fn piece_at(grid: Grid, x: Int, y: Int) -> u32 {
-  (tile, region) = grid.find(x, y)
-  u32(grid.piece_starts[tile] + region - grid.tiles[tile].whole_count)
-}
-
-// Each seam runs right across the picture, so it covers the tiles that only meet at a corner too.
-fn Forest.join_seams(edit self, grid: Grid) {
-  for x in grid.side..grid.width by grid.side {
-    left = List.filled_by(grid.height, y => piece_at(grid, x - 1, y))
-    right = List.filled_by(grid.height, y => piece_at(grid, x, y))
-    @join_lines(left, right)
-  }
-
-  for y in grid.side..grid.height by grid.side {
-    above = List.filled_by(grid.width, x => piece_at(grid, x, y - 1))
-    below = List.filled_by(grid.width, x => piece_at(grid, x, y))
-    @join_lines(above, below)
-  }
-}
-
-// Joins the pieces of two lines of pixels that lie side by side.
-fn Forest.join_lines(edit self, near: [u32], far: [u32]) {
-  for i in 0..near.size { @join(near[i], far[i]) }
-  for i in 1..near.size {
-    @join_diagonal(near[i - 1], far[i], near[i], far[i - 1])
-    @join_diagonal(near[i], far[i - 1], near[i - 1], far[i])
-  }
-}
-
-// Joins a and b, which are opposite corners of a square of four pixels. That's seldom needed, since
-// they're connected through either of the other corners unless both of those are darker.
-fn Forest.join_diagonal(edit self, a: u32, b: u32, corner: u32, other_corner: u32) {
-  if min(@levels[a], @levels[b]) > max(@levels[corner], @levels[other_corner]) { @join(a, b) }
 }
 
 // Records that two pieces touch, by merging their chains of ancestors in order of level.
@@ -109,50 +156,46 @@ fn Forest.leader(edit self, piece: u32) -> u32 {
   at
 }
 
-const no_piece = u32.max_value()
-
-// Visits every piece after all those that link to it. The links lead back up, so the walk needs no
-// stack, and since only one region of each level is unfinished at a time, it needs only 256 sums.
-fn Forest.measure(take self, grid: Grid, moments: [List<TileMoments>]) -> Stitched {
-  var first_child = List.filled(@links.size, no_piece), next_sibling = copy first_child
-  var root: u32 = 0
-  for piece, link in @links {
-    if link == piece {
-      root = link
-    } else {
-      next_sibling[piece] = replace(edit first_child[link], u32(piece))
-    }
+fn Forest.finish(take self) -> Stitched {
+  hint.no_inline()
+  leader_of = List.filled_by(@links.size, piece => @leader(u32(piece)))
+  var leaders = List.filled(leader_of.size, u32(0)), count = 0
+  for piece, leader in leader_of {
+    leaders[count] = leader
+    count += Int(leader == piece)
   }
 
-  var regions = Regions {}, sums = [Moments(); 256], piece = root
-  var region_of = List.filled(@links.size, no_piece)
-  loop {
-    while first_child[piece] != no_piece {
-      child = first_child[piece]
-      first_child[piece] = next_sibling[child]
-      piece = child
-    }
-
-    (level, link) = (@levels[piece], @links[piece])
-    sums[level].add(moments_of(grid, moments, piece))
-    if @is_leader(piece) {
-      finished = replace(edit sums[level], Moments())
-      sums[@levels[link]].add(finished)
-      region_of[piece] = u32(regions.count())
-      regions.push(link, level, finished)
-    }
-
-    if piece == root { break }
-    piece = link
+  leaders = highest_first(leaders[..count], 0, leader => @levels[leader])
+  var region_of = List.filled(@links.size, u32(0))
+  for region, leader in leaders { region_of[leader] = u32(region) }
+  for piece, leader in leader_of { region_of[piece] = region_of[leader] }
+  Stitched {
+    parents: leaders.map(leader => region_of[@links[leader]]),
+    levels: leaders.map(leader => @levels[leader]),
+    region_of,
   }
-
-  for follower in 0..@links.size { region_of[follower] = region_of[@leader(u32(follower))] }
-  for edit parent in regions.parents { parent = region_of[parent] }
-  Stitched { regions, region_of }
 }
 
-fn moments_of(grid: Grid, moments: [List<TileMoments>], piece: u32) -> Moments {
-  number = grid.piece_starts.partition_point(first => first <= piece) - 1
-  frame = grid.tiles[number].frame
-  moments[number][piece - grid.piece_starts[number]].placed(frame.left, frame.top)
+// `pieces` has the moments of each tile's pieces.
+pub fn Stitched.measure(self, grid: Grid, pieces: [List<TileMoments>]) -> Regions {
+  hint.no_inline()
+  var sums = List.filled(@parents.size, Moments())
+  for number, tile in grid.tiles {
+    regions = @region_of[grid.piece_starts[number]..]
+    for i, piece in pieces[number] {
+      sums[regions[i]].add(piece.placed(tile.frame.left, tile.frame.top))
+    }
+  }
+
+  for child, parent in @parents[..sums.size - 1] {
+    finished = sums[child]
+    sums[parent].add(finished)
+  }
+
+  Regions {
+    parents: @parents,
+    levels: @levels,
+    areas: sums.map(sum => u32(sum.area)),
+    elongations: sums.map(sum => sum.elongation()),
+  }
 }

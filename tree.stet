@@ -38,13 +38,22 @@ pub fn Tree.new(micrograph: Picture) -> Tree { build(micrograph, max_tile_side) 
 // The size of the tiles only changes how the regions are numbered.
 fn build(micrograph: Picture, tile_side: TileSide) -> Tree {
   grid = Grid(micrograph, tile_side)
+  contacts = seams.contacts(grid)
+
+  // The work on the seams takes one core, so the others get on with the tiles meanwhile.
+  (stitched, measured) = parallel.both_complete(
+    () => seams.stitch(grid, contacts),
+    () => parallel.map(grid.tiles, tile => shapes.measure(tile)),
+  )
+
   var whole = List<Shapes>(), pieces = List<List<TileMoments>>()
-  for tile in take parallel.map(grid.tiles, tile => shapes.measure(tile)) {
+  for tile in take measured {
     whole.push(take tile.whole)
     pieces.push(take tile.pieces)
   }
 
-  seams.Stitched { regions: crossing, region_of: crossing_of } = seams.stitch(grid, pieces)
+  crossing = stitched.measure(grid, pieces)
+  crossing_of = take stitched.region_of
   Tree { width: grid.width, height: grid.height, grid, shapes: whole, crossing, crossing_of }
 }
 
