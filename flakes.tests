@@ -1,4 +1,4 @@
-import ./tests/pictures { Noise, drawn, numbered }
+import ./tests/pictures { Hillside, Noise, drawn, numbered, plotted }
 import ./tests/slow_method
 
 // The rows are the filtered picture's levels.
@@ -98,6 +98,28 @@ test "one tree matches the slow method for each of several settings" (
   tree = Tree(micrograph)
   for setting in settings {
     expect tree.filter(setting.criteria()).pixels == slow_filter(micrograph, setting.criteria())
+  }
+}
+
+// From an area of 16 up, a filter leaves out the small regions without judging them.
+type MiddlingArea = Int where 12 <= it <= 24
+
+test "a hillside matches the slow method when its small regions are rejected" (
+  hillside: Hillside,
+  min_area: MiddlingArea,
+  min_quarters: Quarters,
+) {
+  micrograph = hillside.picture()
+  limits = Criteria { min_area, min_elongation: F64(min_quarters) / 4.0 }
+  expect Tree(micrograph).filter(limits).pixels == slow_filter(micrograph, limits)
+}
+
+test "rows with hundreds of large regions match the slow method" {
+  micrograph = plotted(200, 7, (x, y) => if y % 2 == 0 { u8(x + y) } else { 255 })
+  tree = Tree(micrograph)
+  for min_area in 15..=17 {
+    limits = Criteria { min_area, max_area: 150 }
+    expect tree.filter(limits).pixels == slow_filter(micrograph, limits)
   }
 }
 

@@ -15,7 +15,7 @@ pub type Shapes {
   small_areas: List<u8>,  // For each whole region. A large one has 0.
   details: List<u16>,  // A small region's spread, or a large one's place in the lists below.
   pub readonly large: List<u16>,  // The large regions, in order.
-  pub readonly large_areas: List<u16>,
+  pub readonly large_areas: List<u32>,
   pub readonly large_elongations: List<F64>,
 }
 
@@ -56,7 +56,7 @@ pub simd fn measure(tile: Nesting) -> Measured {
 
   var pieces = sums.split_off(whole.large.size)
   for i, edit piece in pieces { piece.add(TileMoments(tallies[tile.whole_count + i])) }
-  whole.large_areas = sums.map(sum => u16(sum.area))
+  whole.large_areas = sums.map(sum => sum.area)
   whole.large_elongations = sums.map(sum => sum.elongation())
   Measured { whole, pieces }
 }
@@ -118,8 +118,22 @@ simd fn describe_small(
 }
 
 // Numbers the regions that aren't small: first the large whole ones, and then the pieces.
-pub inline fn Shapes.place_of(self, region: u16) -> Int {
+inline fn Shapes.place_of(self, region: u16) -> Int {
   if region < @details.size { @details[region] } else { @large.size + region - @details.size }
+}
+
+// Returns the place of each of a tile's regions, or for a small one, that of the nearest around it.
+pub fn Shapes.places_around(self, tile: Nesting) -> List<u16> {
+  var places = List.filled(tile.parents.size, u16.max_value())
+  for place, region in @large { places[region] = u16(place) }
+  for piece, edit place in places[tile.whole_count..] { place = u16(@large.size + piece) }
+
+  // A large region's own place is less than its parent's.
+  for region, parent in reverse tile.parents[..tile.whole_count] {
+    places[region] = min(places[region], places[parent])
+  }
+
+  places
 }
 
 // Returns a whole region's area and elongation.
@@ -130,8 +144,8 @@ pub inline fn Shapes.of(self, region: Int) -> (Int, F64) {
 }
 
 // Returns what `of` does for every whole region, much faster than asking for each.
-pub simd fn Shapes.all(self) -> (List<u16>, List<F64>) {
-  var areas = @small_areas.map(area => u16(area))
+pub simd fn Shapes.all(self) -> (List<u32>, List<F64>) {
+  var areas = @small_areas.map(area => u32(area))
   var elongations = List.filled(areas.size, 0.0)
   details = @details[..areas.size]
   for i, area in @small_areas { elongations[i] = small_elongation(area, details[i]) }

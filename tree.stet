@@ -1,7 +1,8 @@
 // The max-tree of an inverted micrograph.
 
 import parallel
-import ./criteria { Criteria }
+import ./coarse { Coarse }
+import ./criteria { Criteria, accepted }
 import ./relief { TileSide, max_tile_side }
 import ./moments { TileMoments }
 import ./nesting { Nesting }
@@ -9,7 +10,7 @@ import ./painting
 import ./picture { Picture, Side }
 import ./regions { Regions }
 import ./seams
-import ./shapes { Shapes }
+import ./shapes { Shapes, least_large_area }
 import ./tiles { Grid }
 
 // A connected set of pixels that are all at least as bright as `level` in the inverted picture, and
@@ -28,6 +29,7 @@ pub type Tree {
   pub readonly height: Side,
   grid: Grid,
   shapes: List<Shapes>,  // For each tile.
+  coarse: List<Coarse>,
   crossing: Regions,
   crossing_of: List<u32>,  // For each piece, its place in `crossing`.
 } where width == grid.width and height == grid.height and crossing.is_tree()
@@ -52,9 +54,21 @@ fn build(micrograph: Picture, tile_side: TileSide) -> Tree {
     pieces.push(take tile.pieces)
   }
 
-  crossing = stitched.measure(grid, pieces)
+  (crossing, coarse) = parallel.both_complete(
+    () => stitched.measure(grid, pieces),
+    () => parallel.filled_by(whole.size, tile => Coarse(grid.tiles[tile], whole[tile])),
+  )
+
   crossing_of = take stitched.region_of
-  Tree { width: grid.width, height: grid.height, grid, shapes: whole, crossing, crossing_of }
+  Tree {
+    width: grid.width,
+    height: grid.height,
+    grid,
+    shapes: whole,
+    coarse,
+    crossing,
+    crossing_of,
+  }
 }
 
 // Regions are numbered from 0, with each one before its parent.
@@ -113,7 +127,20 @@ pub fn Tree.region_at(self, x: Int, y: Int) -> Int {
 
 // Returns the inverted picture, with only the regions that meet the criteria.
 pub fn Tree.filter(self, criteria: Criteria) -> Picture {
-  @filter_by(region => criteria.accepts(region.area, region.elongation))
+  tested claim result == @filter_by(region => criteria.accepts(region.area, region.elongation))
+
+  if criteria.min_area < least_large_area {
+    return @filter_by(region => criteria.accepts(region.area, region.elongation))
+  }
+
+  crossing = @crossing.lowered_levels(accepted(criteria, @crossing.areas, @crossing.elongations))
+  @grid.paint((number, edit pixels) => {
+    tile = @coarse[number]
+    is_kept = accepted(criteria, @shapes[number].large_areas, @shapes[number].large_elongations)
+    var levels = @with_pieces(number, tile.levels, crossing)
+    painting.lower(edit levels, tile.parents, is_kept)
+    tile.paint(levels, @grid.tiles[number].frame.width, @width, edit pixels)
+  })
 }
 
 // Returns the inverted picture, with each rejected region's own pixels lowered to the level of its

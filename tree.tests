@@ -104,3 +104,13 @@ test "the regions of a specimen are the slow method's" {
   micrograph = sample.Specimen.draw(130, 60, seed: 2).micrograph
   expect_slow_regions(build(micrograph, 100), micrograph)
 }
+
+type Area = Int where 0 <= it <= 40
+
+test "seams change no filtered picture" (hillside: Hillside, tile_side: SmallSide, min_area: Area) {
+  micrograph = hillside.picture()
+  filtered = build(micrograph, 3 * tile_side).filter(Criteria { min_area, min_elongation: 3.0 })
+  expect filtered.pixels == slow_method.filter(micrograph.width, micrograph.pixels, shape => {
+    shape.area >= min_area and shape.elongation >= 3.0
+  })
+}
