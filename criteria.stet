@@ -21,6 +21,7 @@ pub fn Criteria.accepts(self, area: Int, elongation: F64) -> Bool {
 
 pub simd fn accepted(criteria: Criteria, areas: [u32], elongations: [F64]) -> List<Bool> {
   require areas.size == elongations.size
+  claim result.size == areas.size
 
   var is_kept = List.filled(areas.size, false)
   for i, edit kept in is_kept { kept = criteria.accepts(areas[i], elongations[i]) }

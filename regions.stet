@@ -1,7 +1,16 @@
-// The flat arrays of the regions that reach a seam between tiles. They make a tree by themselves.
+// The flat arrays of a tree: of the regions that reach a seam between tiles, or of a stripe.
 
 // Each list has an item for each region.
 pub data Regions { parents: List<u32>, levels: List<u8>, areas: List<u32>, elongations: List<F64> }
+
+pub fn Regions.with_room_for(count: Size) -> Regions {
+  var regions = Regions { parents: [], levels: [], areas: [], elongations: [] }
+  regions.parents.reserve_exact(count)
+  regions.levels.reserve_exact(count)
+  regions.areas.reserve_exact(count)
+  regions.elongations.reserve_exact(count)
+  regions
+}
 
 pub fn Regions.count(self) -> Size { @parents.size }
 
@@ -44,7 +53,9 @@ pub fn Regions.lowered_levels(self, is_kept: [Bool]) -> List<u8> {
       lowered[i] == @levels[@nearest_kept(is_kept, i)] and lowered[i] <= @levels[i]
     }
 
-    if not is_kept[number] { lowered[number] = lowered[@parents[number]] }
+    // Reading both first saves a branch that would often be mispredicted.
+    (own, around) = (lowered[number], lowered[@parents[number]])
+    lowered[number] = if is_kept[number] { own } else { around }
   }
 
   lowered

@@ -123,10 +123,10 @@ inline fn Shapes.place_of(self, region: u16) -> Int {
 }
 
 // Returns the place of each of a tile's regions, or for a small one, that of the nearest around it.
-pub fn Shapes.places_around(self, tile: Nesting) -> List<u16> {
-  var places = List.filled(tile.parents.size, u16.max_value())
-  for place, region in @large { places[region] = u16(place) }
-  for piece, edit place in places[tile.whole_count..] { place = u16(@large.size + piece) }
+pub fn Shapes.places_around(self, tile: Nesting) -> List<u32> {
+  var places = List.filled(tile.parents.size, u32.max_value())
+  for place, region in @large { places[region] = u32(place) }
+  for piece, edit place in places[tile.whole_count..] { place = u32(@large.size + piece) }
 
   // A large region's own place is less than its parent's.
   for region, parent in reverse tile.parents[..tile.whole_count] {

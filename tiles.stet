@@ -44,14 +44,28 @@ pub fn Grid.find(self, x: Int, y: Int) -> (Int, u16) {
   (number, tile.region_of[(y - tile.frame.top) * tile.frame.width + x - tile.frame.left])
 }
 
-// Makes a picture a tile at a time, on all cores. `paint_tile` is given a tile's number, and the
-// picture's pixels from that tile's corner on.
-pub inline fn Grid.paint(self, paint_tile: pure fn(Int, edit [u8])) -> Picture {
-  var pixels = List.filled(@width * @height, u8(0))
-  pixels.parallel_chunks(@side * @width, (start, edit band) => {
-    first = start / (@side * @width) * @columns
-    for column in 0..@columns { paint_tile(first + column, edit band[column * @side..]) }
-  })
+// Each stripe's tree takes a pass over all the crossing regions to make, so a tall picture gets
+// taller stripes and not more of them.
+const max_stripes = 64
 
+fn Grid.tiles_per_stripe(self) -> Size { (@tiles.size / @columns).ceil_div(max_stripes) * @columns }
+
+pub fn Grid.stripe_count(self) -> Size { @tiles.size.ceil_div(@tiles_per_stripe()) }
+
+// Returns the number of a stripe's first tile, and of the one after its last.
+pub fn Grid.tiles_of(self, stripe: Int) -> (Int, Int) {
+  (stripe * @tiles_per_stripe(), min((stripe + 1) * @tiles_per_stripe(), @tiles.size))
+}
+
+// Returns where a tile's first pixel is among those of its stripe.
+pub fn Grid.corner(self, tile: Int) -> Int {
+  (tile % @tiles_per_stripe() / @columns * @width + tile % @columns) * @side
+}
+
+// Makes a picture on all cores. `paint_stripe` is given each stripe's number and pixels.
+pub inline fn Grid.paint(self, paint_stripe: pure fn(Int, edit [u8])) -> Picture {
+  size = @tiles_per_stripe() / @columns * @side * @width
+  var pixels = List.filled(@width * @height, u8(0))
+  pixels.parallel_chunks(size, (start, edit stripe) => paint_stripe(start / size, edit stripe))
   Picture.new(@width, @height, pixels) catch _ { panic("a grid is the size of a picture") }
 }

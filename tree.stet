@@ -1,8 +1,9 @@
 // The max-tree of an inverted micrograph.
 
 import parallel
-import ./coarse { Coarse }
-import ./criteria { Criteria, accepted }
+import ./palettes { Picks }
+import ./stripes { CoarseTile, Stripe }
+import ./criteria { Criteria }
 import ./relief { TileSide, max_tile_side }
 import ./moments { TileMoments }
 import ./nesting { Nesting }
@@ -29,7 +30,8 @@ pub type Tree {
   pub readonly height: Side,
   grid: Grid,
   shapes: List<Shapes>,  // For each tile.
-  coarse: List<Coarse>,
+  picks: List<Picks>,    // For each tile.
+  stripes: List<Stripe>,
   crossing: Regions,
   crossing_of: List<u32>,  // For each piece, its place in `crossing`.
 } where width == grid.width and height == grid.height and crossing.is_tree()
@@ -56,16 +58,26 @@ fn build(micrograph: Picture, tile_side: TileSide) -> Tree {
 
   (crossing, coarse) = parallel.both_complete(
     () => stitched.measure(grid, pieces),
-    () => parallel.filled_by(whole.size, tile => Coarse(grid.tiles[tile], whole[tile])),
+    () => parallel.filled_by(whole.size, tile => CoarseTile(grid.tiles[tile], whole[tile])),
   )
 
   crossing_of = take stitched.region_of
+  stripes = parallel.filled_by(grid.stripe_count(), stripe => {
+    (first, end) = grid.tiles_of(stripe)
+    starts = grid.piece_starts[first..]
+    regions = List.filled_by(end - first, i => crossing_of[starts[i]..starts[i + 1]])
+    Stripe(coarse[first..end], whole[first..end], regions, crossing)
+  })
+
+  var picks = List<Picks>()
+  for tile in take coarse { picks.push(take tile.palettes.picks) }
   Tree {
     width: grid.width,
     height: grid.height,
     grid,
     shapes: whole,
-    coarse,
+    picks,
+    stripes,
     crossing,
     crossing_of,
   }
@@ -133,13 +145,13 @@ pub fn Tree.filter(self, criteria: Criteria) -> Picture {
     return @filter_by(region => criteria.accepts(region.area, region.elongation))
   }
 
-  crossing = @crossing.lowered_levels(accepted(criteria, @crossing.areas, @crossing.elongations))
   @grid.paint((number, edit pixels) => {
-    tile = @coarse[number]
-    is_kept = accepted(criteria, @shapes[number].large_areas, @shapes[number].large_elongations)
-    var levels = @with_pieces(number, tile.levels, crossing)
-    painting.lower(edit levels, tile.parents, is_kept)
-    tile.paint(levels, @grid.tiles[number].frame.width, @width, edit pixels)
+    stripe = @stripes[number]
+    (first, _) = @grid.tiles_of(number)
+    levels = stripe.filtered_levels(criteria)
+    for i, palettes in stripe.palettes {
+      @picks[first + i].paint(palettes, levels, @width, edit pixels[@grid.corner(first + i)..])
+    }
   })
 }
 
@@ -191,20 +203,18 @@ fn Tree.paint(self, is_kept: [Bool]) -> Picture {
   }
 
   crossing = @crossing.lowered_levels(is_kept[@grid.whole_count()..])
-  @grid.paint((number, edit pixels) => {
-    tile = @grid.tiles[number]
-    kept = is_kept[@grid.whole_starts[number]..][..tile.whole_count]
-    var levels = @with_pieces(number, tile.levels[..tile.whole_count], crossing)
-    painting.lower(edit levels, tile.parents[..tile.whole_count], kept)
-    painting.by_region(tile, levels, @width, edit pixels)
-  })
-}
+  @grid.paint((stripe, edit pixels) => {
+    (first, end) = @grid.tiles_of(stripe)
+    for number in first..end {
+      tile = @grid.tiles[number]
+      var levels = tile.levels
+      for piece, place in @places_of_pieces(number) {
+        levels[tile.whole_count + piece] = crossing[place]
+      }
 
-// Returns the levels of some of a tile's whole regions, followed by those of its pieces.
-fn Tree.with_pieces(self, tile: Int, whole: [u8], crossing: [u8]) -> List<u8> {
-  places = @places_of_pieces(tile)
-  var levels = List.filled(whole.size + places.size, u8(0))
-  levels[..whole.size].copy_from(whole)
-  for piece, edit level in levels[whole.size..] { level = crossing[places[piece]] }
-  levels
+      kept = is_kept[@grid.whole_starts[number]..][..tile.whole_count]
+      painting.lower(edit levels, tile.parents[..tile.whole_count], kept)
+      painting.by_region(tile, levels, @width, edit pixels[@grid.corner(number)..])
+    }
+  })
 }
