@@ -26,11 +26,9 @@ pub simd fn Basins.new(land: Relief) -> Basins {
   for basin, pixel in peak_pixels { basin_of[start + pixel] = u16(basin) }
 
   // Most climbs are short, so a few sweeps leave little to follow a pixel at a time.
-  for _ in 0..2 {
-    sweep(land, edit basin_of, start + (area - 1) / 32 * 32, -32)
-    sweep(land, edit basin_of, start, 32)
-  }
-
+  sweep(land, edit basin_of, start, 32)
+  sweep(land, edit basin_of, start + (area - 1) / 32 * 32, -32)
+  sweep(land, edit basin_of, start, 32)
   offsets = steps(width)
   for pixel in scan.positions(basin_of[start..start + area], basin => basin == unknown) {
     climb(land.slopes, edit basin_of, offsets, start + pixel)
@@ -79,7 +77,7 @@ inline fn follow(slopes: [u16; 32], bit: u16, basin_of: [u16], at: Size, edit ba
 }
 
 // Follows the slopes from a cell to one whose basin is known, and gives that to all on the way.
-inline fn climb(slopes: [u8], edit basin_of: [u16], offsets: [Int; 8], from: Int) {
+inline fn climb(slopes: [u8], edit basin_of: [u16], offsets: [i16; 8], from: Int) {
   var top = from
   while basin_of[top] == unknown { top += offsets[slopes[top].trailing_zeros()] }
 
@@ -100,19 +98,25 @@ pub simd fn Basins.saddles(self, land: Relief) -> List<Saddle> {
     (hills & (hills -% 1)) != 0
   })
 
-  var saddles = List<Saddle>()
-  saddles.reserve(2 * pixels.size)
+  (levels, hills_of, basin_of) = (land.levels[start..], land.hills[start..], @basin_of[..])
+  var counts = [0; 256]
+  for pixel in pixels { counts[levels[pixel]] += hills_of[pixel].count_ones() - 1 }
+
+  var saddles = List.filled(counts.sum(), Saddle {}), places = scan.starts_from_highest(counts)
   for pixel in pixels {
-    at = start + pixel
-    var hills = land.hills[at]
-    one = @basin_of[at + offsets[hills.trailing_zeros()]]
+    level = levels[pixel]
+    var hills = hills_of[pixel], place = places[level]
+    one: Basin = basin_of[start + pixel + offsets[hills.trailing_zeros()]]
     hills &= hills - 1
     while hills != 0 {
-      other = @basin_of[at + offsets[hills.trailing_zeros()]]
-      saddles.push(Saddle { one, other, level: land.levels[at] })
+      other = basin_of[start + pixel + offsets[hills.trailing_zeros()]]
+      saddles[place] = Saddle { one, other, level }
+      place += 1
       hills &= hills - 1
     }
+
+    places[level] = place
   }
 
-  highest_first(saddles, Saddle {}, saddle => saddle.level)
+  saddles
 }

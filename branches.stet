@@ -5,6 +5,7 @@
 // each branch has a rung, which is where its region will be if it has one.
 
 import hint
+import masks
 import cpu/simd
 import cpu/simd512
 import ./basins { Basin, Saddle, max_basins }
@@ -125,7 +126,12 @@ pub inline fn Branches.branch_at(self, basin: u16, level: u8) -> u32 {
   }
 }
 
-pub inline fn Branches.rung_at(self, basin: u16, level: u8) -> u32 {
+// Returns the branch that holds a chain just below its floor. That's its own, if it was cut short.
+pub inline fn Branches.below(self, chain: Chain) -> u32 {
+  @lineages[16 * Int(chain.branch) + Int(chain.floor == floor(@spans[chain.branch]))]
+}
+
+inline fn Branches.rung_at(self, basin: u16, level: u8) -> u32 {
   @rung_on(@branch_at(basin, level), level)
 }
 
@@ -139,29 +145,34 @@ pub simd fn Branches.rungs(self, basin_of: [u16], levels: [u8]) -> List<u32> {
   simd512.enable()
   hint.no_inline()
   (spans, lineages) = (@spans[..], @lineages[..])
-  var rungs = List.filled(levels.size, too_deep), at: Size = 0
+  var rungs = List<u32>(), unfinished = List.filled(levels.size / 64 + 1, u64(0)), at: Size = 0
+  rungs.reserve_exact(levels.size)
   while at + 16 <= levels.size {
-    var basin = [u32(0); 16], level = [u32(0); 16], place = [u32(0); 16]
+    var basin = [u32(0); 16], level = [u32(0); 16], place = [u32(0); 16], found = [u32(0); 16]
     for k in 0..16 { (basin[k], level[k]) = (basin_of[at + k], levels[at + k]) }
     own = gather(spans, basin)
     for k in 0..16 {
       place[k] = 16 * u32(basin_of[at + k]) + depth(own[k], level[k])
     }
 
-    span = gather(spans, gather(lineages, place))
+    branch = gather(lineages, place)
+    span = gather(spans, branch)
+
+    // A pixel that lies below the end of the lineage holds the branch there, for the loop below.
     for k in 0..16 {
-      found = rung(span[k], level[k])
-      rungs[at + k] = if level[k] < floor(span[k]) { too_deep } else { found }
+      on_branch = rung(span[k], level[k])
+      found[k] = if level[k] < floor(span[k]) { branch[k] } else { on_branch }
     }
 
+    unfinished[at / 64] |= u64(masks.bitmask_x16(k => level[k] < floor(span[k]))) << (at % 64)
+    rungs.extend(found)
     at += 16
   }
 
-  for pixel in scan.positions(rungs, rung => rung == too_deep) {
-    rungs[pixel] = @rung_at(basin_of[pixel], levels[pixel])
+  for pixel in scan.set_bits(unfinished) {
+    rungs[pixel] = @rung_at(u16(rungs[pixel]), levels[pixel])
   }
 
+  for pixel in at..levels.size { rungs.push(@rung_at(basin_of[pixel], levels[pixel])) }
   rungs
 }
-
-const too_deep = u32.max_value()

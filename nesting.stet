@@ -4,11 +4,13 @@
 // seams.stet joins into regions.
 
 import hint
+import cpu/simd
+import cpu/simd512
 import ./basins { Basins }
 import ./branches { Branches, Chain }
 import ./picture { Picture }
 import ./relief { Frame, Relief, margin }
-import ./scan
+import ./scan { gather }
 
 // The whole regions are numbered first and then the pieces, each before its parent. The last piece
 // is all of the tile, and is its own parent.
@@ -46,7 +48,7 @@ pub simd fn Nesting.new(micrograph: Picture, frame: Frame) -> Nesting {
   // For each branch, the level above its highest piece, or 0 if it has none. All of the tile always
   // counts as a piece, so that the tree's root comes from the pieces even if there's only one tile.
   var whole_from = List.filled(basins.peaks.size, u16(0))
-  whole_from[0] = on_rung.last_where(mark => mark != 0) else panic("a tile has pixels")
+  whole_from[0] = u16(on_rung.last_where(mark => mark != 0) else panic("a tile has pixels"))
   each_pixel_beside_a_seam(frame, micrograph, pixel => {
     edit lowest = whole_from[branches.branch_at(basin_of[pixel], pixels[pixel])]
     lowest = max(lowest, u16(pixels[pixel]) + 1)
@@ -93,7 +95,7 @@ fn split_chains(branches: Branches, edit whole_from: [u16]) -> (List<Chain>, Lis
     if cut <= chain.top { whole.push(Chain { ..chain, floor: u8(cut) }) }
     pieces.push(Chain { ..chain, top: u8(cut - 1) })
     if chain.floor > 0 {
-      edit lowest = whole_from[branches.branch_at(chain.branch, chain.floor - 1)]
+      edit lowest = whole_from[branches.below(chain)]
       lowest = max(lowest, chain.floor)
     }
   }
@@ -102,9 +104,9 @@ fn split_chains(branches: Branches, edit whole_from: [u16]) -> (List<Chain>, Lis
 }
 
 // Returns the marked rungs with the pieces' last, and how many come before those.
-simd fn used_rungs(branches: Branches, pieces: [Chain], edit marks: [u16]) -> (List<u32>, Size) {
+simd fn used_rungs(branches: Branches, pieces: [Chain], edit marks: [u32]) -> (List<u32>, Size) {
   // The pieces' marks are lifted while the others are found.
-  var lifted = List<(u32, u16)>()
+  var lifted = List<(u32, u32)>()
   for chain in pieces {
     first = branches.rung_on(chain.branch, chain.top)
     for rung in first..=first + (chain.top - chain.floor) {
@@ -123,11 +125,11 @@ simd fn used_rungs(branches: Branches, pieces: [Chain], edit marks: [u16]) -> (L
 }
 
 // Sets the parent of each chain's last region. The last chain's is the last of `parents`.
-fn link_chains(branches: Branches, chains: [Chain], on_rung: [u16], edit parents: [u16]) {
+fn link_chains(branches: Branches, chains: [Chain], on_rung: [u32], edit parents: [u16]) {
   var end = parents.size
   for chain in reverse chains {
     if chain.floor > 0 {
-      parents[end - 1] = on_rung[branches.rung_at(chain.branch, chain.floor - 1)]
+      parents[end - 1] = u16(on_rung[branches.rung_on(branches.below(chain), chain.floor - 1)])
     }
 
     end = on_rung[branches.rung_on(chain.branch, chain.top)]
@@ -135,16 +137,31 @@ fn link_chains(branches: Branches, chains: [Chain], on_rung: [u16], edit parents
 }
 
 // Returns one more than the level of each rung that has a pixel on it, and 0 for the others.
-fn mark(rungs: [u32], levels: [u8], rung_count: Size) -> List<u16> {
+fn mark(rungs: [u32], levels: [u8], rung_count: Size) -> List<u32> {
   require rungs.size == levels.size
 
   hint.no_inline()
-  var marks = List.filled(rung_count, u16(0))
+  var marks = List.filled(rung_count, u32(0))
   for pixel, rung in rungs { marks[rung] = u16(levels[pixel]) + 1 }
   marks
 }
 
-simd fn look_up(items: [u16], indexes: [u32]) -> List<u16> {
+simd fn look_up(on_rung: [u32], rungs: [u32]) -> List<u16> {
+  simd.enable_gathers()
+  simd512.enable()
   hint.no_inline()
-  indexes.map(index => items[index])
+  var regions = List<u16>(), at: Size = 0
+  regions.reserve_exact(rungs.size)
+  while at + 16 <= rungs.size {
+    var some_rungs = [u32(0); 16], narrow = [u16(0); 16]
+    for k in 0..16 { some_rungs[k] = rungs[at + k] }
+    found = gather(on_rung, some_rungs)
+    for k in 0..16 { narrow[k] = u16(found[k]) }
+    regions.prefetch(at + 512)
+    regions.extend(narrow)
+    at += 16
+  }
+
+  for rung in rungs[at..] { regions.push(u16(on_rung[rung])) }
+  regions
 }

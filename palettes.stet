@@ -96,24 +96,37 @@ simd fn Palette.pick(edit self, regions: [u16], place_of: [u32], edit picks: [u8
   size <= 256
 }
 
-// Gives each pixel the level of its region in `palettes`. The tile's rows are `stride` apart in
-// `pixels`.
-pub simd fn Picks.paint(self, palettes: [u32], levels: [u8], stride: Size, edit pixels: [u8]) {
+// Paints a row of tiles, by giving each pixel the level of its region in its tile's `palettes`.
+pub simd fn paint(tiles: [Picks], palettes: [List<u32>], levels: [u8], edit pixels: [u8]) {
   simd512.enable()
-  var greys = List.filled(palettes.size.round_up(256), u8(0))
-  for i, edit grey in greys[..palettes.size] { grey = levels[palettes[i]] }
-  for y, palette in @palette_of {
-    for line in 0..5 {
-      @picks.prefetch((y + 8) * @width + 64 * line)
-      pixels.prefetch((y + 4) * stride + 64 * line)
-    }
+  greys = palettes.map(regions => greys_of(regions, levels))
+  var at = 0
+  for y in 0..tiles[0].palette_of.size {
+    for i, tile in tiles {
+      for line in 0..4 {
+        tile.picks.prefetch((y + 1) * tile.width + 64 * line + 63)
+        pixels.prefetch(at + 1024 + 64 * line)
+      }
 
-    translate(
-      @picks.chunk(y, @width),
-      greys.chunk(palette, 256),
-      edit pixels[y * stride..][..@width],
-    )
+      palette = greys[i].chunk(tile.palette_of[y], 256)
+      translate(tile.picks.chunk(y, tile.width), palette, edit pixels[at..at + tile.width])
+      at += tile.width
+    }
   }
+}
+
+fn greys_of(regions: [u32], levels: [u8]) -> List<u8> {
+  hint.no_inline()
+  var greys = List.filled(regions.size.round_up(256), u8(0))
+  var at: Size = 0
+  while at + 16 <= regions.size {
+    regions.prefetch(at + 256)
+    for k in 0..16 { greys[at + k] = levels[regions[at + k]] }
+    at += 16
+  }
+
+  for i in at..regions.size { greys[i] = levels[regions[i]] }
+  greys
 }
 
 inline fn translate(picks: [u8], greys: [u8], edit row: [u8]) {

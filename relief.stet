@@ -27,8 +27,9 @@ pub const south: u8 = 64
 pub const south_east: u8 = 128
 
 // How far each neighbour is from its pixel, in the order of a ring's bits.
-pub fn steps(width: TileSide) -> [Int; 8] {
-  [1, 1 - width, -width, -1 - width, -1, width - 1, width, width + 1]
+pub fn steps(width: TileSide) -> [i16; 8] {
+  down = i16(width)
+  [1, 1 - down, -down, -1 - down, -1, down - 1, down, down + 1]
 }
 
 // The lists below have this many spare cells before and after the pixels, so that a vector can be
@@ -46,6 +47,10 @@ pub simd fn Relief.new(micrograph: Picture, frame: Frame) -> Relief {
   start = margin(frame.width)
   var levels = List.filled(frame.area() + 2 * start, u8(0))
   for y in 0..frame.height {
+    for x in 0..=frame.width by 64 {
+      micrograph.pixels.prefetch((frame.top + y + 6) * micrograph.width + frame.left + x)
+    }
+
     row = micrograph.pixels.chunk(frame.top + y, micrograph.width)[frame.left..][..frame.width]
     for x, edit level in levels[start + y * frame.width..][..row.size] { level = 255 - row[x] }
   }

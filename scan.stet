@@ -5,20 +5,24 @@ import masks
 // Returns the positions of the items that pass a test, in order.
 pub inline fn positions<T: Plain>(items: [T], passes: fn(T) -> Bool) -> List<u32> {
   whole = items.size / 64
-  var found = List.filled(whole + 1, u64(0)), total = 0
+  var found = List.filled(whole + 1, u64(0))
   for i in 0..whole {
     block = items[64 * i..64 * i + 64]
     found[i] = masks.bitmask_x64(k => passes(block[k]))
   }
 
   for k, item in items[64 * whole..] { found[whole] |= u64(Int(passes(item))) << k }
-  for mask in found { total += mask.count_ones() }
-  set_bits(found, total)
+  set_bits(found)
 }
 
+// Returns the positions of the bits that are set, counting 64 for each mask.
+//
 // A loop that stopped at each mask's last bit would be mispredicted every time. So this writes a
 // batch of positions whether or not there are so many, and the next mask's overwrite the extra.
-simd fn set_bits(found: [u64], total: Size) -> List<u32> {
+pub simd fn set_bits(found: [u64]) -> List<u32> {
+  require found.size < 1 << 26
+
+  total = found.sum(mask => mask.count_ones())
   var places = List.filled(total + batch, u32(0)), count = 0
   for i, all in found {
     var mask = all, at = count
@@ -27,7 +31,7 @@ simd fn set_bits(found: [u64], total: Size) -> List<u32> {
     while at < count {
       edit room = places[at..at + batch]
       for k in 0..batch {
-        room[k] = first +% u32(mask.trailing_zeros())
+        room[k] = first + u32(mask.trailing_zeros())
         mask = masks.clear_first_set_bit(mask)
       }
 
@@ -50,11 +54,10 @@ pub inline fn gather(items: [u32], indexes: [u32; 16]) -> [u32; 16] {
 
 // A counting sort. `blank` can be any item.
 pub inline fn highest_first<T: Plain>(items: [T], blank: T, level_of: fn(T) -> u8) -> List<T> {
-  var places = [0; 256], total = 0
-  for item in items { places[level_of(item)] += 1 }
-  for level in reverse 0..256 { total += replace(edit places[level], total) }
+  var counts = [0; 256]
+  for item in items { counts[level_of(item)] += 1 }
 
-  var sorted = List.filled(items.size, blank)
+  var sorted = List.filled(items.size, blank), places = starts_from_highest(counts)
   for item in items {
     level = level_of(item)
     place = places[level]
@@ -63,4 +66,15 @@ pub inline fn highest_first<T: Plain>(items: [T], blank: T, level_of: fn(T) -> u
   }
 
   sorted
+}
+
+// Returns where each level's items start in such a sort, given how many it has.
+pub fn starts_from_highest(counts: [Int; 256]) -> [Int; 256] {
+  var starts = [0; 256], total = 0
+  for level in reverse 0..256 {
+    starts[level] = total
+    total += counts[level]
+  }
+
+  starts
 }

@@ -147,10 +147,16 @@ pub fn Tree.filter(self, criteria: Criteria) -> Picture {
 
   @grid.paint((number, edit pixels) => {
     stripe = @stripes[number]
-    (first, _) = @grid.tiles_of(number)
+    (first, end) = @grid.tiles_of(number)
     levels = stripe.filtered_levels(criteria)
-    for i, palettes in stripe.palettes {
-      @picks[first + i].paint(palettes, levels, @width, edit pixels[@grid.corner(first + i)..])
+    for tile in first..end by @grid.columns {
+      regions = stripe.palettes[tile - first..][..@grid.columns]
+      palettes.paint(
+        @picks[tile..][..@grid.columns],
+        regions,
+        levels,
+        edit pixels[@grid.corner(tile)..],
+      )
     }
   })
 }
