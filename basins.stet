@@ -2,7 +2,7 @@
 
 import ./relief { Relief, TileSide, margin, steps }
 import ./relief { east, north, north_east, north_west, south, south_east, south_west, west }
-import ./scan { highest_first }
+import ./scan
 
 // No two peaks touch, so a tile has at most 2^14.
 pub const max_basins = 1 << 14
@@ -102,7 +102,7 @@ pub simd fn Basins.saddles(self, land: Relief) -> List<Saddle> {
   var counts = [0; 256]
   for pixel in pixels { counts[levels[pixel]] += hills_of[pixel].count_ones() - 1 }
 
-  var saddles = List.filled(counts.sum(), Saddle {}), places = scan.starts_from_highest(counts)
+  var saddles = List.filled(counts.sum(), Saddle {}), places = starts_from_highest(counts)
   for pixel in pixels {
     level = levels[pixel]
     var hills = hills_of[pixel], place = places[level]
@@ -119,4 +119,31 @@ pub simd fn Basins.saddles(self, land: Relief) -> List<Saddle> {
   }
 
   saddles
+}
+
+// A counting sort. `blank` can be any item.
+inline fn highest_first<T: Plain>(items: [T], blank: T, level_of: fn(T) -> u8) -> List<T> {
+  var counts = [0; 256]
+  for item in items { counts[level_of(item)] += 1 }
+
+  var sorted = List.filled(items.size, blank), places = starts_from_highest(counts)
+  for item in items {
+    level = level_of(item)
+    place = places[level]
+    places[level] = place + 1
+    sorted[place] = item
+  }
+
+  sorted
+}
+
+// Returns where each level's items start in such a sort, given how many it has.
+fn starts_from_highest(counts: [Int; 256]) -> [Int; 256] {
+  var starts = [0; 256], total = 0
+  for level in reverse 0..256 {
+    starts[level] = total
+    total += counts[level]
+  }
+
+  starts
 }

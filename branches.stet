@@ -147,11 +147,11 @@ pub simd fn Branches.rungs(self, basin_of: [u16], levels: [u8]) -> List<u32> {
   (spans, lineages) = (@spans[..], @lineages[..])
   var rungs = List<u32>(), unfinished = List.filled(levels.size / 64 + 1, u64(0)), at: Size = 0
   rungs.reserve_exact(levels.size)
-  while at + 16 <= levels.size {
-    var basin = [u32(0); 16], level = [u32(0); 16], place = [u32(0); 16], found = [u32(0); 16]
-    for k in 0..16 { (basin[k], level[k]) = (basin_of[at + k], levels[at + k]) }
+  while at + 64 <= levels.size {
+    var basin = [u32(0); 64], level = [u32(0); 64], place = [u32(0); 64], found = [u32(0); 64]
+    for k in 0..64 { (basin[k], level[k]) = (basin_of[at + k], levels[at + k]) }
     own = gather(spans, basin)
-    for k in 0..16 {
+    for k in 0..64 {
       place[k] = 16 * u32(basin_of[at + k]) + depth(own[k], level[k])
     }
 
@@ -159,14 +159,14 @@ pub simd fn Branches.rungs(self, basin_of: [u16], levels: [u8]) -> List<u32> {
     span = gather(spans, branch)
 
     // A pixel that lies below the end of the lineage holds the branch there, for the loop below.
-    for k in 0..16 {
+    for k in 0..64 {
       on_branch = rung(span[k], level[k])
       found[k] = if level[k] < floor(span[k]) { branch[k] } else { on_branch }
     }
 
-    unfinished[at / 64] |= u64(masks.bitmask_x16(k => level[k] < floor(span[k]))) << (at % 64)
+    unfinished[at / 64] = masks.bitmask_x64(k => level[k] < floor(span[k]))
     rungs.extend(found)
-    at += 16
+    at += 64
   }
 
   for pixel in scan.set_bits(unfinished) {

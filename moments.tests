@@ -2,6 +2,17 @@ fn TileMoments.add_pixel(edit self, x: u8, y: u8) {
   @add(TileMoments(tally_of_column(x) + tally_of_row(y)))
 }
 
+// Measures a tree of one region.
+fn shape_of(parts: [Moments]) -> (Int, F64) {
+  (areas, elongations) = measure_tree([0], visit => {
+    for part in parts { visit(0, part) }
+  })
+
+  (areas[0], elongations[0])
+}
+
+fn Moments.elongation(self) -> F64 { shape_of([self]).1 }
+
 fn rectangle(left: Int, top: Int, width: Int, height: Int) -> Moments {
   var moments = TileMoments {}
   for y in 0..height {
@@ -33,10 +44,9 @@ test "a disc is a little less elongated than a square" {
 }
 
 test "a cross of two flakes is elongated, though it has no long axis" {
-  var cross = rectangle(0, 20, 41, 1)
-  cross.add(rectangle(20, 0, 1, 20))
-  cross.add(rectangle(20, 21, 1, 20))
-  expect cross.area == 81 and cross.elongation() > 20.0
+  cross = [rectangle(0, 20, 41, 1), rectangle(20, 0, 1, 20), rectangle(20, 21, 1, 20)]
+  (area, elongation) = shape_of(cross)
+  expect area == 81 and elongation > 20.0
 }
 
 test "no precision is lost at the far end of the longest row" {

@@ -62,16 +62,16 @@ simd fn Palette.pick(edit self, regions: [u16], place_of: [u32], edit picks: [u8
   simd512.enable()
   hint.no_inline()
   var at: Size = 0, missing = [u64(0); 4]
-  while at + 16 <= regions.size {
-    var wide = [u32(0); 16]
-    for k in 0..16 { wide[k] = regions[at + k] }
+  while at + 64 <= regions.size {
+    var wide = [u32(0); 64]
+    for k in 0..64 { wide[k] = regions[at + k] }
     found = gather(@pick_of, gather(place_of, wide))
-    for k in 0..16 {
+    for k in 0..64 {
       picks[at + k] = if found[k] < 256 { u8(found[k]) } else { 0 }
     }
 
-    missing[at / 64] |= u64(masks.bitmask_x16(k => found[k] == absent)) << (at % 64)
-    at += 16
+    missing[at / 64] = masks.bitmask_x64(k => found[k] == absent)
+    at += 64
   }
 
   for x in at..regions.size { missing[x / 64] |= u64(1) << (x % 64) }

@@ -5,6 +5,9 @@ pub const max_pixels = 1 << 31
 
 pub type Side = Int where 1 <= it <= max_pixels
 
+// How far a pixel is from the left or the top.
+pub type Offset = Int where 0 <= it < max_pixels
+
 // The pixels go row by row from the top left. 0 is black and 255 is white.
 pub type Picture {
   pub readonly width: Side,

@@ -4,7 +4,7 @@
 // Regions begin at peaks and meet at saddles, and a pixel's neighbours are enough to tell those
 // from the slopes between them. So all of this runs on vectors.
 
-import ./picture { Picture }
+import ./picture { Offset, Picture }
 
 // A tile's pixels can be numbered in 16 bits, and its work stays in the cache.
 pub const max_tile_side = 256
@@ -12,7 +12,7 @@ pub const max_tile_side = 256
 pub type TileSide = Int where 1 <= it <= max_tile_side
 
 // Where a tile is in its picture.
-pub data Frame { left: Size, top: Size, width: TileSide, height: TileSide }
+pub data Frame { left: Offset, top: Offset, width: TileSide, height: TileSide }
 
 pub fn Frame.area(self) -> Size { @width * @height }
 

@@ -46,35 +46,8 @@ pub simd fn set_bits(found: [u64]) -> List<u32> {
 const batch = 8
 
 // This is one instruction, in a function that calls `simd.enable_gathers`.
-pub inline fn gather(items: [u32], indexes: [u32; 16]) -> [u32; 16] {
-  var found = [u32(0); 16]
-  for k in 0..16 { found[k] = items[indexes[k]] }
+pub inline fn gather<n>(items: [u32], indexes: [u32; n]) -> [u32; n] {
+  var found = [u32(0); n]
+  for k in 0..n { found[k] = items[indexes[k]] }
   found
-}
-
-// A counting sort. `blank` can be any item.
-pub inline fn highest_first<T: Plain>(items: [T], blank: T, level_of: fn(T) -> u8) -> List<T> {
-  var counts = [0; 256]
-  for item in items { counts[level_of(item)] += 1 }
-
-  var sorted = List.filled(items.size, blank), places = starts_from_highest(counts)
-  for item in items {
-    level = level_of(item)
-    place = places[level]
-    places[level] = place + 1
-    sorted[place] = item
-  }
-
-  sorted
-}
-
-// Returns where each level's items start in such a sort, given how many it has.
-pub fn starts_from_highest(counts: [Int; 256]) -> [Int; 256] {
-  var starts = [0; 256], total = 0
-  for level in reverse 0..256 {
-    starts[level] = total
-    total += counts[level]
-  }
-
-  starts
 }

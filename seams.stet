@@ -3,11 +3,9 @@
 //
 // Here all the tiles' pieces are numbered together, a tile at a time.
 
-import hint
 import parallel
 import ./moments { Moments, TileMoments }
-import ./regions { Regions }
-import ./scan { highest_first }
+import ./scan
 import ./tiles { Grid }
 
 // Two pieces that touch across a seam.
@@ -86,7 +84,7 @@ fn contacts_between(near: Line, far: Line, tile_side: Int) -> List<Contact> {
   found
 }
 
-// The regions that the pieces make up, from the brightest down.
+// The regions that the pieces make up, with each one before its parent.
 pub data Stitched {
   parents: List<u32>,
   levels: List<u8>,
@@ -102,8 +100,9 @@ pub fn stitch(grid: Grid, seams: [List<Contact>]) -> Stitched {
   forest.finish()
 }
 
-// A link to a piece of the same level says that both are in one region. Following those leads to
-// the region's leader, whose link is to a piece of the parent region, or to itself in a root.
+// A link to a piece of the same level says that both are in one region, and goes to the earlier.
+// Following those leads to the region's leader, whose link is to a piece of the parent region, or
+// to itself in a root.
 type Forest { links: List<u32>, levels: List<u8> }
 
 fn Forest.new(grid: Grid) -> Forest {
@@ -125,6 +124,7 @@ fn Forest.join(edit self, a: u32, b: u32) {
   var inner = @leader(a), outer = @leader(b)
   if @levels[inner] < @levels[outer] { swap(edit inner, edit outer) }
   while inner != outer {
+    if @levels[inner] == @levels[outer] { (inner, outer) = (max(inner, outer), min(inner, outer)) }
     parent = @leader(@links[inner])
     if parent == inner {
       @links[inner] = outer
@@ -156,18 +156,38 @@ fn Forest.leader(edit self, piece: u32) -> u32 {
   at
 }
 
+// Numbers each region as soon as all its children have numbers, so that relatives stay close in
+// memory.
 fn Forest.finish(take self) -> Stitched {
-  hint.no_inline()
-  leader_of = List.filled_by(@links.size, piece => @leader(u32(piece)))
-  var leaders = List.filled(leader_of.size, u32(0)), count = 0
-  for piece, leader in leader_of {
-    leaders[count] = leader
-    count += Int(leader == piece)
+  var leader_of = List.filled(@links.size, u32(0)), count = 0
+  for piece, link in @links {
+    (is_follower, earlier) = (@levels[link] == @levels[piece], leader_of[link])
+    leader_of[piece] = if is_follower & (link != piece) { earlier } else { u32(piece) }
+    count += Int(leader_of[piece] == piece)
   }
 
-  leaders = highest_first(leaders[..count], 0, leader => @levels[leader])
-  var region_of = List.filled(@links.size, u32(0))
-  for region, leader in leaders { region_of[leader] = u32(region) }
+  // How many things each leader is waiting for: its children, and its own turn in the loop below.
+  var waits = List.filled(@links.size, u32(0))
+  for piece, link in @links {
+    is_leader = leader_of[piece] == piece
+    waits[piece] += u32(Int(is_leader))
+    waits[leader_of[link]] += u32(Int(is_leader & (link != piece)))
+  }
+
+  var leaders = List<u32>(), region_of = List.filled(@links.size, u32(0))
+  leaders.reserve_exact(count)
+  for leader in scan.positions(waits, waiting => waiting > 0) {
+    var at = leader
+    while waits[at] == 1 {
+      region_of[at] = u32(leaders.size)
+      leaders.push(at)
+      if @links[at] == at { break }
+      at = leader_of[@links[at]]
+    }
+
+    waits[at] -= 1
+  }
+
   for piece, leader in leader_of { region_of[piece] = region_of[leader] }
   Stitched {
     parents: leaders.map(leader => region_of[@links[leader]]),
@@ -176,26 +196,14 @@ fn Forest.finish(take self) -> Stitched {
   }
 }
 
-// `pieces` has the moments of each tile's pieces.
-pub fn Stitched.measure(self, grid: Grid, pieces: [List<TileMoments>]) -> Regions {
-  hint.no_inline()
-  var sums = List.filled(@parents.size, Moments())
-  for number, tile in grid.tiles {
-    regions = @region_of[grid.piece_starts[number]..]
-    for i, piece in pieces[number] {
-      sums[regions[i]].add(piece.placed(tile.frame.left, tile.frame.top))
+// Returns each region's area and elongation. `pieces` has the moments of each tile's pieces.
+pub fn Stitched.measure(self, grid: Grid, pieces: [List<TileMoments>]) -> (List<u32>, List<F64>) {
+  moments.measure_tree(@parents, visit => {
+    for number, tile in grid.tiles {
+      regions = @region_of[grid.piece_starts[number]..]
+      for i, piece in pieces[number] {
+        visit(regions[i], piece.placed(tile.frame.left, tile.frame.top))
+      }
     }
-  }
-
-  for child, parent in @parents[..sums.size - 1] {
-    finished = sums[child]
-    sums[parent].add(finished)
-  }
-
-  Regions {
-    parents: @parents,
-    levels: @levels,
-    areas: sums.map(sum => u32(sum.area)),
-    elongations: sums.map(sum => sum.elongation()),
-  }
+  })
 }

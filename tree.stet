@@ -56,12 +56,14 @@ fn build(micrograph: Picture, tile_side: TileSide) -> Tree {
     pieces.push(take tile.pieces)
   }
 
-  (crossing, coarse) = parallel.both_complete(
+  ((areas, elongations), coarse) = parallel.both_complete(
     () => stitched.measure(grid, pieces),
     () => parallel.filled_by(whole.size, tile => CoarseTile(grid.tiles[tile], whole[tile])),
   )
 
-  crossing_of = take stitched.region_of
+  pieces.clear()  // To make room for the stripes.
+  seams.Stitched { parents, levels, region_of: crossing_of } = take stitched
+  crossing = Regions { parents, levels, areas, elongations }
   stripes = parallel.filled_by(grid.stripe_count(), stripe => {
     (first, end) = grid.tiles_of(stripe)
     starts = grid.piece_starts[first..]

@@ -114,3 +114,9 @@ test "seams change no filtered picture" (hillside: Hillside, tile_side: SmallSid
     shape.area >= min_area and shape.elongation >= 3.0
   })
 }
+
+test "stripes of several rows of tiles match the slow method" {
+  (micrograph, min_area) = (pictures.noise(5, 271, 3, 1), each(3, 16))
+  expect build(micrograph, 2).filter(Criteria { min_area }).pixels
+    == slow_method.filter(5, micrograph.pixels, shape => shape.area >= min_area)
+}
