@@ -15,6 +15,9 @@ pub data Grid {
   // How many whole regions and how many pieces come before each tile, and then how many in all.
   whole_starts: List<Int>,
   piece_starts: List<Int>,
+
+  // The tile of every 256th whole region, and then the last tile.
+  landmarks: List<u32>,
 }
 
 pub fn Grid.new(micrograph: Picture, side: TileSide) -> Grid {
@@ -25,14 +28,16 @@ pub fn Grid.new(micrograph: Picture, side: TileSide) -> Grid {
     Nesting(micrograph, Frame { left, top, width, height })
   })
 
-  var whole_starts: List<Int> = [0], piece_starts: List<Int> = [0]
+  var whole_starts: List<Int> = [0], piece_starts: List<Int> = [0], landmarks = List<u32>()
   for i, tile in tiles {
     whole_starts.push(whole_starts[i] + tile.whole_count)
     piece_starts.push(piece_starts[i] + tile.piece_count())
+    landmarks.grow_to(whole_starts[i + 1].ceil_div(256), u32(i))
   }
 
+  landmarks.push(u32(tiles.size - 1))
   (width, height) = (micrograph.width, micrograph.height)
-  Grid { width, height, side, columns, tiles, whole_starts, piece_starts }
+  Grid { width, height, side, columns, tiles, whole_starts, piece_starts, landmarks }
 }
 
 pub fn Grid.whole_count(self) -> Size { @whole_starts[@tiles.size] }
@@ -42,6 +47,12 @@ pub fn Grid.find(self, x: Int, y: Int) -> (Int, u16) {
   number = y / @side * @columns + x / @side
   tile = @tiles[number]
   (number, tile.region_of[(y - tile.frame.top) * tile.frame.width + x - tile.frame.left])
+}
+
+// Returns the tile of a whole region, when all the tiles' are numbered together.
+pub inline fn Grid.tile_of(self, number: Size) -> Int {
+  (first, last) = (Int(@landmarks[number / 256]), Int(@landmarks[number / 256 + 1]))
+  first + @whole_starts[first + 1..last + 1].partition_point(start => start <= number)
 }
 
 // Each stripe's tree takes a pass over all the crossing regions to make, so a tall picture gets

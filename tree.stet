@@ -92,7 +92,7 @@ pub fn Tree.region(self, number: Int) -> Region {
   require 0 <= number < @region_count()
 
   if number >= @grid.whole_count() { return @crossing_region(number - @grid.whole_count()) }
-  tile = @grid.whole_starts.partition_point(start => start <= number) - 1
+  tile = @grid.tile_of(number)
   @whole_region(tile, number - @grid.whole_starts[tile])
 }
 
