@@ -50,6 +50,7 @@ simd fn sweep(land: Relief, edit basin_of: [u16], from: Size, step: Int) {
   }
 }
 
+// Returns the basins that the 32 cells from `at` slope up to.
 inline fn basins_uphill(slopes: [u8], basin_of: [u16], width: TileSide, at: Size) -> [u16; 32] {
   require width < at, at + width + 33 <= slopes.size, basin_of.size == slopes.size
 

@@ -19,6 +19,7 @@ pub fn Criteria.accepts(self, area: Int, elongation: F64) -> Bool {
     & (elongation <= @max_elongation)
 }
 
+// Says which of many regions the criteria accept.
 pub simd fn accepted(criteria: Criteria, areas: [u32], elongations: [F64]) -> List<Bool> {
   require areas.size == elongations.size
   claim result.size == areas.size

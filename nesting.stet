@@ -146,6 +146,7 @@ fn mark(rungs: [u32], levels: [u8], rung_count: Size) -> List<u32> {
   marks
 }
 
+// Returns the region on each pixel's rung.
 simd fn look_up(on_rung: [u32], rungs: [u32]) -> List<u16> {
   simd.enable_gathers()
   simd512.enable()

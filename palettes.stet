@@ -115,6 +115,7 @@ pub simd fn paint(tiles: [Picks], palettes: [List<u32>], levels: [u8], edit pixe
   }
 }
 
+// Returns each region's level, and pads the last palette to its full size.
 fn greys_of(regions: [u32], levels: [u8]) -> List<u8> {
   hint.no_inline()
   var greys = List.filled(regions.size.round_up(256), u8(0))

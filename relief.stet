@@ -120,6 +120,8 @@ inline fn survey(
   for k in 0..64 { hills[k] = rings[k] }
 }
 
+// Compares 64 cells with their neighbours in one direction. Among equally high neighbours the last
+// one looked at wins, so a plateau slopes north, and one sweep carries its basin all the way down.
 inline fn look(
   levels: [u8],
   inside: [u8],

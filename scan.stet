@@ -45,7 +45,7 @@ pub simd fn set_bits(found: [u64]) -> List<u32> {
 
 const batch = 8
 
-// This is one instruction, in a function that calls `simd.enable_gathers`.
+// This is one instruction for each vector, in a function that calls `simd.enable_gathers`.
 pub inline fn gather<n>(items: [u32], indexes: [u32; n]) -> [u32; n] {
   var found = [u32(0); n]
   for k in 0..n { found[k] = items[indexes[k]] }

@@ -75,6 +75,8 @@ pub fn Grid.corner(self, tile: Int) -> Int {
 
 // Makes a picture on all cores. `paint_stripe` is given each stripe's number and pixels.
 pub inline fn Grid.paint(self, paint_stripe: pure fn(Int, edit [u8])) -> Picture {
+  claim result.width == @width and result.height == @height
+
   size = @tiles_per_stripe() / @columns * @side * @width
   var pixels = List.filled(@width * @height, u8(0))
   pixels.parallel_chunks(size, (start, edit stripe) => paint_stripe(start / size, edit stripe))

@@ -1,17 +1,17 @@
 // The max-tree of an inverted micrograph.
 
 import parallel
-import ./palettes { Picks }
-import ./stripes { CoarseTile, Stripe }
 import ./criteria { Criteria }
-import ./relief { TileSide, max_tile_side }
 import ./moments { TileMoments }
 import ./nesting { Nesting }
 import ./painting
+import ./palettes { Picks }
 import ./picture { Picture, Side }
 import ./regions { Regions }
+import ./relief { TileSide, max_tile_side }
 import ./seams
 import ./shapes { Shapes, least_large_area }
+import ./stripes { CoarseTile, Stripe }
 import ./tiles { Grid }
 
 // A connected set of pixels that are all at least as bright as `level` in the inverted picture, and
@@ -197,7 +197,7 @@ spec fn Tree.nearest_kept(self, is_kept: [Bool], number: Int) -> Int {
 
 fn Tree.paint(self, is_kept: [Bool]) -> Picture {
   require is_kept.size == @region_count()
-  tested claim result.width == @width and result.height == @height
+  claim result.width == @width and result.height == @height
   tested claim every pixel, level in result.pixels {
     level == @region(@nearest_kept(is_kept, @region_of(pixel))).level
   }
