@@ -20,6 +20,10 @@ fn check(name: Str, micrograph: Picture) {
   inverted = micrograph.inverted()
   if tree.region(tree.region_count() - 1).area != size { panic("a pixel wasn't counted once") }
   if tree.filter(Criteria {}) != inverted { panic("keeping everything changed the picture") }
+  if tree.filter_by(region => region.area >= 60 and region.elongation >= 10.0) != filtered {
+    panic("leaving out the small regions changed the picture")
+  }
+
   check_no_new_light_or_edge(inverted, filtered)
 }
 
@@ -42,6 +46,10 @@ fn main() {
   var rng = random.new(1)
   check("noise", Picture.new(side, side, rng.bytes(size)))
   check("one grey", Picture.new(side, side, List.filled(size, u8(90))))
+
+  // Every fourth pixel is a peak of the full height.
+  dots = List.filled_by(size, i => u8(255 * ((i | (i / side)) & 1)))
+  check("dots", Picture.new(side, side, dots))
 
   // Nearly every pixel of these is a region.
   ramps = List.filled_by(size, i => u8(i % 256))
