@@ -4,7 +4,6 @@
 // to the level where it joins the branch of a higher peak, which is called its elder. Each level of
 // each branch has a rung, which is where its region will be if it has one.
 
-import hint
 import masks
 import cpu/simd
 import cpu/simd512
@@ -75,7 +74,6 @@ data Join { branch: u16 = 0, elder: u16 = 0, floor: u16 = 0 }
 
 // Returns where each branch ends, highest first. The last goes down to 0, and is its own elder.
 fn join_basins(basin_count: Size, saddles: [Saddle]) -> List<Join> {
-  hint.no_inline()
   var links = [Basin(0); max_basins]
   for basin in 0..basin_count { links[basin] = u16(basin) }
 
@@ -143,7 +141,6 @@ pub simd fn Branches.rungs(self, basin_of: [u16], levels: [u8]) -> List<u32> {
 
   simd.enable_gathers()
   simd512.enable()
-  hint.no_inline()
   (spans, lineages) = (@spans[..], @lineages[..])
   var rungs = List<u32>(), unfinished = List.filled(levels.size / 64 + 1, u64(0)), at: Size = 0
   rungs.reserve_exact(levels.size)

@@ -3,7 +3,6 @@
 // Most of a tile's regions touch no other tile. Those are whole. The rest are pieces, which
 // seams.stet joins into regions.
 
-import hint
 import cpu/simd
 import cpu/simd512
 import ./basins { Basins }
@@ -140,7 +139,6 @@ fn link_chains(branches: Branches, chains: [Chain], on_rung: [u32], edit parents
 fn mark(rungs: [u32], levels: [u8], rung_count: Size) -> List<u32> {
   require rungs.size == levels.size
 
-  hint.no_inline()
   var marks = List.filled(rung_count, u32(0))
   for pixel, rung in rungs { marks[rung] = u16(levels[pixel]) + 1 }
   marks
@@ -150,7 +148,6 @@ fn mark(rungs: [u32], levels: [u8], rung_count: Size) -> List<u32> {
 simd fn look_up(on_rung: [u32], rungs: [u32]) -> List<u16> {
   simd.enable_gathers()
   simd512.enable()
-  hint.no_inline()
   var regions = List<u16>(), at: Size = 0
   regions.reserve_exact(rungs.size)
   while at + 16 <= rungs.size {

@@ -3,7 +3,6 @@
 // A few rows have no more than 256 regions between them then. So a pixel is a byte that picks one
 // from its rows' palette, and a filter paints a vector of pixels at a time.
 
-import hint
 import masks
 import cpu/simd
 import cpu/simd512
@@ -60,7 +59,6 @@ simd fn Palette.pick(edit self, regions: [u16], place_of: [u32], edit picks: [u8
 
   simd.enable_gathers()
   simd512.enable()
-  hint.no_inline()
   var at: Size = 0, missing = [u64(0); 4]
   while at + 64 <= regions.size {
     var wide = [u32(0); 64]
@@ -117,7 +115,6 @@ pub simd fn paint(tiles: [Picks], palettes: [List<u32>], levels: [u8], edit pixe
 
 // Returns each region's level, and pads the last palette to its full size.
 fn greys_of(regions: [u32], levels: [u8]) -> List<u8> {
-  hint.no_inline()
   var greys = List.filled(regions.size.round_up(256), u8(0))
   var at: Size = 0
   while at + 16 <= regions.size {

@@ -1,7 +1,5 @@
 // The areas and elongations of a tile's whole regions.
 
-import arrays
-import hint
 import cpu/simd512
 import ./moments { Tally, TileMoments, tally_of_column, tally_of_row }
 import ./nesting { Nesting }
@@ -64,12 +62,11 @@ pub simd fn measure(tile: Nesting) -> Measured {
 // Some of a region's pixels, for which its tally had no room.
 data Spill { region: u16, tally: Tally }
 
-const of_columns: [Tally; 256] = arrays.filled_by(x => tally_of_column(u8(x)))
+const of_columns: List<Tally> = List.filled_by(256, x => tally_of_column(u8(x)))
 
 fn tally_row(regions: [u16], y: u8, edit tallies: [Tally], edit spills: List<Spill>) {
   require regions.size <= of_columns.size
 
-  hint.no_inline()
   of_row = tally_of_row(y)
   for x, region in regions {
     add(edit tallies, edit spills, region, of_columns[x] + of_row)
@@ -81,7 +78,6 @@ inline fn add(edit tallies: [Tally], edit spills: List<Spill>, region: u16, more
   if Tally.of(before + more) is some(sum) {
     tallies[region] = sum
   } else {
-    hint.cold_path()
     tallies[region] = more
     spills.push(Spill { region, tally: before })
   }
