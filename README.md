@@ -39,21 +39,33 @@ demo/main.stet draws a micrograph, and saves it in the working folder with three
     stet build demo/main.stet -o tmp/demo && cd tmp && ./demo
 
 ## Speed
-Tiles of 254 by 254 pixels are flooded on all cores (flood.stet, tiles.stet), and their trees are stitched along the seams (seams.stet). Nothing recurses. A tree holds 4 bytes for each pixel and 17 for each region. These were measured on 16.8 million pixels, with a Xeon server:
+bench/main.stet builds the trees of 20 micrographs of 4096 by 4096 pixels, and filters each with 20 settings. On 4 cores of a Xeon server that takes 1.8 s: 50 ms for each tree, 1 ms for each filter, and nearly as long for the caller to read the result. Without AVX-512 it takes 2.4 s.
 
-| Picture | Regions | Building, on 4 cores | On 1 core | Each filter, on 4 | Peak bytes a pixel |
-|-|-:|-:|-:|-:|-:|
-| A made-up micrograph | 2.4 million | 0.15 s | 0.43 s | 8 ms | 16 |
-| Pure noise | 6.0 million | 0.26 s | 0.63 s | 12 ms | 25 |
-| One row of ramps, the worst that was found | 16.7 million | 1.05 s | 1.5 s | 25 ms | 60 |
+    stet build bench/main.stet -o tmp/bench && tmp/bench
+
+1. **Tiles of 256 by 256 pixels are nested on all cores.** Vectors find the peak that each pixel climbs to (relief.stet, basins.stet), and only the saddles between peaks go through a union-find (branches.stet, nesting.stet).
+2. **The tiles are measured** (shapes.stet) while one core stitches their seams (seams.stet). Nothing recurses.
+3. **A `min_area` of 16 or more takes a faster path,** with the same results. Nine in ten of a micrograph's regions are smaller than that, so a tree also keeps a coarse copy without them (stripes.stet), which is painted by byte shuffles (palettes.stet). Other filters judge every region (painting.stet).
+
+A tree holds 3 bytes for each pixel, 6 for each small region and about 40 for each other one. These are a program's first tree, of 16.8 million pixels. The peak includes the picture and a result, and times vary by half on this shared machine.
+
+| Picture | Regions | Building, on 4 cores | On 1 core | A filter, `min_area` 60 | `min_area` 5 | Peak bytes a pixel |
+|-|-:|-:|-:|-:|-:|-:|
+| A made-up micrograph | 2.4 million | 0.07 s | 0.2 s | 1 ms | 5 ms | 7 |
+| Pure noise | 6.0 million | 0.14 s | 0.5 s | 3 ms | 10 ms | 13 |
+| A black dot in every fourth pixel | 4.2 million | 0.27 s | 0.8 s | 1 ms | 6 ms | 10 |
+| One row of ramps, the worst that was found | 16.7 million | 1.3 s | 1.5 s | 70 ms | 60 ms | 67 |
 
 ## What's proved, and what's tested
-**Proved,** for any tree and any choice of regions to keep:
-- Each pixel gets the level of its region if that's kept, or else of the nearest kept ancestor, or else of the whole picture.
-- No pixel ends up brighter than its region's level, and a region's own pixels all stay equal.
+**Proved,** for the step that lowers the regions of the coarse copy, and those that reach a seam: each gets its own level if it's kept, or else that of the nearest kept ancestor, or else of the whole picture, and none gets brighter.
 
-It's also proved that `Picture.new` accepts exactly the sizes above that match the pixels, and that `inverted` gives the negative.
+It's also proved that `filter_by` returns a picture of the tree's size, that `Picture.new` accepts exactly the sizes above that match the pixels, and that `inverted` gives the negative.
 
-**Checked as each tree is built:** every pixel has a region, and every region but the whole picture has a darker parent. The proofs rest on that. Indexes and sums that aren't proved safe are checked as they run.
+**Checked as each tree is built:** each of those regions but the whole picture has a darker parent. The proof rests on that. Indexes and sums that aren't proved safe are checked as they run.
 
-**Only tested:** that the tree has the picture's real regions, with the right levels, areas and elongations, and that the criteria choose the right ones. So "never brighter than the inverted picture" and "equal neighbours stay equal" rest on tests of the tree, as well as on the proofs. The tests compare trees and filtered pictures with the slow method of thresholding at every level (tests/slow_method.stet), on all tiny pictures of a few sizes and on random ones cut into small tiles. The scripts in test/ compare a filtered micrograph of sixteen million pixels, and time five pictures of that size. Memory was measured by hand.
+**Only tested:**
+- That the tree has the picture's real regions, with the right parents, levels, areas and elongations, and that the criteria choose the right ones.
+- That the regions inside a tile are lowered rightly when every region is judged, and that each pixel is painted with its region's level.
+- That the faster path gives the same picture.
+
+So "never brighter than the inverted picture" and "equal neighbours stay equal" are tested, and not proved. The tests compare trees and filtered pictures with the slow method of thresholding at every level (tests/slow_method.stet), on all tiny pictures of a few sizes and on random ones cut into small tiles. The scripts in test/ compare a filtered micrograph of sixteen million pixels, and time six pictures of that size, on which the two paths have to agree. Memory was measured by hand.
