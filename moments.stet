@@ -9,24 +9,66 @@ pub data TileMoments { area: u32 = 0, sum_x: u32 = 0, sum_y: u32 = 0, sum_square
 
 // The moments of up to 128 pixels of a tile, packed so that one addition adds all four. From the
 // top, they're the area, and the sums of x, y and x² + y² in 15, 15 and 24 bits.
-pub type Tally = Int where 0 <= it < 129 << 54
+pub type Tally { packed: Int } where 0 <= packed < 129 << 54
+  // No sum is more than its pixels could give, so it can't run into the field above.
+  claim sum_x_in(@packed) <= 255 * area_in(@packed)
+  claim sum_y_in(@packed) <= 255 * area_in(@packed)
+  claim sum_squares_in(@packed) <= 2 * 255 * 255 * area_in(@packed)
 
-pub inline fn tally_of_column(x: u8) -> Int { (1 << 54) + (Int(x) << 39) + Int(x) * x }
+spec fn area_in(packed: Int) -> Int { packed / (1 << 54) }
+spec fn sum_x_in(packed: Int) -> Int { packed / (1 << 39) % (1 << 15) }
+spec fn sum_y_in(packed: Int) -> Int { packed / (1 << 24) % (1 << 15) }
+spec fn sum_squares_in(packed: Int) -> Int { packed % (1 << 24) }
 
-// A pixel's tally is the sum of its column's and its row's.
-pub inline fn tally_of_row(y: u8) -> Int { (Int(y) << 24) + Int(y) * y }
+const of_columns: [Int; 256] = packed_columns()
+
+fn packed_columns() -> [Int; 256] {
+  var columns = [0; 256]
+  for x in 0..256 { columns[x] = (1 << 54) + (x << 39) + x * x }
+  columns
+}
+
+pub inline fn Tally.empty() -> Tally { Tally { packed: 0 } }
+
+pub inline fn Tally.of_pixel(x: u8, y: u8) -> Tally {
+  claim TileMoments(result).area == 1
+  claim TileMoments(result).sum_x == x and TileMoments(result).sum_y == y
+  claim TileMoments(result).sum_squares == x * x + y * y
+
+  Tally { packed: of_columns[x] + ((Int(y) << 24) + Int(y) * y) }
+}
+
+// Returns none if the two have too many pixels for one tally.
+pub inline fn Tally.plus(self, other: Tally) -> Tally? {
+  claim (result is not none) == (TileMoments(self).area + TileMoments(other).area <= 128)
+  claim if result is some(sum) {
+    TileMoments(sum).is_sum(TileMoments(self), TileMoments(other))
+  }
+
+  packed = @packed + other.packed
+  if packed < 129 << 54 { Tally { packed } } else { none }
+}
 
 pub inline fn TileMoments.new(tally: Tally) -> TileMoments {
   TileMoments {
-    area: u32(tally >> 54),
-    sum_x: u32((tally >> 39) & 0x7fff),
-    sum_y: u32((tally >> 24) & 0x7fff),
-    sum_squares: u32(tally & 0xff_ffff),
+    area: u32(tally.packed >> 54),
+    sum_x: u32((tally.packed >> 39) & 0x7fff),
+    sum_y: u32((tally.packed >> 24) & 0x7fff),
+    sum_squares: u32(tally.packed & 0xff_ffff),
   }
+}
+
+spec fn TileMoments.is_sum(self, one: TileMoments, other: TileMoments) -> Bool {
+  @area == one.area + other.area
+    and @sum_x == one.sum_x + other.sum_x
+    and @sum_y == one.sum_y + other.sum_y
+    and @sum_squares == one.sum_squares + other.sum_squares
 }
 
 // Adds a region that shares no pixel with this one.
 pub fn TileMoments.add(edit self, other: TileMoments) {
+  claim @is_sum(old self, other)
+
   @area += other.area
   @sum_x += other.sum_x
   @sum_y += other.sum_y
@@ -42,6 +84,13 @@ pub inline fn TileMoments.elongation(self) -> F64 { elongation_of(@area, @spread
 
 // Returns the same moments measured from the picture's corner, given where the tile's is.
 pub inline fn TileMoments.placed(self, left: Offset, top: Offset) -> Moments {
+  claim result.area == @area
+  claim result.sum_x == @sum_x + left * @area and result.sum_y == @sum_y + top * @area
+
+  // A shape is as elongated in one tile as in another.
+  claim result.area * result.sum_squares - result.sum_x * result.sum_x - result.sum_y * result.sum_y
+    == @area * @sum_squares - @sum_x * @sum_x - @sum_y * @sum_y
+
   Moments {
     area: @area,
     sum_x: @sum_x + left * @area,

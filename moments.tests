@@ -1,6 +1,4 @@
-fn TileMoments.add_pixel(edit self, x: u8, y: u8) {
-  @add(TileMoments(tally_of_column(x) + tally_of_row(y)))
-}
+fn TileMoments.add_pixel(edit self, x: u8, y: u8) { @add(TileMoments(Tally.of_pixel(x, y))) }
 
 // Measures a tree of one region.
 fn shape_of(parts: [Moments]) -> (Int, F64) {
@@ -60,6 +58,13 @@ test "the longest row doesn't overflow" {
 }
 
 test "a full tally's sums don't run into each other" {
-  expect TileMoments(128 * (tally_of_column(255) + tally_of_row(255)))
+  corner = Tally.of_pixel(255, 255)
+  var full = Tally.empty()
+  for _ in 0..128 {
+    full = full.plus(corner) else panic("a tally has room for 128 pixels")
+  }
+
+  expect full.plus(corner) is none
+  expect TileMoments(full)
     == TileMoments { area: 128, sum_x: 128 * 255, sum_y: 128 * 255, sum_squares: 256 * 255 * 255 }
 }

@@ -1,7 +1,7 @@
 // The areas and elongations of a tile's whole regions.
 
 import cpu/simd512
-import ./moments { Tally, TileMoments, tally_of_column, tally_of_row }
+import ./moments { Tally, TileMoments }
 import ./nesting { Nesting }
 import ./scan
 
@@ -22,7 +22,7 @@ pub data Measured { whole: Shapes, pieces: List<TileMoments> }
 
 // Adds each pixel to its region, and then each whole region to its parent.
 pub simd fn measure(tile: Nesting) -> Measured {
-  var tallies = List.filled(tile.parents.size, Tally(0)), spills = List<Spill>()
+  var tallies = List.filled(tile.parents.size, Tally.empty()), spills = List<Spill>()
   for y in 0..tile.frame.height {
     tile.prefetch_below(y)
     tally_row(tile.region_of.chunk(y, tile.frame.width), u8(y), edit tallies, edit spills)
@@ -62,20 +62,17 @@ pub simd fn measure(tile: Nesting) -> Measured {
 // Some of a region's pixels, for which its tally had no room.
 data Spill { region: u16, tally: Tally }
 
-const of_columns: List<Tally> = List.filled_by(256, x => tally_of_column(u8(x)))
-
 fn tally_row(regions: [u16], y: u8, edit tallies: [Tally], edit spills: List<Spill>) {
-  require regions.size <= of_columns.size
+  require regions.size <= 256
 
-  of_row = tally_of_row(y)
   for x, region in regions {
-    add(edit tallies, edit spills, region, of_columns[x] + of_row)
+    add(edit tallies, edit spills, region, Tally.of_pixel(u8(x), y))
   }
 }
 
-inline fn add(edit tallies: [Tally], edit spills: List<Spill>, region: u16, more: Int) {
+inline fn add(edit tallies: [Tally], edit spills: List<Spill>, region: u16, more: Tally) {
   before = tallies[region]
-  if Tally.of(before + more) is some(sum) {
+  if before.plus(more) is some(sum) {
     tallies[region] = sum
   } else {
     tallies[region] = more
@@ -108,7 +105,7 @@ simd fn describe_small(
   simd512.enable()
   for i, tally in tallies {
     is_large = has_spilled[i] | (TileMoments(tally).area >= least_large_area)
-    small = TileMoments(if is_large { 0 } else { tally })
+    small = TileMoments(if is_large { Tally.empty() } else { tally })
     (areas[i], spreads[i]) = (u8(small.area), u16(small.spread()))
   }
 }
