@@ -7,19 +7,25 @@ import cpu/simd
 import cpu/simd512
 import ./basins { Basins }
 import ./branches { Branches, Chain }
+import ./checks
 import ./picture { Picture }
 import ./relief { Frame, Relief, margin }
 import ./scan { gather }
 
 // The whole regions are numbered first and then the pieces, each before its parent. The last piece
 // is all of the tile, and is its own parent.
-pub data Nesting {
-  frame: Frame,
-  whole_count: Size,
-  parents: List<u16>,
-  levels: List<u8>,
-  region_of: List<u16>,  // For each pixel, the smallest region that holds it.
+pub type Nesting {
+  pub readonly frame: Frame,
+  pub readonly whole_count: Size,
+  pub readonly parents: List<u16>,
+  pub readonly levels: List<u8>,
+  pub readonly region_of: List<u16>,  // For each pixel, the smallest region that holds it.
 }
+  where whole_count < parents.size <= 1 << 16
+    and levels.size == parents.size
+    and region_of.size == frame.width * frame.height
+  claim checks.is_nested(@parents, @levels)
+  claim every region in @region_of { region < @parents.size }
 
 pub fn Nesting.piece_count(self) -> Size { @parents.size - @whole_count }
 
@@ -29,9 +35,7 @@ pub inline fn Nesting.prefetch_below(self, y: Int) {
 }
 
 pub simd fn Nesting.new(micrograph: Picture, frame: Frame) -> Nesting {
-  tested claim every child in 0..result.parents.size - 1 {
-    child < result.parents[child] and result.levels[result.parents[child]] < result.levels[child]
-  }
+  claim result.frame == frame
 
   land = Relief(micrograph, frame)
   basins = Basins(land)
@@ -65,7 +69,12 @@ pub simd fn Nesting.new(micrograph: Picture, frame: Frame) -> Nesting {
   for region, edit parent in parents[..u16(used.size - 1)] { parent = u16(region + 1) }
   link_chains(branches, whole, on_rung, edit parents[..whole_count])
   link_chains(branches, pieces, on_rung, edit parents)
-  Nesting { frame, whole_count, parents, levels, region_of: look_up(on_rung, rungs) }
+  region_of = look_up(on_rung, rungs)
+  if not checks.nests(parents, levels) or not checks.all_below(region_of, parents.size) {
+    panic("a tile's regions don't form a tree")
+  }
+
+  Nesting { frame, whole_count, parents, levels, region_of }
 }
 
 inline fn each_pixel_beside_a_seam(frame: Frame, picture: Picture, visit: fn(Int)) {
