@@ -29,6 +29,15 @@ pub type Nesting {
 
 pub fn Nesting.piece_count(self) -> Size { @parents.size - @whole_count }
 
+// The smallest region that holds a pixel of the picture.
+pub spec fn Nesting.region_at(self, x: Int, y: Int) -> Int {
+  opaque
+
+  claim 0 <= result < @parents.size
+
+  @region_of.get((y - @frame.top) * @frame.width + x - @frame.left) else 0
+}
+
 // For a loop over the rows, which would otherwise wait for memory at the start of each page.
 pub inline fn Nesting.prefetch_below(self, y: Int) {
   for x in 0..@frame.width by 32 { @region_of.prefetch((y + 4) * @frame.width + x) }

@@ -16,6 +16,11 @@ pub data Frame { left: Offset, top: Offset, width: TileSide, height: TileSide }
 
 pub fn Frame.area(self) -> Size { @width * @height }
 
+// Whether a pixel of the picture is in the tile.
+pub spec fn Frame.holds(self, x: Int, y: Int) -> Bool {
+  @left <= x < @left + @width and @top <= y < @top + @height
+}
+
 // A pixel's ring has a bit for each neighbour that's higher. These go anticlockwise.
 pub const east: u8 = 1
 pub const north_east: u8 = 2

@@ -2,55 +2,148 @@
 
 import parallel
 import ./nesting { Nesting }
-import ./picture { Picture, Side }
+import ./picture { Picture, Side, max_pixels }
 import ./relief { Frame, TileSide }
 
-pub data Grid {
-  width: Side,
-  height: Side,
-  side: TileSide,
-  columns: Size,
-  tiles: List<Nesting>,  // Row by row.
+pub type Grid {
+  pub readonly width: Side,
+  pub readonly height: Side,
+  pub readonly side: TileSide,
+  pub readonly columns: Side,
+  pub readonly rows: Side,
+  pub readonly tiles: List<Nesting>,  // Row by row.
 
   // How many whole regions and how many pieces come before each tile, and then how many in all.
-  whole_starts: List<Int>,
-  piece_starts: List<Int>,
+  pub readonly whole_starts: List<Int>,
+  pub readonly piece_starts: List<Int>,
 
   // The tile of every 256th whole region, and then the last tile.
   landmarks: List<u32>,
 }
+  where width * height <= max_pixels
+    and tiles.size == columns * rows
+    and whole_starts.size == tiles.size + 1
+    and piece_starts.size == tiles.size + 1
+  // The tiles cover the picture, and don't overlap.
+  claim (@columns - 1) * @side < @width <= @columns * @side
+  claim (@rows - 1) * @side < @height <= @rows * @side
+  claim every i, tile in @tiles { is_placed(tile.frame, i, @columns, @side, @width, @height) }
+
+  claim is_running_total(@whole_starts) and is_running_total(@piece_starts)
+  claim every i, tile in @tiles {
+    @whole_starts[i + 1] == @whole_starts[i] + tile.whole_count
+      and @piece_starts[i + 1] == @piece_starts[i] + tile.parents.size - tile.whole_count
+  }
+
+  claim @landmarks.size == (@whole_starts[@tiles.size] + 255) / 256 + 1
+  claim @landmarks[@landmarks.size - 1] == @tiles.size - 1
+  claim every i in 0..@landmarks.size - 1 { is_in_tile(@whole_starts, @landmarks[i], 256 * i) }
+
+pub spec fn is_placed(
+  frame: Frame,
+  tile: Int,
+  columns: Int,
+  side: Int,
+  width: Int,
+  height: Int,
+) -> Bool {
+  opaque
+  columns > 0
+    and frame.left == tile % columns * side
+    and frame.top == tile / columns * side
+    and frame.width == min(side, width - frame.left)
+    and frame.height == min(side, height - frame.top)
+}
+
+pub spec fn is_running_total(starts: [Int]) -> Bool {
+  starts.size > 0 and starts[0] == 0 and every j in 0..starts.size {
+    0 <= starts[j] <= j << 16 and every i in 0..j { starts[i] <= starts[j] }
+  }
+}
+
+pub spec fn is_in_tile(starts: [Int], tile: Int, number: Int) -> Bool {
+  0 <= tile < starts.size - 1 and starts[tile] <= number < starts[tile + 1]
+}
 
 pub fn Grid.new(micrograph: Picture, side: TileSide) -> Grid {
-  columns = micrograph.width.ceil_div(side)
-  tiles = parallel.filled_by(columns * micrograph.height.ceil_div(side), i => {
-    (left, top) = (i % columns * side, i / columns * side)
-    (width, height) = (min(side, micrograph.width - left), min(side, micrograph.height - top))
-    Nesting(micrograph, Frame { left, top, width, height })
+  claim result.width == micrograph.width and result.height == micrograph.height
+
+  (width, height) = (micrograph.width, micrograph.height)
+  (columns, rows) = (width.ceil_div(side), height.ceil_div(side))
+  tiles = parallel.filled_by(columns * rows, i => {
+    Nesting(micrograph, frame_of(i, columns, side, width, height))
   })
 
   var whole_starts: List<Int> = [0], piece_starts: List<Int> = [0], landmarks = List<u32>()
   for i, tile in tiles {
+    invariant whole_starts.size == i + 1 and piece_starts.size == i + 1
+    invariant is_running_total(whole_starts) and is_running_total(piece_starts)
+    invariant every j in 0..i {
+      whole_starts[j + 1] == whole_starts[j] + tiles[j].whole_count
+        and piece_starts[j + 1] == piece_starts[j] + tiles[j].parents.size - tiles[j].whole_count
+    }
+
+    invariant landmarks.size == (whole_starts[i] + 255) / 256
+    invariant every j, landmark in landmarks { is_in_tile(whole_starts, landmark, 256 * j) }
+
     whole_starts.push(whole_starts[i] + tile.whole_count)
     piece_starts.push(piece_starts[i] + tile.piece_count())
     landmarks.grow_to(whole_starts[i + 1].ceil_div(256), u32(i))
   }
 
   landmarks.push(u32(tiles.size - 1))
-  (width, height) = (micrograph.width, micrograph.height)
-  Grid { width, height, side, columns, tiles, whole_starts, piece_starts, landmarks }
+  Grid { width, height, side, columns, rows, tiles, whole_starts, piece_starts, landmarks }
+}
+
+fn frame_of(tile: Size, columns: Side, side: TileSide, width: Side, height: Side) -> Frame {
+  require (columns - 1) * side < width, tile / columns * side < height
+  claim is_placed(result, tile, columns, side, width, height)
+
+  (left, top) = (tile % columns * side, tile / columns * side)
+  Frame { left, top, width: min(side, width - left), height: min(side, height - top) }
 }
 
 pub fn Grid.whole_count(self) -> Size { @whole_starts[@tiles.size] }
 
+// The number of a pixel's tile.
+pub spec fn Grid.tile_at(self, x: Int, y: Int) -> Int {
+  opaque
+
+  claim 0 <= result < @tiles.size
+  claim if 0 <= x < @width and 0 <= y < @height { @tiles[result].frame.holds(x, y) }
+
+  if not (0 <= x < @width and 0 <= y < @height) { return 0 }
+  proof index_splits(y / @side, x / @side, @columns)
+  y / @side * @columns + x / @side
+}
+
+// A tile lies inside the picture, and no other holds any of its pixels.
+pub proof fn Grid.tile_owns(self, tile: Int, x: Int, y: Int) {
+  require 0 <= tile < @tiles.size, @tiles[tile].frame.holds(x, y)
+  claim 0 <= x < @width and 0 <= y < @height and @tile_at(x, y) == tile
+
+  frame = @tiles[tile].frame
+  prove is_placed(frame, tile, @columns, @side, @width, @height)
+  division_is_unique(x, @side, tile % @columns, x - frame.left)
+  division_is_unique(y, @side, tile / @columns, y - frame.top)
+}
+
 // Returns the number of a pixel's tile, and of its region there.
 pub fn Grid.find(self, x: Int, y: Int) -> (Int, u16) {
+  require 0 <= x < @width, 0 <= y < @height
+  claim result.0 == @tile_at(x, y) and result.1 == @tiles[@tile_at(x, y)].region_at(x, y)
+
   number = y / @side * @columns + x / @side
+  prove number == @tile_at(x, y)
   tile = @tiles[number]
   (number, tile.region_of[(y - tile.frame.top) * tile.frame.width + x - tile.frame.left])
 }
 
 // Returns the tile of a whole region, when all the tiles' are numbered together.
 pub inline fn Grid.tile_of(self, number: Size) -> Int {
+  require number < @whole_count()
+  claim is_in_tile(@whole_starts, result, number)
+
   (first, last) = (Int(@landmarks[number / 256]), Int(@landmarks[number / 256 + 1]))
   first + @whole_starts[first + 1..last + 1].partition_point(start => start <= number)
 }
