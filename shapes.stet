@@ -16,12 +16,48 @@ pub type Shapes {
   pub readonly large_areas: List<u32>,
   pub readonly large_elongations: List<F64>,
 }
+  where details.size == small_areas.size
+    and large_areas.size == large.size
+    and large_elongations.size == large.size
+  claim every area in @small_areas { area < least_large_area }
+  claim scan.is_rising(@large)
+  claim every place, region in @large {
+    region < @details.size and @small_areas[region] == 0 and @details[region] == place
+  }
+
+  claim every region, area in @small_areas {
+    if area == 0 {
+      @details[region] < @large.size and @large[@details[region]] == region
+    }
+  }
+
+// How many whole regions the tile has.
+pub spec fn Shapes.count(self) -> Int { @details.size }
+
+pub spec fn Shapes.is_small(self, region: Int) -> Bool {
+  0 <= region < @count() and @small_areas[region] > 0
+}
+
+pub spec fn Shapes.area_of(self, region: Int) -> Int {
+  require 0 <= region < @count()
+
+  if @is_small(region) { @small_areas[region] } else { @large_areas[@details[region]] }
+}
+
+pub spec fn Shapes.elongation_of(self, region: Int) -> F64 {
+  require 0 <= region < @count()
+
+  if not @is_small(region) { return @large_elongations[@details[region]] }
+  small_elongation(@small_areas[region], @details[region])
+}
 
 // A piece's moments cover its own pixels and the whole regions inside it, but no other piece.
 pub data Measured { whole: Shapes, pieces: List<TileMoments> }
 
 // Adds each pixel to its region, and then each whole region to its parent.
 pub simd fn measure(tile: Nesting) -> Measured {
+  claim result.whole.count() == tile.whole_count and result.pieces.size == tile.piece_count()
+
   var tallies = List.filled(tile.parents.size, Tally.empty()), spills = List<Spill>()
   for y in 0..tile.frame.height {
     tile.prefetch_below(y)
@@ -37,26 +73,30 @@ pub simd fn measure(tile: Nesting) -> Measured {
   has_spilled = around_spills(tile, spills)
   describe_small(tallies[..tile.whole_count], has_spilled, edit small_areas, edit details)
   large = scan.positions(small_areas, area => area == 0).map(region => u16(region))
-  for place, region in large { details[region] = u16(place) }
-  var whole = Shapes { small_areas, details, large, large_areas: [], large_elongations: [] }
+  for place, region in large {
+    invariant details.size == small_areas.size
+    invariant every earlier in 0..place { details[large[earlier]] == earlier }
 
-  // What was spilled still has to reach the regions around it.
-  var sums = List.filled(whole.large.size + tile.piece_count(), TileMoments {})
-  for spill in spills {
-    sums[whole.place_of(spill.region)].add(TileMoments(spill.tally))
+    details[region] = u16(place)
   }
 
-  for place, region in whole.large {
+  // What was spilled still has to reach the regions around it.
+  var sums = List.filled(large.size + tile.piece_count(), TileMoments {})
+  for spill in spills {
+    sums[place_of(spill.region, details, large.size)].add(TileMoments(spill.tally))
+  }
+
+  for place, region in large {
     spilled = sums[place]
-    sums[whole.place_of(tile.parents[region])].add(spilled)
+    sums[place_of(tile.parents[region], details, large.size)].add(spilled)
     sums[place].add(TileMoments(tallies[region]))
   }
 
-  var pieces = sums.split_off(whole.large.size)
+  var pieces = sums.split_off(large.size)
   for i, edit piece in pieces { piece.add(TileMoments(tallies[tile.whole_count + i])) }
-  whole.large_areas = sums.map(sum => sum.area)
-  whole.large_elongations = sums.map(sum => sum.elongation())
-  Measured { whole, pieces }
+  large_areas = sums.map(sum => sum.area)
+  large_elongations = sums.map(sum => sum.elongation())
+  Measured { whole: Shapes { small_areas, details, large, large_areas, large_elongations }, pieces }
 }
 
 // Some of a region's pixels, for which its tally had no room.
@@ -101,6 +141,7 @@ simd fn describe_small(
   edit spreads: [u16],
 ) {
   require has_spilled.size == tallies.size, areas.size == tallies.size, spreads.size == tallies.size
+  claim every area in areas { area < least_large_area }
 
   simd512.enable()
   for i, tally in tallies {
@@ -111,8 +152,8 @@ simd fn describe_small(
 }
 
 // Numbers the regions that aren't small: first the large whole ones, and then the pieces.
-inline fn Shapes.place_of(self, region: u16) -> Int {
-  if region < @details.size { @details[region] } else { @large.size + region - @details.size }
+inline fn place_of(region: u16, details: [u16], large_count: Size) -> Int {
+  if region < details.size { details[region] } else { large_count + region - details.size }
 }
 
 // Returns the place of each of a tile's regions, or for a small one, that of the nearest around it.
@@ -131,6 +172,9 @@ pub fn Shapes.places_around(self, tile: Nesting) -> List<u32> {
 
 // Returns a whole region's area and elongation.
 pub inline fn Shapes.of(self, region: Int) -> (Int, F64) {
+  require 0 <= region < @details.size
+  claim result.0 == @area_of(region) and identical(result.1, @elongation_of(region))
+
   (area, detail) = (@small_areas[region], @details[region])
   if area == 0 { return (@large_areas[detail], @large_elongations[detail]) }
   (area, small_elongation(area, detail))
@@ -138,11 +182,23 @@ pub inline fn Shapes.of(self, region: Int) -> (Int, F64) {
 
 // Returns what `of` does for every whole region, much faster than asking for each.
 pub simd fn Shapes.all(self) -> (List<u32>, List<F64>) {
+  claim result.0.size == @count() and result.1.size == @count()
+  claim every region in 0..@count() {
+    result.0[region] == @area_of(region) and identical(result.1[region], @elongation_of(region))
+  }
+
   var areas = @small_areas.map(area => u32(area))
   var elongations = List.filled(areas.size, 0.0)
   details = @details[..areas.size]
   for i, area in @small_areas { elongations[i] = small_elongation(area, details[i]) }
   for place, region in @large {
+    invariant areas.size == @count() and elongations.size == @count()
+    invariant every done in 0..@count() {
+      if @is_small(done) or @details[done] < place {
+        areas[done] == @area_of(done) and identical(elongations[done], @elongation_of(done))
+      }
+    }
+
     (areas[region], elongations[region]) = (@large_areas[place], @large_elongations[place])
   }
 
