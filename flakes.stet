@@ -3,6 +3,7 @@
 pub module
 
 import ./criteria
+import ./full_tree
 import ./picture
 import ./sample
 import ./tree
@@ -12,7 +13,7 @@ pub type PictureError = picture.PictureError
 pub type Side = picture.Side
 
 pub type Tree = tree.Tree
-pub type Region = tree.Region
+pub type Region = full_tree.Region
 
 pub type Criteria = criteria.Criteria
 pub type ElongationLimit = criteria.ElongationLimit

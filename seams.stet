@@ -92,12 +92,36 @@ pub data Stitched {
 }
 
 pub fn stitch(grid: Grid, seams: [List<Contact>]) -> Stitched {
+  claim keeps_levels(grid, result.region_of, result.levels)
+
   var forest = Forest(grid)
   for seam in seams {
     for contact in seam { forest.join(contact.one, contact.other) }
   }
 
-  forest.finish()
+  stitched = forest.finish()
+  if not stitched.has_levels_of(grid) { panic("a piece isn't in a region of its own level") }
+  stitched
+}
+
+// Each piece is in a region of its own level.
+pub spec fn keeps_levels(grid: Grid, region_of: [u32], levels: [u8]) -> Bool {
+  region_of.size == grid.piece_starts[grid.tiles.size] and every number, tile in grid.tiles {
+    every piece in tile.whole_count..tile.parents.size {
+      levels.get(region_of[grid.piece_number(number, piece)]) == tile.levels[piece]
+    }
+  }
+}
+
+fn Stitched.has_levels_of(self, grid: Grid) -> Bool {
+  claim result == keeps_levels(grid, @region_of, @levels)
+
+  @region_of.size == grid.piece_starts[grid.tiles.size] and every number, tile in grid.tiles {
+    every piece in tile.whole_count..tile.parents.size {
+      @levels.get(@region_of[grid.piece_starts[number] + piece - tile.whole_count])
+        == tile.levels[piece]
+    }
+  }
 }
 
 // A link to a piece of the same level says that both are in one region, and goes to the earlier.

@@ -105,6 +105,13 @@ fn frame_of(tile: Size, columns: Side, side: TileSide, width: Side, height: Side
 
 pub fn Grid.whole_count(self) -> Size { @whole_starts[@tiles.size] }
 
+// What one of a tile's pieces is called, when all the tiles' are numbered together.
+pub spec fn Grid.piece_number(self, tile: Int, region: Int) -> Int {
+  require 0 <= tile < @tiles.size
+
+  @piece_starts[tile] + region - @tiles[tile].whole_count
+}
+
 // The number of a pixel's tile.
 pub spec fn Grid.tile_at(self, x: Int, y: Int) -> Int {
   opaque
