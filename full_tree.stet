@@ -2,6 +2,7 @@
 
 import parallel
 import ./nesting { Nesting }
+import ./painting
 import ./regions { Regions }
 import ./seams
 import ./shapes { Shapes }
@@ -275,4 +276,180 @@ pub fn FullTree.judge(self, keeps: pure fn(Region) -> Bool) -> List<Bool> {
   })
 
   is_kept
+}
+
+// The first of a region and its ancestors that's kept, or else the root.
+pub spec fn FullTree.nearest_kept(self, is_kept: [Bool], number: Int) -> Int {
+  require is_kept.size == @count(), 0 <= number < @count()
+  decreases @count() - number
+  claim number <= result < @count()
+
+  if is_kept[number] or number == @count() - 1 { return number }
+  @nearest_kept(is_kept, @parent_of(number))
+}
+
+// The level that a filter gives to a region's own pixels.
+pub spec fn FullTree.lowered(self, is_kept: [Bool], number: Int) -> u8 {
+  require is_kept.size == @count(), 0 <= number < @count()
+
+  @level_of(@nearest_kept(is_kept, number))
+}
+
+// The same for a pixel, counting row by row.
+pub spec fn FullTree.filtered(self, is_kept: [Bool], pixel: Int) -> u8 {
+  opaque
+
+  require is_kept.size == @count()
+
+  @lowered(is_kept, @region_of(pixel % @grid.width, pixel / @grid.width))
+}
+
+pub proof fn FullTree.never_raised(self, is_kept: [Bool], number: Int) {
+  require is_kept.size == @count(), 0 <= number < @count()
+  decreases @count() - number
+  claim @lowered(is_kept, number) <= @level_of(number)
+
+  if number < @count() - 1 {
+    @parent_is_darker(number)
+    @never_raised(is_kept, @parent_of(number))
+  }
+}
+
+// Returns `lowered` for each crossing region.
+pub fn FullTree.lower_crossing(self, is_kept: [Bool]) -> List<u8> {
+  proved require is_kept.size == @count()
+  claim result.size == @crossing.count()
+  claim every place, level in result { level == @lowered(is_kept, @grid.whole_count() + place) }
+
+  kept = is_kept[@grid.whole_count()..]
+  prove every place in 0..@crossing.count() {
+    @crossing.levels[@crossing.nearest_kept(kept, place)]
+      == @lowered(is_kept, @grid.whole_count() + place)
+  } by {
+    @crossing_lowers_alike(is_kept, place)
+  }
+
+  @crossing.lowered_levels(kept)
+}
+
+proof fn FullTree.crossing_lowers_alike(self, is_kept: [Bool], place: Int) {
+  require is_kept.size == @count(), 0 <= place < @crossing.count()
+  decreases @crossing.count() - place
+  claim @crossing.levels[@crossing.nearest_kept(is_kept[@grid.whole_count()..], place)]
+    == @lowered(is_kept, @grid.whole_count() + place)
+
+  @crossing_agrees(place)
+  if place < @crossing.count() - 1 { @crossing_lowers_alike(is_kept, @crossing.parents[place]) }
+}
+
+// Returns `lowered` for each of a tile's regions, given that of each crossing region.
+fn FullTree.lower_tile(self, number: Int, is_kept: [Bool], crossing: [u8]) -> List<u8> {
+  proved require 0 <= number < @grid.tiles.size,
+    is_kept.size == @count(),
+    crossing.size == @crossing.count()
+  proved require every place, level in crossing {
+    level == @lowered(is_kept, @grid.whole_count() + place)
+  }
+
+  claim result.size == @grid.tiles[number].parents.size
+  claim every region, level in result { level == @lowered(is_kept, @number_of(number, region)) }
+
+  tile = @grid.tiles[number]
+  var levels = tile.levels
+  for piece, place in @places_of_pieces(number) {
+    invariant levels.size == tile.levels.size
+    invariant every region in 0..tile.whole_count { levels[region] == tile.levels[region] }
+    invariant every region in tile.whole_count..tile.whole_count + piece {
+      levels[region] == @lowered(is_kept, @number_of(number, region))
+    }
+
+    levels[tile.whole_count + piece] = crossing[place]
+  }
+
+  kept = is_kept[@grid.whole_starts[number]..][..tile.whole_count]
+  painting.lower(edit levels, tile.parents[..tile.whole_count], kept)
+  prove every region in 0..levels.size {
+    levels[region] == @lowered(is_kept, @number_of(number, region))
+  } by {
+    @tile_lowers_alike(is_kept, number, levels, region)
+  }
+
+  levels
+}
+
+proof fn FullTree.tile_lowers_alike(self, is_kept: [Bool], number: Int, levels: [u8], region: Int) {
+  require 0 <= number < @grid.tiles.size, is_kept.size == @count()
+
+  spec tile = @grid.tiles[number]
+
+  require levels.size == tile.parents.size, 0 <= region < levels.size
+  require every piece in tile.whole_count..levels.size {
+    levels[piece] == @lowered(is_kept, @number_of(number, piece))
+  }
+
+  require every whole in 0..tile.whole_count {
+    levels[whole]
+      == if is_kept[@grid.whole_starts[number] + whole] {
+        tile.levels[whole]
+      } else {
+        levels[tile.parents[whole]]
+      }
+  }
+
+  decreases levels.size - region
+
+  claim levels[region] == @lowered(is_kept, @number_of(number, region))
+
+  if region < tile.whole_count {
+    @tile_agrees(number, region)
+    @tile_lowers_alike(is_kept, number, levels, tile.parents[region])
+  }
+}
+
+// Filters the stripe whose pixels begin at `start`.
+pub fn FullTree.paint_stripe(
+  self,
+  is_kept: [Bool],
+  crossing: [u8],
+  stripe: Int,
+  start: Size,
+  edit pixels: [u8],
+) {
+  proved require @grid.is_stripe(stripe, start, pixels.size)
+  proved require is_kept.size == @count(), crossing.size == @crossing.count()
+  proved require every place, level in crossing {
+    level == @lowered(is_kept, @grid.whole_count() + place)
+  }
+
+  claim every i, level in pixels { level == @filtered(is_kept, start + i) }
+
+  (first, end) = @grid.tiles_of(stripe)
+  spec rows = @grid.rows_of(stripe)
+  width = @grid.width
+  prove every i in 0..pixels.size {
+    (start + i) / width < @grid.height
+      and first <= @grid.tile_at((start + i) % width, (start + i) / width) < end
+  } by {
+    @grid.rows_hold(rows.0, rows.1, start + i)
+  }
+
+  for number in first..end {
+    invariant every i, level in pixels {
+      if @grid.tile_at((start + i) % width, (start + i) / width) < number {
+        level == @filtered(is_kept, start + i)
+      }
+    }
+
+    tile = @grid.tiles[number]
+    proof @grid.rows_surround(rows.0, rows.1, number)
+    prove every i in 0..pixels.size {
+      (x, y) = ((start + i) % width, (start + i) / width)
+      tile.frame.holds(x, y) == (@grid.tile_at(x, y) == number)
+    } by {
+      (x, y) = ((start + i) % width, (start + i) / width)
+      if tile.frame.holds(x, y) { @grid.tile_owns(number, x, y) }
+    }
+
+    painting.by_region(tile, @lower_tile(number, is_kept, crossing), width, start, edit pixels)
+  }
 }

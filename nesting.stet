@@ -38,6 +38,15 @@ pub spec fn Nesting.region_at(self, x: Int, y: Int) -> Int {
   @region_of.get((y - @frame.top) * @frame.width + x - @frame.left) else 0
 }
 
+// Returns the regions of a row's pixels. The tile's top row is 0.
+pub inline fn Nesting.row(self, y: Int) -> [u16] {
+  require 0 <= y < @frame.height
+  claim result.size == @frame.width
+  claim every x, region in result { region == @region_at(@frame.left + x, @frame.top + y) }
+
+  @region_of.chunk(y, @frame.width)
+}
+
 // For a loop over the rows, which would otherwise wait for memory at the start of each page.
 pub inline fn Nesting.prefetch_below(self, y: Int) {
   for x in 0..@frame.width by 32 { @region_of.prefetch((y + 4) * @frame.width + x) }

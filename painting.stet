@@ -3,38 +3,85 @@
 import cpu/simd
 import cpu/simd512
 import ./nesting { Nesting }
+import ./picture { Side }
 import ./scan { gather }
 
 // Lowers each rejected region to the level of its nearest kept ancestor. `levels` goes on to the
 // tile's pieces, which have been lowered already.
 pub fn lower(edit levels: [u8], parents: [u16], is_kept: [Bool]) {
   require is_kept.size == parents.size <= levels.size
+  proved require every region, parent in parents { region < parent < levels.size }
+  claim every region, level in levels {
+    is_lowered = region < parents.size and not is_kept[region]
+    level == if is_lowered { levels[parents[region]] } else { (old levels)[region] }
+  }
 
   // Parents come later, so a region's parent already has its final level. The choice is made by
   // arithmetic, since a branch would often be mispredicted.
   for region, parent in reverse parents {
+    invariant every i, level in levels {
+      is_lowered = region <= i < parents.size and not is_kept[i]
+      level == if is_lowered { levels[parents[i]] } else { (old levels)[i] }
+    }
+
     levels[region] = levels[parent + (region - parent) * Int(is_kept[region])]
   }
 }
 
-// Gives each pixel its region's level. The tile's rows are `stride` apart in `pixels`.
-pub simd fn by_region(tile: Nesting, levels: [u8], stride: Size, edit pixels: [u8]) {
+// Gives each of a tile's pixels its region's level. `pixels` is the part from `start` of a picture
+// that's `width` wide.
+pub simd fn by_region(tile: Nesting, levels: [u8], width: Side, start: Size, edit pixels: [u8]) {
+  proved require levels.size == tile.parents.size
+  proved require tile.frame.is_within(width, start, start + pixels.size)
+  claim every i, level in pixels {
+    (x, y) = ((start + i) % width, (start + i) / width)
+    level == if tile.frame.holds(x, y) { levels[tile.region_at(x, y)] } else { (old pixels)[i] }
+  }
+
   simd.enable_gathers()
   simd512.enable()
   wide_levels = levels.map(level => u32(level))
-  for y in 0..tile.frame.height {
-    tile.prefetch_below(y)
-    row = tile.region_of.chunk(y, tile.frame.width)
-    edit painted = pixels[y * stride..][..row.size]
-    var at: Size = 0
-    while at + 16 <= row.size {
-      var regions = [u32(0); 16]
-      for k in 0..16 { regions[k] = row[at + k] }
-      found = gather(wide_levels, regions)
-      for k in 0..16 { painted[at + k] = u8(found[k]) }
-      at += 16
+  frame = tile.frame
+  for row in 0..frame.height {
+    invariant every i, level in pixels {
+      (x, y) = ((start + i) % width, (start + i) / width)
+      is_done = frame.holds(x, y) and y < frame.top + row
+      level == if is_done { levels[tile.region_at(x, y)] } else { (old pixels)[i] }
     }
 
-    for x in at..row.size { painted[x] = levels[row[x]] }
+    tile.prefetch_below(row)
+    regions = tile.row(row)
+    at = (frame.top + row) * width + frame.left - start
+    prove 0 <= at and at + frame.width <= pixels.size
+    paint_row(regions, wide_levels, edit pixels[at..at + frame.width])
+    prove every i in 0..pixels.size {
+      (x, y) = ((start + i) % width, (start + i) / width)
+      if at <= i < at + frame.width {
+        x == frame.left + i - at and y == frame.top + row
+      } else {
+        not (frame.holds(x, y) and y == frame.top + row)
+      }
+    } by {
+      if at <= i < at + frame.width { index_splits(frame.top + row, frame.left + i - at, width) }
+    }
   }
+}
+
+inline fn paint_row(regions: [u16], levels: [u32], edit row: [u8]) {
+  require row.size == regions.size
+  claim every x, level in row { regions[x] < levels.size and level == levels[regions[x]] }
+
+  var at: Size = 0
+  while at + 16 <= row.size {
+    invariant at <= row.size
+    invariant every x in 0..at { regions[x] < levels.size and row[x] == levels[regions[x]] }
+
+    var wide = [u32(0); 16]
+    for k in 0..16 { wide[k] = regions[at + k] }
+    found = gather(levels, wide)
+    for k in 0..16 { row[at + k] = u8(found[k]) }
+    at += 16
+  }
+
+  for x in at..row.size { row[x] = u8(levels[regions[x]]) }
 }

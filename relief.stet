@@ -21,6 +21,11 @@ pub spec fn Frame.holds(self, x: Int, y: Int) -> Bool {
   @left <= x < @left + @width and @top <= y < @top + @height
 }
 
+// Whether the tile's rows are among the pixels from `start` to `end` of a picture this wide.
+pub spec fn Frame.is_within(self, width: Int, start: Int, end: Int) -> Bool {
+  @left + @width <= width and start <= @top * width and (@top + @height) * width <= end
+}
+
 // A pixel's ring has a bit for each neighbour that's higher. These go anticlockwise.
 pub const east: u8 = 1
 pub const north_east: u8 = 2

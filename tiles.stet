@@ -159,26 +159,89 @@ pub inline fn Grid.tile_of(self, number: Size) -> Int {
 // taller stripes and not more of them.
 const max_stripes = 64
 
-fn Grid.tiles_per_stripe(self) -> Size { (@tiles.size / @columns).ceil_div(max_stripes) * @columns }
+fn Grid.rows_per_stripe(self) -> Side { @rows.ceil_div(max_stripes) }
 
-pub fn Grid.stripe_count(self) -> Size { @tiles.size.ceil_div(@tiles_per_stripe()) }
+pub fn Grid.stripe_count(self) -> Size { @rows.ceil_div(@rows_per_stripe()) }
 
-// Returns the number of a stripe's first tile, and of the one after its last.
+// How many pixels each stripe has, apart from the last.
+pub fn Grid.stripe_size(self) -> Size {
+  claim result > 0
+
+  @rows_per_stripe() * @side * @width
+}
+
+// Returns the number of a stripe's first row of tiles, and of the one after its last.
+pub fn Grid.rows_of(self, stripe: Int) -> (Int, Int) {
+  require 0 <= stripe < @stripe_count()
+  claim 0 <= result.0 < result.1 <= @rows
+
+  (stripe * @rows_per_stripe(), min((stripe + 1) * @rows_per_stripe(), @rows))
+}
+
+// The same for its tiles.
 pub fn Grid.tiles_of(self, stripe: Int) -> (Int, Int) {
-  (stripe * @tiles_per_stripe(), min((stripe + 1) * @tiles_per_stripe(), @tiles.size))
+  require 0 <= stripe < @stripe_count()
+  claim 0 <= result.0 < result.1 <= @tiles.size
+
+  (first, end) = @rows_of(stripe)
+  (first * @columns, end * @columns)
 }
 
-// Returns where a tile's first pixel is among those of its stripe.
-pub fn Grid.corner(self, tile: Int) -> Int {
-  (tile % @tiles_per_stripe() / @columns * @width + tile % @columns) * @side
+// The first pixel of a row of tiles, or for the row after the last, the number of pixels.
+pub spec fn Grid.start_of(self, row: Int) -> Int { min(row * @side, @height) * @width }
+
+// Whether the `size` pixels from `start` are those of a stripe.
+pub spec fn Grid.is_stripe(self, stripe: Int, start: Int, size: Int) -> Bool {
+  0 <= stripe < @stripe_count()
+    and start == @start_of(@rows_of(stripe).0)
+    and start + size == @start_of(@rows_of(stripe).1)
 }
 
-// Makes a picture on all cores. `paint_stripe` is given each stripe's number and pixels.
-pub inline fn Grid.paint(self, paint_stripe: pure fn(Int, edit [u8])) -> Picture {
-  claim result.width == @width and result.height == @height
+pub proof fn Grid.chunk_is_stripe(self, start: Size, size: Size) {
+  require start % @stripe_size() == 0, start < @width * @height
+  require size == min(@stripe_size(), @width * @height - start)
+  claim @is_stripe(start / @stripe_size(), start, size)
 
-  size = @tiles_per_stripe() / @columns * @side * @width
-  var pixels = List.filled(@width * @height, u8(0))
-  pixels.parallel_chunks(size, (start, edit stripe) => paint_stripe(start / size, edit stripe))
+  stripe = start / @stripe_size()
+  first = stripe * @rows_per_stripe()
+  prove start == first * @side * @width
+  prove first * @side < @height
+  prove first < @rows
+  prove stripe < @stripe_count()
+  prove start + @stripe_size() == (first + @rows_per_stripe()) * @side * @width
+  cases first + @rows_per_stripe() < @rows
+}
+
+// The pixels of some rows of tiles are in those tiles.
+pub proof fn Grid.rows_hold(self, first: Int, end: Int, pixel: Int) {
+  require 0 <= first <= end <= @rows, @start_of(first) <= pixel < @start_of(end)
+  claim 0 <= pixel and pixel / @width < @height
+  claim first * @columns <= @tile_at(pixel % @width, pixel / @width) < end * @columns
+
+  y = pixel / @width
+  prove min(first * @side, @height) <= y < min(end * @side, @height)
+  prove first <= y / @side < end
+  prove pixel % @width / @side < @columns
+  prove @tile_at(pixel % @width, y) == y / @side * @columns + pixel % @width / @side
+}
+
+// A tile lies within the pixels of the rows of tiles that it's among.
+pub proof fn Grid.rows_surround(self, first: Int, end: Int, tile: Int) {
+  require 0 <= first <= end <= @rows, first * @columns <= tile < end * @columns
+  claim 0 <= tile < @tiles.size
+  claim @tiles[tile].frame.is_within(@width, @start_of(first), @start_of(end))
+
+  frame = @tiles[tile].frame
+  prove is_placed(frame, tile, @columns, @side, @width, @height)
+  prove first <= tile / @columns < end
+  prove min(first * @side, @height) <= frame.top
+  prove frame.top + frame.height <= min(end * @side, @height)
+}
+
+// Makes a picture of the grid's size.
+pub fn Grid.picture(self, take pixels: List<u8>) -> Picture {
+  proved require pixels.size == @width * @height
+  claim result.width == @width and result.height == @height and result.pixels == old pixels
+
   Picture.new(@width, @height, pixels) catch _ { panic("a grid is the size of a picture") }
 }

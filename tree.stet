@@ -4,7 +4,6 @@ import parallel
 import ./criteria { Criteria }
 import ./full_tree { FullTree, Region }
 import ./moments { TileMoments }
-import ./painting
 import ./palettes { Picks }
 import ./picture { Picture, Side }
 import ./regions { Regions }
@@ -108,20 +107,21 @@ pub fn Tree.filter(self, criteria: Criteria) -> Picture {
     return @filter_by(region => criteria.accepts(region.area, region.elongation))
   }
 
-  @full.grid.paint((number, edit pixels) => {
+  grid = @full.grid
+  var pixels = List.filled(@width * @height, u8(0))
+  pixels.parallel_chunks(grid.stripe_size(), (start, edit part) => {
+    number = start / grid.stripe_size()
     stripe = @stripes[number]
-    (first, end) = @full.grid.tiles_of(number)
+    (first, end) = grid.tiles_of(number)
     levels = stripe.filtered_levels(criteria)
-    for tile in first..end by @full.grid.columns {
-      regions = stripe.palettes[tile - first..][..@full.grid.columns]
-      palettes.paint(
-        @picks[tile..][..@full.grid.columns],
-        regions,
-        levels,
-        edit pixels[@full.grid.corner(tile)..],
-      )
+    for tile in first..end by grid.columns {
+      regions = stripe.palettes[tile - first..][..grid.columns]
+      at = grid.tiles[tile].frame.top * @width - start
+      palettes.paint(@picks[tile..][..grid.columns], regions, levels, edit part[at..])
     }
   })
+
+  grid.picture(pixels)
 }
 
 // Returns the inverted picture, with each rejected region's own pixels lowered to the level of its
@@ -130,45 +130,38 @@ pub fn Tree.filter_by(self, keeps: pure fn(Region) -> Bool) -> Picture {
   @paint(@full.judge(keeps))
 }
 
-spec fn Tree.region_of(self, pixel: Int) -> Int { @region_at(pixel % @width, pixel / @width) }
-
-// The first of a region and its ancestors that's kept, or else the root.
-spec fn Tree.nearest_kept(self, is_kept: [Bool], number: Int) -> Int {
-  decreases is_kept.size - number
-
-  parent = @region(number).parent else number
-  if is_kept[number] or not number < parent < is_kept.size { return number }
-  @nearest_kept(is_kept, parent)
-}
+// The smallest region that holds a pixel, counting row by row.
+spec fn Tree.region_of(self, pixel: Int) -> Int { @full.region_of(pixel % @width, pixel / @width) }
 
 fn Tree.paint(self, is_kept: [Bool]) -> Picture {
   require is_kept.size == @region_count()
   claim result.width == @width and result.height == @height
-  tested claim every pixel, level in result.pixels {
-    level == @region(@nearest_kept(is_kept, @region_of(pixel))).level
+  claim every pixel, level in result.pixels {
+    level == @full.level_of(@full.nearest_kept(is_kept, @region_of(pixel)))
   }
 
   // No pixel is brightened, and no edge appears among a region's own pixels.
-  tested claim every pixel, level in result.pixels { level <= @region(@region_of(pixel)).level }
-  tested claim every a, level in result.pixels {
+  claim every pixel, level in result.pixels { level <= @full.level_of(@region_of(pixel)) } by {
+    @full.never_raised(is_kept, @region_of(pixel))
+  }
+
+  claim every a, level in result.pixels {
     every b, other in result.pixels {
       if @region_of(a) == @region_of(b) { level == other }
     }
   }
 
-  crossing = @full.crossing.lowered_levels(is_kept[@full.grid.whole_count()..])
-  @full.grid.paint((stripe, edit pixels) => {
-    (first, end) = @full.grid.tiles_of(stripe)
-    for number in first..end {
-      tile = @full.grid.tiles[number]
-      var levels = tile.levels
-      for piece, place in @full.places_of_pieces(number) {
-        levels[tile.whole_count + piece] = crossing[place]
-      }
-
-      kept = is_kept[@full.grid.whole_starts[number]..][..tile.whole_count]
-      painting.lower(edit levels, tile.parents[..tile.whole_count], kept)
-      painting.by_region(tile, levels, @width, edit pixels[@full.grid.corner(number)..])
+  crossing = @full.lower_crossing(is_kept)
+  size = @full.grid.stripe_size()
+  var pixels = List.filled(@width * @height, u8(0))
+  pixels.parallel_chunks(size, (start, edit stripe) => {
+    invariant every pixel in 0..min(start, pixels.size) {
+      pixels[pixel] == @full.filtered(is_kept, pixel)
     }
+
+    proof @full.grid.chunk_is_stripe(start, stripe.size)
+    @full.paint_stripe(is_kept, crossing, start / size, start, edit stripe)
   })
+
+  @full.grid.picture(pixels)
 }
