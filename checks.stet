@@ -3,6 +3,10 @@
 
 must only panic explicitly
 
+import cpu/simd
+import cpu/simd512
+import ./scan { gather }
+
 // The last region is its own parent, and each other one has a later and darker parent.
 pub spec fn is_nested(parents: [u16], levels: [u8]) -> Bool {
   levels.size == parents.size > 0
@@ -29,4 +33,54 @@ pub simd fn all_below(regions: [u16], count: Size) -> Bool {
   var highest: u16 = 0
   for region in regions { highest = max(highest, region) }
   highest < count
+}
+
+// Whether each pixel's region has that pixel's level once it's inverted.
+pub simd fn have_levels(greys: [u8], regions: [u16], levels: [u32]) -> Bool {
+  require regions.size == greys.size
+  proved require every region in regions { region < levels.size }
+  claim result == every x, grey in greys { levels[regions[x]] == 255 - grey }
+
+  simd.enable_gathers()
+  simd512.enable()
+  var at: Size = 0, wrong = [u32(0); 16]
+  while at + 16 <= greys.size {
+    invariant at <= greys.size
+    invariant (every k in 0..16 { wrong[k] == 0 })
+      == every x in 0..at { levels[regions[x]] == 255 - greys[x] }
+
+    var wide = [u32(0); 16]
+    for k in 0..16 { wide[k] = regions[at + k] }
+    found = gather(levels, wide)
+    for k in 0..16 { wrong[k] |= found[k] ^ u32(255 - greys[at + k]) }
+    at += 16
+  }
+
+  (every k in 0..16 { wrong[k] == 0 })
+    and every x in at..greys.size { levels[regions[x]] == 255 - greys[x] }
+}
+
+// Compares two runs of pixels, and says whether each pair of the same grey has the same region.
+pub inline fn equals_agree(
+  greys: [u8],
+  regions: [u16],
+  near_greys: [u8],
+  near_regions: [u16],
+) -> Bool {
+  require regions.size == greys.size, near_greys.size == greys.size, near_regions.size == greys.size
+  claim result == every x, grey in greys {
+    if grey == near_greys[x] { regions[x] == near_regions[x] }
+  }
+
+  var wrong: u16 = 0
+  for x, grey in greys {
+    invariant (wrong == 0) == every i in 0..x {
+      if greys[i] == near_greys[i] { regions[i] == near_regions[i] }
+    }
+
+    difference = regions[x] ^ near_regions[x]
+    wrong |= if grey == near_greys[x] { difference } else { 0 }
+  }
+
+  wrong == 0
 }

@@ -3,6 +3,7 @@
 import parallel
 import ./nesting { Nesting }
 import ./painting
+import ./picture { Picture }
 import ./regions { Regions }
 import ./seams
 import ./shapes { Shapes }
@@ -256,6 +257,142 @@ pub fn FullTree.region_at(self, x: Int, y: Int) -> Int {
 
   (tile, region) = @grid.find(x, y)
   @number(tile, region)
+}
+
+// Each pixel's region has that pixel's inverted level, and equal neighbours have the same region.
+pub spec fn FullTree.shows(self, micrograph: Picture) -> Bool {
+  micrograph.width == @grid.width
+    and micrograph.height == @grid.height
+    and every y in 0..@grid.height {
+      every x in 0..@grid.width {
+        @level_of(@region_of(x, y)) == 255 - micrograph.grey(x, y)
+          and every near_y in y - 1..y + 2 {
+            every near_x in x - 1..x + 2 { @joins(micrograph, x, y, near_x, near_y) }
+          }
+      }
+    }
+}
+
+pub spec fn FullTree.joins(
+  self,
+  micrograph: Picture,
+  x: Int,
+  y: Int,
+  near_x: Int,
+  near_y: Int,
+) -> Bool {
+  if micrograph.are_equal_neighbours(x, y, near_x, near_y) {
+    @region_of(x, y) == @region_of(near_x, near_y)
+  }
+}
+
+// Checks the part of `shows` that no tile could: that equal neighbours across a seam were joined.
+pub fn FullTree.seams_fit(self, micrograph: Picture) -> Bool {
+  require micrograph.width == @grid.width, micrograph.height == @grid.height
+  proved require every tile in @grid.tiles { tile.shows(micrograph) }
+  claim if result { @shows(micrograph) }
+
+  upright =
+    parallel.filled_by(@grid.columns, column => @fits_left_of(micrograph, column * @grid.side))
+  level = parallel.filled_by(@grid.rows, row => @fits_above(micrograph, row * @grid.side))
+  if upright.has(false) or level.has(false) { return false }
+
+  prove every column in 0..@grid.columns {
+    upright[column] and @joins_left_of(micrograph, column * @grid.side)
+  }
+
+  prove every row in 0..@grid.rows { level[row] and @joins_above(micrograph, row * @grid.side) }
+  prove every y in 0..@grid.height {
+    every x in 0..@grid.width { @level_of(@region_of(x, y)) == 255 - micrograph.grey(x, y) }
+  } by {
+    @has_level(micrograph, x, y)
+  }
+
+  prove every y in 0..@grid.height {
+    every x in 0..@grid.width {
+      every near_y in y - 1..y + 2 {
+        every near_x in x - 1..x + 2 { @joins(micrograph, x, y, near_x, near_y) }
+      }
+    }
+  } by {
+    @tiles_and_seams_join(micrograph, x, y, near_x, near_y)
+  }
+
+  true
+}
+
+spec fn FullTree.joins_left_of(self, micrograph: Picture, x: Int) -> Bool {
+  every y in 0..@grid.height {
+    every near_y in y - 1..y + 2 { @joins(micrograph, x, y, x - 1, near_y) }
+  }
+}
+
+spec fn FullTree.joins_above(self, micrograph: Picture, y: Int) -> Bool {
+  every x in 0..@grid.width {
+    every near_x in x - 1..x + 2 { @joins(micrograph, x, y, near_x, y - 1) }
+  }
+}
+
+fn FullTree.fits_left_of(self, micrograph: Picture, x: Int) -> Bool {
+  require micrograph.width == @grid.width, micrograph.height == @grid.height, 0 <= x < @grid.width
+  claim if result { @joins_left_of(micrograph, x) }
+
+  x == 0 or every y in 0..@grid.height {
+    every near_y in max(y - 1, 0)..min(y + 2, @grid.height) {
+      micrograph.at(x, y) != micrograph.at(x - 1, near_y)
+        or @region_at(x, y) == @region_at(x - 1, near_y)
+    }
+  }
+}
+
+fn FullTree.fits_above(self, micrograph: Picture, y: Int) -> Bool {
+  require micrograph.width == @grid.width, micrograph.height == @grid.height, 0 <= y < @grid.height
+  claim if result { @joins_above(micrograph, y) }
+
+  y == 0 or every x in 0..@grid.width {
+    every near_x in max(x - 1, 0)..min(x + 2, @grid.width) {
+      micrograph.at(x, y) != micrograph.at(near_x, y - 1)
+        or @region_at(x, y) == @region_at(near_x, y - 1)
+    }
+  }
+}
+
+proof fn FullTree.has_level(self, micrograph: Picture, x: Int, y: Int) {
+  require 0 <= x < @grid.width, 0 <= y < @grid.height
+  require every tile in @grid.tiles { tile.shows(micrograph) }
+  claim @level_of(@region_of(x, y)) == 255 - micrograph.grey(x, y)
+
+  tile = @grid.tile_at(x, y)
+  prove @grid.tiles[tile].shows_row(micrograph, y)
+  @tile_agrees(tile, @grid.tiles[tile].region_at(x, y))
+}
+
+proof fn FullTree.tiles_and_seams_join(
+  self,
+  micrograph: Picture,
+  x: Int,
+  y: Int,
+  near_x: Int,
+  near_y: Int,
+) {
+  require micrograph.width == @grid.width, micrograph.height == @grid.height
+  require every tile in @grid.tiles { tile.shows(micrograph) }
+  require every column in 0..@grid.columns { @joins_left_of(micrograph, column * @grid.side) }
+  require every row in 0..@grid.rows { @joins_above(micrograph, row * @grid.side) }
+  claim @joins(micrograph, x, y, near_x, near_y)
+
+  if not micrograph.are_equal_neighbours(x, y, near_x, near_y) { return }
+  @grid.only_seams_part(x, y, near_x, near_y)
+  (column, row) = (max(x, near_x) / @grid.side, max(y, near_y) / @grid.side)
+  if @grid.tile_at(x, y) == @grid.tile_at(near_x, near_y) {
+    tile = @grid.tiles[@grid.tile_at(x, y)]
+    prove tile.shows_row(micrograph, y) and tile.shows_row(micrograph, near_y)
+    prove tile.region_at(x, y) == tile.region_at(near_x, near_y)
+  } else if x != near_x and column < @grid.columns and max(x, near_x) == column * @grid.side {
+    prove @joins_left_of(micrograph, column * @grid.side)
+  } else {
+    prove @joins_above(micrograph, row * @grid.side)
+  }
 }
 
 // Asks `keeps` about every region, on all cores.

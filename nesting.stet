@@ -53,7 +53,9 @@ pub inline fn Nesting.prefetch_below(self, y: Int) {
 }
 
 pub simd fn Nesting.new(micrograph: Picture, frame: Frame) -> Nesting {
-  claim result.frame == frame
+  require frame.left + frame.width <= micrograph.width,
+    frame.top + frame.height <= micrograph.height
+  claim result.frame == frame and result.shows(micrograph)
 
   land = Relief(micrograph, frame)
   basins = Basins(land)
@@ -92,7 +94,69 @@ pub simd fn Nesting.new(micrograph: Picture, frame: Frame) -> Nesting {
     panic("a tile's regions don't form a tree")
   }
 
-  Nesting { frame, whole_count, parents, levels, region_of }
+  tile = Nesting { frame, whole_count, parents, levels, region_of }
+  if not tile.fits(micrograph) { panic("a tile's regions don't fit its pixels") }
+  tile
+}
+
+// Each pixel's region has that pixel's inverted level, and equal neighbours have the same region.
+pub spec fn Nesting.shows(self, micrograph: Picture) -> Bool {
+  every y in @frame.top..@frame.top + @frame.height { @shows_row(micrograph, y) }
+}
+
+// The same for one row. Each of its pixels is compared with the neighbours in it and below it.
+pub spec fn Nesting.shows_row(self, micrograph: Picture, y: Int) -> Bool {
+  every x in @frame.left..@frame.left + @frame.width {
+    @levels[@region_at(x, y)] == 255 - micrograph.grey(x, y)
+      and @joins(micrograph, x, y, x + 1, y)
+      and @joins(micrograph, x, y, x - 1, y + 1)
+      and @joins(micrograph, x, y, x, y + 1)
+      and @joins(micrograph, x, y, x + 1, y + 1)
+  }
+}
+
+pub spec fn Nesting.joins(
+  self,
+  micrograph: Picture,
+  x: Int,
+  y: Int,
+  near_x: Int,
+  near_y: Int,
+) -> Bool {
+  if @frame.holds(near_x, near_y) and micrograph.grey(x, y) == micrograph.grey(near_x, near_y) {
+    @region_at(x, y) == @region_at(near_x, near_y)
+  }
+}
+
+// Checks `shows`.
+simd fn Nesting.fits(self, micrograph: Picture) -> Bool {
+  require @frame.left + @frame.width <= micrograph.width,
+    @frame.top + @frame.height <= micrograph.height
+  claim if result { @shows(micrograph) }
+
+  simd512.enable()
+  Frame { left, top, width, height } = @frame
+  levels = @levels.map(level => u32(level))
+  for y in 0..height {
+    invariant every done in top..top + y { @shows_row(micrograph, done) }
+
+    (greys, regions) = (micrograph.run(left, top + y, width), @row(y))
+    last = width - 1
+    if not checks.have_levels(greys, regions, levels) { return false }
+    if not checks.equals_agree(greys[..last], regions[..last], greys[1..], regions[1..]) {
+      return false
+    }
+
+    if y + 1 < height {
+      (greys_below, below) = (micrograph.run(left, top + y + 1, width), @row(y + 1))
+      agrees = checks.equals_agree(greys[1..], regions[1..], greys_below[..last], below[..last])
+        and checks.equals_agree(greys, regions, greys_below, below)
+        and checks.equals_agree(greys[..last], regions[..last], greys_below[1..], below[1..])
+      if not agrees { return false }
+    }
+  }
+
+  true
 }
 
 inline fn each_pixel_beside_a_seam(frame: Frame, picture: Picture, visit: fn(Int)) {

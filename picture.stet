@@ -52,8 +52,36 @@ pub fn Picture.new(width: Int, height: Int, take pixels: List<u8>) -> Picture fa
 
 pub fn Picture.at(self, x: Int, y: Int) -> u8 {
   require 0 <= x < @width, 0 <= y < @height
+  claim result == @grey(x, y)
 
   @pixels[y * @width + x]
+}
+
+// `at`, for claims. It's 0 outside the picture.
+pub spec fn Picture.grey(self, x: Int, y: Int) -> u8 {
+  opaque
+
+  if @holds(x, y) { @pixels[y * @width + x] } else { 0 }
+}
+
+pub spec fn Picture.holds(self, x: Int, y: Int) -> Bool { 0 <= x < @width and 0 <= y < @height }
+
+// Whether two pixels of the picture touch, even at a corner, and have the same grey.
+pub spec fn Picture.are_equal_neighbours(self, x: Int, y: Int, near_x: Int, near_y: Int) -> Bool {
+  @holds(x, y)
+    and @holds(near_x, near_y)
+    and x - 1 <= near_x <= x + 1
+    and y - 1 <= near_y <= y + 1
+    and @grey(x, y) == @grey(near_x, near_y)
+}
+
+// Returns `count` pixels of a row.
+pub inline fn Picture.run(self, left: Size, y: Size, count: Size) -> [u8] {
+  require left + count <= @width, y < @height
+  claim result.size == count
+  claim every x, grey in result { grey == @grey(left + x, y) }
+
+  @pixels.chunk(y, @width)[left..][..count]
 }
 
 // Returns the negative, in which a micrograph's dark graphite is bright.

@@ -67,6 +67,7 @@ pub spec fn is_in_tile(starts: [Int], tile: Int, number: Int) -> Bool {
 
 pub fn Grid.new(micrograph: Picture, side: TileSide) -> Grid {
   claim result.width == micrograph.width and result.height == micrograph.height
+  claim every tile in result.tiles { tile.shows(micrograph) }
 
   (width, height) = (micrograph.width, micrograph.height)
   (columns, rows) = (width.ceil_div(side), height.ceil_div(side))
@@ -133,6 +134,22 @@ pub proof fn Grid.tile_owns(self, tile: Int, x: Int, y: Int) {
   prove is_placed(frame, tile, @columns, @side, @width, @height)
   division_is_unique(x, @side, tile % @columns, x - frame.left)
   division_is_unique(y, @side, tile / @columns, y - frame.top)
+}
+
+// Neighbours are in the same tile, unless there's a seam between them.
+pub proof fn Grid.only_seams_part(self, x: Int, y: Int, near_x: Int, near_y: Int) {
+  require 0 <= x < @width, 0 <= y < @height, 0 <= near_x < @width, 0 <= near_y < @height
+  require x - 1 <= near_x <= x + 1, y - 1 <= near_y <= y + 1
+  claim @tile_at(x, y) == @tile_at(near_x, near_y)
+    or (x != near_x
+      and max(x, near_x) / @side < @columns
+      and max(x, near_x) == max(x, near_x) / @side * @side)
+    or (y != near_y
+      and max(y, near_y) / @side < @rows
+      and max(y, near_y) == max(y, near_y) / @side * @side)
+
+  prove x / @side == near_x / @side or max(x, near_x) == max(x, near_x) / @side * @side
+  prove y / @side == near_y / @side or max(y, near_y) == max(y, near_y) / @side * @side
 }
 
 // Returns the number of a pixel's tile, and of its region there.

@@ -19,6 +19,7 @@ pub type Tree {
   full: FullTree,
   picks: List<Picks>,  // For each tile.
   stripes: List<Stripe>,
+  pub readonly micrograph: ProofOnly<Picture>,  // What it was built from. It takes no memory.
 } where width == full.grid.width and height == full.grid.height
   // Each pixel has a region.
   claim every y in 0..@height {
@@ -31,11 +32,19 @@ pub type Tree {
       and @full.level_of(@full.parent_of(child)) < @full.level_of(child)
   }
 
+  claim @full.shows(@micrograph)
+
 // Inverts a micrograph, so that its graphite is bright, and builds the tree of the bright regions.
-pub fn Tree.new(micrograph: Picture) -> Tree { build(micrograph, max_tile_side) }
+pub fn Tree.new(micrograph: Picture) -> Tree {
+  claim identical(result.micrograph, micrograph)
+
+  build(micrograph, max_tile_side)
+}
 
 // The size of the tiles only changes how the regions are numbered.
 fn build(micrograph: Picture, tile_side: TileSide) -> Tree {
+  claim identical(result.micrograph, micrograph)
+
   grid = Grid(micrograph, tile_side)
   contacts = seams.contacts(grid)
 
@@ -62,6 +71,8 @@ fn build(micrograph: Picture, tile_side: TileSide) -> Tree {
   pieces.clear()  // To make room for the stripes.
   seams.Stitched { parents, levels, region_of: crossing_of } = take stitched
   full = FullTree(grid, whole, Regions { parents, levels, areas, elongations }, crossing_of)
+  if not full.seams_fit(micrograph) { panic("equal neighbours across a seam weren't joined") }
+
   stripes = parallel.filled_by(full.grid.stripe_count(), stripe => {
     (first, end) = full.grid.tiles_of(stripe)
     starts = full.grid.piece_starts[first..]
@@ -78,7 +89,14 @@ fn build(micrograph: Picture, tile_side: TileSide) -> Tree {
     full.parent_is_darker(child)
   }
 
-  Tree { width: micrograph.width, height: micrograph.height, full, picks, stripes }
+  Tree {
+    width: micrograph.width,
+    height: micrograph.height,
+    full,
+    picks,
+    stripes,
+    micrograph: proof_only(micrograph),
+  }
 }
 
 // Regions are numbered from 0, with each one before its parent.
@@ -97,6 +115,66 @@ pub fn Tree.region_at(self, x: Int, y: Int) -> Int {
   claim result == @full.region_of(x, y)
 
   @full.region_at(x, y)
+}
+
+// The filtered picture has the micrograph's size, and is nowhere brighter than its negative.
+pub spec fn never_brighter(micrograph: Picture, filtered: Picture) -> Bool {
+  filtered.width == micrograph.width
+    and filtered.height == micrograph.height
+    and every y in 0..filtered.height {
+      every x in 0..filtered.width { filtered.grey(x, y) <= 255 - micrograph.grey(x, y) }
+    }
+}
+
+// Neighbours that were equal in the micrograph are equal in the filtered picture.
+pub spec fn no_new_edge(micrograph: Picture, filtered: Picture) -> Bool {
+  every y in 0..micrograph.height {
+    every x in 0..micrograph.width {
+      every near_y in y - 1..y + 2 {
+        every near_x in x - 1..x + 2 {
+          if micrograph.are_equal_neighbours(x, y, near_x, near_y) {
+            filtered.grey(x, y) == filtered.grey(near_x, near_y)
+          }
+        }
+      }
+    }
+  }
+}
+
+// Each pixel has the level of the nearest kept region that holds it, or else of the whole picture.
+spec fn Tree.is_filtered(self, is_kept: [Bool], picture: Picture) -> Bool {
+  is_kept.size == @full.count()
+    and picture.width == @width
+    and picture.height == @height
+    and every pixel, level in picture.pixels { level == @full.filtered(is_kept, pixel) }
+}
+
+proof fn Tree.pixel_is_lowered(self, is_kept: [Bool], picture: Picture, x: Int, y: Int) {
+  require @is_filtered(is_kept, picture)
+  claim if picture.holds(x, y) {
+    picture.grey(x, y) == @full.lowered(is_kept, @full.region_of(x, y))
+  }
+
+  if picture.holds(x, y) {
+    index_splits(y, x, @width)
+    prove picture.grey(x, y) == @full.filtered(is_kept, y * @width + x)
+  }
+}
+
+// Whatever is kept, filtering does no harm.
+proof fn Tree.does_no_harm(self, is_kept: [Bool], picture: Picture) {
+  require @is_filtered(is_kept, picture)
+  claim never_brighter(@micrograph, picture) and no_new_edge(@micrograph, picture)
+
+  prove every y in 0..@height {
+    every x in 0..@width {
+      picture.grey(x, y) == @full.lowered(is_kept, @full.region_of(x, y))
+        and picture.grey(x, y) <= @full.level_of(@full.region_of(x, y))
+    }
+  } by {
+    @pixel_is_lowered(is_kept, picture, x, y)
+    @full.never_raised(is_kept, @full.region_of(x, y))
+  }
 }
 
 // Returns the inverted picture, with only the regions that meet the criteria.
@@ -127,7 +205,12 @@ pub fn Tree.filter(self, criteria: Criteria) -> Picture {
 // Returns the inverted picture, with each rejected region's own pixels lowered to the level of its
 // nearest kept ancestor. The whole picture has no ancestor, so it's kept whatever `keeps` says.
 pub fn Tree.filter_by(self, keeps: pure fn(Region) -> Bool) -> Picture {
-  @paint(@full.judge(keeps))
+  claim never_brighter(@micrograph, result) and no_new_edge(@micrograph, result)
+
+  is_kept = @full.judge(keeps)
+  picture = @paint(is_kept)
+  proof @does_no_harm(is_kept, picture)
+  picture
 }
 
 // The smallest region that holds a pixel, counting row by row.
@@ -135,7 +218,7 @@ spec fn Tree.region_of(self, pixel: Int) -> Int { @full.region_of(pixel % @width
 
 fn Tree.paint(self, is_kept: [Bool]) -> Picture {
   require is_kept.size == @region_count()
-  claim result.width == @width and result.height == @height
+  claim @is_filtered(is_kept, result)
   claim every pixel, level in result.pixels {
     level == @full.level_of(@full.nearest_kept(is_kept, @region_of(pixel)))
   }
