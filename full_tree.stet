@@ -1,6 +1,7 @@
 // Numbers all of a picture's regions as one tree, though they're stored in their tiles.
 
 import parallel
+import ./criteria { Criteria }
 import ./nesting { Nesting }
 import ./painting
 import ./picture { Picture }
@@ -415,6 +416,18 @@ pub fn FullTree.judge(self, keeps: pure fn(Region) -> Bool) -> List<Bool> {
   is_kept
 }
 
+// What the criteria say of each region.
+pub spec fn FullTree.accepted_by(self, criteria: Criteria) -> [Bool] {
+  opaque
+
+  claim result.size == @count()
+  claim every number, is_kept in result {
+    is_kept == criteria.accepts(@area_of(number), @elongation_of(number))
+  }
+
+  range_list(0, @count()).map(number => criteria.accepts(@area_of(number), @elongation_of(number)))
+}
+
 // The first of a region and its ancestors that's kept, or else the root.
 pub spec fn FullTree.nearest_kept(self, is_kept: [Bool], number: Int) -> Int {
   require is_kept.size == @count(), 0 <= number < @count()
@@ -439,6 +452,16 @@ pub spec fn FullTree.filtered(self, is_kept: [Bool], pixel: Int) -> u8 {
   require is_kept.size == @count()
 
   @lowered(is_kept, @region_of(pixel % @grid.width, pixel / @grid.width))
+}
+
+pub spec fn FullTree.filtered_pixels(self, is_kept: [Bool]) -> [u8] {
+  opaque
+
+  require is_kept.size == @count()
+  claim result.size == @grid.width * @grid.height
+  claim every pixel, level in result { level == @filtered(is_kept, pixel) }
+
+  range_list(0, @grid.width * @grid.height).map(pixel => @filtered(is_kept, pixel))
 }
 
 pub proof fn FullTree.never_raised(self, is_kept: [Bool], number: Int) {

@@ -7,13 +7,23 @@ import masks
 import cpu/simd
 import cpu/simd512
 import ./nesting { Nesting }
-import ./relief { TileSide }
-import ./scan { gather }
+import ./relief { Frame }
+import ./scan { gather, has_bit, is_set }
 
 pub type Picks {
-  width: TileSide,
+  pub readonly frame: Frame,
   picks: List<u8>,       // For each pixel.
   palette_of: List<u8>,  // For each row.
+} where picks.size == frame.width * frame.height and palette_of.size == frame.height
+
+// What a pixel of the picture picks, when the tile's palettes are laid end to end.
+pub spec fn Picks.entry(self, x: Int, y: Int) -> Int {
+  opaque
+
+  claim result >= 0
+
+  if not @frame.holds(x, y) { return 0 }
+  256 * @palette_of[y - @frame.top] + @picks[(y - @frame.top) * @frame.width + x - @frame.left]
 }
 
 // `places` has 256 for each palette but the last, which may have fewer.
@@ -21,22 +31,91 @@ pub data Palettes { picks: Picks, places: List<u16> }
 
 // `place_of` says what the palettes are to have for each of the tile's regions.
 pub fn Palettes.new(tile: Nesting, place_of: [u32], place_count: Size) -> Palettes {
+  proved require place_of.size == tile.parents.size, place_count <= 1 << 16
+  proved require every place in place_of { place < place_count }
+  claim result.picks.frame == tile.frame
+  claim every place in result.places { place < place_count }
+  claim every y in tile.frame.top..tile.frame.top + tile.frame.height {
+    every x in tile.frame.left..tile.frame.left + tile.frame.width {
+      result.picks.entry(x, y) < result.places.size
+        and result.places[result.picks.entry(x, y)] == place_of[tile.region_at(x, y)]
+    }
+  }
+
+  width = tile.frame.width
   var picks = List.filled(tile.region_of.size, u8(0)), palette_of = List<u8>()
   var palette = Palette { pick_of: List.filled(place_count, absent) }, places = List<u16>()
   for y in 0..tile.frame.height {
+    invariant palette.is_sound(place_count) and palette.size <= 256
+    invariant picks.size == tile.region_of.size and palette_of.size == y
+    invariant places.size % 256 == 0 and places.size + palette.size <= 256 * y
+    invariant every place in places { place < place_count }
+    invariant picks_are_right(
+      tile,
+      place_of,
+      picks,
+      palette_of,
+      places + palette.places[..palette.size],
+    )
+
     tile.prefetch_below(y)
-    regions = tile.region_of.chunk(y, tile.frame.width)
+    regions = tile.region_of.chunk(y, width)
+    spec (earlier_picks, earlier_places) = (picks, places + palette.places[..palette.size])
 
     // A row that doesn't fit starts again with an empty palette, where it always does.
-    while not palette.pick(regions, place_of, edit picks.chunk(y, regions.size)) {
+    if not palette.pick(regions, place_of, edit picks.chunk(y, width)) {
       palette.empty_into(edit places)
+      prove earlier_places.is_prefix_of(places)
+      _ = palette.pick(regions, place_of, edit picks.chunk(y, width))
+    }
+
+    spec all_places = places + palette.places[..palette.size]
+    prove earlier_places.is_prefix_of(all_places)
+    prove every i in 0..y * width { picks[i] == earlier_picks[i] }
+    prove every i in y * width..(y + 1) * width {
+      i / width == y
+        and places.size + picks[i] < all_places.size
+        and all_places[places.size + picks[i]] == place_of[tile.region_of[i]]
+    } by {
+      index_splits(y, i - y * width, width)
     }
 
     palette_of.push(u8(places.size / 256))
   }
 
   palette.empty_into(edit places)
-  Palettes { picks: Picks { width: tile.frame.width, picks, palette_of }, places }
+  prove picks_are_right(tile, place_of, picks, palette_of, places)
+  made = Picks { frame: tile.frame, picks, palette_of }
+  prove every y in tile.frame.top..tile.frame.top + tile.frame.height {
+    every x in tile.frame.left..tile.frame.left + width {
+      made.entry(x, y) < places.size and places[made.entry(x, y)] == place_of[tile.region_at(x, y)]
+    }
+  } by {
+    index_splits(y - tile.frame.top, x - tile.frame.left, width)
+    pixel = (y - tile.frame.top) * width + x - tile.frame.left
+    prove pixel < made.picks.size and tile.region_at(x, y) == tile.region_of[pixel]
+    prove made.entry(x, y) == 256 * made.palette_of[pixel / width] + made.picks[pixel]
+  }
+
+  Palettes { picks: made, places }
+}
+
+// Each pixel of the rows that have a palette picks its region's place.
+spec fn picks_are_right(
+  tile: Nesting,
+  place_of: [u32],
+  picks: [u8],
+  palette_of: [u8],
+  places: [u16],
+) -> Bool {
+  require picks.size == tile.region_of.size, place_of.size == tile.parents.size
+
+  every pixel, pick in picks {
+    if pixel / tile.frame.width < palette_of.size {
+      entry = 256 * palette_of[pixel / tile.frame.width] + pick
+      entry < places.size and places[entry] == place_of[tile.region_of[pixel]]
+    }
+  }
 }
 
 type Palette {
@@ -47,39 +126,114 @@ type Palette {
 
 const absent = u32.max_value()
 
+spec fn Palette.is_sound(self, place_count: Int) -> Bool {
+  @pick_of.size == place_count and indexes(@pick_of, @places, @size)
+}
+
+// `pick_of` finds nothing but the first `size` places, which it has room for.
+spec fn indexes(pick_of: [u32], places: [u16; 512], size: Int) -> Bool {
+  0 <= size <= 512
+    and pick_of.size <= 1 << 16
+    and (every pick in 0..size { places[pick] < pick_of.size })
+    and every place, pick in pick_of { pick == absent or (pick < size and places[pick] == place) }
+}
+
 fn Palette.empty_into(edit self, edit places: List<u16>) {
+  proved require @is_sound(@pick_of.size)
+  claim @is_sound((old @pick_of).size) and @size == 0
+  claim places == old places + (old @places)[..min(old @size, 256)]
+
   places.extend(@places[..min(@size, 256)])
-  for place in @places[..@size] { @pick_of[place] = absent }
+  for pick, place in @places[..@size] {
+    invariant @pick_of.size == (old @pick_of).size
+    invariant every i, left in @pick_of {
+      left == absent or (pick <= left and left == (old @pick_of)[i])
+    }
+
+    @pick_of[place] = absent
+  }
+
   @size = 0
 }
 
 // Finds or adds the place of each pixel in a row. Returns false if there's no room for them all.
 simd fn Palette.pick(edit self, regions: [u16], place_of: [u32], edit picks: [u8]) -> Bool {
   require picks.size == regions.size <= 256
+  proved require @is_sound(@pick_of.size), @size <= 256
+  proved require every region in regions {
+    region < place_of.size and place_of[region] < @pick_of.size
+  }
+
+  claim @is_sound((old @pick_of).size) and result == (@size <= 256)
+  claim old @size <= @size <= old @size + regions.size
+  claim every pick in 0..old @size { @places[pick] == (old @places)[pick] }
+  claim if result {
+    every x, pick in picks { pick < @size and @places[pick] == place_of[regions[x]] }
+  }
 
   simd.enable_gathers()
   simd512.enable()
   var at: Size = 0, missing = [u64(0); 4]
   while at + 64 <= regions.size {
+    invariant at <= regions.size and at % 64 == 0
+    invariant every x in at..256 { not is_set(missing, x) }
+    invariant every x in 0..at {
+      is_set(missing, x) or (picks[x] < @size and @places[picks[x]] == place_of[regions[x]])
+    }
+
     var wide = [u32(0); 64]
     for k in 0..64 { wide[k] = regions[at + k] }
     found = gather(@pick_of, gather(place_of, wide))
+    prove every k in 0..64 { found[k] == @pick_of[place_of[regions[at + k]]] }
     for k in 0..64 {
       picks[at + k] = if found[k] < 256 { u8(found[k]) } else { 0 }
     }
 
     missing[at / 64] = masks.bitmask_x64(k => found[k] == absent)
+    prove every x in at..at + 64 { is_set(missing, x) == (found[x - at] == absent) }
     at += 64
   }
 
-  for x in at..regions.size { missing[x / 64] |= u64(1) << (x % 64) }
+  // The pixels after the last whole vector all count as missing.
+  if at < regions.size { missing[at / 64] = (u64(1) << (regions.size - at)) - 1 }
+  prove every x in at..256 { is_set(missing, x) == (x < regions.size) }
 
   // A missing place may have been added earlier in the row, which can't be predicted.
   var size = @size
+  spec var done = 0
   for word, all in missing {
+    invariant done == 64 * word and @size <= size <= @size + min(done, regions.size)
+    invariant @pick_of.size == (old @pick_of).size and indexes(@pick_of, @places, size)
+    invariant every pick in 0..@size { @places[pick] == (old @places)[pick] }
+    invariant every x, pick in picks {
+      size > 256
+        or (x >= done and is_set(missing, x))
+        or (pick < size and @places[pick] == place_of[regions[x]])
+    }
+
     var mask = all
     while mask != 0 {
+      invariant 64 * word <= done <= 64 * word + 64
+        and @size <= size <= @size + min(done, regions.size)
+      invariant every bit in 0..64 {
+        has_bit(mask, bit) == (64 * word + bit >= done and has_bit(all, bit))
+      }
+
+      invariant @pick_of.size == (old @pick_of).size and indexes(@pick_of, @places, size)
+      invariant every pick in 0..@size { @places[pick] == (old @places)[pick] }
+      invariant every x, pick in picks {
+        size > 256
+          or (x >= done and is_set(missing, x))
+          or (pick < size and @places[pick] == place_of[regions[x]])
+      }
+
       x = 64 * word + masks.first_set_bit(mask)
+      prove is_set(missing, x) and done <= x < regions.size
+      prove every skipped in done..x { not is_set(missing, skipped) } by {
+        prove not has_bit(mask, skipped - 64 * word)
+      }
+
+      spec done = x + 1
       mask = masks.clear_first_set_bit(mask)
       place = place_of[regions[x]]
       pick = min(@pick_of[place], u32(size))
@@ -88,36 +242,101 @@ simd fn Palette.pick(edit self, regions: [u16], place_of: [u32], edit picks: [u8
       picks[x] = u8.wrap(pick)  // It only wraps in a row that starts again.
       size += Int(pick == size)
     }
+
+    prove every skipped in done..64 * word + 64 { not is_set(missing, skipped) } by {
+      prove not has_bit(mask, skipped - 64 * word)
+    }
+
+    spec done = 64 * word + 64
   }
 
   @size = size
   size <= 256
 }
 
+// Whether the tiles lie side by side, right across a picture this wide.
+pub spec fn is_row(tiles: [Picks], width: Int) -> Bool {
+  tiles.size > 0 and tiles[0].frame.left == 0 and every i, tile in tiles {
+    tile.frame.top == tiles[0].frame.top
+      and tile.frame.height == tiles[0].frame.height
+      and tile.frame.left + tile.frame.width <= width
+      and tile.frame.left + tile.frame.width
+        == if i + 1 < tiles.size { tiles[i + 1].frame.left } else { width }
+  }
+}
+
+// Whether each pixel picks a region whose level is the one that it has in `wanted`.
+pub spec fn Picks.gives(self, regions: [u32], levels: [u8], wanted: [u8], width: Int) -> Bool {
+  (every region in regions { region < levels.size })
+    and every y in @frame.top..@frame.top + @frame.height {
+      every x in @frame.left..@frame.left + @frame.width {
+        @entry(x, y) < regions.size and wanted.get(y * width + x) == levels[regions[@entry(x, y)]]
+      }
+    }
+}
+
 // Paints a row of tiles, by giving each pixel the level of its region in its tile's `palettes`.
-pub simd fn paint(tiles: [Picks], palettes: [List<u32>], levels: [u8], edit pixels: [u8]) {
+// `wanted` is the whole filtered picture.
+pub simd fn paint(
+  tiles: [Picks],
+  palettes: [List<u32>],
+  levels: [u8],
+  width: ProofOnly<Int>,
+  wanted: ProofOnly<List<u8>>,
+  edit pixels: [u8],
+) {
+  proved require is_row(tiles, width), palettes.size == tiles.size
+  proved require pixels.size == tiles[0].frame.height * width
+  proved require every i, tile in tiles { tile.gives(palettes[i], levels, wanted, width) }
+  claim every i, level in pixels { wanted.get(tiles[0].frame.top * width + i) == level }
+
   simd512.enable()
   greys = palettes.map(regions => greys_of(regions, levels))
+  spec top = tiles[0].frame.top
   var at = 0
-  for y in 0..tiles[0].palette_of.size {
+  for y in 0..tiles[0].frame.height {
+    invariant at == y * width and 0 <= at <= pixels.size
+    invariant every done in 0..at { wanted.get(top * width + done) == pixels[done] }
+
     for i, tile in tiles {
+      invariant at == y * width + if i < tiles.size { tiles[i].frame.left } else { width }
+      invariant 0 <= at <= pixels.size
+      invariant every done in 0..at { wanted.get(top * width + done) == pixels[done] }
+
+      tile_width = tile.frame.width
       for line in 0..4 {
-        tile.picks.prefetch((y + 1) * tile.width + 64 * line + 63)
+        tile.picks.prefetch((y + 1) * tile_width + 64 * line + 63)
         pixels.prefetch(at + 1024 + 64 * line)
       }
 
-      palette = greys[i].chunk(tile.palette_of[y], 256)
-      translate(tile.picks.chunk(y, tile.width), palette, edit pixels[at..at + tile.width])
-      at += tile.width
+      prove tile.gives(palettes[i], levels, wanted, width)
+      prove 256 * tile.palette_of[y] <= tile.entry(tile.frame.left, top + y) < palettes[i].size
+      prove at + tile_width <= pixels.size
+      (picks, palette) = (tile.picks.chunk(y, tile_width), greys[i].chunk(tile.palette_of[y], 256))
+      prove every x in 0..tile_width { wanted.get(top * width + at + x) == palette[picks[x]] } by {
+        entry = tile.entry(tile.frame.left + x, top + y)
+        prove entry == 256 * tile.palette_of[y] + picks[x]
+        prove entry < palettes[i].size
+          and wanted.get((top + y) * width + tile.frame.left + x) == levels[palettes[i][entry]]
+      }
+
+      translate(picks, palette, edit pixels[at..at + tile_width])
+      at += tile_width
     }
   }
 }
 
 // Returns each region's level, and pads the last palette to its full size.
 fn greys_of(regions: [u32], levels: [u8]) -> List<u8> {
+  claim result.size % 256 == 0 and result.size >= regions.size
+  claim every i, region in regions { region < levels.size and result[i] == levels[region] }
+
   var greys = List.filled(regions.size.round_up(256), u8(0))
   var at: Size = 0
   while at + 16 <= regions.size {
+    invariant at <= regions.size and greys.size == regions.size.round_up(256)
+    invariant every i in 0..at { regions[i] < levels.size and greys[i] == levels[regions[i]] }
+
     regions.prefetch(at + 256)
     for k in 0..16 { greys[at + k] = levels[regions[at + k]] }
     at += 16
@@ -129,17 +348,27 @@ fn greys_of(regions: [u32], levels: [u8]) -> List<u8> {
 
 inline fn translate(picks: [u8], greys: [u8], edit row: [u8]) {
   require greys.size == 256, row.size == picks.size
+  claim every x, level in row { level == greys[picks[x]] }
 
   // Only an array of up to 64 bytes is read by shuffles.
   var quarters = [[u8(0); 64]; 4]
   for q in 0..4 {
+    invariant every done in 0..q {
+      every k in 0..64 { quarters[done][k] == greys[64 * done + k] }
+    }
+
     for k in 0..64 { quarters[q][k] = greys[64 * q + k] }
   }
 
   var at: Size = 0
   while at + 64 <= picks.size {
+    invariant at <= picks.size and every x in 0..at { row[x] == greys[picks[x]] }
+
     for k in 0..64 {
+      invariant every x in 0..at + k { row[x] == greys[picks[x]] }
+
       pick = picks[at + k]
+      prove pick == 64 * (pick / 64) + (pick & 63) and ((pick & 64) == 0) == (pick / 64 % 2 == 0)
       (a, b) = (quarters[0][pick & 63], quarters[1][pick & 63])
       (c, d) = (quarters[2][pick & 63], quarters[3][pick & 63])
       (low, high) = if (pick & 64) == 0 { (a, c) } else { (b, d) }

@@ -185,21 +185,35 @@ pub fn Tree.filter(self, criteria: Criteria) -> Picture {
     return @filter_by(region => criteria.accepts(region.area, region.elongation))
   }
 
-  grid = @full.grid
+  size = @full.grid.stripe_size()
   var pixels = List.filled(@width * @height, u8(0))
-  pixels.parallel_chunks(grid.stripe_size(), (start, edit part) => {
-    number = start / grid.stripe_size()
-    stripe = @stripes[number]
-    (first, end) = grid.tiles_of(number)
-    levels = stripe.filtered_levels(criteria)
-    for tile in first..end by grid.columns {
-      regions = stripe.palettes[tile - first..][..grid.columns]
-      at = grid.tiles[tile].frame.top * @width - start
-      palettes.paint(@picks[tile..][..grid.columns], regions, levels, edit part[at..])
-    }
+  pixels.parallel_chunks(size, (start, edit stripe) => {
+    @filter_stripe(criteria, start / size, start, edit stripe)
   })
 
-  grid.picture(pixels)
+  @full.grid.picture(pixels)
+}
+
+// Filters the stripe whose pixels begin at `start`, without judging its small regions.
+fn Tree.filter_stripe(self, criteria: Criteria, number: Int, start: Size, edit pixels: [u8]) {
+  grid = @full.grid
+  stripe = @stripes[number]
+  width: ProofOnly<Int> = proof_only(@width)
+  wanted: ProofOnly<List<u8>> = proof_only(@full.filtered_pixels(@full.accepted_by(criteria)))
+  levels = stripe.filtered_levels(criteria)
+  (first, end) = grid.rows_of(number)
+  for row in first..end {
+    tiles = @picks.chunk(row, grid.columns)
+    edit part = pixels[tiles[0].frame.top * @width - start..][..tiles[0].frame.height * @width]
+    palettes.paint(
+      tiles,
+      stripe.palettes.chunk(row - first, grid.columns),
+      levels,
+      width,
+      wanted,
+      edit part,
+    )
+  }
 }
 
 // Returns the inverted picture, with each rejected region's own pixels lowered to the level of its
