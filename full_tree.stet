@@ -7,7 +7,7 @@ import ./painting
 import ./picture { Picture }
 import ./regions { Regions }
 import ./seams
-import ./shapes { Shapes }
+import ./shapes { Shapes, least_large_area }
 import ./tiles { Grid }
 
 // A connected set of pixels that are all at least as bright as `level` in the inverted picture, and
@@ -116,6 +116,19 @@ pub spec fn FullTree.elongation_of(self, number: Int) -> F64 {
   @shapes[tile].elongation_of(number - @grid.whole_starts[tile])
 }
 
+// Whether it's one of the whole regions that the stripes leave out.
+pub spec fn FullTree.is_small(self, number: Int) -> Bool {
+  opaque
+
+  claim if result {
+    0 <= number < @grid.whole_count() and @area_of(number) < least_large_area
+  }
+
+  if not 0 <= number < @grid.whole_count() { return false }
+  tile = @tile_holding(number)
+  @shapes[tile].is_small(number - @grid.whole_starts[tile])
+}
+
 // The smallest region that holds a pixel.
 pub spec fn FullTree.region_of(self, x: Int, y: Int) -> Int {
   opaque
@@ -141,6 +154,7 @@ pub proof fn FullTree.tile_agrees(self, tile: Int, region: Int) {
 
   spec number = @number_of(tile, region)
   claim @level_of(number) == @grid.tiles[tile].levels[region]
+  claim @is_small(number) == @shapes[tile].is_small(region)
   claim if region < @grid.tiles[tile].whole_count {
     number == @grid.whole_starts[tile] + region
       and number < @grid.whole_count()

@@ -4,6 +4,11 @@
 pub data Regions { parents: List<u32>, levels: List<u8>, areas: List<u32>, elongations: List<F64> }
 
 pub fn Regions.with_room_for(count: Size) -> Regions {
+  claim result.parents == []
+    and result.levels == []
+    and result.areas == []
+    and result.elongations == []
+
   var regions = Regions { parents: [], levels: [], areas: [], elongations: [] }
   regions.parents.reserve_exact(count)
   regions.levels.reserve_exact(count)

@@ -35,6 +35,10 @@ pub type Shapes {
 pub spec fn Shapes.count(self) -> Int { @details.size }
 
 pub spec fn Shapes.is_small(self, region: Int) -> Bool {
+  claim if result {
+    0 <= region < @count() and @small_areas[region] < least_large_area
+  }
+
   0 <= region < @count() and @small_areas[region] > 0
 }
 
@@ -156,14 +160,68 @@ inline fn place_of(region: u16, details: [u16], large_count: Size) -> Int {
   if region < details.size { details[region] } else { large_count + region - details.size }
 }
 
+pub spec fn Shapes.place(self, region: Int) -> Int {
+  require 0 <= region
+
+  if region < @count() { @details[region] } else { @large.size + region - @count() }
+}
+
+// The region that has a place.
+pub spec fn Shapes.region_in(self, place: Int) -> Int {
+  require 0 <= place
+
+  if place < @large.size { @large[place] } else { @count() + place - @large.size }
+}
+
+// The first of a region and its ancestors that isn't small.
+pub spec fn Shapes.around(self, tile: Nesting, region: Int) -> Int {
+  require tile.whole_count == @count(), 0 <= region < tile.parents.size
+  decreases tile.parents.size - region
+  claim region <= result < tile.parents.size and not @is_small(result)
+  claim 0 <= @place(result) < @large.size + tile.piece_count()
+    and @region_in(@place(result)) == result
+
+  if @is_small(region) { @around(tile, tile.parents[region]) } else { region }
+}
+
+// There are no more large regions than whole ones.
+proof fn Shapes.places_are_few(self, count: Int) {
+  require 0 <= count <= @large.size
+  claim count <= @count() and (count == 0 or count - 1 <= @large[count - 1])
+
+  if count > 0 { @places_are_few(count - 1) }
+}
+
 // Returns the place of each of a tile's regions, or for a small one, that of the nearest around it.
 pub fn Shapes.places_around(self, tile: Nesting) -> List<u32> {
+  proved require tile.whole_count == @count()
+  claim result.size == tile.parents.size and @large.size <= @count()
+  claim every region, place in result { place == @place(@around(tile, region)) }
+
+  proof @places_are_few(@large.size)
   var places = List.filled(tile.parents.size, u32.max_value())
-  for place, region in @large { places[region] = u32(place) }
+  for place, region in @large {
+    invariant places.size == tile.parents.size
+    invariant every i in 0..@count() {
+      places[i]
+        == if not @is_small(i) and @details[i] < place { @place(i) } else { u32.max_value() }
+    }
+
+    places[region] = u32(place)
+  }
+
   for piece, edit place in places[tile.whole_count..] { place = u32(@large.size + piece) }
 
   // A large region's own place is less than its parent's.
   for region, parent in reverse tile.parents[..tile.whole_count] {
+    invariant places.size == tile.parents.size
+    invariant every i in 0..region {
+      places[i] == if @is_small(i) { u32.max_value() } else { @place(i) }
+    }
+
+    invariant every i in region..places.size { places[i] == @place(@around(tile, i)) }
+
+    prove @is_small(region) or @place(region) < @place(@around(tile, parent))
     places[region] = min(places[region], places[parent])
   }
 

@@ -2,16 +2,21 @@
 // are in, apart from the small whole ones. So a filter that rejects all of those has a tenth as
 // many regions to judge, and a core can filter a stripe without waiting for any other.
 
+import ./ancestors { Ancestors }
 import ./criteria { Criteria, accepted }
+import ./full_tree { FullTree }
 import ./nesting { Nesting }
 import ./palettes { Palettes, Picks }
 import ./regions { Regions }
-import ./shapes { Shapes }
+import ./shapes { Shapes, least_large_area }
 
 // A tile without its small regions. The others go by their places in `Shapes`.
 pub data CoarseTile { palettes: Palettes, parents: List<u32>, levels: List<u8> }
 
 pub fn CoarseTile.new(tile: Nesting, shapes: Shapes) -> CoarseTile {
+  proved require shapes.count() == tile.whole_count
+  claim result.is_of(tile, shapes)
+
   place_of = shapes.places_around(tile)
   CoarseTile {
     palettes: Palettes(tile, place_of, shapes.large.size + tile.piece_count()),
@@ -20,75 +25,386 @@ pub fn CoarseTile.new(tile: Nesting, shapes: Shapes) -> CoarseTile {
   }
 }
 
+pub spec fn CoarseTile.is_of(self, tile: Nesting, shapes: Shapes) -> Bool {
+  opaque
+
+  shapes.count() == tile.whole_count
+    and @parents.size == shapes.large.size
+    and @levels.size == shapes.large.size
+    and (every place, region in shapes.large {
+      @levels[place] == tile.levels[region]
+        and @parents[place] == shapes.place(shapes.around(tile, tile.parents[region]))
+    })
+    and @palettes.picks.frame == tile.frame
+    and (every place in @palettes.places { place < shapes.large.size + tile.piece_count() })
+    and every y in tile.frame.top..tile.frame.top + tile.frame.height {
+      every x in tile.frame.left..tile.frame.left + tile.frame.width {
+        @palettes.picks.entry(x, y) < @palettes.places.size
+          and @palettes.places[@palettes.picks.entry(x, y)]
+            == shapes.place(shapes.around(tile, tile.region_at(x, y)))
+      }
+    }
+}
+
 pub type Stripe {
   regions: Regions,
   pub readonly palettes: List<List<u32>>,  // For each tile.
+  sources: ProofOnly<List<Int>>,           // What each region is called in the full tree.
 } where regions.is_tree()
 
-// `tiles`, `shapes` and `pieces` have an item for each of the stripe's tiles. `pieces` says which
-// of the crossing regions each piece is in.
-pub fn Stripe.new(
-  tiles: [CoarseTile],
-  shapes: [Shapes],
-  pieces: [[u32]],
-  crossing: Regions,
-) -> Stripe {
-  around = Ancestors(pieces, crossing)
-  whole_count = tiles.sum(tile => tile.parents.size)
-  var regions = Regions.with_room_for(whole_count + around.members.size)
-  var palettes = List<List<u32>>()
-  for i, tile in tiles {
-    numbers = List.filled_by(tile.parents.size, place => u32(regions.count() + place))
-      + pieces[i].map(region => u32(whole_count + around.rank(region)))
-    palettes.push(tile.palettes.places.map(place => numbers[place]))
-    for parent in tile.parents { regions.parents.push(numbers[parent]) }
-    regions.levels.extend(tile.levels)
-    regions.areas.extend(shapes[i].large_areas)
-    regions.elongations.extend(shapes[i].large_elongations)
-  }
+// The first of a region and its ancestors that isn't small.
+spec fn around(full: FullTree, number: Int) -> Int {
+  require 0 <= number < full.count()
+  decreases full.count() - number
+  claim number <= result < full.count()
 
-  for region in around.members {
-    regions.parents.push(u32(whole_count + around.rank(crossing.parents[region])))
-    regions.levels.push(crossing.levels[region])
-    regions.areas.push(crossing.areas[region])
-    regions.elongations.push(crossing.elongations[region])
-  }
-
-  Stripe { regions, palettes }
+  if full.is_small(number) { around(full, full.parent_of(number)) } else { number }
 }
 
-// The crossing regions that hold some pieces, with a bit for each region.
-type Ancestors { members: List<u32>, bits: List<u64>, counts_before: List<Int> }
+proof fn tile_is_around_alike(full: FullTree, tile: Int, region: Int) {
+  require 0 <= tile < full.grid.tiles.size, 0 <= region < full.grid.tiles[tile].parents.size
+  decreases full.grid.tiles[tile].parents.size - region
+  claim around(full, full.number_of(tile, region))
+    == full.number_of(tile, full.shapes[tile].around(full.grid.tiles[tile], region))
 
-fn Ancestors.new(pieces: [[u32]], crossing: Regions) -> Ancestors {
-  var bits = List.filled(crossing.count().ceil_div(64), u64(0))
-  for of_tile in pieces {
-    for region in of_tile { bits[region / 64] |= u64(1) << (region % 64) }
+  full.tile_agrees(tile, region)
+  if full.shapes[tile].is_small(region) {
+    tile_is_around_alike(full, tile, full.grid.tiles[tile].parents[region])
   }
+}
 
-  // Parents come later, so one pass reaches them all.
-  var members = List<u32>(), counts_before = List.filled(bits.size, 0)
-  for word in 0..bits.size {
-    counts_before[word] = members.size
-    var done: u64 = 0
-    while bits[word] != done {
-      bit = (bits[word] ^ done).trailing_zeros()
-      done |= u64(1) << bit
-      members.push(u32(64 * word + bit))
-      parent = crossing.parents[64 * word + bit]
-      bits[parent / 64] |= u64(1) << (parent % 64)
+// Whether these are the fields of a region of the full tree, whose parent is the nearest that's
+// left.
+spec fn is_copy(
+  full: FullTree,
+  sources: [Int],
+  place: Int,
+  parent: Int,
+  level: u8,
+  area: Int,
+  elongation: F64,
+) -> Bool {
+  opaque
+
+  0 <= place < sources.size
+    and 0 <= parent < sources.size
+    and 0 <= sources[place] < full.count()
+    and sources[parent] == around(full, full.parent_of(sources[place]))
+    and level == full.level_of(sources[place])
+    and area == full.area_of(sources[place])
+    and identical(elongation, full.elongation_of(sources[place]))
+}
+
+spec fn are_copies(full: FullTree, sources: [Int], regions: Regions) -> Bool {
+  regions.levels.size == regions.parents.size
+    and regions.areas.size == regions.parents.size
+    and regions.elongations.size == regions.parents.size
+    and every place, parent in regions.parents {
+      is_copy(
+        full,
+        sources,
+        place,
+        parent,
+        regions.levels[place],
+        regions.areas[place],
+        regions.elongations[place],
+      )
     }
-  }
-
-  Ancestors { members, bits, counts_before }
 }
 
-// Returns a region's position in `members`.
-inline fn Ancestors.rank(self, region: u32) -> Int {
-  @counts_before[region / 64] + (@bits[region / 64] & ((u64(1) << (region % 64)) - 1)).count_ones()
+// Whether each of a tile's pixels picks its region, or the nearest around it that isn't small.
+spec fn picks_sources(
+  full: FullTree,
+  sources: [Int],
+  tile: Int,
+  picks: Picks,
+  palettes: [u32],
+) -> Bool {
+  opaque
+
+  require 0 <= tile < full.grid.tiles.size
+
+  picks.frame == full.grid.tiles[tile].frame
+    and (every region in palettes { region < sources.size })
+    and every y in picks.frame.top..picks.frame.top + picks.frame.height {
+      every x in picks.frame.left..picks.frame.left + picks.frame.width {
+        picks.entry(x, y) < palettes.size
+          and sources[palettes[picks.entry(x, y)]] == around(full, full.region_of(x, y))
+      }
+    }
+}
+
+// Whether it's the coarse copy of the tiles from `first` to `end`. `picks` has every tile's.
+pub spec fn Stripe.is_of(self, full: FullTree, picks: [Picks], first: Int, end: Int) -> Bool {
+  opaque
+
+  0 <= first <= end <= full.grid.tiles.size
+    and picks.size == full.grid.tiles.size
+    and @sources.size == @regions.count()
+    and are_copies(full, @sources, @regions)
+    and @palettes.size == end - first
+    and every tile in first..end {
+      picks_sources(full, @sources, tile, picks[tile], @palettes[tile - first])
+    }
+}
+
+// The large whole regions of the tiles from `first` to `end`.
+spec fn large_regions(full: FullTree, tiles: [CoarseTile], first: Int, end: Int) -> [Int] {
+  require 0 <= first <= end <= full.grid.tiles.size, tiles.size == full.grid.tiles.size
+  require every i, tile in tiles { tile.parents.size == full.shapes[i].large.size }
+  decreases end - first
+  claim every number in result { 0 <= number < full.count() }
+  claim result.size == tiles[first..end].sum(tile => tile.parents.size)
+
+  if first == end { return [] }
+  full.shapes[first].large.map(region => full.number_of(first, region))
+    + large_regions(full, tiles, first + 1, end)
+}
+
+// Makes the stripe of the tiles from `first` to `end`.
+pub fn Stripe.new(full: FullTree, tiles: [CoarseTile], first: Size, end: Size) -> Stripe {
+  require first <= end <= tiles.size, tiles.size == full.grid.tiles.size
+  proved require every i, tile in tiles { tile.is_of(full.grid.tiles[i], full.shapes[i]) }
+  claim result.is_of(full, tiles.map(tile => tile.palettes.picks), first, end)
+
+  pieces = List.filled_by(end - first, i => full.places_of_pieces(first + i))
+  crossing = Ancestors(pieces, full.crossing)
+  whole_count = tiles[first..end].sum(tile => tile.parents.size)
+
+  prove every i, tile in tiles { tile.parents.size == full.shapes[i].large.size }
+  spec last_sources = crossing.members.map(place => full.grid.whole_count() + place)
+  sources: ProofOnly<List<Int>> = proof_only(large_regions(full, tiles, first, end) + last_sources)
+  prove sources.size == whole_count + crossing.members.size
+  prove every rank, place in crossing.members {
+    sources[whole_count + rank] == full.grid.whole_count() + place
+  }
+
+  var regions = Regions.with_room_for(whole_count + crossing.members.size)
+  var palettes = List<List<u32>>()
+  for number in first..end {
+    invariant are_copies(full, sources, regions)
+    invariant regions.count() + large_regions(full, tiles, number, end).size == whole_count
+    invariant sources[regions.count()..whole_count] == large_regions(full, tiles, number, end)
+    invariant palettes.size == number - first
+    invariant every done in first..number {
+      picks_sources(full, sources, done, tiles[done].palettes.picks, palettes[done - first])
+    }
+
+    tile = tiles[number]
+    spec shapes = full.shapes[number]
+    prove every place, region in shapes.large {
+      sources[regions.count() + place] == full.number_of(number, region)
+    } by {
+      prove large_regions(full, tiles, number, end)[place] == full.number_of(number, region)
+    }
+
+    numbers = List.filled_by(tile.parents.size, place => u32(regions.count() + place))
+      + pieces[number - first].map(place => u32(whole_count + crossing.rank(place)))
+    prove is_numbering(full, sources, number, numbers)
+    palettes.push(renumbered_palettes(full, sources, number, tile, numbers))
+    add_tile(edit regions, full, sources, number, tile, numbers)
+  }
+
+  for rank, place in crossing.members {
+    invariant are_copies(full, sources, regions) and regions.count() == whole_count + rank
+
+    parent = u32(whole_count + crossing.rank(full.crossing.parents[place]))
+    proof full.crossing_agrees(place)
+    prove is_copy(
+      full,
+      sources,
+      whole_count + rank,
+      parent,
+      full.crossing.levels[place],
+      full.crossing.areas[place],
+      full.crossing.elongations[place],
+    )
+    regions.parents.push(parent)
+    regions.levels.push(full.crossing.levels[place])
+    regions.areas.push(full.crossing.areas[place])
+    regions.elongations.push(full.crossing.elongations[place])
+  }
+
+  Stripe { regions, palettes, sources }
+}
+
+// Whether `numbers` says what the region in each of a tile's places is called in the stripe.
+spec fn is_numbering(full: FullTree, sources: [Int], tile: Int, numbers: [u32]) -> Bool {
+  require 0 <= tile < full.grid.tiles.size
+
+  numbers.size == full.shapes[tile].large.size + full.grid.tiles[tile].piece_count()
+    and every place, number in numbers {
+      number < sources.size
+        and sources[number] == full.number_of(tile, full.shapes[tile].region_in(place))
+    }
+}
+
+fn renumbered_palettes(
+  full: FullTree,
+  sources: ProofOnly<List<Int>>,
+  number: Int,
+  tile: CoarseTile,
+  numbers: [u32],
+) -> List<u32> {
+  proved require 0 <= number < full.grid.tiles.size, is_numbering(full, sources, number, numbers)
+  proved require tile.is_of(full.grid.tiles[number], full.shapes[number])
+  claim picks_sources(full, sources, number, tile.palettes.picks, result)
+
+  palettes = tile.palettes.places.map(place => numbers[place])
+  spec (frame, picks) = (full.grid.tiles[number].frame, tile.palettes.picks)
+  prove every y in frame.top..frame.top + frame.height {
+    every x in frame.left..frame.left + frame.width {
+      picks.entry(x, y) < palettes.size
+        and sources[palettes[picks.entry(x, y)]] == around(full, full.region_of(x, y))
+    }
+  } by {
+    full.grid.tile_owns(number, x, y)
+    region = full.grid.tiles[number].region_at(x, y)
+    tile_is_around_alike(full, number, region)
+    prove full.region_of(x, y) == full.number_of(number, region)
+  }
+
+  palettes
+}
+
+// Adds a tile's large regions.
+fn add_tile(
+  edit regions: Regions,
+  full: FullTree,
+  sources: ProofOnly<List<Int>>,
+  number: Int,
+  tile: CoarseTile,
+  numbers: [u32],
+) {
+  proved require 0 <= number < full.grid.tiles.size, is_numbering(full, sources, number, numbers)
+  proved require tile.is_of(full.grid.tiles[number], full.shapes[number]),
+    are_copies(full, sources, regions)
+  proved require every place in 0..full.shapes[number].large.size {
+    numbers[place] == regions.count() + place
+  }
+
+  claim are_copies(full, sources, regions)
+    and regions.count() == (old regions).count() + tile.parents.size
+
+  shapes = full.shapes[number]
+  spec count = regions.count()
+  prove every place, region in shapes.large {
+    tile.parents[place] < numbers.size
+      and is_copy(
+        full,
+        sources,
+        count + place,
+        numbers[tile.parents[place]],
+        tile.levels[place],
+        shapes.large_areas[place],
+        shapes.large_elongations[place],
+      )
+  } by {
+    full.tile_agrees(number, region)
+    tile_is_around_alike(full, number, full.grid.tiles[number].parents[region])
+    prove sources[count + place] == full.number_of(number, region)
+  }
+
+  regions.parents.extend(tile.parents.map(parent => numbers[parent]))
+  regions.levels.extend(tile.levels)
+  regions.areas.extend(shapes.large_areas)
+  regions.elongations.extend(shapes.large_elongations)
 }
 
 // Returns the level that a filter gives to each region's pixels.
 pub fn Stripe.filtered_levels(self, criteria: Criteria) -> List<u8> {
+  claim @is_filtered(criteria, result)
+
   @regions.lowered_levels(accepted(criteria, @regions.areas, @regions.elongations))
+}
+
+// Each region has its own level if it's kept or the root, and otherwise its parent's.
+pub spec fn Stripe.is_filtered(self, criteria: Criteria, levels: [u8]) -> Bool {
+  levels.size == @regions.count() and every place, parent in @regions.parents {
+    is_kept =
+      parent == place or criteria.accepts(@regions.areas[place], @regions.elongations[place])
+    levels[place] == if is_kept { @regions.levels[place] } else { levels[parent] }
+  }
+}
+
+// If the small regions are all rejected, leaving them out changes nothing.
+proof fn small_regions_vanish(full: FullTree, criteria: Criteria, number: Int) {
+  require criteria.min_area >= least_large_area, 0 <= number < full.count()
+  decreases full.count() - number
+  claim full.lowered(full.accepted_by(criteria), around(full, number))
+    == full.lowered(full.accepted_by(criteria), number)
+
+  if full.is_small(number) { small_regions_vanish(full, criteria, full.parent_of(number)) }
+}
+
+proof fn Stripe.lowers_alike(self, full: FullTree, criteria: Criteria, levels: [u8], place: Int) {
+  require criteria.min_area >= least_large_area, @is_filtered(criteria, levels)
+  require @sources.size == @regions.count(),
+    are_copies(full, @sources, @regions),
+    0 <= place < levels.size
+  decreases levels.size - place
+  claim 0 <= @sources[place] < full.count()
+    and levels[place] == full.lowered(full.accepted_by(criteria), @sources[place])
+
+  parent = @regions.parents[place]
+  prove is_copy(
+    full,
+    @sources,
+    place,
+    parent,
+    @regions.levels[place],
+    @regions.areas[place],
+    @regions.elongations[place],
+  )
+  prove 0 <= @sources[place] < full.count()
+    and @sources[parent] == around(full, full.parent_of(@sources[place]))
+  small_regions_vanish(full, criteria, full.parent_of(@sources[place]))
+  if parent != place { @lowers_alike(full, criteria, levels, parent) }
+}
+
+// A tile's pixels pick the levels that they'd have if every region were judged.
+pub proof fn Stripe.gives_filtered(
+  self,
+  full: FullTree,
+  picks: [Picks],
+  first: Int,
+  end: Int,
+  criteria: Criteria,
+  levels: [u8],
+  tile: Int,
+) {
+  require @is_of(full, picks, first, end), first <= tile < end
+  require criteria.min_area >= least_large_area, @is_filtered(criteria, levels)
+  claim 0 <= tile < picks.size
+    and picks.size == full.grid.tiles.size
+    and @palettes.size == end - first
+  claim picks[tile].gives(
+    @palettes[tile - first],
+    levels,
+    full.filtered_pixels(full.accepted_by(criteria)),
+    full.grid.width,
+  )
+
+  prove picks_sources(full, @sources, tile, picks[tile], @palettes[tile - first])
+
+  (frame, regions, is_kept) =
+    (picks[tile].frame, @palettes[tile - first], full.accepted_by(criteria))
+  prove frame == full.grid.tiles[tile].frame and every region in regions { region < levels.size }
+  prove every y in frame.top..frame.top + frame.height {
+    every x in frame.left..frame.left + frame.width {
+      picks[tile].entry(x, y) < regions.size
+        and full.filtered_pixels(is_kept).get(y * full.grid.width + x)
+          == levels[regions[picks[tile].entry(x, y)]]
+    }
+  } by {
+    full.grid.tile_owns(tile, x, y)
+    index_splits(y, x, full.grid.width)
+    prove y * full.grid.width + x < full.grid.width * full.grid.height
+    prove picks[tile].entry(x, y) < regions.size
+      and @sources[regions[picks[tile].entry(x, y)]] == around(full, full.region_of(x, y))
+    @lowers_alike(full, criteria, levels, regions[picks[tile].entry(x, y)])
+    small_regions_vanish(full, criteria, full.region_of(x, y))
+    prove full.filtered(is_kept, y * full.grid.width + x)
+      == full.lowered(is_kept, full.region_of(x, y))
+  }
 }

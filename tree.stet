@@ -75,9 +75,7 @@ fn build(micrograph: Picture, tile_side: TileSide) -> Tree {
 
   stripes = parallel.filled_by(full.grid.stripe_count(), stripe => {
     (first, end) = full.grid.tiles_of(stripe)
-    starts = full.grid.piece_starts[first..]
-    regions = List.filled_by(end - first, i => full.crossing_of[starts[i]..starts[i + 1]])
-    Stripe(coarse[first..end], full.shapes[first..end], regions, full.crossing)
+    Stripe(full, coarse, first, end)
   })
 
   var picks = List<Picks>()
