@@ -138,14 +138,20 @@ pub spec fn FullTree.region_of(self, x: Int, y: Int) -> Int {
   @number_of(@grid.tile_at(x, y), @grid.tiles[@grid.tile_at(x, y)].region_at(x, y))
 }
 
-pub spec fn FullTree.describes(self, number: Int, region: Region) -> Bool {
-  require 0 <= number < @count()
+// A region as callers see it.
+pub spec fn FullTree.described(self, number: Int) -> Region {
+  opaque
 
-  region.level == @level_of(number)
-    and region.area == @area_of(number)
-    and identical(region.elongation, @elongation_of(number))
-    and (region.parent is none) == (number == @count() - 1)
-    and (region.parent else number) == @parent_of(number)
+  require 0 <= number < @count()
+  claim result.level == @level_of(number) and result.area == @area_of(number)
+  claim identical(result.elongation, @elongation_of(number))
+
+  Region {
+    level: @level_of(number),
+    area: @area_of(number),
+    elongation: @elongation_of(number),
+    parent: if number == @count() - 1 { none } else { @parent_of(number) },
+  }
 }
 
 // The flat tree agrees with a tile about each of its regions.
@@ -196,7 +202,7 @@ pub proof fn FullTree.parent_is_darker(self, number: Int) {
 
 pub fn FullTree.region(self, number: Int) -> Region {
   require 0 <= number < @count()
-  claim @describes(number, result)
+  claim identical(result, @described(number))
 
   if number >= @grid.whole_count() { return @crossing_region(number - @grid.whole_count()) }
   tile = @grid.tile_of(number)
@@ -206,7 +212,7 @@ pub fn FullTree.region(self, number: Int) -> Region {
 
 inline fn FullTree.crossing_region(self, place: Int) -> Region {
   proved require 0 <= place < @crossing.count()
-  claim @describes(@grid.whole_count() + place, result)
+  claim identical(result, @described(@grid.whole_count() + place))
 
   proof @crossing_agrees(place)
   parent = @crossing.parents[place]
@@ -220,7 +226,7 @@ inline fn FullTree.crossing_region(self, place: Int) -> Region {
 
 inline fn FullTree.whole_region(self, tile: Int, region: Int) -> Region {
   proved require 0 <= tile < @grid.tiles.size, 0 <= region < @grid.tiles[tile].whole_count
-  claim @describes(@number_of(tile, region), result)
+  claim identical(result, @described(@number_of(tile, region)))
 
   proof @tile_agrees(tile, region)
   (area, elongation) = @shapes[tile].of(region)
@@ -412,22 +418,59 @@ proof fn FullTree.tiles_and_seams_join(
 
 // Asks `keeps` about every region, on all cores.
 pub fn FullTree.judge(self, keeps: pure fn(Region) -> Bool) -> List<Bool> {
+  claim result.size == @count()
+  claim every number, is_kept in result { is_kept == keeps(@described(number)) }
+
   var is_kept = List.filled(@count(), false)
   parallel.parts(edit is_kept, @grid.whole_starts, (tile, edit part) => {
-    (areas, elongations) = @shapes[tile].all()
-    Nesting { parents, levels, .. } = @grid.tiles[tile]
-    numbers = @numbers(tile)
-    for i, edit kept in part {
-      parent = Int(numbers[parents[i]])
-      kept = keeps(Region { level: levels[i], area: areas[i], elongation: elongations[i], parent })
+    invariant every number in 0..@grid.whole_starts[tile] {
+      is_kept[number] == keeps(@described(number))
+    }
+
+    @judge_tile(tile, keeps, edit part)
+  })
+
+  @judge_crossing(keeps, edit is_kept[@grid.whole_count()..])
+  is_kept
+}
+
+fn FullTree.judge_crossing(self, keeps: pure fn(Region) -> Bool, edit is_kept: [Bool]) {
+  proved require is_kept.size == @crossing.count()
+  claim every place, kept in is_kept { kept == keeps(@described(@grid.whole_count() + place)) }
+
+  is_kept.parallel_chunks(1 << 14, (start, edit part) => {
+    invariant every place in 0..min(start, is_kept.size) {
+      is_kept[place] == keeps(@described(@grid.whole_count() + place))
+    }
+
+    for i in 0..part.size {
+      invariant every done in 0..i {
+        part[done] == keeps(@described(@grid.whole_count() + start + done))
+      }
+
+      part[i] = keeps(@crossing_region(start + i))
     }
   })
+}
 
-  is_kept[@grid.whole_count()..].parallel_chunks(1 << 14, (start, edit part) => {
-    for i, edit kept in part { kept = keeps(@crossing_region(start + i)) }
-  })
+fn FullTree.judge_tile(self, tile: Int, keeps: pure fn(Region) -> Bool, edit is_kept: [Bool]) {
+  proved require 0 <= tile < @grid.tiles.size, is_kept.size == @grid.tiles[tile].whole_count
+  claim every i, kept in is_kept { kept == keeps(@described(@grid.whole_starts[tile] + i)) }
 
-  is_kept
+  (areas, elongations) = @shapes[tile].all()
+  Nesting { parents, levels, .. } = @grid.tiles[tile]
+  numbers = @numbers(tile)
+  for i in 0..is_kept.size {
+    invariant every done in 0..i {
+      is_kept[done] == keeps(@described(@grid.whole_starts[tile] + done))
+    }
+
+    parent = Int(numbers[parents[i]])
+    region = Region { level: levels[i], area: areas[i], elongation: elongations[i], parent }
+    proof @tile_agrees(tile, i)
+    prove identical(region, @described(@grid.whole_starts[tile] + i))
+    is_kept[i] = keeps(region)
+  }
 }
 
 // What the criteria say of each region.

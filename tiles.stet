@@ -255,6 +255,20 @@ pub proof fn Grid.rows_surround(self, first: Int, end: Int, tile: Int) {
   prove frame.top + frame.height <= min(end * @side, @height)
 }
 
+pub proof fn Grid.frame_in_row(self, row: Int, column: Int) {
+  require 0 <= row < @rows, 0 <= column < @columns
+  claim 0 <= row * @columns + column < @tiles.size
+
+  spec frame = @tiles[row * @columns + column].frame
+  claim frame.left == column * @side and frame.left + frame.width <= @width
+  claim frame.left + frame.width
+    == if column + 1 < @columns { (column + 1) * @side } else { @width }
+  claim frame.top == row * @side and frame.top + frame.height == min((row + 1) * @side, @height)
+
+  index_splits(row, column, @columns)
+  prove is_placed(frame, row * @columns + column, @columns, @side, @width, @height)
+}
+
 // Makes a picture of the grid's size.
 pub fn Grid.picture(self, take pixels: List<u8>) -> Picture {
   proved require pixels.size == @width * @height

@@ -34,6 +34,13 @@ pub type Tree {
 
   claim @full.shows(@micrograph)
 
+  // The stripes are copies of the same tree.
+  claim @stripes.size == @full.grid.stripe_count() and @picks.size == @full.grid.tiles.size
+  claim every i, tile in @picks { tile.frame == @full.grid.tiles[i].frame }
+  claim every i, stripe in @stripes {
+    stripe.is_of(@full, @picks, @full.grid.tiles_of(i).0, @full.grid.tiles_of(i).1)
+  }
+
 // Inverts a micrograph, so that its graphite is bright, and builds the tree of the bright regions.
 pub fn Tree.new(micrograph: Picture) -> Tree {
   claim identical(result.micrograph, micrograph)
@@ -78,8 +85,19 @@ fn build(micrograph: Picture, tile_side: TileSide) -> Tree {
     Stripe(full, coarse, first, end)
   })
 
+  spec all_picks = coarse.map(tile => tile.palettes.picks)
+  prove every i, tile in all_picks { tile.frame == full.grid.tiles[i].frame } by {
+    prove coarse[i].is_of(full.grid.tiles[i], full.shapes[i])
+  }
+
   var picks = List<Picks>()
-  for tile in take coarse { picks.push(take tile.palettes.picks) }
+  for i, tile in take coarse {
+    invariant identical(picks, all_picks[..i])
+
+    picks.push(take tile.palettes.picks)
+  }
+
+  prove identical(picks, all_picks)
 
   prove every child in 0..full.count() - 1 {
     full.level_of(full.parent_of(child)) < full.level_of(child)
@@ -102,7 +120,7 @@ pub fn Tree.region_count(self) -> Size { @full.count() }
 
 pub fn Tree.region(self, number: Int) -> Region {
   require 0 <= number < @region_count()
-  claim @full.describes(number, result)
+  claim identical(result, @full.described(number))
 
   @full.region(number)
 }
@@ -141,10 +159,22 @@ pub spec fn no_new_edge(micrograph: Picture, filtered: Picture) -> Bool {
 
 // Each pixel has the level of the nearest kept region that holds it, or else of the whole picture.
 spec fn Tree.is_filtered(self, is_kept: [Bool], picture: Picture) -> Bool {
+  opaque
+
   is_kept.size == @full.count()
     and picture.width == @width
     and picture.height == @height
     and every pixel, level in picture.pixels { level == @full.filtered(is_kept, pixel) }
+}
+
+proof fn Tree.is_one_picture(self, is_kept: [Bool], one: Picture, other: Picture) {
+  about @is_filtered(is_kept, one), @is_filtered(is_kept, other)
+
+  require @is_filtered(is_kept, one), @is_filtered(is_kept, other)
+
+  claim one == other
+
+  prove one.pixels == other.pixels
 }
 
 proof fn Tree.pixel_is_lowered(self, is_kept: [Bool], picture: Picture, x: Int, y: Int) {
@@ -177,39 +207,98 @@ proof fn Tree.does_no_harm(self, is_kept: [Bool], picture: Picture) {
 
 // Returns the inverted picture, with only the regions that meet the criteria.
 pub fn Tree.filter(self, criteria: Criteria) -> Picture {
-  tested claim result == @filter_by(region => criteria.accepts(region.area, region.elongation))
-
-  if criteria.min_area < least_large_area {
-    return @filter_by(region => criteria.accepts(region.area, region.elongation))
+  claim @is_filtered(@full.accepted_by(criteria), result)
+  claim never_brighter(@micrograph, result) and no_new_edge(@micrograph, result) by {
+    @does_no_harm(@full.accepted_by(criteria), result)
   }
+
+  // The faster path gives the same picture.
+  claim if @filter_every_region(criteria) returns other { result == other }
+
+  if criteria.min_area < least_large_area { return @filter_every_region(criteria) }
 
   size = @full.grid.stripe_size()
   var pixels = List.filled(@width * @height, u8(0))
   pixels.parallel_chunks(size, (start, edit stripe) => {
+    invariant every pixel in 0..min(start, pixels.size) {
+      pixels[pixel] == @full.filtered(@full.accepted_by(criteria), pixel)
+    }
+
+    proof @full.grid.chunk_is_stripe(start, stripe.size)
     @filter_stripe(criteria, start / size, start, edit stripe)
   })
 
   @full.grid.picture(pixels)
 }
 
+fn Tree.filter_every_region(self, criteria: Criteria) -> Picture {
+  claim @is_filtered(@full.accepted_by(criteria), result)
+
+  prove @full.judge(region => criteria.accepts(region.area, region.elongation))
+    == @full.accepted_by(criteria)
+  @filter_by(region => criteria.accepts(region.area, region.elongation))
+}
+
 // Filters the stripe whose pixels begin at `start`, without judging its small regions.
 fn Tree.filter_stripe(self, criteria: Criteria, number: Int, start: Size, edit pixels: [u8]) {
+  proved require criteria.min_area >= least_large_area,
+    @full.grid.is_stripe(number, start, pixels.size)
+  claim every i, level in pixels {
+    level == @full.filtered(@full.accepted_by(criteria), start + i)
+  }
+
   grid = @full.grid
   stripe = @stripes[number]
   width: ProofOnly<Int> = proof_only(@width)
   wanted: ProofOnly<List<u8>> = proof_only(@full.filtered_pixels(@full.accepted_by(criteria)))
   levels = stripe.filtered_levels(criteria)
   (first, end) = grid.rows_of(number)
+  spec (first_tile, end_tile) = (first * grid.columns, end * grid.columns)
+  prove stripe.is_of(@full, @picks, first_tile, end_tile)
+    and stripe.palettes.size == end_tile - first_tile
   for row in first..end {
+    invariant 0 <= grid.start_of(row) - start <= pixels.size
+    invariant every i in 0..grid.start_of(row) - start { wanted.get(start + i) == pixels[i] }
+
+    prove first_tile <= row * grid.columns and (row + 1) * grid.columns <= end_tile
     tiles = @picks.chunk(row, grid.columns)
-    edit part = pixels[tiles[0].frame.top * @width - start..][..tiles[0].frame.height * @width]
+    regions = stripe.palettes.chunk(row - first, grid.columns)
+    prove every column, tile in tiles {
+      tile.frame == grid.tiles[row * grid.columns + column].frame
+        and tile.frame.left == column * grid.side
+        and tile.frame.left + tile.frame.width
+          == if column + 1 < grid.columns { (column + 1) * grid.side } else { @width }
+        and tile.frame.left + tile.frame.width <= @width
+        and tile.frame.top == row * grid.side
+        and tile.frame.top + tile.frame.height == min((row + 1) * grid.side, @height)
+    } by {
+      grid.frame_in_row(row, column)
+    }
+
+    prove every column, tile in tiles { tile.gives(regions[column], levels, wanted, width) } by {
+      stripe.gives_filtered(
+        @full,
+        @picks,
+        first_tile,
+        end_tile,
+        criteria,
+        levels,
+        row * grid.columns + column,
+      )
+    }
+
+    frame = tiles[0].frame
+    prove grid.start_of(row) == frame.top * @width
+    prove grid.start_of(row + 1) == frame.top * @width + frame.height * @width
+    prove grid.start_of(row + 1) <= grid.start_of(end)
+    at = frame.top * @width - start
     palettes.paint(
       tiles,
-      stripe.palettes.chunk(row - first, grid.columns),
+      regions,
       levels,
       width,
       wanted,
-      edit part,
+      edit pixels[at..at + frame.height * @width],
     )
   }
 }
@@ -217,12 +306,10 @@ fn Tree.filter_stripe(self, criteria: Criteria, number: Int, start: Size, edit p
 // Returns the inverted picture, with each rejected region's own pixels lowered to the level of its
 // nearest kept ancestor. The whole picture has no ancestor, so it's kept whatever `keeps` says.
 pub fn Tree.filter_by(self, keeps: pure fn(Region) -> Bool) -> Picture {
+  claim @is_filtered(@full.judge(keeps), result)
   claim never_brighter(@micrograph, result) and no_new_edge(@micrograph, result)
 
-  is_kept = @full.judge(keeps)
-  picture = @paint(is_kept)
-  proof @does_no_harm(is_kept, picture)
-  picture
+  @paint(@full.judge(keeps))
 }
 
 // The smallest region that holds a pixel, counting row by row.
@@ -231,6 +318,10 @@ spec fn Tree.region_of(self, pixel: Int) -> Int { @full.region_of(pixel % @width
 fn Tree.paint(self, is_kept: [Bool]) -> Picture {
   require is_kept.size == @region_count()
   claim @is_filtered(is_kept, result)
+  claim never_brighter(@micrograph, result) and no_new_edge(@micrograph, result) by {
+    @does_no_harm(is_kept, result)
+  }
+
   claim every pixel, level in result.pixels {
     level == @full.level_of(@full.nearest_kept(is_kept, @region_of(pixel)))
   }
