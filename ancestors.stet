@@ -1,11 +1,11 @@
 // Collects the crossing regions that one stripe needs.
 
-import ./regions { Regions }
+import ./regions { RegionCount, Regions }
 import ./scan { has_bit, is_set }
 
 // The crossing regions that hold some pieces, with a bit for each region.
 pub type Ancestors { pub readonly members: List<u32>, bits: List<u64>, counts_before: List<Int> }
-  where counts_before.size == bits.size
+  where counts_before.size == bits.size and members.size <= 1 << 31
   claim every region in 0..64 * @bits.size {
     if is_set(@bits, region) {
       is_ranked(@members, @counts_before[region / 64], @bits[region / 64], region)
@@ -84,7 +84,7 @@ pub fn Ancestors.new(pieces: [[u32]], crossing: Regions) -> Ancestors {
   spec first_bits = bits
   var members = List<u32>(), counts_before = List.filled(bits.size, 0)
   for word in 0..bits.size {
-    invariant bits.size == size and counts_before.size == size
+    invariant bits.size == size and counts_before.size == size and members.size <= 64 * word
     invariant is_collected(crossing, first_bits, bits, members)
     invariant every region in 0..64 * word {
       if is_set(bits, region) {
@@ -98,7 +98,7 @@ pub fn Ancestors.new(pieces: [[u32]], crossing: Regions) -> Ancestors {
     while bits[word] != done {
       decreases 64 - next
       invariant bits.size == size and 0 <= next <= 64 and done == bits_below(bits[word], next)
-      invariant members.size == counts_before[word] + done.count_ones()
+      invariant members.size == counts_before[word] + done.count_ones() <= 64 * word + next
       invariant is_collected(crossing, first_bits, bits, members)
       invariant every region in 0..64 * word + next {
         if is_set(bits, region) {
@@ -170,9 +170,21 @@ proof fn next_bit(mask: u64, from: Int) {
 }
 
 // Returns a region's position in `members`.
-pub inline fn Ancestors.rank(self, region: u32) -> Int {
+inline fn Ancestors.rank(self, region: u32) -> Int {
   proved require @has(region)
   claim 0 <= result < @members.size and @members[result] == region
 
   @counts_before[region / 64] + (@bits[region / 64] & ((u64(1) << (region % 64)) - 1)).count_ones()
+}
+
+// Returns a region's number, if the members come after `first` other regions.
+pub inline fn Ancestors.number(self, region: u32, first: RegionCount) -> u32 {
+  proved require @has(region)
+  claim @is_number(result, region, first)
+
+  u32(first + @rank(region))
+}
+
+pub spec fn Ancestors.is_number(self, number: Int, region: u32, first: Int) -> Bool {
+  first <= number < first + @members.size and @members[number - first] == region
 }

@@ -1,8 +1,6 @@
 // Nothing proves how a tile's regions are found, so these check each tile as it's built. They're
 // proved to pass just what they should, and the proofs about filtering start from them.
 
-must only panic explicitly
-
 import cpu/simd
 import cpu/simd512
 import ./scan { gather }

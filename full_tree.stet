@@ -2,9 +2,8 @@
 
 import parallel
 import ./criteria { Criteria }
-import ./nesting { Nesting }
 import ./painting
-import ./picture { Picture }
+import ./picture { Picture, max_pixels }
 import ./regions { Regions }
 import ./seams
 import ./shapes { Shapes, least_large_area }
@@ -29,7 +28,7 @@ pub type FullTree {
 }
   where crossing.is_tree()
     and shapes.size == grid.tiles.size
-    and grid.whole_count() + crossing.count() <= 1 << 31
+    and grid.whole_count() + crossing.count() <= max_pixels
   claim every i, tile in @grid.tiles { @shapes[i].count() == tile.whole_count }
   claim seams.keeps_levels(@grid, @crossing_of, @crossing.levels)
 
@@ -39,11 +38,16 @@ pub fn FullTree.new(
   take crossing: Regions,
   take crossing_of: List<u32>,
 ) -> FullTree {
-  proved require shapes.size == grid.tiles.size
+  require shapes.size == grid.tiles.size
   proved require every i, tile in grid.tiles { shapes[i].count() == tile.whole_count }
   proved require seams.keeps_levels(grid, crossing_of, crossing.levels)
   claim identical(result.grid, old grid) and identical(result.shapes, old shapes)
   claim result.crossing_of == old crossing_of
+
+  if not crossing.is_tree() { panic("the crossing regions don't form a tree") }
+  if grid.whole_count() + crossing.count() > max_pixels {
+    panic("there are more regions than pixels")
+  }
 
   FullTree { grid, shapes, crossing, crossing_of }
 }
@@ -210,8 +214,8 @@ pub fn FullTree.region(self, number: Int) -> Region {
   @whole_region(tile, number - @grid.whole_starts[tile])
 }
 
-inline fn FullTree.crossing_region(self, place: Int) -> Region {
-  proved require 0 <= place < @crossing.count()
+pub inline fn FullTree.crossing_region(self, place: Int) -> Region {
+  require 0 <= place < @crossing.count()
   claim identical(result, @described(@grid.whole_count() + place))
 
   proof @crossing_agrees(place)
@@ -244,13 +248,21 @@ inline fn FullTree.number(self, tile: Int, region: u16) -> Int {
 }
 
 // Returns `number` for each of a tile's regions.
-fn FullTree.numbers(self, tile: Int) -> List<u32> {
-  proved require 0 <= tile < @grid.tiles.size
+pub fn FullTree.numbers(self, tile: Int) -> List<u32> {
+  require 0 <= tile < @grid.tiles.size
   claim result.size == @grid.tiles[tile].parents.size
   claim every region, number in result { number == @number_of(tile, region) }
 
-  var numbers =
-    List.filled_by(@grid.tiles[tile].whole_count, i => u32(@grid.whole_starts[tile] + i))
+  first = @grid.whole_starts[tile]
+  var numbers = List.filled(@grid.tiles[tile].whole_count, u32(0))
+  for i in 0..numbers.size {
+    invariant 0 <= first and first + numbers.size <= @grid.whole_count() <= max_pixels
+    invariant numbers.size == @grid.tiles[tile].whole_count
+    invariant every done in 0..i { numbers[done] == first + done }
+
+    numbers[i] = u32(first + i)
+  }
+
   for piece, place in @places_of_pieces(tile) {
     invariant numbers.size == @grid.tiles[tile].whole_count + piece
     invariant every region, number in numbers { number == @number_of(tile, region) }
@@ -311,6 +323,8 @@ pub spec fn FullTree.joins(
 pub fn FullTree.seams_fit(self, micrograph: Picture) -> Bool {
   require micrograph.width == @grid.width, micrograph.height == @grid.height
   proved require every tile in @grid.tiles { tile.shows(micrograph) }
+  claim never panics
+  claim terminates
   claim if result { @shows(micrograph) }
 
   upright =
@@ -416,63 +430,6 @@ proof fn FullTree.tiles_and_seams_join(
   }
 }
 
-// Asks `keeps` about every region, on all cores.
-pub fn FullTree.judge(self, keeps: pure fn(Region) -> Bool) -> List<Bool> {
-  claim result.size == @count()
-  claim every number, is_kept in result { is_kept == keeps(@described(number)) }
-
-  var is_kept = List.filled(@count(), false)
-  parallel.parts(edit is_kept, @grid.whole_starts, (tile, edit part) => {
-    invariant every number in 0..@grid.whole_starts[tile] {
-      is_kept[number] == keeps(@described(number))
-    }
-
-    @judge_tile(tile, keeps, edit part)
-  })
-
-  @judge_crossing(keeps, edit is_kept[@grid.whole_count()..])
-  is_kept
-}
-
-fn FullTree.judge_crossing(self, keeps: pure fn(Region) -> Bool, edit is_kept: [Bool]) {
-  proved require is_kept.size == @crossing.count()
-  claim every place, kept in is_kept { kept == keeps(@described(@grid.whole_count() + place)) }
-
-  is_kept.parallel_chunks(1 << 14, (start, edit part) => {
-    invariant every place in 0..min(start, is_kept.size) {
-      is_kept[place] == keeps(@described(@grid.whole_count() + place))
-    }
-
-    for i in 0..part.size {
-      invariant every done in 0..i {
-        part[done] == keeps(@described(@grid.whole_count() + start + done))
-      }
-
-      part[i] = keeps(@crossing_region(start + i))
-    }
-  })
-}
-
-fn FullTree.judge_tile(self, tile: Int, keeps: pure fn(Region) -> Bool, edit is_kept: [Bool]) {
-  proved require 0 <= tile < @grid.tiles.size, is_kept.size == @grid.tiles[tile].whole_count
-  claim every i, kept in is_kept { kept == keeps(@described(@grid.whole_starts[tile] + i)) }
-
-  (areas, elongations) = @shapes[tile].all()
-  Nesting { parents, levels, .. } = @grid.tiles[tile]
-  numbers = @numbers(tile)
-  for i in 0..is_kept.size {
-    invariant every done in 0..i {
-      is_kept[done] == keeps(@described(@grid.whole_starts[tile] + done))
-    }
-
-    parent = Int(numbers[parents[i]])
-    region = Region { level: levels[i], area: areas[i], elongation: elongations[i], parent }
-    proof @tile_agrees(tile, i)
-    prove identical(region, @described(@grid.whole_starts[tile] + i))
-    is_kept[i] = keeps(region)
-  }
-}
-
 // What the criteria say of each region.
 pub spec fn FullTree.accepted_by(self, criteria: Criteria) -> [Bool] {
   opaque
@@ -532,11 +489,16 @@ pub proof fn FullTree.never_raised(self, is_kept: [Bool], number: Int) {
   }
 }
 
-// Returns `lowered` for each crossing region.
+// Whether `levels` has `lowered` for each crossing region.
+pub spec fn FullTree.is_lowered(self, is_kept: [Bool], levels: [u8]) -> Bool {
+  is_kept.size == @count()
+    and levels.size == @crossing.count()
+    and every place, level in levels { level == @lowered(is_kept, @grid.whole_count() + place) }
+}
+
 pub fn FullTree.lower_crossing(self, is_kept: [Bool]) -> List<u8> {
-  proved require is_kept.size == @count()
-  claim result.size == @crossing.count()
-  claim every place, level in result { level == @lowered(is_kept, @grid.whole_count() + place) }
+  require is_kept.size == @count()
+  claim @is_lowered(is_kept, result)
 
   kept = is_kept[@grid.whole_count()..]
   prove every place in 0..@crossing.count() {
@@ -561,15 +523,13 @@ proof fn FullTree.crossing_lowers_alike(self, is_kept: [Bool], place: Int) {
 
 // Returns `lowered` for each of a tile's regions, given that of each crossing region.
 fn FullTree.lower_tile(self, number: Int, is_kept: [Bool], crossing: [u8]) -> List<u8> {
-  proved require 0 <= number < @grid.tiles.size,
+  require 0 <= number < @grid.tiles.size,
     is_kept.size == @count(),
     crossing.size == @crossing.count()
-  proved require every place, level in crossing {
-    level == @lowered(is_kept, @grid.whole_count() + place)
-  }
-
   claim result.size == @grid.tiles[number].parents.size
-  claim every region, level in result { level == @lowered(is_kept, @number_of(number, region)) }
+  claim if @is_lowered(is_kept, crossing) {
+    every region, level in result { level == @lowered(is_kept, @number_of(number, region)) }
+  }
 
   tile = @grid.tiles[number]
   var levels = tile.levels
@@ -577,7 +537,9 @@ fn FullTree.lower_tile(self, number: Int, is_kept: [Bool], crossing: [u8]) -> Li
     invariant levels.size == tile.levels.size
     invariant every region in 0..tile.whole_count { levels[region] == tile.levels[region] }
     invariant every region in tile.whole_count..tile.whole_count + piece {
-      levels[region] == @lowered(is_kept, @number_of(number, region))
+      if @is_lowered(is_kept, crossing) {
+        levels[region] == @lowered(is_kept, @number_of(number, region))
+      }
     }
 
     levels[tile.whole_count + piece] = crossing[place]
@@ -586,7 +548,9 @@ fn FullTree.lower_tile(self, number: Int, is_kept: [Bool], crossing: [u8]) -> Li
   kept = is_kept[@grid.whole_starts[number]..][..tile.whole_count]
   painting.lower(edit levels, tile.parents[..tile.whole_count], kept)
   prove every region in 0..levels.size {
-    levels[region] == @lowered(is_kept, @number_of(number, region))
+    if @is_lowered(is_kept, crossing) {
+      levels[region] == @lowered(is_kept, @number_of(number, region))
+    }
   } by {
     @tile_lowers_alike(is_kept, number, levels, region)
   }
@@ -628,18 +592,16 @@ pub fn FullTree.paint_stripe(
   self,
   is_kept: [Bool],
   crossing: [u8],
-  stripe: Int,
   start: Size,
   edit pixels: [u8],
 ) {
-  proved require @grid.is_stripe(stripe, start, pixels.size)
-  proved require is_kept.size == @count(), crossing.size == @crossing.count()
-  proved require every place, level in crossing {
-    level == @lowered(is_kept, @grid.whole_count() + place)
+  require @grid.is_chunk(start, pixels.size)
+  require is_kept.size == @count(), crossing.size == @crossing.count()
+  claim if @is_lowered(is_kept, crossing) {
+    every i, level in pixels { level == @filtered(is_kept, start + i) }
   }
 
-  claim every i, level in pixels { level == @filtered(is_kept, start + i) }
-
+  stripe = @grid.stripe_at(start, pixels.size)
   (first, end) = @grid.tiles_of(stripe)
   spec rows = @grid.rows_of(stripe)
   width = @grid.width
@@ -652,7 +614,8 @@ pub fn FullTree.paint_stripe(
 
   for number in first..end {
     invariant every i, level in pixels {
-      if @grid.tile_at((start + i) % width, (start + i) / width) < number {
+      if @is_lowered(is_kept, crossing)
+          and @grid.tile_at((start + i) % width, (start + i) / width) < number {
         level == @filtered(is_kept, start + i)
       }
     }

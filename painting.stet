@@ -69,12 +69,13 @@ pub simd fn by_region(tile: Nesting, levels: [u8], width: Side, start: Size, edi
 
 inline fn paint_row(regions: [u16], levels: [u32], edit row: [u8]) {
   require row.size == regions.size
-  claim every x, level in row { regions[x] < levels.size and level == levels[regions[x]] }
+  proved require every region in regions { region < levels.size and levels[region] < 256 }
+  claim every x, level in row { level == levels[regions[x]] }
 
   var at: Size = 0
   while at + 16 <= row.size {
     invariant at <= row.size
-    invariant every x in 0..at { regions[x] < levels.size and row[x] == levels[regions[x]] }
+    invariant every x in 0..at { row[x] == levels[regions[x]] }
 
     var wide = [u32(0); 16]
     for k in 0..16 { wide[k] = regions[at + k] }

@@ -291,7 +291,15 @@ pub simd fn paint(
   claim every i, level in pixels { wanted.get(tiles[0].frame.top * width + i) == level }
 
   simd512.enable()
-  greys = palettes.map(regions => greys_of(regions, levels))
+  var greys = List<List<u8>>()
+  for i, regions in palettes {
+    invariant greys.size == i
+    invariant every done, of_tile in greys { are_greys(of_tile, palettes[done], levels) }
+
+    prove tiles[i].gives(regions, levels, wanted, width)
+    greys.push(greys_of(regions, levels))
+  }
+
   spec top = tiles[0].frame.top
   var at = 0
   for y in 0..tiles[0].frame.height {
@@ -326,16 +334,22 @@ pub simd fn paint(
   }
 }
 
+spec fn are_greys(greys: [u8], regions: [u32], levels: [u8]) -> Bool {
+  greys.size % 256 == 0
+    and greys.size >= regions.size
+    and every i, region in regions { region < levels.size and greys[i] == levels[region] }
+}
+
 // Returns each region's level, and pads the last palette to its full size.
 fn greys_of(regions: [u32], levels: [u8]) -> List<u8> {
-  claim result.size % 256 == 0 and result.size >= regions.size
-  claim every i, region in regions { region < levels.size and result[i] == levels[region] }
+  proved require every region in regions { region < levels.size }
+  claim are_greys(result, regions, levels)
 
   var greys = List.filled(regions.size.round_up(256), u8(0))
   var at: Size = 0
   while at + 16 <= regions.size {
     invariant at <= regions.size and greys.size == regions.size.round_up(256)
-    invariant every i in 0..at { regions[i] < levels.size and greys[i] == levels[regions[i]] }
+    invariant every i in 0..at { greys[i] == levels[regions[i]] }
 
     regions.prefetch(at + 256)
     for k in 0..16 { greys[at + k] = levels[regions[at + k]] }

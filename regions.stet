@@ -1,5 +1,10 @@
 // The flat arrays of a tree: of the regions that reach a seam between tiles, or of a stripe.
 
+import ./picture { max_pixels }
+
+// A picture has no more regions than pixels.
+pub type RegionCount = Int where 0 <= it <= max_pixels
+
 // Each list has an item for each region.
 pub data Regions { parents: List<u32>, levels: List<u8>, areas: List<u32>, elongations: List<F64> }
 

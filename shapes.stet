@@ -185,7 +185,7 @@ pub spec fn Shapes.around(self, tile: Nesting, region: Int) -> Int {
 }
 
 // There are no more large regions than whole ones.
-proof fn Shapes.places_are_few(self, count: Int) {
+pub proof fn Shapes.places_are_few(self, count: Int) {
   require 0 <= count <= @large.size
   claim count <= @count() and (count == 0 or count - 1 <= @large[count - 1])
 

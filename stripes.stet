@@ -7,7 +7,7 @@ import ./criteria { Criteria, accepted }
 import ./full_tree { FullTree }
 import ./nesting { Nesting }
 import ./palettes { Palettes, Picks }
-import ./regions { Regions }
+import ./regions { RegionCount, Regions }
 import ./shapes { Shapes, least_large_area }
 
 // A tile without its small regions. The others go by their places in `Shapes`.
@@ -15,6 +15,8 @@ pub data CoarseTile { palettes: Palettes, parents: List<u32>, levels: List<u8> }
 
 pub fn CoarseTile.new(tile: Nesting, shapes: Shapes) -> CoarseTile {
   proved require shapes.count() == tile.whole_count
+  claim never panics
+  claim terminates
   claim result.is_of(tile, shapes)
 
   place_of = shapes.places_around(tile)
@@ -149,32 +151,49 @@ pub spec fn Stripe.is_of(self, full: FullTree, picks: [Picks], first: Int, end: 
 }
 
 // The large whole regions of the tiles from `first` to `end`.
-spec fn large_regions(full: FullTree, tiles: [CoarseTile], first: Int, end: Int) -> [Int] {
-  require 0 <= first <= end <= full.grid.tiles.size, tiles.size == full.grid.tiles.size
-  require every i, tile in tiles { tile.parents.size == full.shapes[i].large.size }
+spec fn large_regions(full: FullTree, first: Int, end: Int) -> [Int] {
+  require 0 <= first <= end <= full.grid.tiles.size
   decreases end - first
   claim every number in result { 0 <= number < full.count() }
-  claim result.size == tiles[first..end].sum(tile => tile.parents.size)
+  claim result.size <= full.grid.whole_starts[end] - full.grid.whole_starts[first]
 
   if first == end { return [] }
+  proof full.shapes[first].places_are_few(full.shapes[first].large.size)
   full.shapes[first].large.map(region => full.number_of(first, region))
-    + large_regions(full, tiles, first + 1, end)
+    + large_regions(full, first + 1, end)
+}
+
+fn count_large(full: FullTree, first: Size, end: Size) -> RegionCount {
+  require first <= end <= full.grid.tiles.size
+  claim result == large_regions(full, first, end).size
+
+  var count: Size = 0
+  for tile in first..end {
+    invariant count + large_regions(full, tile, end).size == large_regions(full, first, end).size
+    invariant count <= large_regions(full, first, end).size <= 1 << 31
+
+    count += full.shapes[tile].large.size
+  }
+
+  count
 }
 
 // Makes the stripe of the tiles from `first` to `end`.
 pub fn Stripe.new(full: FullTree, tiles: [CoarseTile], first: Size, end: Size) -> Stripe {
   require first <= end <= tiles.size, tiles.size == full.grid.tiles.size
   proved require every i, tile in tiles { tile.is_of(full.grid.tiles[i], full.shapes[i]) }
+  claim never panics except [is_not_a_tree]
+  claim terminates
   claim result.is_of(full, tiles.map(tile => tile.palettes.picks), first, end)
 
   pieces = List.filled_by(end - first, i => full.places_of_pieces(first + i))
   crossing = Ancestors(pieces, full.crossing)
-  whole_count = tiles[first..end].sum(tile => tile.parents.size)
-
   prove every i, tile in tiles { tile.parents.size == full.shapes[i].large.size }
+  whole_count = count_large(full, first, end)
+
   spec last_sources = crossing.members.map(place => full.grid.whole_count() + place)
-  sources: ProofOnly<List<Int>> = proof_only(large_regions(full, tiles, first, end) + last_sources)
-  prove sources.size == whole_count + crossing.members.size
+  sources: ProofOnly<List<Int>> = proof_only(large_regions(full, first, end) + last_sources)
+  prove sources.size == whole_count + crossing.members.size < 1 << 32
   prove every rank, place in crossing.members {
     sources[whole_count + rank] == full.grid.whole_count() + place
   }
@@ -183,9 +202,9 @@ pub fn Stripe.new(full: FullTree, tiles: [CoarseTile], first: Size, end: Size) -
   var palettes = List<List<u32>>()
   for number in first..end {
     invariant are_copies(full, sources, regions)
-    invariant regions.count() + large_regions(full, tiles, number, end).size == whole_count
-    invariant sources[regions.count()..whole_count] == large_regions(full, tiles, number, end)
-    invariant palettes.size == number - first
+    invariant regions.count() + large_regions(full, number, end).size == whole_count
+    invariant sources[regions.count()..whole_count] == large_regions(full, number, end)
+    invariant palettes.size == number - first and regions.count() <= whole_count
     invariant every done in first..number {
       picks_sources(full, sources, done, tiles[done].palettes.picks, palettes[done - first])
     }
@@ -195,11 +214,16 @@ pub fn Stripe.new(full: FullTree, tiles: [CoarseTile], first: Size, end: Size) -
     prove every place, region in shapes.large {
       sources[regions.count() + place] == full.number_of(number, region)
     } by {
-      prove large_regions(full, tiles, number, end)[place] == full.number_of(number, region)
+      prove large_regions(full, number, end)[place] == full.number_of(number, region)
     }
 
-    numbers = List.filled_by(tile.parents.size, place => u32(regions.count() + place))
-      + pieces[number - first].map(place => u32(whole_count + crossing.rank(place)))
+    numbers = number_places(
+      regions.count(),
+      tile.parents.size,
+      pieces[number - first],
+      whole_count,
+      crossing,
+    )
     prove is_numbering(full, sources, number, numbers)
     palettes.push(renumbered_palettes(full, sources, number, tile, numbers))
     add_tile(edit regions, full, sources, number, tile, numbers)
@@ -208,7 +232,7 @@ pub fn Stripe.new(full: FullTree, tiles: [CoarseTile], first: Size, end: Size) -
   for rank, place in crossing.members {
     invariant are_copies(full, sources, regions) and regions.count() == whole_count + rank
 
-    parent = u32(whole_count + crossing.rank(full.crossing.parents[place]))
+    parent = crossing.number(full.crossing.parents[place], whole_count)
     proof full.crossing_agrees(place)
     prove is_copy(
       full,
@@ -225,7 +249,31 @@ pub fn Stripe.new(full: FullTree, tiles: [CoarseTile], first: Size, end: Size) -
     regions.elongations.push(full.crossing.elongations[place])
   }
 
+  if not regions.is_tree() { is_not_a_tree() }
   Stripe { regions, palettes, sources }
+}
+
+fn is_not_a_tree() -> never { panic("a stripe's regions don't form a tree") }
+
+// Returns what the region in each of a tile's places is called in the stripe. Its large regions
+// come after `first` others, and the crossing regions come after all `whole_count` of those.
+fn number_places(
+  first: Size,
+  large_count: Size,
+  pieces: [u32],
+  whole_count: RegionCount,
+  crossing: Ancestors,
+) -> List<u32> {
+  proved require first + large_count <= whole_count
+  proved require every place in pieces { crossing.has(place) }
+  claim result.size == large_count + pieces.size
+  claim every place in 0..large_count { result[place] == first + place }
+  claim every piece, place in pieces {
+    crossing.is_number(result[large_count + piece], place, whole_count)
+  }
+
+  List.filled_by(large_count, place => u32(first + place))
+    + pieces.map(place => crossing.number(place, whole_count))
 }
 
 // Whether `numbers` says what the region in each of a tile's places is called in the stripe.

@@ -214,19 +214,25 @@ pub spec fn Grid.is_stripe(self, stripe: Int, start: Int, size: Int) -> Bool {
     and start + size == @start_of(@rows_of(stripe).1)
 }
 
-pub proof fn Grid.chunk_is_stripe(self, start: Size, size: Size) {
-  require start % @stripe_size() == 0, start < @width * @height
-  require size == min(@stripe_size(), @width * @height - start)
-  claim @is_stripe(start / @stripe_size(), start, size)
+// Whether `parallel_chunks` could have cut these pixels from a picture, given `stripe_size`.
+pub fn Grid.is_chunk(self, start: Size, size: Size) -> Bool {
+  rest = @width * @height - start
+  start % @stripe_size() == 0 and rest > 0 and size == min(@stripe_size(), rest)
+}
+
+// Returns the number of the stripe that has the `size` pixels from `start`.
+pub fn Grid.stripe_at(self, start: Size, size: Size) -> Size {
+  require @is_chunk(start, size)
+  claim @is_stripe(result, start, size)
 
   stripe = start / @stripe_size()
-  first = stripe * @rows_per_stripe()
+  spec first = stripe * @rows_per_stripe()
   prove start == first * @side * @width
   prove first * @side < @height
   prove first < @rows
   prove stripe < @stripe_count()
   prove start + @stripe_size() == (first + @rows_per_stripe()) * @side * @width
-  cases first + @rows_per_stripe() < @rows
+  stripe
 }
 
 // The pixels of some rows of tiles are in those tiles.

@@ -3,6 +3,7 @@
 import parallel
 import ./criteria { Criteria }
 import ./full_tree { FullTree, Region }
+import ./judging { judge }
 import ./moments { TileMoments }
 import ./palettes { Picks }
 import ./picture { Picture, Side }
@@ -58,7 +59,7 @@ fn build(micrograph: Picture, tile_side: TileSide) -> Tree {
   // The work on the seams takes one core, so the others get on with the tiles meanwhile.
   (stitched, measured) = parallel.both_complete(
     () => seams.stitch(grid, contacts),
-    () => parallel.map(grid.tiles, tile => shapes.measure(tile)),
+    () => parallel.filled_by(grid.tiles.size, tile => shapes.measure(grid.tiles[tile])),
   )
 
   var whole = List<Shapes>(), pieces = List<List<TileMoments>>()
@@ -120,6 +121,8 @@ pub fn Tree.region_count(self) -> Size { @full.count() }
 
 pub fn Tree.region(self, number: Int) -> Region {
   require 0 <= number < @region_count()
+  claim never panics
+  claim terminates
   claim identical(result, @full.described(number))
 
   @full.region(number)
@@ -128,6 +131,8 @@ pub fn Tree.region(self, number: Int) -> Region {
 // Returns the number of the smallest region that holds a pixel.
 pub fn Tree.region_at(self, x: Int, y: Int) -> Int {
   require 0 <= x < @width, 0 <= y < @height
+  claim never panics
+  claim terminates
   claim result == @full.region_of(x, y)
 
   @full.region_at(x, y)
@@ -207,6 +212,8 @@ proof fn Tree.does_no_harm(self, is_kept: [Bool], picture: Picture) {
 
 // Returns the inverted picture, with only the regions that meet the criteria.
 pub fn Tree.filter(self, criteria: Criteria) -> Picture {
+  claim never panics
+  claim terminates
   claim @is_filtered(@full.accepted_by(criteria), result)
   claim never_brighter(@micrograph, result) and no_new_edge(@micrograph, result) by {
     @does_no_harm(@full.accepted_by(criteria), result)
@@ -224,8 +231,7 @@ pub fn Tree.filter(self, criteria: Criteria) -> Picture {
       pixels[pixel] == @full.filtered(@full.accepted_by(criteria), pixel)
     }
 
-    proof @full.grid.chunk_is_stripe(start, stripe.size)
-    @filter_stripe(criteria, start / size, start, edit stripe)
+    @filter_stripe(criteria, start, edit stripe)
   })
 
   @full.grid.picture(pixels)
@@ -234,20 +240,20 @@ pub fn Tree.filter(self, criteria: Criteria) -> Picture {
 fn Tree.filter_every_region(self, criteria: Criteria) -> Picture {
   claim @is_filtered(@full.accepted_by(criteria), result)
 
-  prove @full.judge(region => criteria.accepts(region.area, region.elongation))
+  prove judge(@full, region => criteria.accepts(region.area, region.elongation))
     == @full.accepted_by(criteria)
   @filter_by(region => criteria.accepts(region.area, region.elongation))
 }
 
 // Filters the stripe whose pixels begin at `start`, without judging its small regions.
-fn Tree.filter_stripe(self, criteria: Criteria, number: Int, start: Size, edit pixels: [u8]) {
-  proved require criteria.min_area >= least_large_area,
-    @full.grid.is_stripe(number, start, pixels.size)
+fn Tree.filter_stripe(self, criteria: Criteria, start: Size, edit pixels: [u8]) {
+  require criteria.min_area >= least_large_area, @full.grid.is_chunk(start, pixels.size)
   claim every i, level in pixels {
     level == @full.filtered(@full.accepted_by(criteria), start + i)
   }
 
   grid = @full.grid
+  number = grid.stripe_at(start, pixels.size)
   stripe = @stripes[number]
   width: ProofOnly<Int> = proof_only(@width)
   wanted: ProofOnly<List<u8>> = proof_only(@full.filtered_pixels(@full.accepted_by(criteria)))
@@ -306,10 +312,10 @@ fn Tree.filter_stripe(self, criteria: Criteria, number: Int, start: Size, edit p
 // Returns the inverted picture, with each rejected region's own pixels lowered to the level of its
 // nearest kept ancestor. The whole picture has no ancestor, so it's kept whatever `keeps` says.
 pub fn Tree.filter_by(self, keeps: pure fn(Region) -> Bool) -> Picture {
-  claim @is_filtered(@full.judge(keeps), result)
+  claim @is_filtered(judge(@full, keeps), result)
   claim never_brighter(@micrograph, result) and no_new_edge(@micrograph, result)
 
-  @paint(@full.judge(keeps))
+  @paint(judge(@full, keeps))
 }
 
 // The smallest region that holds a pixel, counting row by row.
@@ -317,6 +323,8 @@ spec fn Tree.region_of(self, pixel: Int) -> Int { @full.region_of(pixel % @width
 
 fn Tree.paint(self, is_kept: [Bool]) -> Picture {
   require is_kept.size == @region_count()
+  claim never panics
+  claim terminates
   claim @is_filtered(is_kept, result)
   claim never_brighter(@micrograph, result) and no_new_edge(@micrograph, result) by {
     @does_no_harm(is_kept, result)
@@ -345,8 +353,7 @@ fn Tree.paint(self, is_kept: [Bool]) -> Picture {
       pixels[pixel] == @full.filtered(is_kept, pixel)
     }
 
-    proof @full.grid.chunk_is_stripe(start, stripe.size)
-    @full.paint_stripe(is_kept, crossing, start / size, start, edit stripe)
+    @full.paint_stripe(is_kept, crossing, start, edit stripe)
   })
 
   @full.grid.picture(pixels)
