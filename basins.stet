@@ -18,7 +18,7 @@ pub data Basins {
 }
 
 pub simd fn Basins.new(land: Relief) -> Basins {
-  (width, area, start) = (land.frame.width, land.frame.area(), margin(land.frame.width))
+  (area, start) = (land.frame.area(), margin(land.frame.width))
   levels = land.levels[start..]
   in_order = scan.positions(land.slopes[start..start + area], slope => slope == 0)
   peak_pixels = highest_first(in_order, 0, pixel => levels[pixel])
@@ -29,9 +29,8 @@ pub simd fn Basins.new(land: Relief) -> Basins {
   sweep(land, edit basin_of, start, 32)
   sweep(land, edit basin_of, start + (area - 1) / 32 * 32, -32)
   sweep(land, edit basin_of, start, 32)
-  offsets = steps(width)
   for pixel in scan.positions(basin_of[start..start + area], basin => basin == unknown) {
-    climb(land.slopes, edit basin_of, offsets, start + pixel)
+    climb(land, edit basin_of, start + pixel)
   }
 
   Basins { peaks: peak_pixels.map(pixel => levels[pixel]), basin_of }
@@ -78,12 +77,23 @@ inline fn follow(slopes: [u16; 32], bit: u16, basin_of: [u16], at: Size, edit ba
 }
 
 // Follows the slopes from a cell to one whose basin is known, and gives that to all on the way.
-inline fn climb(slopes: [u8], edit basin_of: [u16], offsets: [i16; 8], from: Int) {
+inline fn climb(land: Relief, edit basin_of: [u16], from: Size) {
+  require from < basin_of.size, basin_of.size == land.levels.size
+
+  (slopes, offsets) = (land.slopes[..], steps(land.frame.width))
   var top = from
-  while basin_of[top] == unknown { top += offsets[slopes[top].trailing_zeros()] }
+  while basin_of[top] == unknown {
+    decreases (255 - land.levels[top], top)
+    invariant 0 <= top < slopes.size
+
+    top += offsets[slopes[top].trailing_zeros()]
+  }
 
   var at = from
   while at != top {
+    decreases (255 - land.levels[at], at)
+    invariant 0 <= at < slopes.size
+
     basin_of[at] = basin_of[top]
     at += offsets[slopes[at].trailing_zeros()]
   }

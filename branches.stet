@@ -21,6 +21,13 @@ pub type Branches {
 
   // For each basin, the 16 branches that hold it at its floor, one level below that, and so on.
   lineages: List<u32>,
+} where lineages.size == 16 * spans.size
+  // Following lineages leads to ever higher peaks, and the highest one's branch has every level.
+  claim every at, branch in @lineages { leads_up(at, branch) }
+  claim @spans.is_empty() or floor(@spans[0]) == 0
+
+spec fn leads_up(at: Int, branch: Int) -> Bool {
+  branch < at / 16 or branch == 0 or (branch == at / 16 and at % 16 == 0)
 }
 
 // A branch's floor, which is its lowest level, in 9 bits, and above that the rung that its level 0
@@ -39,6 +46,8 @@ pub simd fn Branches.new(peaks: [u8], saddles: [Saddle]) -> Branches {
   var spans = List.filled(peaks.size, Span(0)), rung_count = 0
   var chains = List.filled(peaks.size, Chain {}), chain_count = 0
   for join in joins {
+    invariant spans.size == peaks.size and (spans.is_empty() or floor(spans[0]) == 0)
+
     top = peaks[join.branch]
     spans[join.branch] = u32(((rung_count + top) << 9) | join.floor)
     rung_count += Int(top) + 1 - join.floor
@@ -53,6 +62,9 @@ pub simd fn Branches.new(peaks: [u8], saddles: [Saddle]) -> Branches {
   // Below its floor, a branch's lineage is its elder's.
   var lineages = List.filled(16 * peaks.size, u32(0))
   for join in reverse joins {
+    invariant lineages.size == 16 * peaks.size
+    invariant every at, branch in lineages { leads_up(at, branch) }
+
     (from, to) = (16 * Int(join.elder), 16 * Int(join.branch))
     drop = u32(join.floor) - floor(spans[join.elder])
     var elders = [u32(0); 16], lineage = [u32(0); 16]
@@ -62,6 +74,8 @@ pub simd fn Branches.new(peaks: [u8], saddles: [Saddle]) -> Branches {
       lineage[k] = if depths[k] == 0 { join.branch } else { inherited }
     }
 
+    prove every k in 0..16 { elders[k] <= join.elder }
+    prove every k in 0..16 { leads_up(to + k, lineage[k]) }
     for k in 0..16 { lineages[to + k] = lineage[k] }
   }
 
@@ -72,18 +86,32 @@ const depths: [u32; 16] = [0, 1, 2, 3, 4, 5, 6, 7, 8, 9, 10, 11, 12, 13, 14, 15]
 
 data Join { branch: u16 = 0, elder: u16 = 0, floor: u16 = 0 }
 
+spec fn Join.goes_up(self) -> Bool { @elder < @branch or self == Join {} }
+
+// Each basin links to itself or to a higher one.
+spec fn links_go_up(links: [Basin; max_basins]) -> Bool {
+  every basin in 0..max_basins { links[basin] <= basin }
+}
+
 // Returns where each branch ends, highest first. The last goes down to 0, and is its own elder.
 fn join_basins(basin_count: Size, saddles: [Saddle]) -> List<Join> {
+  claim result.size == basin_count and every join in result { join.goes_up() }
+
   var links = [Basin(0); max_basins]
   for basin in 0..basin_count { links[basin] = u16(basin) }
 
   var joins = List.filled(basin_count, Join {}), count = 0, open = [Saddle {}; 128]
   for batch in saddles.chunks(open.size) {
+    invariant links_go_up(links) and joins.size == basin_count and count >= 0
+    invariant every i, join in joins { i == count or join.goes_up() }
+
     // Each join has to wait for the one before, so the searching is mostly done first, where it can
     // overlap. Whether two basins are joined already can't be predicted, so both loops write their
     // item either way, and only count it if it's needed.
     var open_count = 0
     for saddle in batch {
+      invariant links_go_up(links)
+
       (one, other) = (links[links[links[saddle.one]]], links[links[links[saddle.other]]])
       links[saddle.one] = one
       links[saddle.other] = other
@@ -92,6 +120,9 @@ fn join_basins(basin_count: Size, saddles: [Saddle]) -> List<Join> {
     }
 
     for saddle in open[..open_count] {
+      invariant links_go_up(links) and joins.size == basin_count and count >= 0
+      invariant every i, join in joins { i == count or join.goes_up() }
+
       (one, other) = (leader(edit links, saddle.one), leader(edit links, saddle.other))
       (elder, branch) = (min(one, other), max(one, other))
       links[branch] = elder
@@ -105,8 +136,14 @@ fn join_basins(basin_count: Size, saddles: [Saddle]) -> List<Join> {
 }
 
 inline fn leader(edit links: [Basin; max_basins], basin: Basin) -> Basin {
+  proved require links_go_up(links)
+  claim links_go_up(links)
+
   var at: Basin = links[links[basin]]
   while links[at] != at {
+    decreases at
+    invariant links_go_up(links)
+
     next = links[links[at]]
     links[at] = next
     at = next
@@ -119,6 +156,8 @@ inline fn leader(edit links: [Basin; max_basins], basin: Basin) -> Basin {
 pub inline fn Branches.branch_at(self, basin: u16, level: u8) -> u32 {
   var branch = u32(basin)
   loop {
+    decreases branch
+
     branch = @lineages[16 * Int(branch) + depth(@spans[branch], level)]
     if level >= floor(@spans[branch]) { return branch }
   }

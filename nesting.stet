@@ -55,6 +55,7 @@ pub inline fn Nesting.prefetch_below(self, y: Int) {
 pub simd fn Nesting.new(micrograph: Picture, frame: Frame) -> Nesting {
   require frame.left + frame.width <= micrograph.width,
     frame.top + frame.height <= micrograph.height
+  claim terminates
   claim result.frame == frame and result.shows(micrograph)
 
   land = Relief(micrograph, frame)

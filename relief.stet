@@ -46,14 +46,34 @@ pub fn steps(width: TileSide) -> [i16; 8] {
 // read from two rows away without testing for the tile's edges.
 pub fn margin(width: TileSide) -> Size { (2 * width + 2).round_up(64) + 64 }
 
-pub data Relief {
-  frame: Frame,
-  levels: List<u8>,
-  slopes: List<u8>,  // The ring's bit for the highest neighbour, or 0 at a peak.
-  hills: List<u8>,   // The ring's bit for one neighbour of each group of higher ones that touch.
+pub type Relief {
+  pub readonly frame: Frame,
+  pub readonly levels: List<u8>,
+  pub readonly slopes: List<u8>,  // The ring's bit for the highest neighbour, or 0 at a peak.
+  // The ring's bit for one neighbour of each group of higher ones that touch.
+  pub readonly hills: List<u8>,
+}
+  where levels.size == frame.area() + 2 * margin(frame.width)
+    and slopes.size == levels.size
+    and hills.size == levels.size
+  claim every cell, slope in @slopes { goes_up(@levels, @frame.width, cell, slope) }
+
+// Whether a slope leads to a higher cell, unless it's a peak's.
+pub spec fn goes_up(levels: [u8], width: TileSide, cell: Int, slope: u8) -> Bool {
+  slope == 0 or is_higher(levels, cell + steps(width)[slope.trailing_zeros()], cell)
+}
+
+pub spec fn is_higher(levels: [u8], near: Int, cell: Int) -> Bool {
+  0 <= near < levels.size
+    and 0 <= cell < levels.size
+    and (levels[near] > levels[cell] or (levels[near] == levels[cell] and near < cell))
 }
 
 pub simd fn Relief.new(micrograph: Picture, frame: Frame) -> Relief {
+  require frame.left + frame.width <= micrograph.width,
+    frame.top + frame.height <= micrograph.height
+  claim result.frame == frame
+
   start = margin(frame.width)
   var levels = List.filled(frame.area() + 2 * start, u8(0))
   for y in 0..frame.height {
@@ -61,13 +81,16 @@ pub simd fn Relief.new(micrograph: Picture, frame: Frame) -> Relief {
       micrograph.pixels.prefetch((frame.top + y + 6) * micrograph.width + frame.left + x)
     }
 
-    row = micrograph.pixels.chunk(frame.top + y, micrograph.width)[frame.left..][..frame.width]
+    row = micrograph.run(frame.left, frame.top + y, frame.width)
     for x, edit level in levels[start + y * frame.width..][..row.size] { level = 255 - row[x] }
   }
 
   var slopes = List.filled(levels.size, u8(0)), hills = List.filled(levels.size, u8(0))
   inside = neighbours_inside(frame)
   for at in start..start + frame.area() by 64 {
+    invariant slopes.size == levels.size and hills.size == levels.size
+    invariant every cell, slope in slopes { goes_up(levels, frame.width, cell, slope) }
+
     survey(levels, inside, frame.width, at, edit slopes[at..at + 64], edit hills[at..at + 64])
   }
 
@@ -104,6 +127,7 @@ inline fn survey(
 ) {
   require 2 * width <= at, at + 2 * width + 64 <= levels.size, inside.size == levels.size
   require slopes.size == 64, hills.size == 64
+  claim every k, slope in slopes { goes_up(levels, width, at + k, slope) }
 
   var rings = [u8(0); 64], highest = [u8(0); 64], steepest = [u8(0); 64]
   look(levels, inside, at, 1, east, edit rings, edit highest, edit steepest)
@@ -143,6 +167,10 @@ inline fn look(
   edit steepest: [u8; 64],
 ) {
   require 0 <= at + step <= levels.size - 64, at + 64 <= levels.size, inside.size == levels.size
+  claim every k in 0..64 {
+    steepest[k] == (old steepest)[k]
+      or (steepest[k] == bit and is_higher(levels, at + step + k, at + k))
+  }
 
   for k in 0..64 {
     (level, near) = (levels[at + k], levels[at + step + k])

@@ -92,6 +92,7 @@ pub data Stitched {
 }
 
 pub fn stitch(grid: Grid, seams: [List<Contact>]) -> Stitched {
+  claim terminates
   claim keeps_levels(grid, result.region_of, result.levels)
 
   var forest = Forest(grid)
@@ -127,29 +128,48 @@ fn Stitched.has_levels_of(self, grid: Grid) -> Bool {
 // A link to a piece of the same level says that both are in one region, and goes to the earlier.
 // Following those leads to the region's leader, whose link is to a piece of the parent region, or
 // to itself in a root.
-type Forest { links: List<u32>, levels: List<u8> }
+type Forest { links: List<u32>, levels: List<u8> } where levels.size == links.size
+  claim links_go_down(@links, @levels)
+
+// Each link is to a darker piece, or else to one of the same level that's no later. So there are no
+// cycles, apart from the roots' links.
+spec fn links_go_down(links: [u32], levels: [u8]) -> Bool {
+  levels.size == links.size and every piece, link in links {
+    link < links.size
+      and (levels[link] < levels[piece] or (levels[link] == levels[piece] and link <= piece))
+  }
+}
 
 fn Forest.new(grid: Grid) -> Forest {
-  var forest = Forest { links: [], levels: [] }
+  var links = List<u32>(), levels = List<u8>()
   for tile in grid.tiles {
-    first = forest.links.size
-    for parent in tile.parents[tile.whole_count..] {
-      forest.links.push(u32(first + parent - tile.whole_count))
-    }
+    invariant links_go_down(links, levels)
 
-    forest.levels.extend(tile.levels[tile.whole_count..])
+    first = links.size
+    links.extend(
+      tile.parents[tile.whole_count..].map(parent => u32(first + parent - tile.whole_count))
+    )
+    levels.extend(tile.levels[tile.whole_count..])
   }
 
-  forest
+  Forest { links, levels }
 }
 
 // Records that two pieces touch, by merging their chains of ancestors in order of level.
 fn Forest.join(edit self, a: u32, b: u32) {
+  require a < @links.size, b < @links.size
+
   var inner = @leader(a), outer = @leader(b)
   if @levels[inner] < @levels[outer] { swap(edit inner, edit outer) }
   while inner != outer {
+    decreases @levels[inner] + @levels[outer]
+    invariant links_go_down(@links, @levels) and inner < @links.size and outer < @links.size
+    invariant @is_leader(inner) and @is_leader(outer) and @levels[inner] >= @levels[outer]
+
     if @levels[inner] == @levels[outer] { (inner, outer) = (max(inner, outer), min(inner, outer)) }
+    spec link = @links[inner]
     parent = @leader(@links[inner])
+    prove link == inner or @levels[parent] < @levels[inner]
     if parent == inner {
       @links[inner] = outer
       return
@@ -165,13 +185,32 @@ fn Forest.join(edit self, a: u32, b: u32) {
 }
 
 fn Forest.is_leader(self, piece: u32) -> Bool {
+  require piece < @links.size
+
   @links[piece] == piece or @levels[@links[piece]] != @levels[piece]
+}
+
+spec fn Forest.keeps_leaders_of(self, before: Forest) -> Bool {
+  @levels == before.levels and every piece, link in before.links {
+    if link == piece or @levels[link] != @levels[piece] { @links[piece] == link }
+  }
 }
 
 // Finds the leader of a piece's region, and shortens the way there for the next search.
 fn Forest.leader(edit self, piece: u32) -> u32 {
+  require piece < @links.size
+  claim result < @links.size and @is_leader(result) and @levels[result] == @levels[piece]
+  claim if (old self).is_leader(piece) { result == piece }
+  claim @keeps_leaders_of(old self)
+
   var at = piece
   while not @is_leader(at) {
+    decreases at
+    invariant links_go_down(@links, @levels)
+    invariant at < @links.size and @levels[at] == @levels[piece]
+    invariant if (old self).is_leader(piece) { at == piece }
+    invariant @keeps_leaders_of(old self)
+
     next = @links[at]
     if not @is_leader(next) { @links[at] = @links[next] }
     at = next
@@ -185,6 +224,11 @@ fn Forest.leader(edit self, piece: u32) -> u32 {
 fn Forest.finish(take self) -> Stitched {
   var leader_of = List.filled(@links.size, u32(0)), count = 0
   for piece, link in @links {
+    invariant leader_of.size == @links.size
+    invariant every done in 0..piece {
+      leader_of[done] <= done and @levels[leader_of[done]] == @levels[done]
+    }
+
     (is_follower, earlier) = (@levels[link] == @levels[piece], leader_of[link])
     leader_of[piece] = if is_follower & (link != piece) { earlier } else { u32(piece) }
     count += Int(leader_of[piece] == piece)
@@ -203,6 +247,9 @@ fn Forest.finish(take self) -> Stitched {
   for leader in scan.positions(waits, waiting => waiting > 0) {
     var at = leader
     while waits[at] == 1 {
+      decreases (@levels[at], at)
+      invariant at < @links.size
+
       region_of[at] = u32(leaders.size)
       leaders.push(at)
       if @links[at] == at { break }

@@ -60,6 +60,7 @@ pub data Measured { whole: Shapes, pieces: List<TileMoments> }
 
 // Adds each pixel to its region, and then each whole region to its parent.
 pub simd fn measure(tile: Nesting) -> Measured {
+  claim terminates
   claim result.whole.count() == tile.whole_count and result.pieces.size == tile.piece_count()
 
   var tallies = List.filled(tile.parents.size, Tally.empty()), spills = List<Spill>()
@@ -130,6 +131,8 @@ fn around_spills(tile: Nesting, spills: [Spill]) -> List<Bool> {
   for spill in spills {
     var region = spill.region
     while region < has_spilled.size and not has_spilled[region] {
+      decreases has_spilled.count(has => not has)
+
       has_spilled[region] = true
       region = tile.parents[region]
     }
