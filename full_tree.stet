@@ -1,5 +1,7 @@
 // Numbers all of a picture's regions as one tree, though they're stored in their tiles.
 
+part lowering, seam_check, proofs/full_tree
+
 import parallel
 import ./criteria { Criteria }
 import ./painting
@@ -158,52 +160,6 @@ pub spec fn FullTree.described(self, number: Int) -> Region {
   }
 }
 
-// The flat tree agrees with a tile about each of its regions.
-pub proof fn FullTree.tile_agrees(self, tile: Int, region: Int) {
-  require 0 <= tile < @grid.tiles.size, 0 <= region < @grid.tiles[tile].parents.size
-
-  spec number = @number_of(tile, region)
-  claim @level_of(number) == @grid.tiles[tile].levels[region]
-  claim @is_small(number) == @shapes[tile].is_small(region)
-  claim if region < @grid.tiles[tile].whole_count {
-    number == @grid.whole_starts[tile] + region
-      and number < @grid.whole_count()
-      and @parent_of(number) == @number_of(tile, @grid.tiles[tile].parents[region])
-      and @area_of(number) == @shapes[tile].area_of(region)
-      and identical(@elongation_of(number), @shapes[tile].elongation_of(region))
-  } else {
-    number == @grid.whole_count() + @crossing_of[@grid.piece_number(tile, region)]
-  }
-
-  if region < @grid.tiles[tile].whole_count {
-    prove number == @grid.whole_starts[tile] + region and @tile_holding(number) == tile
-  }
-}
-
-pub proof fn FullTree.crossing_agrees(self, place: Int) {
-  require 0 <= place < @crossing.count()
-
-  spec number = @grid.whole_count() + place
-  claim @level_of(number) == @crossing.levels[place]
-  claim @parent_of(number) == @grid.whole_count() + @crossing.parents[place]
-  claim @area_of(number) == @crossing.areas[place]
-  claim identical(@elongation_of(number), @crossing.elongations[place])
-}
-
-pub proof fn FullTree.parent_is_darker(self, number: Int) {
-  require 0 <= number < @count() - 1
-  claim @level_of(@parent_of(number)) < @level_of(number)
-
-  if number >= @grid.whole_count() {
-    @crossing_agrees(number - @grid.whole_count())
-    @crossing_agrees(@crossing.parents[number - @grid.whole_count()])
-  } else {
-    tile = @tile_holding(number)
-    @tile_agrees(tile, number - @grid.whole_starts[tile])
-    @tile_agrees(tile, @grid.tiles[tile].parents[number - @grid.whole_starts[tile]])
-  }
-}
-
 pub fn FullTree.region(self, number: Int) -> Region {
   require 0 <= number < @count()
   claim identical(result, @described(number))
@@ -290,346 +246,4 @@ pub fn FullTree.region_at(self, x: Int, y: Int) -> Int {
 
   (tile, region) = @grid.find(x, y)
   @number(tile, region)
-}
-
-// Each pixel's region has that pixel's inverted level, and equal neighbours have the same region.
-pub spec fn FullTree.shows(self, micrograph: Picture) -> Bool {
-  micrograph.width == @grid.width
-    and micrograph.height == @grid.height
-    and every y in 0..@grid.height {
-      every x in 0..@grid.width {
-        @level_of(@region_of(x, y)) == 255 - micrograph.grey(x, y)
-          and every near_y in y - 1..y + 2 {
-            every near_x in x - 1..x + 2 { @joins(micrograph, x, y, near_x, near_y) }
-          }
-      }
-    }
-}
-
-pub spec fn FullTree.joins(
-  self,
-  micrograph: Picture,
-  x: Int,
-  y: Int,
-  near_x: Int,
-  near_y: Int,
-) -> Bool {
-  if micrograph.are_equal_neighbours(x, y, near_x, near_y) {
-    @region_of(x, y) == @region_of(near_x, near_y)
-  }
-}
-
-// Checks the part of `shows` that no tile could: that equal neighbours across a seam were joined.
-pub fn FullTree.seams_fit(self, micrograph: Picture) -> Bool {
-  require micrograph.width == @grid.width, micrograph.height == @grid.height
-  proved require every tile in @grid.tiles { tile.shows(micrograph) }
-  claim never panics
-  claim terminates
-  claim if result { @shows(micrograph) }
-
-  upright =
-    parallel.filled_by(@grid.columns, column => @fits_left_of(micrograph, column * @grid.side))
-  level = parallel.filled_by(@grid.rows, row => @fits_above(micrograph, row * @grid.side))
-  if upright.has(false) or level.has(false) { return false }
-
-  prove every column in 0..@grid.columns {
-    upright[column] and @joins_left_of(micrograph, column * @grid.side)
-  }
-
-  prove every row in 0..@grid.rows { level[row] and @joins_above(micrograph, row * @grid.side) }
-  prove every y in 0..@grid.height {
-    every x in 0..@grid.width { @level_of(@region_of(x, y)) == 255 - micrograph.grey(x, y) }
-  } by {
-    @has_level(micrograph, x, y)
-  }
-
-  prove every y in 0..@grid.height {
-    every x in 0..@grid.width {
-      every near_y in y - 1..y + 2 {
-        every near_x in x - 1..x + 2 { @joins(micrograph, x, y, near_x, near_y) }
-      }
-    }
-  } by {
-    @tiles_and_seams_join(micrograph, x, y, near_x, near_y)
-  }
-
-  true
-}
-
-spec fn FullTree.joins_left_of(self, micrograph: Picture, x: Int) -> Bool {
-  every y in 0..@grid.height {
-    every near_y in y - 1..y + 2 { @joins(micrograph, x, y, x - 1, near_y) }
-  }
-}
-
-spec fn FullTree.joins_above(self, micrograph: Picture, y: Int) -> Bool {
-  every x in 0..@grid.width {
-    every near_x in x - 1..x + 2 { @joins(micrograph, x, y, near_x, y - 1) }
-  }
-}
-
-fn FullTree.fits_left_of(self, micrograph: Picture, x: Int) -> Bool {
-  require micrograph.width == @grid.width, micrograph.height == @grid.height, 0 <= x < @grid.width
-  claim if result { @joins_left_of(micrograph, x) }
-
-  x == 0 or every y in 0..@grid.height {
-    every near_y in max(y - 1, 0)..min(y + 2, @grid.height) {
-      micrograph.at(x, y) != micrograph.at(x - 1, near_y)
-        or @region_at(x, y) == @region_at(x - 1, near_y)
-    }
-  }
-}
-
-fn FullTree.fits_above(self, micrograph: Picture, y: Int) -> Bool {
-  require micrograph.width == @grid.width, micrograph.height == @grid.height, 0 <= y < @grid.height
-  claim if result { @joins_above(micrograph, y) }
-
-  y == 0 or every x in 0..@grid.width {
-    every near_x in max(x - 1, 0)..min(x + 2, @grid.width) {
-      micrograph.at(x, y) != micrograph.at(near_x, y - 1)
-        or @region_at(x, y) == @region_at(near_x, y - 1)
-    }
-  }
-}
-
-proof fn FullTree.has_level(self, micrograph: Picture, x: Int, y: Int) {
-  require 0 <= x < @grid.width, 0 <= y < @grid.height
-  require every tile in @grid.tiles { tile.shows(micrograph) }
-  claim @level_of(@region_of(x, y)) == 255 - micrograph.grey(x, y)
-
-  tile = @grid.tile_at(x, y)
-  prove @grid.tiles[tile].shows_row(micrograph, y)
-  @tile_agrees(tile, @grid.tiles[tile].region_at(x, y))
-}
-
-proof fn FullTree.tiles_and_seams_join(
-  self,
-  micrograph: Picture,
-  x: Int,
-  y: Int,
-  near_x: Int,
-  near_y: Int,
-) {
-  require micrograph.width == @grid.width, micrograph.height == @grid.height
-  require every tile in @grid.tiles { tile.shows(micrograph) }
-  require every column in 0..@grid.columns { @joins_left_of(micrograph, column * @grid.side) }
-  require every row in 0..@grid.rows { @joins_above(micrograph, row * @grid.side) }
-  claim @joins(micrograph, x, y, near_x, near_y)
-
-  if not micrograph.are_equal_neighbours(x, y, near_x, near_y) { return }
-  @grid.only_seams_part(x, y, near_x, near_y)
-  (column, row) = (max(x, near_x) / @grid.side, max(y, near_y) / @grid.side)
-  if @grid.tile_at(x, y) == @grid.tile_at(near_x, near_y) {
-    tile = @grid.tiles[@grid.tile_at(x, y)]
-    prove tile.shows_row(micrograph, y) and tile.shows_row(micrograph, near_y)
-    prove tile.region_at(x, y) == tile.region_at(near_x, near_y)
-  } else if x != near_x and column < @grid.columns and max(x, near_x) == column * @grid.side {
-    prove @joins_left_of(micrograph, column * @grid.side)
-  } else {
-    prove @joins_above(micrograph, row * @grid.side)
-  }
-}
-
-// What the criteria say of each region.
-pub spec fn FullTree.accepted_by(self, criteria: Criteria) -> [Bool] {
-  opaque
-
-  claim result.size == @count()
-  claim every number, is_kept in result {
-    is_kept == criteria.accepts(@area_of(number), @elongation_of(number))
-  }
-
-  range_list(0, @count()).map(number => criteria.accepts(@area_of(number), @elongation_of(number)))
-}
-
-// The first of a region and its ancestors that's kept, or else the root.
-pub spec fn FullTree.nearest_kept(self, is_kept: [Bool], number: Int) -> Int {
-  require is_kept.size == @count(), 0 <= number < @count()
-  decreases @count() - number
-  claim number <= result < @count()
-
-  if is_kept[number] or number == @count() - 1 { return number }
-  @nearest_kept(is_kept, @parent_of(number))
-}
-
-// The level that a filter gives to a region's own pixels.
-pub spec fn FullTree.lowered(self, is_kept: [Bool], number: Int) -> u8 {
-  require is_kept.size == @count(), 0 <= number < @count()
-
-  @level_of(@nearest_kept(is_kept, number))
-}
-
-// The same for a pixel, counting row by row.
-pub spec fn FullTree.filtered(self, is_kept: [Bool], pixel: Int) -> u8 {
-  opaque
-
-  require is_kept.size == @count()
-
-  @lowered(is_kept, @region_of(pixel % @grid.width, pixel / @grid.width))
-}
-
-pub spec fn FullTree.filtered_pixels(self, is_kept: [Bool]) -> [u8] {
-  opaque
-
-  require is_kept.size == @count()
-  claim result.size == @grid.width * @grid.height
-  claim every pixel, level in result { level == @filtered(is_kept, pixel) }
-
-  range_list(0, @grid.width * @grid.height).map(pixel => @filtered(is_kept, pixel))
-}
-
-pub proof fn FullTree.never_raised(self, is_kept: [Bool], number: Int) {
-  require is_kept.size == @count(), 0 <= number < @count()
-  decreases @count() - number
-  claim @lowered(is_kept, number) <= @level_of(number)
-
-  if number < @count() - 1 {
-    @parent_is_darker(number)
-    @never_raised(is_kept, @parent_of(number))
-  }
-}
-
-// Whether `levels` has `lowered` for each crossing region.
-pub spec fn FullTree.is_lowered(self, is_kept: [Bool], levels: [u8]) -> Bool {
-  is_kept.size == @count()
-    and levels.size == @crossing.count()
-    and every place, level in levels { level == @lowered(is_kept, @grid.whole_count() + place) }
-}
-
-pub fn FullTree.lower_crossing(self, is_kept: [Bool]) -> List<u8> {
-  require is_kept.size == @count()
-  claim @is_lowered(is_kept, result)
-
-  kept = is_kept[@grid.whole_count()..]
-  prove every place in 0..@crossing.count() {
-    @crossing.levels[@crossing.nearest_kept(kept, place)]
-      == @lowered(is_kept, @grid.whole_count() + place)
-  } by {
-    @crossing_lowers_alike(is_kept, place)
-  }
-
-  @crossing.lowered_levels(kept)
-}
-
-proof fn FullTree.crossing_lowers_alike(self, is_kept: [Bool], place: Int) {
-  require is_kept.size == @count(), 0 <= place < @crossing.count()
-  decreases @crossing.count() - place
-  claim @crossing.levels[@crossing.nearest_kept(is_kept[@grid.whole_count()..], place)]
-    == @lowered(is_kept, @grid.whole_count() + place)
-
-  @crossing_agrees(place)
-  if place < @crossing.count() - 1 { @crossing_lowers_alike(is_kept, @crossing.parents[place]) }
-}
-
-// Returns `lowered` for each of a tile's regions, given that of each crossing region.
-fn FullTree.lower_tile(self, number: Int, is_kept: [Bool], crossing: [u8]) -> List<u8> {
-  require 0 <= number < @grid.tiles.size,
-    is_kept.size == @count(),
-    crossing.size == @crossing.count()
-  claim result.size == @grid.tiles[number].parents.size
-  claim if @is_lowered(is_kept, crossing) {
-    every region, level in result { level == @lowered(is_kept, @number_of(number, region)) }
-  }
-
-  tile = @grid.tiles[number]
-  var levels = tile.levels
-  for piece, place in @places_of_pieces(number) {
-    invariant levels.size == tile.levels.size
-    invariant every region in 0..tile.whole_count { levels[region] == tile.levels[region] }
-    invariant every region in tile.whole_count..tile.whole_count + piece {
-      if @is_lowered(is_kept, crossing) {
-        levels[region] == @lowered(is_kept, @number_of(number, region))
-      }
-    }
-
-    levels[tile.whole_count + piece] = crossing[place]
-  }
-
-  kept = is_kept[@grid.whole_starts[number]..][..tile.whole_count]
-  painting.lower(edit levels, tile.parents[..tile.whole_count], kept)
-  prove every region in 0..levels.size {
-    if @is_lowered(is_kept, crossing) {
-      levels[region] == @lowered(is_kept, @number_of(number, region))
-    }
-  } by {
-    @tile_lowers_alike(is_kept, number, levels, region)
-  }
-
-  levels
-}
-
-proof fn FullTree.tile_lowers_alike(self, is_kept: [Bool], number: Int, levels: [u8], region: Int) {
-  require 0 <= number < @grid.tiles.size, is_kept.size == @count()
-
-  spec tile = @grid.tiles[number]
-
-  require levels.size == tile.parents.size, 0 <= region < levels.size
-  require every piece in tile.whole_count..levels.size {
-    levels[piece] == @lowered(is_kept, @number_of(number, piece))
-  }
-
-  require every whole in 0..tile.whole_count {
-    levels[whole]
-      == if is_kept[@grid.whole_starts[number] + whole] {
-        tile.levels[whole]
-      } else {
-        levels[tile.parents[whole]]
-      }
-  }
-
-  decreases levels.size - region
-
-  claim levels[region] == @lowered(is_kept, @number_of(number, region))
-
-  if region < tile.whole_count {
-    @tile_agrees(number, region)
-    @tile_lowers_alike(is_kept, number, levels, tile.parents[region])
-  }
-}
-
-// Filters the stripe whose pixels begin at `start`.
-pub fn FullTree.paint_stripe(
-  self,
-  is_kept: [Bool],
-  crossing: [u8],
-  start: Size,
-  edit pixels: [u8],
-) {
-  require @grid.is_chunk(start, pixels.size)
-  require is_kept.size == @count(), crossing.size == @crossing.count()
-  claim if @is_lowered(is_kept, crossing) {
-    every i, level in pixels { level == @filtered(is_kept, start + i) }
-  }
-
-  stripe = @grid.stripe_at(start, pixels.size)
-  (first, end) = @grid.tiles_of(stripe)
-  spec rows = @grid.rows_of(stripe)
-  width = @grid.width
-  prove every i in 0..pixels.size {
-    (start + i) / width < @grid.height
-      and first <= @grid.tile_at((start + i) % width, (start + i) / width) < end
-  } by {
-    @grid.rows_hold(rows.0, rows.1, start + i)
-  }
-
-  for number in first..end {
-    invariant every i, level in pixels {
-      if @is_lowered(is_kept, crossing)
-          and @grid.tile_at((start + i) % width, (start + i) / width) < number {
-        level == @filtered(is_kept, start + i)
-      }
-    }
-
-    tile = @grid.tiles[number]
-    proof @grid.rows_surround(rows.0, rows.1, number)
-    prove every i in 0..pixels.size {
-      (x, y) = ((start + i) % width, (start + i) / width)
-      tile.frame.holds(x, y) == (@grid.tile_at(x, y) == number)
-    } by {
-      (x, y) = ((start + i) % width, (start + i) / width)
-      if tile.frame.holds(x, y) { @grid.tile_owns(number, x, y) }
-    }
-
-    painting.by_region(tile, @lower_tile(number, is_kept, crossing), width, start, edit pixels)
-  }
 }

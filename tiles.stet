@@ -1,5 +1,7 @@
 // Cuts a micrograph into tiles, and nests each one's regions, on all cores.
 
+part proofs/tiles
+
 import parallel
 import ./nesting { Nesting }
 import ./picture { Picture, Side, max_pixels }
@@ -125,33 +127,6 @@ pub spec fn Grid.tile_at(self, x: Int, y: Int) -> Int {
   y / @side * @columns + x / @side
 }
 
-// A tile lies inside the picture, and no other holds any of its pixels.
-pub proof fn Grid.tile_owns(self, tile: Int, x: Int, y: Int) {
-  require 0 <= tile < @tiles.size, @tiles[tile].frame.holds(x, y)
-  claim 0 <= x < @width and 0 <= y < @height and @tile_at(x, y) == tile
-
-  frame = @tiles[tile].frame
-  prove is_placed(frame, tile, @columns, @side, @width, @height)
-  division_is_unique(x, @side, tile % @columns, x - frame.left)
-  division_is_unique(y, @side, tile / @columns, y - frame.top)
-}
-
-// Neighbours are in the same tile, unless there's a seam between them.
-pub proof fn Grid.only_seams_part(self, x: Int, y: Int, near_x: Int, near_y: Int) {
-  require 0 <= x < @width, 0 <= y < @height, 0 <= near_x < @width, 0 <= near_y < @height
-  require x - 1 <= near_x <= x + 1, y - 1 <= near_y <= y + 1
-  claim @tile_at(x, y) == @tile_at(near_x, near_y)
-    or (x != near_x
-      and max(x, near_x) / @side < @columns
-      and max(x, near_x) == max(x, near_x) / @side * @side)
-    or (y != near_y
-      and max(y, near_y) / @side < @rows
-      and max(y, near_y) == max(y, near_y) / @side * @side)
-
-  prove x / @side == near_x / @side or max(x, near_x) == max(x, near_x) / @side * @side
-  prove y / @side == near_y / @side or max(y, near_y) == max(y, near_y) / @side * @side
-}
-
 // Returns the number of a pixel's tile, and of its region there.
 pub fn Grid.find(self, x: Int, y: Int) -> (Int, u16) {
   require 0 <= x < @width, 0 <= y < @height
@@ -233,46 +208,6 @@ pub fn Grid.stripe_at(self, start: Size, size: Size) -> Size {
   prove stripe < @stripe_count()
   prove start + @stripe_size() == (first + @rows_per_stripe()) * @side * @width
   stripe
-}
-
-// The pixels of some rows of tiles are in those tiles.
-pub proof fn Grid.rows_hold(self, first: Int, end: Int, pixel: Int) {
-  require 0 <= first <= end <= @rows, @start_of(first) <= pixel < @start_of(end)
-  claim 0 <= pixel and pixel / @width < @height
-  claim first * @columns <= @tile_at(pixel % @width, pixel / @width) < end * @columns
-
-  y = pixel / @width
-  prove min(first * @side, @height) <= y < min(end * @side, @height)
-  prove first <= y / @side < end
-  prove pixel % @width / @side < @columns
-  prove @tile_at(pixel % @width, y) == y / @side * @columns + pixel % @width / @side
-}
-
-// A tile lies within the pixels of the rows of tiles that it's among.
-pub proof fn Grid.rows_surround(self, first: Int, end: Int, tile: Int) {
-  require 0 <= first <= end <= @rows, first * @columns <= tile < end * @columns
-  claim 0 <= tile < @tiles.size
-  claim @tiles[tile].frame.is_within(@width, @start_of(first), @start_of(end))
-
-  frame = @tiles[tile].frame
-  prove is_placed(frame, tile, @columns, @side, @width, @height)
-  prove first <= tile / @columns < end
-  prove min(first * @side, @height) <= frame.top
-  prove frame.top + frame.height <= min(end * @side, @height)
-}
-
-pub proof fn Grid.frame_in_row(self, row: Int, column: Int) {
-  require 0 <= row < @rows, 0 <= column < @columns
-  claim 0 <= row * @columns + column < @tiles.size
-
-  spec frame = @tiles[row * @columns + column].frame
-  claim frame.left == column * @side and frame.left + frame.width <= @width
-  claim frame.left + frame.width
-    == if column + 1 < @columns { (column + 1) * @side } else { @width }
-  claim frame.top == row * @side and frame.top + frame.height == min((row + 1) * @side, @height)
-
-  index_splits(row, column, @columns)
-  prove is_placed(frame, row * @columns + column, @columns, @side, @width, @height)
 }
 
 // Makes a picture of the grid's size.

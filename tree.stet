@@ -1,5 +1,7 @@
 // The max-tree of an inverted micrograph.
 
+part proofs/tree
+
 import parallel
 import ./criteria { Criteria }
 import ./full_tree { FullTree, Region }
@@ -170,44 +172,6 @@ spec fn Tree.is_filtered(self, is_kept: [Bool], picture: Picture) -> Bool {
     and picture.width == @width
     and picture.height == @height
     and every pixel, level in picture.pixels { level == @full.filtered(is_kept, pixel) }
-}
-
-proof fn Tree.is_one_picture(self, is_kept: [Bool], one: Picture, other: Picture) {
-  about @is_filtered(is_kept, one), @is_filtered(is_kept, other)
-
-  require @is_filtered(is_kept, one), @is_filtered(is_kept, other)
-
-  claim one == other
-
-  prove one.pixels == other.pixels
-}
-
-proof fn Tree.pixel_is_lowered(self, is_kept: [Bool], picture: Picture, x: Int, y: Int) {
-  require @is_filtered(is_kept, picture)
-  claim if picture.holds(x, y) {
-    picture.grey(x, y) == @full.lowered(is_kept, @full.region_of(x, y))
-  }
-
-  if picture.holds(x, y) {
-    index_splits(y, x, @width)
-    prove picture.grey(x, y) == @full.filtered(is_kept, y * @width + x)
-  }
-}
-
-// Whatever is kept, filtering does no harm.
-proof fn Tree.does_no_harm(self, is_kept: [Bool], picture: Picture) {
-  require @is_filtered(is_kept, picture)
-  claim never_brighter(@micrograph, picture) and no_new_edge(@micrograph, picture)
-
-  prove every y in 0..@height {
-    every x in 0..@width {
-      picture.grey(x, y) == @full.lowered(is_kept, @full.region_of(x, y))
-        and picture.grey(x, y) <= @full.level_of(@full.region_of(x, y))
-    }
-  } by {
-    @pixel_is_lowered(is_kept, picture, x, y)
-    @full.never_raised(is_kept, @full.region_of(x, y))
-  }
 }
 
 // Returns the inverted picture, with only the regions that meet the criteria.
