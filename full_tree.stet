@@ -151,6 +151,7 @@ pub spec fn FullTree.described(self, number: Int) -> Region {
   require 0 <= number < @count()
   claim result.level == @level_of(number) and result.area == @area_of(number)
   claim identical(result.elongation, @elongation_of(number))
+  claim (result.parent is none) == (number == @count() - 1)
 
   Region {
     level: @level_of(number),

@@ -58,7 +58,7 @@ pub inline fn TileMoments.new(tally: Tally) -> TileMoments {
   }
 }
 
-spec fn TileMoments.is_sum(self, one: TileMoments, other: TileMoments) -> Bool {
+pub spec fn TileMoments.is_sum(self, one: TileMoments, other: TileMoments) -> Bool {
   @area == one.area + other.area
     and @sum_x == one.sum_x + other.sum_x
     and @sum_y == one.sum_y + other.sum_y
@@ -77,6 +77,8 @@ pub fn TileMoments.add(edit self, other: TileMoments) {
 
 // The area times the inertia of the pixels' centres.
 pub inline fn TileMoments.spread(self) -> Int {
+  claim result == @area * @sum_squares - @sum_x * @sum_x - @sum_y * @sum_y
+
   Int(@area) * @sum_squares - Int(@sum_x) * @sum_x - Int(@sum_y) * @sum_y
 }
 

@@ -18,3 +18,15 @@ test "any size that a picture can have is drawn, and no other" {
   expect Specimen.draw(0, 5, seed: 1) fails :empty
   expect Specimen.draw(1 << 20, 1 << 20, seed: 1) fails :too_large
 }
+
+test "no pit or speck touches a flake" (seed: u32) {
+  features = Specimen.draw(160, 90, seed).features
+  for pixel, feature in features {
+    if feature is not :pit | :speck { continue }
+    for y in max(pixel / 160 - 1, 0)..min(pixel / 160 + 2, 90) {
+      for x in max(pixel % 160 - 1, 0)..min(pixel % 160 + 2, 160) {
+        expect features[y * 160 + x] != :flake
+      }
+    }
+  }
+}

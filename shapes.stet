@@ -116,6 +116,17 @@ fn tally_row(regions: [u16], y: u8, edit tallies: [Tally], edit spills: List<Spi
 }
 
 inline fn add(edit tallies: [Tally], edit spills: List<Spill>, region: u16, more: Tally) {
+  require region < tallies.size
+
+  // No pixel is lost or counted twice.
+  claim every other, tally in tallies { other == region or tally == (old tallies)[other] }
+  claim if spills == old spills {
+    TileMoments(tallies[region]).is_sum(TileMoments((old tallies)[region]), TileMoments(more))
+  } else {
+    tallies[region] == more
+      and spills == old spills + [Spill { region, tally: (old tallies)[region] }]
+  }
+
   before = tallies[region]
   if before.plus(more) is some(sum) {
     tallies[region] = sum
@@ -141,6 +152,11 @@ fn around_spills(tile: Nesting, spills: [Spill]) -> List<Bool> {
   has_spilled
 }
 
+spec fn keeps_shape(tally: Tally, area: u8, spread: u16) -> Bool {
+  area == TileMoments(tally).area
+    and identical(small_elongation(area, spread), TileMoments(tally).elongation())
+}
+
 simd fn describe_small(
   tallies: [Tally],
   has_spilled: [Bool],
@@ -150,8 +166,19 @@ simd fn describe_small(
   require has_spilled.size == tallies.size, areas.size == tallies.size, spreads.size == tallies.size
   claim every area in areas { area < least_large_area }
 
+  // A small region's three bytes give the very shape that its moments would.
+  claim every i, area in areas {
+    area == 0 or (keeps_shape(tallies[i], area, spreads[i]) and not has_spilled[i])
+  }
+
   simd512.enable()
   for i, tally in tallies {
+    invariant every done in 0..i { areas[done] < least_large_area }
+    invariant every done in 0..i {
+      areas[done] == 0
+        or (keeps_shape(tallies[done], areas[done], spreads[done]) and not has_spilled[done])
+    }
+
     is_large = has_spilled[i] | (TileMoments(tally).area >= least_large_area)
     small = TileMoments(if is_large { Tally.empty() } else { tally })
     (areas[i], spreads[i]) = (u8(small.area), u16(small.spread()))

@@ -183,6 +183,17 @@ pub fn Tree.filter(self, criteria: Criteria) -> Picture {
     @does_no_harm(@full.accepted_by(criteria), result)
   }
 
+  // A pixel is untouched just if its region is accepted, or is the whole picture.
+  claim every y in 0..@height {
+    every x in 0..@width {
+      region = @full.described(@full.region_of(x, y))
+      (result.grey(x, y) == 255 - @micrograph.grey(x, y))
+        == (region.parent is none or criteria.accepts(region.area, region.elongation))
+    }
+  } by {
+    @only_rejected_change(@full.accepted_by(criteria), result, x, y)
+  }
+
   // The faster path gives the same picture.
   claim if @filter_every_region(criteria) returns other { result == other }
 

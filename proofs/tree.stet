@@ -39,3 +39,14 @@ proof fn Tree.does_no_harm(self, is_kept: [Bool], picture: Picture) {
     @full.never_raised(is_kept, @full.region_of(x, y))
   }
 }
+
+proof fn Tree.only_rejected_change(self, is_kept: [Bool], picture: Picture, x: Int, y: Int) {
+  require @is_filtered(is_kept, picture), 0 <= x < @width, 0 <= y < @height
+
+  spec number = @full.region_of(x, y)
+  claim (picture.grey(x, y) == 255 - @micrograph.grey(x, y))
+    == (is_kept[number] or number == @full.count() - 1)
+
+  @pixel_is_lowered(is_kept, picture, x, y)
+  @full.never_raised(is_kept, @full.parent_of(number))
+}

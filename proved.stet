@@ -1,0 +1,47 @@
+// The rules as a caller would test them, from a micrograph to its filtered picture, by the
+// package's public calls alone. Each of these is proved to return true for every input.
+
+import ./flakes { Criteria, Picture, Tree }
+
+pub fn no_pixel_is_brightened(micrograph: Picture, criteria: Criteria, x: Int, y: Int) -> Bool {
+  require 0 <= x < micrograph.width, 0 <= y < micrograph.height
+  claim result
+
+  Tree(micrograph).filter(criteria).at(x, y) <= 255 - micrograph.at(x, y)
+}
+
+pub fn equal_neighbours_stay_equal(
+  micrograph: Picture,
+  criteria: Criteria,
+  x: Int,
+  y: Int,
+  near_x: Int,
+  near_y: Int,
+) -> Bool {
+  require 0 <= x < micrograph.width, 0 <= y < micrograph.height
+  require 0 <= near_x < micrograph.width, 0 <= near_y < micrograph.height
+  require -1 <= near_x - x <= 1, -1 <= near_y - y <= 1
+  claim result
+
+  filtered = Tree(micrograph).filter(criteria)
+  micrograph.at(x, y) != micrograph.at(near_x, near_y)
+    or filtered.at(x, y) == filtered.at(near_x, near_y)
+}
+
+// A black picture would keep both rules above. This one rules it out.
+pub fn just_rejected_regions_change(
+  micrograph: Picture,
+  criteria: Criteria,
+  x: Int,
+  y: Int,
+) -> Bool {
+  require 0 <= x < micrograph.width, 0 <= y < micrograph.height
+  claim result
+
+  tree = Tree(micrograph)
+  region = tree.region(tree.region_at(x, y))
+  is_within_limits = criteria.min_area <= region.area <= criteria.max_area
+    and criteria.min_elongation <= region.elongation <= criteria.max_elongation
+  is_untouched = tree.filter(criteria).at(x, y) == 255 - micrograph.at(x, y)
+  is_untouched == (is_within_limits or region.parent is none)
+}
