@@ -18,6 +18,8 @@ pub data Basins {
 }
 
 pub simd fn Basins.new(land: Relief) -> Basins {
+  claim result.basin_of.size == land.levels.size
+
   (area, start) = (land.frame.area(), margin(land.frame.width))
   levels = land.levels[start..]
   in_order = scan.positions(land.slopes[start..start + area], slope => slope == 0)
@@ -39,6 +41,8 @@ pub simd fn Basins.new(land: Relief) -> Basins {
 // Gives each pixel the basin of the neighbour that it slopes up to. Each 32 are stored only after
 // the next 32 are read, since a load that overlapped a fresh store would stall.
 simd fn sweep(land: Relief, edit basin_of: [u16], from: Size, step: Int) {
+  require basin_of.size == land.slopes.size
+
   (slopes, width) = (land.slopes[..], land.frame.width)
   var at = from, basins = basins_uphill(slopes, basin_of, width, from)
   for _ in 0..land.frame.area().ceil_div(32) {

@@ -41,6 +41,8 @@ inline fn rung(span: Span, level: u32) -> u32 { (span >> 9) - level }
 inline fn depth(span: Span, level: u32) -> u32 { min(max(floor(span), level) - level, 15) }
 
 pub simd fn Branches.new(peaks: [u8], saddles: [Saddle]) -> Branches {
+  require peaks.size <= max_basins
+
   simd512.enable()
   joins = join_basins(peaks.size, saddles)
   var spans = List.filled(peaks.size, Span(0)), rung_count = 0
@@ -95,6 +97,7 @@ spec fn links_go_up(links: [Basin; max_basins]) -> Bool {
 
 // Returns where each branch ends, highest first. The last goes down to 0, and is its own elder.
 fn join_basins(basin_count: Size, saddles: [Saddle]) -> List<Join> {
+  require basin_count <= max_basins
   claim result.size == basin_count and every join in result { join.goes_up() }
 
   var links = [Basin(0); max_basins]
@@ -176,7 +179,8 @@ pub inline fn Branches.rung_on(self, branch: u32, level: u8) -> u32 { rung(@span
 
 // Returns `rung_at` for each pixel.
 pub simd fn Branches.rungs(self, basin_of: [u16], levels: [u8]) -> List<u32> {
-  require basin_of.size == levels.size
+  require basin_of.size == levels.size <= 1 << 16
+  claim result.size == levels.size
 
   simd.enable_gathers()
   simd512.enable()

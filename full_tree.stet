@@ -29,6 +29,9 @@ pub type FullTree {
   pub readonly crossing_of: List<u32>,  // For each piece, its place in `crossing`.
 }
   where crossing.is_tree()
+    and crossing.levels.size == crossing.parents.size
+    and crossing.areas.size == crossing.parents.size
+    and crossing.elongations.size == crossing.parents.size
     and shapes.size == grid.tiles.size
     and grid.whole_count() + crossing.count() <= max_pixels
   claim every i, tile in @grid.tiles { @shapes[i].count() == tile.whole_count }
@@ -186,7 +189,7 @@ pub inline fn FullTree.crossing_region(self, place: Int) -> Region {
 }
 
 inline fn FullTree.whole_region(self, tile: Int, region: Int) -> Region {
-  proved require 0 <= tile < @grid.tiles.size, 0 <= region < @grid.tiles[tile].whole_count
+  require 0 <= tile < @grid.tiles.size, 0 <= region < @grid.tiles[tile].whole_count
   claim identical(result, @described(@number_of(tile, region)))
 
   proof @tile_agrees(tile, region)
@@ -196,7 +199,7 @@ inline fn FullTree.whole_region(self, tile: Int, region: Int) -> Region {
 }
 
 inline fn FullTree.number(self, tile: Int, region: u16) -> Int {
-  proved require 0 <= tile < @grid.tiles.size, region < @grid.tiles[tile].parents.size
+  require 0 <= tile < @grid.tiles.size, region < @grid.tiles[tile].parents.size
   claim result == @number_of(tile, region)
 
   piece = region - @grid.tiles[tile].whole_count
@@ -231,7 +234,7 @@ pub fn FullTree.numbers(self, tile: Int) -> List<u32> {
 }
 
 pub fn FullTree.places_of_pieces(self, tile: Int) -> [u32] {
-  proved require 0 <= tile < @grid.tiles.size
+  require 0 <= tile < @grid.tiles.size
   claim result.size == @grid.tiles[tile].piece_count()
   claim every piece, place in result {
     place < @crossing.count()

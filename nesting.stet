@@ -196,6 +196,8 @@ fn split_chains(branches: Branches, edit whole_from: [u16]) -> (List<Chain>, Lis
 
 // Returns the marked rungs with the pieces' last, and how many come before those.
 simd fn used_rungs(branches: Branches, pieces: [Chain], edit marks: [u32]) -> (List<u32>, Size) {
+  claim result.1 <= result.0.size
+
   // The pieces' marks are lifted while the others are found.
   var lifted = List<(u32, u32)>()
   for chain in pieces {
@@ -238,6 +240,8 @@ fn mark(rungs: [u32], levels: [u8], rung_count: Size) -> List<u32> {
 
 // Returns the region on each pixel's rung.
 simd fn look_up(on_rung: [u32], rungs: [u32]) -> List<u16> {
+  claim result.size == rungs.size
+
   simd.enable_gathers()
   simd512.enable()
   var regions = List<u16>(), at: Size = 0

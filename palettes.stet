@@ -118,9 +118,11 @@ spec fn picks_are_right(
   }
 }
 
+type PaletteSize = Int where 0 <= it <= 512
+
 type Palette {
   places: [u16; 512] = [0; 512],  // A row can run over the end.
-  size: Size = 0,
+  size: PaletteSize = 0,
   pick_of: List<u32>,
 }
 
@@ -285,7 +287,8 @@ pub simd fn paint(
   wanted: ProofOnly<List<u8>>,
   edit pixels: [u8],
 ) {
-  proved require is_row(tiles, width), palettes.size == tiles.size
+  require palettes.size == tiles.size > 0
+  proved require is_row(tiles, width)
   proved require pixels.size == tiles[0].frame.height * width
   proved require every i, tile in tiles { tile.gives(palettes[i], levels, wanted, width) }
   claim every i, level in pixels { wanted.get(tiles[0].frame.top * width + i) == level }

@@ -49,7 +49,8 @@ pub spec fn Regions.nearest_kept(self, is_kept: [Bool], number: Int) -> Int {
 
 // Returns the level that a filter gives to each region's own pixels.
 pub fn Regions.lowered_levels(self, is_kept: [Bool]) -> List<u8> {
-  proved require @is_tree(), is_kept.size == @count()
+  require is_kept.size == @count(), @levels.size == @count()
+  proved require @is_tree()
   claim result.size == @count()
   claim every number, level in result { level == @levels[@nearest_kept(is_kept, number)] }
   claim every number, level in result { level <= @levels[number] }

@@ -72,6 +72,7 @@ pub spec fn is_higher(levels: [u8], near: Int, cell: Int) -> Bool {
 pub simd fn Relief.new(micrograph: Picture, frame: Frame) -> Relief {
   require frame.left + frame.width <= micrograph.width,
     frame.top + frame.height <= micrograph.height
+  claim never panics
   claim result.frame == frame
 
   start = margin(frame.width)
@@ -99,6 +100,8 @@ pub simd fn Relief.new(micrograph: Picture, frame: Frame) -> Relief {
 
 // Returns a ring for each cell, of the neighbours that are in the tile.
 fn neighbours_inside(frame: Frame) -> List<u8> {
+  claim result.size == frame.area() + 2 * margin(frame.width)
+
   start = margin(frame.width)
   var inside = List.filled(frame.area() + 2 * start, u8(255))
   edit rings = inside[start..start + frame.area()]

@@ -3,7 +3,7 @@
 
 import math { tau }
 import random { Rng }
-import ./picture { Picture, PictureError, pixel_count }
+import ./picture { Picture, PictureError, Side, pixel_count }
 
 pub type Feature = iron | flake | pit | speck
 
@@ -18,8 +18,19 @@ const pixels_per_speck = 1200
 const iron_grey = 196.0
 const grain = 4  // The most that the camera's noise adds to a pixel, or takes from it.
 
+// A grey that has room for the noise.
+type Grey = u8 where grain <= it <= 255 - grain
+
 // The same size and seed always give the same specimen.
 pub fn Specimen.draw(width: Int, height: Int, seed: Int) -> Specimen fails PictureError {
+  claim never panics
+  claim succeeds == (width >= 1 and height >= 1 and width * height <= 1 << 31)
+  claim if succeeds {
+    result.micrograph.width == width
+      and result.micrograph.height == height
+      and result.features.size == width * height
+  }
+
   size = pixel_count(width, height)
   var rng = random.new(seed)
   var canvas = Canvas {
@@ -46,15 +57,21 @@ pub fn Specimen.draw(width: Int, height: Int, seed: Int) -> Specimen fails Pictu
 fn between(low: F64, high: F64, edit rng: Rng) -> F64 { low + (high - low) * rng.float() }
 
 // Slow waves across and down the picture stand for its lighting, and quick ones for the mottling.
-fn bare_iron(width: Int, height: Int, edit rng: Rng) -> List<u8> {
+fn bare_iron(width: Side, height: Side, edit rng: Rng) -> List<Grey> {
+  claim result.size == width * height
+
   (phase_x, phase_y) = (between(0.0, tau, edit rng), between(0.0, tau, edit rng))
   columns = List.filled_by(width, x => waves(F64(x), phase_x))
-  var greys = List<u8>()
+  var greys = List<Grey>()
   for y in 0..height {
+    invariant greys.size == y * width
+
     (row_light, row_mottle) = waves(F64(y), phase_y)
-    for (light, mottle) in columns {
+    for x, (light, mottle) in columns {
+      invariant greys.size == y * width + x
+
       grey = iron_grey + 7.0 * (light + row_light) + 1.5 * mottle * row_mottle
-      greys.push(u8(grey.to_int_clamped(0, 255)))
+      greys.push(u8(grey.to_int_clamped(grain, 255 - grain)))
     }
   }
 
@@ -65,7 +82,8 @@ fn waves(at: F64, phase: F64) -> (F64, F64) {
   ((at / 170.0 + phase).sin(), (at / 7.3 + phase).sin() + (at / 11.9).sin())
 }
 
-type Canvas { width: Int, height: Int, greys: List<u8>, features: List<Feature> }
+type Canvas { width: Side, height: Side, greys: List<Grey>, features: List<Feature> }
+  where greys.size == width * height and features.size == greys.size
 
 data Disc { x: F64, y: F64, radius: F64 }
 
@@ -105,13 +123,13 @@ fn Canvas.draw_spot(edit self, feature: Feature, radius: F64, edit rng: Rng) {
 fn Canvas.paint(edit self, disc: Disc, feature: Feature, grey: F64) {
   each_pixel_near(disc, @width, @height, (pixel, cover) => {
     blended = iron_grey + (grey - iron_grey) * cover
-    @greys[pixel] = min(@greys[pixel], u8(blended.to_int_clamped(0, 255)))
+    @greys[pixel] = min(@greys[pixel], u8(blended.to_int_clamped(grain, 255 - grain)))
     if cover >= 0.5 { @features[pixel] = feature }
   })
 }
 
 // Visits the picture's pixels that a disc reaches, with roughly the share of each that it covers.
-fn each_pixel_near(disc: Disc, width: Int, height: Int, visit: fn(Int, F64)) {
+inline fn each_pixel_near(disc: Disc, width: Side, height: Side, visit: fn(Int, F64)) {
   reach = disc.radius + 1.0
   for y in (disc.y - reach).to_int_clamped(0, height)..(disc.y + reach).to_int_clamped(0, height) {
     for x in (disc.x - reach).to_int_clamped(0, width)..(disc.x + reach).to_int_clamped(0, width) {

@@ -5,6 +5,7 @@
 
 import parallel
 import ./moments { Moments, TileMoments }
+import ./relief { TileSide }
 import ./scan
 import ./tiles { Grid }
 
@@ -21,7 +22,7 @@ pub fn contacts(grid: Grid) -> List<List<Contact>> {
   })
 }
 
-fn contacts_after_column(grid: Grid, column: Int) -> List<Contact> {
+fn contacts_after_column(grid: Grid, column: Size) -> List<Contact> {
   var left = Line {}, right = Line {}
   for tile in column..grid.tiles.size by grid.columns {
     frame = grid.tiles[tile + 1].frame
@@ -32,7 +33,7 @@ fn contacts_after_column(grid: Grid, column: Int) -> List<Contact> {
   contacts_between(left, right, grid.side)
 }
 
-fn contacts_below_row(grid: Grid, row: Int) -> List<Contact> {
+fn contacts_below_row(grid: Grid, row: Size) -> List<Contact> {
   var above = Line {}, below = Line {}
   for tile in row * grid.columns..(row + 1) * grid.columns {
     frame = grid.tiles[tile].frame
@@ -44,10 +45,12 @@ fn contacts_below_row(grid: Grid, row: Int) -> List<Contact> {
 }
 
 // The pixels along one side of a seam.
-data Line { pieces: List<u32> = [], levels: List<u8> = [] }
+type Line { pieces: List<u32> = [], levels: List<u8> = [] } where pieces.size == levels.size
 
 // Adds `count` of a tile's pixels, which are `step` apart.
 fn Line.extend(edit self, grid: Grid, number: Int, first: Int, step: Int, count: Int) {
+  require 0 <= number < grid.tiles.size
+
   tile = grid.tiles[number]
   for i in 0..count { tile.region_of.prefetch(first + i * step) }
   for i in 0..count {
@@ -58,7 +61,9 @@ fn Line.extend(edit self, grid: Grid, number: Int, first: Int, step: Int, count:
 }
 
 // Leaves out the contacts that others imply.
-fn contacts_between(near: Line, far: Line, tile_side: Int) -> List<Contact> {
+fn contacts_between(near: Line, far: Line, tile_side: TileSide) -> List<Contact> {
+  require near.levels.size == far.levels.size
+
   // Facing pixels are joined by way of the next pair along, unless they're brighter than that is.
   // The pair has to be in the same two tiles, or crossing seams would each rely on the other.
   shared = List.filled_by(near.levels.size, i => min(near.levels[i], far.levels[i]))
@@ -128,7 +133,7 @@ fn Stitched.has_levels_of(self, grid: Grid) -> Bool {
 // A link to a piece of the same level says that both are in one region, and goes to the earlier.
 // Following those leads to the region's leader, whose link is to a piece of the parent region, or
 // to itself in a root.
-type Forest { links: List<u32>, levels: List<u8> } where levels.size == links.size
+type Forest { links: List<u32>, levels: List<u8> } where levels.size == links.size <= 1 << 31
   claim links_go_down(@links, @levels)
 
 // Each link is to a darker piece, or else to one of the same level that's no later. So there are no
@@ -269,6 +274,8 @@ fn Forest.finish(take self) -> Stitched {
 
 // Returns each region's area and elongation. `pieces` has the moments of each tile's pieces.
 pub fn Stitched.measure(self, grid: Grid, pieces: [List<TileMoments>]) -> (List<u32>, List<F64>) {
+  require pieces.size == grid.tiles.size
+
   moments.measure_tree(@parents, visit => {
     for number, tile in grid.tiles {
       regions = @region_of[grid.piece_starts[number]..]

@@ -17,6 +17,7 @@ pub type Shapes {
   pub readonly large_elongations: List<F64>,
 }
   where details.size == small_areas.size
+    and large.size <= 1 << 16
     and large_areas.size == large.size
     and large_elongations.size == large.size
   claim every area in @small_areas { area < least_large_area }
@@ -138,6 +139,8 @@ inline fn add(edit tallies: [Tally], edit spills: List<Spill>, region: u16, more
 
 // Says which whole regions have pixels that aren't in their tallies.
 fn around_spills(tile: Nesting, spills: [Spill]) -> List<Bool> {
+  claim result.size == tile.whole_count
+
   var has_spilled = List.filled(tile.whole_count, false)
   for spill in spills {
     var region = spill.region

@@ -54,7 +54,11 @@ pub type Stripe {
   regions: Regions,
   pub readonly palettes: List<List<u32>>,  // For each tile.
   sources: ProofOnly<List<Int>>,           // What each region is called in the full tree.
-} where regions.is_tree()
+}
+  where regions.is_tree()
+    and regions.levels.size == regions.parents.size
+    and regions.areas.size == regions.parents.size
+    and regions.elongations.size == regions.parents.size
 
 // The first of a region and its ancestors that isn't small.
 spec fn around(full: FullTree, number: Int) -> Int {

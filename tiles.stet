@@ -24,6 +24,7 @@ pub type Grid {
 }
   where width * height <= max_pixels
     and tiles.size == columns * rows
+    and 0 < tiles.size <= max_pixels
     and whole_starts.size == tiles.size + 1
     and piece_starts.size == tiles.size + 1
   // The tiles cover the picture, and don't overlap.
