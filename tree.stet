@@ -234,7 +234,8 @@ fn Tree.filter_stripe(self, criteria: Criteria, start: Size, edit pixels: [u8]) 
   wanted: ProofOnly<List<u8>> = proof_only(@full.filtered_pixels(@full.accepted_by(criteria)))
   levels = stripe.filtered_levels(criteria)
   (first, end) = grid.rows_of(number)
-  spec (first_tile, end_tile) = (first * grid.columns, end * grid.columns)
+  first_tile = first * grid.columns
+  spec end_tile = end * grid.columns
   prove stripe.is_of(@full, @picks, first_tile, end_tile)
     and stripe.palettes.size == end_tile - first_tile
   for row in first..end {
@@ -242,10 +243,11 @@ fn Tree.filter_stripe(self, criteria: Criteria, start: Size, edit pixels: [u8]) 
     invariant every i in 0..grid.start_of(row) - start { wanted.get(start + i) == pixels[i] }
 
     prove first_tile <= row * grid.columns and (row + 1) * grid.columns <= end_tile
-    tiles = @picks.chunk(row, grid.columns)
-    regions = stripe.palettes.chunk(row - first, grid.columns)
+    leftmost = row * grid.columns
+    tiles = @picks[leftmost..leftmost + grid.columns]
+    regions = stripe.palettes[leftmost - first_tile..][..grid.columns]
     prove every column, tile in tiles {
-      tile.frame == grid.tiles[row * grid.columns + column].frame
+      tile.frame == grid.tiles[leftmost + column].frame
         and tile.frame.left == column * grid.side
         and tile.frame.left + tile.frame.width
           == if column + 1 < grid.columns { (column + 1) * grid.side } else { @width }
@@ -264,7 +266,7 @@ fn Tree.filter_stripe(self, criteria: Criteria, start: Size, edit pixels: [u8]) 
         end_tile,
         criteria,
         levels,
-        row * grid.columns + column,
+        leftmost + column,
       )
     }
 
