@@ -88,7 +88,6 @@ inline fn climb(land: Relief, edit basin_of: [u16], from: Size) {
   var top = from
   while basin_of[top] == unknown {
     decreases (255 - land.levels[top], top)
-    invariant 0 <= top < slopes.size
 
     top += offsets[slopes[top].trailing_zeros()]
   }
@@ -96,7 +95,6 @@ inline fn climb(land: Relief, edit basin_of: [u16], from: Size) {
   var at = from
   while at != top {
     decreases (255 - land.levels[at], at)
-    invariant 0 <= at < slopes.size
 
     basin_of[at] = basin_of[top]
     at += offsets[slopes[at].trailing_zeros()]

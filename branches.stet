@@ -48,8 +48,6 @@ pub simd fn Branches.new(peaks: [u8], saddles: [Saddle]) -> Branches {
   var spans = List.filled(peaks.size, Span(0)), rung_count = 0
   var chains = List.filled(peaks.size, Chain {}), chain_count = 0
   for join in joins {
-    invariant spans.size == peaks.size and (spans.is_empty() or floor(spans[0]) == 0)
-
     top = peaks[join.branch]
     spans[join.branch] = u32(((rung_count + top) << 9) | join.floor)
     rung_count += Int(top) + 1 - join.floor
@@ -64,7 +62,6 @@ pub simd fn Branches.new(peaks: [u8], saddles: [Saddle]) -> Branches {
   // Below its floor, a branch's lineage is its elder's.
   var lineages = List.filled(16 * peaks.size, u32(0))
   for join in reverse joins {
-    invariant lineages.size == 16 * peaks.size
     invariant every at, branch in lineages { leads_up(at, branch) }
 
     (from, to) = (16 * Int(join.elder), 16 * Int(join.branch))
@@ -105,16 +102,11 @@ fn join_basins(basin_count: Size, saddles: [Saddle]) -> List<Join> {
 
   var joins = List.filled(basin_count, Join {}), count = 0, open = [Saddle {}; 128]
   for batch in saddles.chunks(open.size) {
-    invariant links_go_up(links) and joins.size == basin_count and count >= 0
-    invariant every i, join in joins { i == count or join.goes_up() }
-
     // Each join has to wait for the one before, so the searching is mostly done first, where it can
     // overlap. Whether two basins are joined already can't be predicted, so both loops write their
     // item either way, and only count it if it's needed.
     var open_count = 0
     for saddle in batch {
-      invariant links_go_up(links)
-
       (one, other) = (links[links[links[saddle.one]]], links[links[links[saddle.other]]])
       links[saddle.one] = one
       links[saddle.other] = other
@@ -123,7 +115,7 @@ fn join_basins(basin_count: Size, saddles: [Saddle]) -> List<Join> {
     }
 
     for saddle in open[..open_count] {
-      invariant links_go_up(links) and joins.size == basin_count and count >= 0
+      // The next join's slot may hold a join that wasn't needed.
       invariant every i, join in joins { i == count or join.goes_up() }
 
       (one, other) = (leader(edit links, saddle.one), leader(edit links, saddle.other))
@@ -145,7 +137,6 @@ inline fn leader(edit links: [Basin; max_basins], basin: Basin) -> Basin {
   var at: Basin = links[links[basin]]
   while links[at] != at {
     decreases at
-    invariant links_go_up(links)
 
     next = links[links[at]]
     links[at] = next

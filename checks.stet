@@ -72,10 +72,6 @@ pub inline fn equals_agree(
 
   var wrong: u16 = 0
   for x, grey in greys {
-    invariant (wrong == 0) == every i in 0..x {
-      if greys[i] == near_greys[i] { regions[i] == near_regions[i] }
-    }
-
     difference = regions[x] ^ near_regions[x]
     wrong |= if grey == near_greys[x] { difference } else { 0 }
   }

@@ -170,7 +170,6 @@ pub fn FullTree.region(self, number: Int) -> Region {
 
   if number >= @grid.whole_count() { return @crossing_region(number - @grid.whole_count()) }
   tile = @grid.tile_of(number)
-  proof @tile_agrees(tile, number - @grid.whole_starts[tile])
   @whole_region(tile, number - @grid.whole_starts[tile])
 }
 
@@ -217,8 +216,6 @@ pub fn FullTree.numbers(self, tile: Int) -> List<u32> {
   var numbers = List.filled(@grid.tiles[tile].whole_count, u32(0))
   for i in 0..numbers.size {
     invariant 0 <= first and first + numbers.size <= @grid.whole_count() <= max_pixels
-    invariant numbers.size == @grid.tiles[tile].whole_count
-    invariant every done in 0..i { numbers[done] == first + done }
 
     numbers[i] = u32(first + i)
   }

@@ -11,10 +11,6 @@ pub fn judge(full: FullTree, keeps: pure fn(Region) -> Bool) -> List<Bool> {
 
   var is_kept = List.filled(full.count(), false)
   parallel.parts(edit is_kept, full.grid.whole_starts, (tile, edit part) => {
-    invariant every number in 0..full.grid.whole_starts[tile] {
-      is_kept[number] == keeps(full.described(number))
-    }
-
     judge_tile(full, tile, keeps, edit part)
   })
 
@@ -29,10 +25,6 @@ fn judge_crossing(full: FullTree, keeps: pure fn(Region) -> Bool, edit is_kept: 
   }
 
   is_kept.parallel_chunks(1 << 14, (start, edit part) => {
-    invariant every place in 0..min(start, is_kept.size) {
-      is_kept[place] == keeps(full.described(full.grid.whole_count() + place))
-    }
-
     judge_run(full, start, keeps, edit part)
   })
 }
@@ -44,10 +36,7 @@ fn judge_run(full: FullTree, start: Size, keeps: pure fn(Region) -> Bool, edit i
   claim every i, kept in is_kept { kept == keeps(full.described(first + i)) }
 
   for i in 0..is_kept.size {
-    invariant every done in 0..i { is_kept[done] == keeps(full.described(first + done)) }
-
     region = full.crossing_region(start + i)
-    prove identical(region, full.described(first + i))
     is_kept[i] = keeps(region)
   }
 }
@@ -62,14 +51,9 @@ fn judge_tile(full: FullTree, tile: Int, keeps: pure fn(Region) -> Bool, edit is
   Nesting { parents, levels, .. } = full.grid.tiles[tile]
   numbers = full.numbers(tile)
   for i in 0..is_kept.size {
-    invariant every done in 0..i {
-      is_kept[done] == keeps(full.described(full.grid.whole_starts[tile] + done))
-    }
-
     parent = Int(numbers[parents[i]])
     region = Region { level: levels[i], area: areas[i], elongation: elongations[i], parent }
     proof full.tile_agrees(tile, i)
-    prove identical(region, full.described(full.grid.whole_starts[tile] + i))
     is_kept[i] = keeps(region)
   }
 }

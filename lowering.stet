@@ -85,14 +85,6 @@ fn FullTree.lower_tile(self, number: Int, is_kept: [Bool], crossing: [u8]) -> Li
   tile = @grid.tiles[number]
   var levels = tile.levels
   for piece, place in @places_of_pieces(number) {
-    invariant levels.size == tile.levels.size
-    invariant every region in 0..tile.whole_count { levels[region] == tile.levels[region] }
-    invariant every region in tile.whole_count..tile.whole_count + piece {
-      if @is_lowered(is_kept, crossing) {
-        levels[region] == @lowered(is_kept, @number_of(number, region))
-      }
-    }
-
     levels[tile.whole_count + piece] = crossing[place]
   }
 

@@ -139,8 +139,6 @@ simd fn Nesting.fits(self, micrograph: Picture) -> Bool {
   Frame { left, top, width, height } = @frame
   levels = @levels.map(level => u32(level))
   for y in 0..height {
-    invariant every done in top..top + y { @shows_row(micrograph, done) }
-
     (greys, regions) = (micrograph.run(left, top + y, width), @row(y))
     last = width - 1
     if not checks.have_levels(greys, regions, levels) { return false }

@@ -19,6 +19,7 @@ pub fn lower(edit levels: [u8], parents: [u16], is_kept: [Bool]) {
   // Parents come later, so a region's parent already has its final level. The choice is made by
   // arithmetic, since a branch would often be mispredicted.
   for region, parent in reverse parents {
+    // The regions from this one on are done.
     invariant every i, level in levels {
       is_lowered = region <= i < parents.size and not is_kept[i]
       level == if is_lowered { levels[parents[i]] } else { (old levels)[i] }
@@ -43,6 +44,7 @@ pub simd fn by_region(tile: Nesting, levels: [u8], width: Side, start: Size, edi
   wide_levels = levels.map(level => u32(level))
   frame = tile.frame
   for row in 0..frame.height {
+    // The tile's rows above this one are painted, and nothing else has changed.
     invariant every i, level in pixels {
       (x, y) = ((start + i) % width, (start + i) / width)
       is_done = frame.holds(x, y) and y < frame.top + row
@@ -52,18 +54,7 @@ pub simd fn by_region(tile: Nesting, levels: [u8], width: Side, start: Size, edi
     tile.prefetch_below(row)
     regions = tile.row(row)
     at = (frame.top + row) * width + frame.left - start
-    prove 0 <= at and at + frame.width <= pixels.size
     paint_row(regions, wide_levels, edit pixels[at..at + frame.width])
-    prove every i in 0..pixels.size {
-      (x, y) = ((start + i) % width, (start + i) / width)
-      if at <= i < at + frame.width {
-        x == frame.left + i - at and y == frame.top + row
-      } else {
-        not (frame.holds(x, y) and y == frame.top + row)
-      }
-    } by {
-      if at <= i < at + frame.width { index_splits(frame.top + row, frame.left + i - at, width) }
-    }
   }
 }
 
@@ -74,9 +65,6 @@ inline fn paint_row(regions: [u16], levels: [u32], edit row: [u8]) {
 
   var at: Size = 0
   while at + 16 <= row.size {
-    invariant at <= row.size
-    invariant every x in 0..at { row[x] == levels[regions[x]] }
-
     var wide = [u32(0); 16]
     for k in 0..16 { wide[k] = regions[at + k] }
     found = gather(levels, wide)

@@ -46,10 +46,9 @@ pub fn Palettes.new(tile: Nesting, place_of: [u32], place_count: Size) -> Palett
   var picks = List.filled(tile.region_of.size, u8(0)), palette_of = List<u8>()
   var palette = Palette { pick_of: List.filled(place_count, absent) }, places = List<u16>()
   for y in 0..tile.frame.height {
-    invariant palette.is_sound(place_count) and palette.size <= 256
+    // The palette that's being filled counts as coming after the full ones.
     invariant picks.size == tile.region_of.size and palette_of.size == y
     invariant places.size % 256 == 0 and places.size + palette.size <= 256 * y
-    invariant every place in places { place < place_count }
     invariant picks_are_right(
       tile,
       place_of,
@@ -60,42 +59,18 @@ pub fn Palettes.new(tile: Nesting, place_of: [u32], place_count: Size) -> Palett
 
     tile.prefetch_below(y)
     regions = tile.region_of.chunk(y, width)
-    spec (earlier_picks, earlier_places) = (picks, places + palette.places[..palette.size])
 
     // A row that doesn't fit starts again with an empty palette, where it always does.
     if not palette.pick(regions, place_of, edit picks.chunk(y, width)) {
       palette.empty_into(edit places)
-      prove earlier_places.is_prefix_of(places)
       _ = palette.pick(regions, place_of, edit picks.chunk(y, width))
-    }
-
-    spec all_places = places + palette.places[..palette.size]
-    prove earlier_places.is_prefix_of(all_places)
-    prove every i in 0..y * width { picks[i] == earlier_picks[i] }
-    prove every i in y * width..(y + 1) * width {
-      i / width == y
-        and places.size + picks[i] < all_places.size
-        and all_places[places.size + picks[i]] == place_of[tile.region_of[i]]
-    } by {
-      index_splits(y, i - y * width, width)
     }
 
     palette_of.push(u8(places.size / 256))
   }
 
   palette.empty_into(edit places)
-  prove picks_are_right(tile, place_of, picks, palette_of, places)
   made = Picks { frame: tile.frame, picks, palette_of }
-  prove every y in tile.frame.top..tile.frame.top + tile.frame.height {
-    every x in tile.frame.left..tile.frame.left + width {
-      made.entry(x, y) < places.size and places[made.entry(x, y)] == place_of[tile.region_at(x, y)]
-    }
-  } by {
-    index_splits(y - tile.frame.top, x - tile.frame.left, width)
-    pixel = (y - tile.frame.top) * width + x - tile.frame.left
-    prove pixel < made.picks.size and tile.region_at(x, y) == tile.region_of[pixel]
-    prove made.entry(x, y) == 256 * made.palette_of[pixel / width] + made.picks[pixel]
-  }
 
   Palettes { picks: made, places }
 }
@@ -146,14 +121,7 @@ fn Palette.empty_into(edit self, edit places: List<u16>) {
   claim places == old places + (old @places)[..min(old @size, 256)]
 
   places.extend(@places[..min(@size, 256)])
-  for pick, place in @places[..@size] {
-    invariant @pick_of.size == (old @pick_of).size
-    invariant every i, left in @pick_of {
-      left == absent or (pick <= left and left == (old @pick_of)[i])
-    }
-
-    @pick_of[place] = absent
-  }
+  for place in @places[..@size] { @pick_of[place] = absent }
 
   @size = 0
 }
@@ -178,7 +146,6 @@ simd fn Palette.pick(edit self, regions: [u16], place_of: [u32], edit picks: [u8
   var at: Size = 0, missing = [u64(0); 4]
   while at + 64 <= regions.size {
     invariant at <= regions.size and at % 64 == 0
-    invariant every x in at..256 { not is_set(missing, x) }
     invariant every x in 0..at {
       is_set(missing, x) or (picks[x] < @size and @places[picks[x]] == place_of[regions[x]])
     }
@@ -186,13 +153,11 @@ simd fn Palette.pick(edit self, regions: [u16], place_of: [u32], edit picks: [u8
     var wide = [u32(0); 64]
     for k in 0..64 { wide[k] = regions[at + k] }
     found = gather(@pick_of, gather(place_of, wide))
-    prove every k in 0..64 { found[k] == @pick_of[place_of[regions[at + k]]] }
     for k in 0..64 {
       picks[at + k] = if found[k] < 256 { u8(found[k]) } else { 0 }
     }
 
     missing[at / 64] = masks.bitmask_x64(k => found[k] == absent)
-    prove every x in at..at + 64 { is_set(missing, x) == (found[x - at] == absent) }
     at += 64
   }
 
@@ -206,12 +171,6 @@ simd fn Palette.pick(edit self, regions: [u16], place_of: [u32], edit picks: [u8
   for word, all in missing {
     invariant done == 64 * word and @size <= size <= @size + min(done, regions.size)
     invariant @pick_of.size == (old @pick_of).size and indexes(@pick_of, @places, size)
-    invariant every pick in 0..@size { @places[pick] == (old @places)[pick] }
-    invariant every x, pick in picks {
-      size > 256
-        or (x >= done and is_set(missing, x))
-        or (pick < size and @places[pick] == place_of[regions[x]])
-    }
 
     var mask = all
     while mask != 0 {
@@ -221,8 +180,6 @@ simd fn Palette.pick(edit self, regions: [u16], place_of: [u32], edit picks: [u8
         has_bit(mask, bit) == (64 * word + bit >= done and has_bit(all, bit))
       }
 
-      invariant @pick_of.size == (old @pick_of).size and indexes(@pick_of, @places, size)
-      invariant every pick in 0..@size { @places[pick] == (old @places)[pick] }
       invariant every x, pick in picks {
         size > 256
           or (x >= done and is_set(missing, x))
@@ -231,9 +188,6 @@ simd fn Palette.pick(edit self, regions: [u16], place_of: [u32], edit picks: [u8
 
       x = 64 * word + masks.first_set_bit(mask)
       prove is_set(missing, x) and done <= x < regions.size
-      prove every skipped in done..x { not is_set(missing, skipped) } by {
-        prove not has_bit(mask, skipped - 64 * word)
-      }
 
       spec done = x + 1
       mask = masks.clear_first_set_bit(mask)
@@ -243,10 +197,6 @@ simd fn Palette.pick(edit self, regions: [u16], place_of: [u32], edit picks: [u8
       @pick_of[place] = pick
       picks[x] = u8.wrap(pick)  // It only wraps in a row that starts again.
       size += Int(pick == size)
-    }
-
-    prove every skipped in done..64 * word + 64 { not is_set(missing, skipped) } by {
-      prove not has_bit(mask, skipped - 64 * word)
     }
 
     spec done = 64 * word + 64
@@ -299,7 +249,6 @@ pub simd fn paint(
     invariant greys.size == i
     invariant every done, of_tile in greys { are_greys(of_tile, palettes[done], levels) }
 
-    prove tiles[i].gives(regions, levels, wanted, width)
     greys.push(greys_of(regions, levels))
   }
 
@@ -307,11 +256,9 @@ pub simd fn paint(
   var at = 0
   for y in 0..tiles[0].frame.height {
     invariant at == y * width and 0 <= at <= pixels.size
-    invariant every done in 0..at { wanted.get(top * width + done) == pixels[done] }
 
     for i, tile in tiles {
       invariant at == y * width + if i < tiles.size { tiles[i].frame.left } else { width }
-      invariant 0 <= at <= pixels.size
       invariant every done in 0..at { wanted.get(top * width + done) == pixels[done] }
 
       tile_width = tile.frame.width
@@ -320,7 +267,6 @@ pub simd fn paint(
         pixels.prefetch(at + 1024 + 64 * line)
       }
 
-      prove tile.gives(palettes[i], levels, wanted, width)
       prove 256 * tile.palette_of[y] <= tile.entry(tile.frame.left, top + y) < palettes[i].size
       prove at + tile_width <= pixels.size
       (picks, palette) = (tile.picks.chunk(y, tile_width), greys[i].chunk(tile.palette_of[y], 256))
@@ -351,9 +297,6 @@ fn greys_of(regions: [u32], levels: [u8]) -> List<u8> {
   var greys = List.filled(regions.size.round_up(256), u8(0))
   var at: Size = 0
   while at + 16 <= regions.size {
-    invariant at <= regions.size and greys.size == regions.size.round_up(256)
-    invariant every i in 0..at { greys[i] == levels[regions[i]] }
-
     regions.prefetch(at + 256)
     for k in 0..16 { greys[at + k] = levels[regions[at + k]] }
     at += 16
@@ -382,10 +325,7 @@ inline fn translate(picks: [u8], greys: [u8], edit row: [u8]) {
     invariant at <= picks.size and every x in 0..at { row[x] == greys[picks[x]] }
 
     for k in 0..64 {
-      invariant every x in 0..at + k { row[x] == greys[picks[x]] }
-
       pick = picks[at + k]
-      prove pick == 64 * (pick / 64) + (pick & 63) and ((pick & 64) == 0) == (pick / 64 % 2 == 0)
       (a, b) = (quarters[0][pick & 63], quarters[1][pick & 63])
       (c, d) = (quarters[2][pick & 63], quarters[3][pick & 63])
       (low, high) = if (pick & 64) == 0 { (a, c) } else { (b, d) }

@@ -57,8 +57,6 @@ pub fn Regions.lowered_levels(self, is_kept: [Bool]) -> List<u8> {
 
   var lowered = @levels
   for number in reverse 0..@count() - 1 {
-    invariant every i in 0..number { lowered[i] == @levels[i] }
-
     // Parents come later, so a region's parent already has its final level.
     invariant every i in number..@count() {
       lowered[i] == @levels[@nearest_kept(is_kept, i)] and lowered[i] <= @levels[i]

@@ -89,9 +89,6 @@ pub simd fn Relief.new(micrograph: Picture, frame: Frame) -> Relief {
   var slopes = List.filled(levels.size, u8(0)), hills = List.filled(levels.size, u8(0))
   inside = neighbours_inside(frame)
   for at in start..start + frame.area() by 64 {
-    invariant slopes.size == levels.size and hills.size == levels.size
-    invariant every cell, slope in slopes { goes_up(levels, frame.width, cell, slope) }
-
     survey(levels, inside, frame.width, at, edit slopes[at..at + 64], edit hills[at..at + 64])
   }
 

@@ -64,12 +64,8 @@ fn bare_iron(width: Side, height: Side, edit rng: Rng) -> List<Grey> {
   columns = List.filled_by(width, x => waves(F64(x), phase_x))
   var greys = List<Grey>()
   for y in 0..height {
-    invariant greys.size == y * width
-
     (row_light, row_mottle) = waves(F64(y), phase_y)
-    for x, (light, mottle) in columns {
-      invariant greys.size == y * width + x
-
+    for (light, mottle) in columns {
       grey = iron_grey + 7.0 * (light + row_light) + 1.5 * mottle * row_mottle
       greys.push(u8(grey.to_int_clamped(grain, 255 - grain)))
     }

@@ -13,7 +13,6 @@ pub inline fn positions<T: Plain>(items: [T], passes: fn(T) -> Bool) -> List<u32
   whole = items.size / 64
   var found = List.filled(whole + 1, u64(0))
   for i in 0..whole {
-    invariant found.size == whole + 1 and found[whole] == 0
     invariant every at in 0..64 * i { is_set(found, at) == passes(items[at]) }
 
     block = items[64 * i..64 * i + 64]
@@ -30,9 +29,6 @@ pub inline fn positions<T: Plain>(items: [T], passes: fn(T) -> Bool) -> List<u32
   }
 
   found[whole] = last
-  prove every at in 0..64 * found.size {
-    is_set(found, at) == (at < items.size and passes(items[at]))
-  }
 
   set_bits(found)
 }

@@ -42,11 +42,6 @@ pub fn FullTree.seams_fit(self, micrograph: Picture) -> Bool {
   level = parallel.filled_by(@grid.rows, row => @fits_above(micrograph, row * @grid.side))
   if upright.has(false) or level.has(false) { return false }
 
-  prove every column in 0..@grid.columns {
-    upright[column] and @joins_left_of(micrograph, column * @grid.side)
-  }
-
-  prove every row in 0..@grid.rows { level[row] and @joins_above(micrograph, row * @grid.side) }
   prove every y in 0..@grid.height {
     every x in 0..@grid.width { @level_of(@region_of(x, y)) == 255 - micrograph.grey(x, y) }
   } by {

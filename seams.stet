@@ -148,8 +148,6 @@ spec fn links_go_down(links: [u32], levels: [u8]) -> Bool {
 fn Forest.new(grid: Grid) -> Forest {
   var links = List<u32>(), levels = List<u8>()
   for tile in grid.tiles {
-    invariant links_go_down(links, levels)
-
     first = links.size
     links.extend(
       tile.parents[tile.whole_count..].map(parent => u32(first + parent - tile.whole_count))
@@ -168,7 +166,6 @@ fn Forest.join(edit self, a: u32, b: u32) {
   if @levels[inner] < @levels[outer] { swap(edit inner, edit outer) }
   while inner != outer {
     decreases @levels[inner] + @levels[outer]
-    invariant links_go_down(@links, @levels) and inner < @links.size and outer < @links.size
     invariant @is_leader(inner) and @is_leader(outer) and @levels[inner] >= @levels[outer]
 
     if @levels[inner] == @levels[outer] { (inner, outer) = (max(inner, outer), min(inner, outer)) }
@@ -211,9 +208,6 @@ fn Forest.leader(edit self, piece: u32) -> u32 {
   var at = piece
   while not @is_leader(at) {
     decreases at
-    invariant links_go_down(@links, @levels)
-    invariant at < @links.size and @levels[at] == @levels[piece]
-    invariant if (old self).is_leader(piece) { at == piece }
     invariant @keeps_leaders_of(old self)
 
     next = @links[at]
@@ -229,7 +223,6 @@ fn Forest.leader(edit self, piece: u32) -> u32 {
 fn Forest.finish(take self) -> Stitched {
   var leader_of = List.filled(@links.size, u32(0)), count = 0
   for piece, link in @links {
-    invariant leader_of.size == @links.size
     invariant every done in 0..piece {
       leader_of[done] <= done and @levels[leader_of[done]] == @levels[done]
     }
@@ -253,7 +246,6 @@ fn Forest.finish(take self) -> Stitched {
     var at = leader
     while waits[at] == 1 {
       decreases (@levels[at], at)
-      invariant at < @links.size
 
       region_of[at] = u32(leaders.size)
       leaders.push(at)

@@ -80,7 +80,6 @@ pub simd fn measure(tile: Nesting) -> Measured {
   describe_small(tallies[..tile.whole_count], has_spilled, edit small_areas, edit details)
   large = scan.positions(small_areas, area => area == 0).map(region => u16(region))
   for place, region in large {
-    invariant details.size == small_areas.size
     invariant every earlier in 0..place { details[large[earlier]] == earlier }
 
     details[region] = u16(place)
@@ -176,12 +175,6 @@ simd fn describe_small(
 
   simd512.enable()
   for i, tally in tallies {
-    invariant every done in 0..i { areas[done] < least_large_area }
-    invariant every done in 0..i {
-      areas[done] == 0
-        or (keeps_shape(tallies[done], areas[done], spreads[done]) and not has_spilled[done])
-    }
-
     is_large = has_spilled[i] | (TileMoments(tally).area >= least_large_area)
     small = TileMoments(if is_large { Tally.empty() } else { tally })
     (areas[i], spreads[i]) = (u8(small.area), u16(small.spread()))
@@ -234,7 +227,6 @@ pub fn Shapes.places_around(self, tile: Nesting) -> List<u32> {
   proof @places_are_few(@large.size)
   var places = List.filled(tile.parents.size, u32.max_value())
   for place, region in @large {
-    invariant places.size == tile.parents.size
     invariant every i in 0..@count() {
       places[i]
         == if not @is_small(i) and @details[i] < place { @place(i) } else { u32.max_value() }
@@ -247,14 +239,13 @@ pub fn Shapes.places_around(self, tile: Nesting) -> List<u32> {
 
   // A large region's own place is less than its parent's.
   for region, parent in reverse tile.parents[..tile.whole_count] {
-    invariant places.size == tile.parents.size
     invariant every i in 0..region {
       places[i] == if @is_small(i) { u32.max_value() } else { @place(i) }
     }
 
+    // The regions from this one on are done.
     invariant every i in region..places.size { places[i] == @place(@around(tile, i)) }
 
-    prove @is_small(region) or @place(region) < @place(@around(tile, parent))
     places[region] = min(places[region], places[parent])
   }
 
@@ -283,7 +274,6 @@ pub simd fn Shapes.all(self) -> (List<u32>, List<F64>) {
   details = @details[..areas.size]
   for i, area in @small_areas { elongations[i] = small_elongation(area, details[i]) }
   for place, region in @large {
-    invariant areas.size == @count() and elongations.size == @count()
     invariant every done in 0..@count() {
       if @is_small(done) or @details[done] < place {
         areas[done] == @area_of(done) and identical(elongations[done], @elongation_of(done))

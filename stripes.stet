@@ -164,7 +164,6 @@ fn count_large(full: FullTree, first: Size, end: Size) -> RegionCount {
   var count: Size = 0
   for tile in first..end {
     invariant count + large_regions(full, tile, end).size == large_regions(full, first, end).size
-    invariant count <= large_regions(full, first, end).size <= 1 << 31
 
     count += full.shapes[tile].large.size
   }
@@ -344,7 +343,6 @@ fn add_tile(
   } by {
     full.tile_agrees(number, region)
     tile_is_around_alike(full, number, full.grid.tiles[number].parents[region])
-    prove sources[count + place] == full.number_of(number, region)
   }
 
   regions.parents.extend(tile.parents.map(parent => numbers[parent]))

@@ -35,6 +35,7 @@ pub type Tree {
       and @full.level_of(@full.parent_of(child)) < @full.level_of(child)
   }
 
+  // A pixel's region has its inverted level, and equal neighbours have the same region.
   claim @full.shows(@micrograph)
 
   // The stripes are copies of the same tree.
@@ -215,8 +216,6 @@ pub fn Tree.filter(self, criteria: Criteria) -> Picture {
 fn Tree.filter_every_region(self, criteria: Criteria) -> Picture {
   claim @is_filtered(@full.accepted_by(criteria), result)
 
-  prove judge(@full, region => criteria.accepts(region.area, region.elongation))
-    == @full.accepted_by(criteria)
   @filter_by(region => criteria.accepts(region.area, region.elongation))
 }
 

@@ -18,10 +18,6 @@ pub proof fn FullTree.tile_agrees(self, tile: Int, region: Int) {
   } else {
     number == @grid.whole_count() + @crossing_of[@grid.piece_number(tile, region)]
   }
-
-  if region < @grid.tiles[tile].whole_count {
-    prove number == @grid.whole_starts[tile] + region and @tile_holding(number) == tile
-  }
 }
 
 pub proof fn FullTree.crossing_agrees(self, place: Int) {
@@ -37,15 +33,6 @@ pub proof fn FullTree.crossing_agrees(self, place: Int) {
 pub proof fn FullTree.parent_is_darker(self, number: Int) {
   require 0 <= number < @count() - 1
   claim @level_of(@parent_of(number)) < @level_of(number)
-
-  if number >= @grid.whole_count() {
-    @crossing_agrees(number - @grid.whole_count())
-    @crossing_agrees(@crossing.parents[number - @grid.whole_count()])
-  } else {
-    tile = @tile_holding(number)
-    @tile_agrees(tile, number - @grid.whole_starts[tile])
-    @tile_agrees(tile, @grid.tiles[tile].parents[number - @grid.whole_starts[tile]])
-  }
 }
 
 proof fn FullTree.has_level(self, micrograph: Picture, x: Int, y: Int) {
@@ -55,7 +42,6 @@ proof fn FullTree.has_level(self, micrograph: Picture, x: Int, y: Int) {
 
   tile = @grid.tile_at(x, y)
   prove @grid.tiles[tile].shows_row(micrograph, y)
-  @tile_agrees(tile, @grid.tiles[tile].region_at(x, y))
 }
 
 proof fn FullTree.tiles_and_seams_join(
@@ -75,11 +61,9 @@ proof fn FullTree.tiles_and_seams_join(
   if not micrograph.are_equal_neighbours(x, y, near_x, near_y) { return }
   @grid.only_seams_part(x, y, near_x, near_y)
   (column, row) = (max(x, near_x) / @grid.side, max(y, near_y) / @grid.side)
-  if @grid.tile_at(x, y) == @grid.tile_at(near_x, near_y) {
-    tile = @grid.tiles[@grid.tile_at(x, y)]
-    prove tile.shows_row(micrograph, y) and tile.shows_row(micrograph, near_y)
-    prove tile.region_at(x, y) == tile.region_at(near_x, near_y)
-  } else if x != near_x and column < @grid.columns and max(x, near_x) == column * @grid.side {
+  if @grid.tile_at(x, y) == @grid.tile_at(near_x, near_y) {} else if x != near_x
+      and column < @grid.columns
+      and max(x, near_x) == column * @grid.side {
     prove @joins_left_of(micrograph, column * @grid.side)
   } else {
     prove @joins_above(micrograph, row * @grid.side)
@@ -91,10 +75,7 @@ pub proof fn FullTree.never_raised(self, is_kept: [Bool], number: Int) {
   decreases @count() - number
   claim @lowered(is_kept, number) <= @level_of(number)
 
-  if number < @count() - 1 {
-    @parent_is_darker(number)
-    @never_raised(is_kept, @parent_of(number))
-  }
+  if number < @count() - 1 { @never_raised(is_kept, @parent_of(number)) }
 }
 
 proof fn FullTree.crossing_lowers_alike(self, is_kept: [Bool], place: Int) {
@@ -103,7 +84,6 @@ proof fn FullTree.crossing_lowers_alike(self, is_kept: [Bool], place: Int) {
   claim @crossing.levels[@crossing.nearest_kept(is_kept[@grid.whole_count()..], place)]
     == @lowered(is_kept, @grid.whole_count() + place)
 
-  @crossing_agrees(place)
   if place < @crossing.count() - 1 { @crossing_lowers_alike(is_kept, @crossing.parents[place]) }
 }
 

@@ -43,8 +43,6 @@ proof fn Stripe.lowers_alike(self, full: FullTree, criteria: Criteria, levels: [
     @regions.areas[place],
     @regions.elongations[place],
   )
-  prove 0 <= @sources[place] < full.count()
-    and @sources[parent] == around(full, full.parent_of(@sources[place]))
   small_regions_vanish(full, criteria, full.parent_of(@sources[place]))
   if parent != place { @lowers_alike(full, criteria, levels, parent) }
 }
@@ -76,7 +74,6 @@ pub proof fn Stripe.gives_filtered(
 
   (frame, regions, is_kept) =
     (picks[tile].frame, @palettes[tile - first], full.accepted_by(criteria))
-  prove frame == full.grid.tiles[tile].frame and every region in regions { region < levels.size }
   prove every y in frame.top..frame.top + frame.height {
     every x in frame.left..frame.left + frame.width {
       picks[tile].entry(x, y) < regions.size
@@ -85,13 +82,7 @@ pub proof fn Stripe.gives_filtered(
     }
   } by {
     full.grid.tile_owns(tile, x, y)
-    index_splits(y, x, full.grid.width)
-    prove y * full.grid.width + x < full.grid.width * full.grid.height
-    prove picks[tile].entry(x, y) < regions.size
-      and @sources[regions[picks[tile].entry(x, y)]] == around(full, full.region_of(x, y))
     @lowers_alike(full, criteria, levels, regions[picks[tile].entry(x, y)])
     small_regions_vanish(full, criteria, full.region_of(x, y))
-    prove full.filtered(is_kept, y * full.grid.width + x)
-      == full.lowered(is_kept, full.region_of(x, y))
   }
 }

@@ -10,7 +10,6 @@ pub proof fn Grid.tile_owns(self, tile: Int, x: Int, y: Int) {
   frame = @tiles[tile].frame
   prove is_placed(frame, tile, @columns, @side, @width, @height)
   division_is_unique(x, @side, tile % @columns, x - frame.left)
-  division_is_unique(y, @side, tile / @columns, y - frame.top)
 }
 
 // Neighbours are in the same tile, unless there's a seam between them.
@@ -25,7 +24,6 @@ pub proof fn Grid.only_seams_part(self, x: Int, y: Int, near_x: Int, near_y: Int
       and max(y, near_y) / @side < @rows
       and max(y, near_y) == max(y, near_y) / @side * @side)
 
-  prove x / @side == near_x / @side or max(x, near_x) == max(x, near_x) / @side * @side
   prove y / @side == near_y / @side or max(y, near_y) == max(y, near_y) / @side * @side
 }
 
@@ -37,9 +35,6 @@ pub proof fn Grid.rows_hold(self, first: Int, end: Int, pixel: Int) {
 
   y = pixel / @width
   prove min(first * @side, @height) <= y < min(end * @side, @height)
-  prove first <= y / @side < end
-  prove pixel % @width / @side < @columns
-  prove @tile_at(pixel % @width, y) == y / @side * @columns + pixel % @width / @side
 }
 
 // A tile lies within the pixels of the rows of tiles that it's among.
@@ -51,8 +46,6 @@ pub proof fn Grid.rows_surround(self, first: Int, end: Int, tile: Int) {
   frame = @tiles[tile].frame
   prove is_placed(frame, tile, @columns, @side, @width, @height)
   prove first <= tile / @columns < end
-  prove min(first * @side, @height) <= frame.top
-  prove frame.top + frame.height <= min(end * @side, @height)
 }
 
 pub proof fn Grid.frame_in_row(self, row: Int, column: Int) {
@@ -65,6 +58,5 @@ pub proof fn Grid.frame_in_row(self, row: Int, column: Int) {
     == if column + 1 < @columns { (column + 1) * @side } else { @width }
   claim frame.top == row * @side and frame.top + frame.height == min((row + 1) * @side, @height)
 
-  index_splits(row, column, @columns)
   prove is_placed(frame, row * @columns + column, @columns, @side, @width, @height)
 }

@@ -8,8 +8,6 @@ proof fn Tree.is_one_picture(self, is_kept: [Bool], one: Picture, other: Picture
   require @is_filtered(is_kept, one), @is_filtered(is_kept, other)
 
   claim one == other
-
-  prove one.pixels == other.pixels
 }
 
 proof fn Tree.pixel_is_lowered(self, is_kept: [Bool], picture: Picture, x: Int, y: Int) {
