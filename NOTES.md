@@ -3,6 +3,7 @@
 ## Open questions
 - **Are 256 grey levels enough?** The spec doesn't give a depth, so a pixel is one byte. A 16-bit micrograph has to be reduced first.
 - **What if the whole picture is rejected?** That region has no ancestor to be lowered to, so it's always kept, and the background stays at the inverted picture's darkest level instead of going to 0.
+- **Is eight words a pixel still "a few"?** A micrograph takes about one, and pure noise under two. A picture that's one pixel thick and all ramps has a region for nearly every pixel, and takes a little over eight. That's accepted, up to nine, since no micrograph is like it.
 
 ## Rules that must always hold
 1. I get the same picture as if I had thresholded at every level and judged each connected region by itself.

@@ -39,13 +39,13 @@ demo/main.stet draws a micrograph, and saves it in the working folder with three
     stet build demo/main.stet -o tmp/demo && cd tmp && ./demo
 
 ## Speed
-bench/main.stet builds the trees of 20 micrographs of 4096 by 4096 pixels, and filters each with 20 settings. On 4 cores of a Xeon server that takes 1.8 s: 50 ms for each tree, 1 ms for each filter, and nearly as long for the caller to read the result. Without AVX-512 it takes 2.4 s.
+bench/main.stet builds the trees of 20 micrographs of 4096 by 4096 pixels, and filters each with 20 settings. On 4 cores of a Xeon server that takes 1.8 s: 50 ms for each tree, 1 ms for each filter, and nearly as long for the caller to read the result. Without AVX-512 it takes 2.4 s. The times in this section leave out the checks that are listed in the next, which add about a tenth to building.
 
     stet build bench/main.stet -o tmp/bench && tmp/bench
 
 1. **Tiles of 256 by 256 pixels are nested on all cores.** Vectors find the peak that each pixel climbs to (relief.stet, basins.stet), and only the saddles between peaks go through a union-find (branches.stet, nesting.stet).
 2. **The tiles are measured** (shapes.stet) while one core stitches their seams (seams.stet). Nothing recurses.
-3. **A `min_area` of 16 or more takes a faster path,** with the same results. Nine in ten of a micrograph's regions are smaller than that, so a tree also keeps a coarse copy without them (stripes.stet), which is painted by byte shuffles (palettes.stet). Other filters judge every region (painting.stet).
+3. **A `min_area` of 16 or more takes a faster path,** with the same results. Nine in ten of a micrograph's regions are smaller than that, so a tree also keeps a coarse copy without them (stripes.stet), which is painted by byte shuffles (palettes.stet). Other filters judge every region (judging.stet, lowering.stet, painting.stet).
 
 A tree holds 3 bytes for each pixel, 6 for each small region and about 40 for each other one. These are a program's first tree, of 16.8 million pixels. The peak includes the picture and a result, and times vary by half on this shared machine.
 
@@ -57,15 +57,35 @@ A tree holds 3 bytes for each pixel, 6 for each small region and about 40 for ea
 | One row of ramps, the worst that was found | 16.7 million | 1.3 s | 1.5 s | 70 ms | 60 ms | 67 |
 
 ## What's proved, and what's tested
-**Proved,** for the step that lowers the regions of the coarse copy, and those that reach a seam: each gets its own level if it's kept, or else that of the nearest kept ancestor, or else of the whole picture, and none gets brighter.
+Filtering is proved. Finding and measuring the regions isn't, so it's partly checked as each tree is built, and otherwise tested.
 
-It's also proved that `filter_by` returns a picture of the tree's size, that `Picture.new` accepts exactly the sizes above that match the pixels, and that `inverted` gives the negative.
+**Proved,** for any tree that was built and any `Criteria`, on both of a filter's paths:
+- No pixel is brighter than in the inverted micrograph, and neighbours that were equal stay equal.
+- A pixel keeps its level if its region is within the limits, or is the whole picture. Otherwise it drops to the level of the nearest such ancestor. These are the regions, areas and elongations that `region_at` and `region` report.
+- The faster path gives the same picture as judging every region.
+- `filter` never panics and always ends, unless memory runs out. The same goes for `region` and `region_at`, given a number or a pixel in range.
 
-**Checked as each tree is built:** each of those regions but the whole picture has a darker parent. The proof rests on that. Indexes and sums that aren't proved safe are checked as they run.
+proved.stet states the first rule, and which pixels change, by the public calls alone.
+
+`filter_by` has the first two proofs too, with your test in place of the limits. Its painting is proved for any choice of regions. That it asks your test about the right regions is proved just for the tests that this project passes it.
+
+It's also proved that:
+- Each pixel has a region, and the regions form one tree, with each before its darker parent.
+- The loops that build a tree all end.
+- The sums that are packed in a `Tally` never run into each other, and the step that packs a small region into three bytes keeps its area and elongation.
+- `Picture.new` and `Specimen.draw` accept exactly the sizes above, drawing never panics, and `inverted` gives the negative.
+
+**Checked as each tree is built.** The proofs about trees and filters rest on these checks, and `Tree(micrograph)` would panic if one failed (checks.stet, seam_check.stet).
+- Each pixel has a region, of that pixel's inverted level.
+- Equal neighbours have the same region, within a tile and across a seam.
+- Each region but the whole picture has a later and darker parent.
 
 **Only tested:**
-- That the tree has the picture's real regions, with the right parents, levels, areas and elongations, and that the criteria choose the right ones.
-- That the regions inside a tile are lowered rightly when every region is judged, and that each pixel is painted with its region's level.
-- That the faster path gives the same picture.
+- That the tree has the picture's real regions. The checks would pass a region that wasn't connected, a parent that was the wrong darker region, or a wrong area or elongation. So "the same as the slow method" is tested, and not proved.
+- That building never panics. Its indexes and sums that aren't proved safe are checked as they run.
+- That sixteen million pixels take seconds, and at most two words each, or nine for the row of ramps.
+- What a made-up micrograph looks like.
 
-So "never brighter than the inverted picture" and "equal neighbours stay equal" are tested, and not proved. The tests compare trees and filtered pictures with the slow method of thresholding at every level (tests/slow_method.stet), on all tiny pictures of a few sizes and on random ones cut into small tiles. The scripts in test/ compare a filtered micrograph of sixteen million pixels, and time six pictures of that size, on which the two paths have to agree. Memory was measured by hand.
+The tests compare trees and filtered pictures with the slow method of thresholding at every level (tests/slow_method.stet), on all tiny pictures of a few sizes and on random ones cut into small tiles. The scripts in test/ compare a filtered micrograph of sixteen million pixels, time six pictures of that size, and read the peak memory of five.
+
+`stet add` reports about 200 guards and 9 loops as unproved, because it doesn't use the claims. Those rule out the loops, and every guard that `filter` can reach. The guards that are left are nearly all in nesting, stitching and measuring.
