@@ -44,7 +44,7 @@ inline fn set(edit bits: [u64], region: u32) {
   bits[region / 64] |= u64(1) << (region % 64)
 }
 
-pub fn Ancestors.new(pieces: [[u32]], crossing: Regions) -> Ancestors {
+internal fn Ancestors.new(pieces: [[u32]], crossing: Regions) -> Ancestors {
   proved require crossing.is_tree(), crossing.count() <= 1 << 31
   proved require every of_tile in pieces {
     every region in of_tile { region < crossing.count() }
@@ -178,7 +178,7 @@ inline fn Ancestors.rank(self, region: u32) -> Int {
 }
 
 // Returns a region's number, if the members come after `first` other regions.
-pub inline fn Ancestors.number(self, region: u32, first: RegionCount) -> u32 {
+internal inline fn Ancestors.number(self, region: u32, first: RegionCount) -> u32 {
   proved require @has(region)
   claim @is_number(result, region, first)
 

@@ -34,7 +34,7 @@ pub simd fn all_below(regions: [u16], count: Size) -> Bool {
 }
 
 // Whether each pixel's region has that pixel's level once it's inverted.
-pub simd fn have_levels(greys: [u8], regions: [u16], levels: [u32]) -> Bool {
+internal simd fn have_levels(greys: [u8], regions: [u16], levels: [u32]) -> Bool {
   require regions.size == greys.size
   proved require every region in regions { region < levels.size }
   claim result == every x, grey in greys { levels[regions[x]] == 255 - grey }

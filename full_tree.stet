@@ -37,7 +37,7 @@ pub type FullTree {
   claim every i, tile in @grid.tiles { @shapes[i].count() == tile.whole_count }
   claim seams.keeps_levels(@grid, @crossing_of, @crossing.levels)
 
-pub fn FullTree.new(
+internal fn FullTree.new(
   take grid: Grid,
   take shapes: List<Shapes>,
   take crossing: Regions,

@@ -8,7 +8,7 @@ import ./scan { gather }
 
 // Lowers each rejected region to the level of its nearest kept ancestor. `levels` goes on to the
 // tile's pieces, which have been lowered already.
-pub fn lower(edit levels: [u8], parents: [u16], is_kept: [Bool]) {
+internal fn lower(edit levels: [u8], parents: [u16], is_kept: [Bool]) {
   require is_kept.size == parents.size <= levels.size
   proved require every region, parent in parents { region < parent < levels.size }
   claim every region, level in levels {
@@ -31,7 +31,13 @@ pub fn lower(edit levels: [u8], parents: [u16], is_kept: [Bool]) {
 
 // Gives each of a tile's pixels its region's level. `pixels` is the part from `start` of a picture
 // that's `width` wide.
-pub simd fn by_region(tile: Nesting, levels: [u8], width: Side, start: Size, edit pixels: [u8]) {
+internal simd fn by_region(
+  tile: Nesting,
+  levels: [u8],
+  width: Side,
+  start: Size,
+  edit pixels: [u8],
+) {
   proved require levels.size == tile.parents.size
   proved require tile.frame.is_within(width, start, start + pixels.size)
   claim every i, level in pixels {

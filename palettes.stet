@@ -30,7 +30,7 @@ pub spec fn Picks.entry(self, x: Int, y: Int) -> Int {
 pub data Palettes { picks: Picks, places: List<u16> }
 
 // `place_of` says what the palettes are to have for each of the tile's regions.
-pub fn Palettes.new(tile: Nesting, place_of: [u32], place_count: Size) -> Palettes {
+internal fn Palettes.new(tile: Nesting, place_of: [u32], place_count: Size) -> Palettes {
   proved require place_of.size == tile.parents.size, place_count <= 1 << 16
   proved require every place in place_of { place < place_count }
   claim result.picks.frame == tile.frame
@@ -229,7 +229,7 @@ pub spec fn Picks.gives(self, regions: [u32], levels: [u8], wanted: [u8], width:
 
 // Paints a row of tiles, by giving each pixel the level of its region in its tile's `palettes`.
 // `wanted` is the whole filtered picture.
-pub simd fn paint(
+internal simd fn paint(
   tiles: [Picks],
   palettes: [List<u32>],
   levels: [u8],

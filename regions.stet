@@ -48,7 +48,7 @@ pub spec fn Regions.nearest_kept(self, is_kept: [Bool], number: Int) -> Int {
 }
 
 // Returns the level that a filter gives to each region's own pixels.
-pub fn Regions.lowered_levels(self, is_kept: [Bool]) -> List<u8> {
+internal fn Regions.lowered_levels(self, is_kept: [Bool]) -> List<u8> {
   require is_kept.size == @count(), @levels.size == @count()
   proved require @is_tree()
   claim result.size == @count()

@@ -30,7 +30,7 @@ pub spec fn FullTree.joins(
 }
 
 // Checks the part of `shows` that no tile could: that equal neighbours across a seam were joined.
-pub fn FullTree.seams_fit(self, micrograph: Picture) -> Bool {
+internal fn FullTree.seams_fit(self, micrograph: Picture) -> Bool {
   require micrograph.width == @grid.width, micrograph.height == @grid.height
   proved require every tile in @grid.tiles { tile.shows(micrograph) }
   claim never panics

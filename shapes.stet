@@ -219,7 +219,7 @@ pub proof fn Shapes.places_are_few(self, count: Int) {
 }
 
 // Returns the place of each of a tile's regions, or for a small one, that of the nearest around it.
-pub fn Shapes.places_around(self, tile: Nesting) -> List<u32> {
+internal fn Shapes.places_around(self, tile: Nesting) -> List<u32> {
   proved require tile.whole_count == @count()
   claim result.size == tile.parents.size and @large.size <= @count()
   claim every region, place in result { place == @place(@around(tile, region)) }

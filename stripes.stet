@@ -15,7 +15,7 @@ import ./shapes { Shapes, least_large_area }
 // A tile without its small regions. The others go by their places in `Shapes`.
 pub data CoarseTile { palettes: Palettes, parents: List<u32>, levels: List<u8> }
 
-pub fn CoarseTile.new(tile: Nesting, shapes: Shapes) -> CoarseTile {
+internal fn CoarseTile.new(tile: Nesting, shapes: Shapes) -> CoarseTile {
   proved require shapes.count() == tile.whole_count
   claim never panics
   claim terminates
@@ -172,7 +172,7 @@ fn count_large(full: FullTree, first: Size, end: Size) -> RegionCount {
 }
 
 // Makes the stripe of the tiles from `first` to `end`.
-pub fn Stripe.new(full: FullTree, tiles: [CoarseTile], first: Size, end: Size) -> Stripe {
+internal fn Stripe.new(full: FullTree, tiles: [CoarseTile], first: Size, end: Size) -> Stripe {
   require first <= end <= tiles.size, tiles.size == full.grid.tiles.size
   proved require every i, tile in tiles { tile.is_of(full.grid.tiles[i], full.shapes[i]) }
   claim never panics except [is_not_a_tree]

@@ -212,7 +212,7 @@ pub fn Grid.stripe_at(self, start: Size, size: Size) -> Size {
 }
 
 // Makes a picture of the grid's size.
-pub fn Grid.picture(self, take pixels: List<u8>) -> Picture {
+internal fn Grid.picture(self, take pixels: List<u8>) -> Picture {
   proved require pixels.size == @width * @height
   claim result.width == @width and result.height == @height and result.pixels == old pixels
 
