@@ -86,6 +86,6 @@ It's also proved that:
 - That sixteen million pixels take seconds, and at most two words each, or nine for the row of ramps.
 - What a made-up micrograph looks like.
 
-The tests compare trees and filtered pictures with the slow method of thresholding at every level (tests/slow_method.stet), on all tiny pictures of a few sizes and on random ones cut into small tiles. The scripts in test/ compare a filtered micrograph of sixteen million pixels, time six pictures of that size, read the peak memory of five, and add the package to a new program.
+The tests compare trees and filtered pictures with the slow method of thresholding at every level (tests/slow_method.stet), on all tiny pictures of a few sizes and on random ones cut into small tiles. The scripts in test/ compare larger ones, time six pictures of sixteen million pixels, read the peak memory of five, and add the package to a new program. slow/full_size_matches.stet compares a micrograph of that size, and is run by hand.
 
 `stet add` reports about 200 guards and 9 loops as unproved, because it doesn't use the claims. Those rule out the loops, and every guard that `filter` can reach. The guards that are left are nearly all in nesting, stitching and measuring.

@@ -1,5 +1,5 @@
-// Compares the built package with the slow method, on a specimen of sixteen million pixels and on
-// twelve tiles of noise. A least area of 20 takes the path that leaves out the small regions.
+// Compares the built package with the slow method, on a specimen of fifteen tiles and on twelve
+// tiles of noise. A least area of 20 takes the path that leaves out the small regions.
 
 import flakes { Criteria, Picture, Specimen, Tree }
 import random
@@ -16,8 +16,8 @@ fn check_against_slow_method(micrograph: Picture, min_area: Int) {
 }
 
 fn main() {
-  check_against_slow_method(Specimen.draw(4096, 4096, seed: 1).micrograph, min_area: 5)
-  check_against_slow_method(Specimen.draw(1100, 700, seed: 2).micrograph, min_area: 20)
+  specimen = Specimen.draw(1100, 700, seed: 2).micrograph
+  for min_area in [5, 20] { check_against_slow_method(specimen, min_area) }
 
   var rng = random.new(1)
   noise = Picture.new(600, 800, rng.bytes(600 * 800))
