@@ -44,6 +44,13 @@ test "a region that's exactly at a limit is kept" {
   expect tree.filter(Criteria { max_area: 9 }) == levels(["00000000000"])
 }
 
+test "a large region that's exactly at a limit is kept too" {
+  (length, width, elongation) = each((698, 349, 2.5), (1570, 157, 10.1))
+  bar = plotted(length + 1, width, (x, _) => if x == 0 { 255 } else { 0 })
+  exact = Criteria { min_elongation: elongation, max_elongation: elongation }
+  expect Tree(bar).filter(exact).at(1, 0) == 255
+}
+
 test "a rejected region drops to its nearest kept ancestor, past any rejected ones" {
   expect Tree(drawn(["1335795331"])).filter(Criteria { min_area: 5 }) == levels(["1333333331"])
 }
