@@ -28,6 +28,46 @@ test "a rectangle's elongation is length / width + width / length" {
   expect rectangle(5, 7, 3, 30).elongation() == 10.1
 }
 
+// The moments of a rectangle of any size, by the formulas for sums of numbers and of their squares.
+fn large_rectangle(left: Int, top: Int, width: Int, height: Int) -> Moments {
+  Moments {
+    area: width * height,
+    sum_x: height * (sum_below(left + width) - sum_below(left)),
+    sum_y: width * (sum_below(top + height) - sum_below(top)),
+    sum_squares: height * (squares_below(left + width) - squares_below(left))
+      + width * (squares_below(top + height) - squares_below(top)),
+  }
+}
+
+fn sum_below(n: Int) -> Int { n * (n - 1) / 2 }
+fn squares_below(n: Int) -> i128 { i128(n - 1) * n * (2 * n - 1) / 6 }
+
+// Up to these sizes, the expected value below is one division of two exact floats.
+type Length = Int where 1 <= it <= 1 << 26
+type Width = Int where 1 <= it <= 46_340
+
+test "a bar of any size has the float that's nearest to its elongation" (
+  longest: Length,
+  width: Width,
+) {
+  length = min(longest, (1 << 31) / width)
+  expect large_rectangle(0, 0, length, width).elongation()
+    == F64(length * length + width * width) / F64(length * width)
+}
+
+// The shape has a square for each bit that's set, on a board of 8 by 8.
+fn magnified(squares: u64, side: Int) -> F64 {
+  places = List.filled_by(64, i => i).filter(i => ((squares >> i) & 1) == 1)
+  shape_of(places.map(i => large_rectangle(i % 8 * side, i / 8 * side, side, side))).1
+}
+
+// At the most, the board nearly fills the largest picture.
+type Magnification = Int where 1 <= it <= 5792
+
+test "magnifying a shape never changes its elongation" (squares: u64, times: Magnification) {
+  expect magnified(squares | 1, times) == magnified(squares | 1, 1)
+}
+
 test "the largest tile's moments fit" { expect rectangle(0, 0, 256, 256).elongation() == 2.0 }
 
 test "a disc is a little less elongated than a square" {
@@ -53,8 +93,7 @@ test "no precision is lost at the far end of the longest row" {
 
 test "the longest row doesn't overflow" {
   n = 1 << 31
-  sum_squares = i128(n - 1) * n * (2 * n - 1) / 6
-  expect Moments { area: n, sum_x: n * (n - 1) / 2, sum_squares }.elongation() == F64(n)
+  expect large_rectangle(0, 0, n, 1).elongation() == F64(n)
 }
 
 test "a full tally's sums don't run into each other" {

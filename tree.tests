@@ -100,6 +100,13 @@ test "a large region isn't taken for small when its last tally has a few pixels 
   expect_slow_regions(Tree(micrograph), micrograph)
 }
 
+test "a large bar has the slow method's elongation, which is exact" {
+  micrograph = plotted(699, 349, (x, _) => if x == 0 { 255 } else { 0 })
+  tree = Tree(micrograph)
+  expect tree.region(tree.region_at(1, 0)).elongation == 2.5
+  expect_slow_regions(tree, micrograph)
+}
+
 test "the regions of a specimen are the slow method's" {
   micrograph = sample.Specimen.draw(130, 60, seed: 2).micrograph
   expect_slow_regions(build(micrograph, 100), micrograph)
