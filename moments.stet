@@ -147,10 +147,27 @@ inline fn totals<N: Addable>(
 // `spread` is the area times the inertia of the pixels' centres. Each square has another 1/6.
 inline fn elongation_of(area: u32, spread: i128) -> F64 {
   squared = i128(area) * area
-  to_float(12 * spread + 2 * squared) / to_float(squared * area)
+  nearest_float(12 * spread + 2 * squared, squared * area)
 }
 
-// Both ways round to the nearest float, and the first is much faster.
-inline fn to_float(number: i128) -> F64 {
-  if Int.of(number) is some(narrow) { F64(narrow) } else { F64(number) }
+// Returns the float that's nearest to a fraction. Rounding its two parts first could move a region
+// that's exactly at a limit to the wrong side of it.
+inline fn nearest_float(numerator: i128, denominator: i128) -> F64 {
+  are_exact = 0 <= numerator <= 1 << 53 and 0 <= denominator <= 1 << 53
+  if are_exact { return F64(Int(numerator)) / F64(Int(denominator)) }
+  by_long_division(numerator, denominator)
+}
+
+// An elongation is more than 1, so 64 binary places are more than a float has. They're found 32 at
+// a time, since an area's cube has up to 94 bits.
+fn by_long_division(numerator: i128, denominator: i128) -> F64 {
+  var quotient = numerator / denominator, rest = numerator % denominator
+  for _ in 0..2 {
+    quotient = quotient * (1 << 32) + rest * (1 << 32) / denominator
+    rest = rest * (1 << 32) % denominator
+  }
+
+  // An odd last place stands for what's left over, so that this can't be taken for a tie.
+  if rest != 0 and quotient % 2 == 0 { quotient += 1 }
+  F64(quotient) / F64(1 << 32) / F64(1 << 32)
 }

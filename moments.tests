@@ -96,6 +96,13 @@ test "the longest row doesn't overflow" {
   expect large_rectangle(0, 0, n, 1).elongation() == F64(n)
 }
 
+test "a fraction is rounded up if it's past halfway between two floats, by however little" {
+  one = i128(1 << 46) * (1 << 47)
+  halfway = one + one / (1 << 53)
+  expect nearest_float(halfway, one) == 1.0
+  expect nearest_float(halfway + 1, one) == 1.0 + F64.epsilon()
+}
+
 test "a full tally's sums don't run into each other" {
   corner = Tally.of_pixel(255, 255)
   var full = Tally.empty()

@@ -72,5 +72,12 @@ fn shape_of(pixels: [Int], width: Int) -> Shape {
 
   // This is 12 × inertia × area. A unit square's inertia about its own centre is 1/6.
   scaled_inertia = 12 * (squared_distances / area) + 2 * area * area
-  Shape { area: pixels.size, elongation: F64(scaled_inertia) / F64(area * area * area) }
+  Shape { area: pixels.size, elongation: divide(scaled_inertia, area * area * area) }
+}
+
+// Scales a fraction of 1 or more until its whole part has a float's 53 bits, and rounds it once.
+fn divide(numerator: i128, denominator: i128) -> F64 {
+  scale = 1 << (53 - Int(numerator / denominator).bit_width())
+  scaled = numerator.mul_div(scale, denominator, :half_even) else panic("53 bits fit in an i128")
+  F64(scaled) / F64(scale)
 }
