@@ -14,6 +14,10 @@ cd "$folder"
 stet new caller tool empty
 cd caller
 stet add "$package" lab/flakes
+
+# Each rule that proved.stet states by the public calls has to be provable from outside too.
+sed 's#^import ./flakes#import lab/flakes#' "$package/proved.stet" > src/rules.stet
+
 cat > src/main.stet <<'END'
 import lab/flakes { Criteria, Picture, Specimen, Tree }
 
@@ -23,8 +27,23 @@ fn graphite(micrograph: Picture) -> Picture {
   Tree(micrograph).filter(Criteria { min_area: 60 })
 }
 
+fn always_filters(tree: Tree, criteria: Criteria) -> Picture {
+  claim never panics
+  claim terminates
+
+  tree.filter(criteria)
+}
+
+fn own_test_brightens_nothing(micrograph: Picture) -> Bool {
+  claim result
+
+  Tree(micrograph).filter_by(region => region.level > 9).at(0, 0) <= 255 - micrograph.at(0, 0)
+}
+
 fn main() {
-  Console.print("{graphite(Specimen.draw(300, 300, seed: 1).micrograph).width}")
+  micrograph = Specimen.draw(300, 300, seed: 1).micrograph
+  Console.print("{graphite(micrograph) == always_filters(Tree(micrograph), Criteria {})}")
+  Console.print("{own_test_brightens_nothing(micrograph)}")
 }
 END
 
