@@ -12,7 +12,7 @@ import ./picture { Picture, Side }
 import ./regions { Regions }
 import ./relief { TileSide, max_tile_side }
 import ./seams
-import ./shapes { Shapes, least_large_area }
+import ./shapes { Measured, Shapes, least_large_area }
 import ./stripes { CoarseTile, Stripe }
 import ./tiles { Grid }
 
@@ -65,15 +65,7 @@ fn build(micrograph: Picture, tile_side: TileSide) -> Tree {
     () => parallel.filled_by(grid.tiles.size, tile => shapes.measure(grid.tiles[tile])),
   )
 
-  var whole = List<Shapes>(), pieces = List<List<TileMoments>>()
-  for i, tile in take measured {
-    invariant whole.size == i
-    invariant every j in 0..i { whole[j].count() == grid.tiles[j].whole_count }
-
-    whole.push(take tile.whole)
-    pieces.push(take tile.pieces)
-  }
-
+  var (whole, pieces) = unzip(grid, measured)
   ((areas, elongations), coarse) = parallel.both_complete(
     () => stitched.measure(grid, pieces),
     () => parallel.filled_by(whole.size, tile => CoarseTile(grid.tiles[tile], whole[tile])),
@@ -83,6 +75,35 @@ fn build(micrograph: Picture, tile_side: TileSide) -> Tree {
   seams.Stitched { parents, levels, region_of: crossing_of } = take stitched
   full = FullTree(grid, whole, Regions { parents, levels, areas, elongations }, crossing_of)
   if not full.seams_fit(micrograph) { panic("equal neighbours across a seam weren't joined") }
+
+  with_stripes(micrograph, full, coarse)
+}
+
+// This and `with_stripes` are kept out of `build`, whose proof is otherwise too long for a caller.
+fn unzip(grid: Grid, take measured: List<Measured>) -> (List<Shapes>, List<List<TileMoments>>) {
+  require measured.size == grid.tiles.size
+  proved require every i, tile in measured { tile.whole.count() == grid.tiles[i].whole_count }
+  claim result.0.size == grid.tiles.size
+  claim every i, whole in result.0 { whole.count() == grid.tiles[i].whole_count }
+
+  var whole = List<Shapes>(), pieces = List<List<TileMoments>>()
+  for i, tile in take measured {
+    invariant whole.size == i
+    invariant every j in 0..i { whole[j].count() == grid.tiles[j].whole_count }
+
+    whole.push(take tile.whole)
+    pieces.push(take tile.pieces)
+  }
+
+  (whole, pieces)
+}
+
+// Adds the coarse copy that the faster path filters.
+fn with_stripes(micrograph: Picture, take full: FullTree, take coarse: List<CoarseTile>) -> Tree {
+  require coarse.size == full.grid.tiles.size
+  proved require full.shows(micrograph)
+  proved require every i, tile in coarse { tile.is_of(full.grid.tiles[i], full.shapes[i]) }
+  claim identical(result.micrograph, micrograph)
 
   stripes = parallel.filled_by(full.grid.stripe_count(), stripe => {
     (first, end) = full.grid.tiles_of(stripe)
