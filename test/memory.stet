@@ -30,7 +30,11 @@ fn main() {
   var rng = random.new(1)
   check("noise", Picture.new(side, side, rng.bytes(size)), max_words: 2)
 
-  // The worst that was found: nearly every pixel is a region, and every region reaches a seam.
+  // The worst square that was found: half of its pixels are regions, and those reach a seam.
+  grating = List.filled_by(size, i => if i % 2 == 0 { u8(i / side % 255) } else { 255 })
+  check("a grating of ramps", Picture.new(side, side, grating), max_words: 6)
+
+  // The worst of any shape: nearly every pixel is a region, and every region reaches a seam.
   check(
     "a row of ramps",
     Picture.new(size, 1, List.filled_by(size, i => u8(i % 256))),
