@@ -3,7 +3,8 @@
 ## Open questions
 - **Are 256 grey levels enough?** The spec doesn't give a depth, so a pixel is one byte. A 16-bit micrograph has to be reduced first.
 - **What if the whole picture is rejected?** That region has no ancestor to be lowered to, so it's always kept, and the background stays at the inverted picture's darkest level instead of going to 0.
-- **Is eight words a pixel still "a few"?** A micrograph takes about one, and pure noise under two. A picture that's one pixel thick and all ramps has a region for nearly every pixel, and takes a little over eight. That's accepted, up to nine, since no micrograph is like it.
+- **Is eight words a pixel still "a few"?** A micrograph takes about one, and pure noise under two. Pictures that are all thin ramps have a region for every pixel or two, and take about five if they're square, and up to eight and a half if they're only a few pixels thick. That's accepted, up to nine, since no micrograph is like them.
+- **Should a rejected pit take the grain inside it along?** The spec judges each region separately, so a ragged patch inside a pit is kept if it meets the limits, and then counts as graphite. A `min_elongation` of 10 leaves almost none, but 4 leaves a quarter of the pits' area. The alternative is to remove all that's inside a rejected region, which departs from the slow method and would lose a flake that lies in a blot.
 
 ## Rules that must always hold
 1. I get the same picture as if I had thresholded at every level and judged each connected region by itself.

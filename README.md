@@ -31,7 +31,8 @@ fn main() {
 
 - **A rejected region's own pixels drop to the level of its nearest kept ancestor.** The regions inside it are judged separately, and the whole picture is always kept.
 - **Pixels that touch at a corner are neighbours,** so a thin diagonal flake is one region. A pit that touches a flake is one region with it too.
-- **Elongation is 12 × moment of inertia / area².** That's 1.91 for a disc, 2 for a square, and length / width + width / length for a bar, so 10 means about ten times as long as wide. It stays high for flakes that curl or cross. It's also high for ragged patches of grain, which can leave faint smudges near the iron's own grey.
+- **Elongation is 12 × moment of inertia / area².** That's 1.91 for a disc, 2 for a square, and length / width + width / length for a bar, so 10 means about ten times as long as wide. It stays high for flakes that curl or cross.
+- **Ragged patches of grain are elongated too.** In the iron they leave faint smudges, but inside a rejected pit they keep the pit's full level. In a made-up micrograph with a `min_area` of 60, a quarter of the pits' area survives a `min_elongation` of 4, under 1% survives 7, and almost none 10.
 
 ## The demo
 demo/main.stet draws a micrograph, and saves it in the working folder with three filtered versions: micrograph.pgm, no-specks.pgm, flakes.pgm and pits.pgm.
@@ -83,9 +84,10 @@ It's also proved that:
 **Only tested:**
 - That the tree has the picture's real regions. The checks would pass a region that wasn't connected, a parent that was the wrong darker region, or a wrong area or elongation. So "the same as the slow method" is tested, and not proved.
 - That building never panics. Its indexes and sums that aren't proved safe are checked as they run.
-- That sixteen million pixels take seconds, and at most two words each, or nine for the row of ramps.
+- That an elongation is the float nearest to its exact value, so that a tie with a limit stays a tie at any size.
+- That sixteen million pixels take seconds. A square micrograph, noise or dots take at most two words each, a square grating of ramps six, and the row of ramps nine.
 - What a made-up micrograph looks like.
 
-The tests compare trees and filtered pictures with the slow method of thresholding at every level (tests/slow_method.stet), on all tiny pictures of a few sizes and on random ones cut into small tiles. The scripts in test/ compare larger ones, time six pictures of sixteen million pixels, read the peak memory of five, and add the package to a new program. slow/full_size_matches.stet compares a micrograph of that size, and is run by hand.
+The tests compare trees and filtered pictures with the slow method of thresholding at every level (tests/slow_method.stet), on all tiny pictures of a few sizes and on random ones cut into small tiles. The scripts in test/ compare larger ones, time six pictures of sixteen million pixels, read the peak memory of six, and add the package to a new program. Those in slow/ are run by hand: one compares a micrograph of that size, and the other proves a new program whose own claims rest on the package's.
 
 `stet add` reports about 200 guards and 9 loops as unproved, because it doesn't use the claims. Those rule out the loops, and every guard that `filter` can reach. The guards that are left are nearly all in nesting, stitching and measuring.
