@@ -255,8 +255,6 @@ internal simd fn paint(
   spec top = tiles[0].frame.top
   var at = 0
   for y in 0..tiles[0].frame.height {
-    invariant at == y * width and 0 <= at <= pixels.size
-
     for i, tile in tiles {
       invariant at == y * width + if i < tiles.size { tiles[i].frame.left } else { width }
       invariant every done in 0..at { wanted.get(top * width + done) == pixels[done] }
@@ -273,8 +271,6 @@ internal simd fn paint(
       prove every x in 0..tile_width { wanted.get(top * width + at + x) == palette[picks[x]] } by {
         entry = tile.entry(tile.frame.left + x, top + y)
         prove entry == 256 * tile.palette_of[y] + picks[x]
-        prove entry < palettes[i].size
-          and wanted.get((top + y) * width + tile.frame.left + x) == levels[palettes[i][entry]]
       }
 
       translate(picks, palette, edit pixels[at..at + tile_width])

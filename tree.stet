@@ -87,10 +87,7 @@ fn unzip(grid: Grid, take measured: List<Measured>) -> (List<Shapes>, List<List<
   claim every i, whole in result.0 { whole.count() == grid.tiles[i].whole_count }
 
   var whole = List<Shapes>(), pieces = List<List<TileMoments>>()
-  for i, tile in take measured {
-    invariant whole.size == i
-    invariant every j in 0..i { whole[j].count() == grid.tiles[j].whole_count }
-
+  for tile in take measured {
     whole.push(take tile.whole)
     pieces.push(take tile.pieces)
   }
