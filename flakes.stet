@@ -6,6 +6,7 @@ import ./criteria
 import ./full_tree
 import ./picture
 import ./sample
+import ./scale
 import ./tree
 
 pub type Picture = picture.Picture
@@ -17,6 +18,10 @@ pub type Region = full_tree.Region
 
 pub type Criteria = criteria.Criteria
 pub type ElongationLimit = criteria.ElongationLimit
+
+pub type Scale = scale.Scale
+pub type ScaleError = scale.ScaleError
+pub type SizeClass = scale.SizeClass
 
 pub type Specimen = sample.Specimen
 pub type Feature = sample.Feature
