@@ -1,3 +1,4 @@
+import ./patches { Patches }
 import ./sample
 import ./tests/pictures { Hillside, Noise, drawn, numbered, plotted }
 import ./tests/slow_method
@@ -126,4 +127,42 @@ test "stripes of several rows of tiles match the slow method" {
   (micrograph, min_area) = (pictures.noise(5, 271, 3, 1), each(3, 16))
   expect build(micrograph, 2).filter(Criteria { min_area }).pixels
     == slow_method.filter(5, micrograph.pixels, shape => shape.area >= min_area)
+}
+
+// Expects the patches to be those of the filtered picture, whatever `choices` keeps.
+fn expect_slow_patches(tree: Tree, choices: u64, level: u8) {
+  is_kept = List.filled_by(tree.region_count(), number => ((choices >> (number % 64)) & 1) == 1)
+  filtered = tree.paint(is_kept).pixels
+  patches = Patches(tree.full, is_kept, level)
+  numbers = List.filled_by(filtered.size, i => patches.at(i % tree.width, i / tree.width))
+  for pixel, number in numbers { expect (number is not none) == (filtered[pixel] >= level) }
+
+  expected = slow_method.patches(tree.width, filtered, level)
+  expect patches.count() == expected.size
+  for pixels in expected {
+    number = numbers[pixels[0]] else panic("it reaches the level")
+    expect pixels.all(pixel => numbers[pixel] == number)
+    expect numbers.count(other => other == number) == pixels.size
+    expect tree.region(patches.regions[number]).area == pixels.size
+  }
+}
+
+test "the patches of noise are those of its filtered picture" (
+  noise: Noise,
+  tile_side: SmallSide,
+  choices: u64,
+  level: u8,
+) {
+  tree = build(noise.picture(), tile_side)
+  expect_slow_patches(tree, choices, level)
+  expect_slow_patches(tree, ~choices, 255 - level)
+}
+
+test "so are those of every 5 by 1 picture of three greys, whatever is kept" {
+  for number in 0..3.pow(5) {
+    tree = Tree(numbered(5, 1, 3, number))
+    for choices in 0..1 << tree.region_count() {
+      for level in 253..=255 { expect_slow_patches(tree, u64(choices), u8(level)) }
+    }
+  }
 }

@@ -37,6 +37,17 @@ pub fn each_region(width: Int, micrograph: [u8], visit: fn(Found)) {
   }
 }
 
+// Returns the pixels of each connected patch that has a level or more. The patches are in the order
+// of their first pixels, and each one's first pixel comes first.
+pub fn patches(width: Int, levels: [u8], least: u8) -> List<List<Int>> {
+  var is_unvisited = levels.map(level => level >= least), found = List<List<Int>>()
+  for start in 0..levels.size {
+    if is_unvisited[start] { found.push(connected_to(start, width, edit is_unvisited)) }
+  }
+
+  found
+}
+
 fn connected_to(start: Int, width: Int, edit is_unvisited: [Bool]) -> List<Int> {
   height = is_unvisited.size / width
   var pixels: List<Int> = [start], done = 0

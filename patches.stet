@@ -1,0 +1,49 @@
+// Finds the patches that a filtered picture has at a graphite level, without painting it.
+//
+// A pixel reaches the level just if some kept region around it does, and two regions never touch
+// unless one holds the other. So the patches are the outermost kept regions that reach the level.
+
+import parallel
+import ./full_tree { FullTree }
+import ./picture { Side }
+
+// There are at most 2^31 regions, so no patch has this number.
+const no_patch: u32 = 0xffff_ffff
+
+pub type Patches {
+  pub readonly width: Side,
+  pub readonly height: Side,
+  pub readonly regions: List<u32>,  // For each patch, the region that it is.
+  numbers: List<u32>,               // For each pixel, its patch or `no_patch`.
+} where numbers.size == width * height
+
+pub fn Patches.new(full: FullTree, is_kept: [Bool], graphite_level: u8) -> Patches {
+  require is_kept.size == full.count()
+
+  var regions = List<u32>(), patch_of = List.filled(full.count(), no_patch)
+
+  // Parents come later, so a region's parent already has its patch.
+  for number in reverse 0..full.count() {
+    region = full.region(number)
+    if region.parent is some(parent) and patch_of[parent] != no_patch {
+      patch_of[number] = patch_of[parent]
+    } else if region.level >= graphite_level and (is_kept[number] or region.parent is none) {
+      patch_of[number] = u32(regions.size)
+      regions.push(u32(number))
+    }
+  }
+
+  (width, height) = (full.grid.width, full.grid.height)
+  numbers = parallel.filled_by(width * height, i => patch_of[full.region_at(i % width, i / width)])
+  Patches { width, height, regions, numbers }
+}
+
+pub fn Patches.count(self) -> Size { @regions.size }
+
+// Returns the number of a pixel's patch.
+pub inline fn Patches.at(self, x: Int, y: Int) -> Size? {
+  require 0 <= x < @width, 0 <= y < @height
+
+  number = @numbers[y * @width + x]
+  if number == no_patch { none } else { number }
+}
