@@ -86,6 +86,23 @@ fn shape_of(pixels: [Int], width: Int) -> Shape {
   Shape { area: pixels.size, elongation: divide(scaled_inertia, area * area * area) }
 }
 
+// Tries every two corners of the pixels.
+pub fn squared_length(pixels: [Int], width: Int) -> Int {
+  var corners = Set<(Int, Int)>(), longest = 0
+  for pixel in pixels {
+    (x, y) = (pixel % width, pixel / width)
+    corners.extend([(x, y), (x + 1, y), (x, y + 1), (x + 1, y + 1)])
+  }
+
+  for (x, y) in corners {
+    for (far_x, far_y) in corners {
+      longest = max(longest, (far_x - x) * (far_x - x) + (far_y - y) * (far_y - y))
+    }
+  }
+
+  longest
+}
+
 // Scales a fraction of 1 or more until its whole part has a float's 53 bits, and rounds it once.
 fn divide(numerator: i128, denominator: i128) -> F64 {
   scale = 1 << (53 - Int(numerator / denominator).bit_width())
