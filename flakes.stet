@@ -1,10 +1,12 @@
-// Separates the long graphite flakes in a micrograph of cast iron from specks and round pits.
+// Separates the long graphite flakes in a micrograph of cast iron from specks and round pits, and
+// measures them.
 
 pub module
 
 import ./criteria
 import ./full_tree
 import ./picture
+import ./report
 import ./sample
 import ./scale
 import ./tree
@@ -19,6 +21,8 @@ pub type Region = full_tree.Region
 pub type Criteria = criteria.Criteria
 pub type ElongationLimit = criteria.ElongationLimit
 
+pub type Report = report.Report
+pub type Flake = report.Flake
 pub type Scale = scale.Scale
 pub type ScaleError = scale.ScaleError
 pub type SizeClass = scale.SizeClass

@@ -47,3 +47,12 @@ pub inline fn Patches.at(self, x: Int, y: Int) -> Size? {
   number = @numbers[y * @width + x]
   if number == no_patch { none } else { number }
 }
+
+// Visits each pixel that's in a patch, in reading order, with the patch, the column and the row.
+pub inline fn Patches.each_pixel(self, visit: fn(Size, u32, u32)) {
+  for y in 0..@height {
+    for x in 0..@width {
+      if @at(x, y) is some(patch) { visit(patch, u32(x), u32(y)) }
+    }
+  }
+}

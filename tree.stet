@@ -11,6 +11,8 @@ import ./palettes { Picks }
 import ./picture { Picture, Side }
 import ./regions { Regions }
 import ./relief { TileSide, max_tile_side }
+import ./report { Report }
+import ./scale { Scale }
 import ./seams
 import ./shapes { Measured, Shapes, least_large_area }
 import ./stripes { CoarseTile, Stripe }
@@ -310,6 +312,21 @@ pub fn Tree.filter_by(self, keeps: pure fn(Region) -> Bool) -> Picture {
   claim never_brighter(@micrograph, result) and no_new_edge(@micrograph, result)
 
   @paint(judge(@full, keeps))
+}
+
+// Measures the patches that reach the graphite level in the picture that `filter` gives.
+pub fn Tree.report(self, criteria: Criteria, graphite_level: u8, scale: Scale) -> Report {
+  @report_by(region => criteria.accepts(region.area, region.elongation), graphite_level, scale)
+}
+
+// The same for the picture that `filter_by` gives.
+pub fn Tree.report_by(
+  self,
+  keeps: pure fn(Region) -> Bool,
+  graphite_level: u8,
+  scale: Scale,
+) -> Report {
+  Report(@full, judge(@full, keeps), graphite_level, scale)
 }
 
 // The smallest region that holds a pixel, counting row by row.

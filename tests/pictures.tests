@@ -50,6 +50,17 @@ pub fn plotted(width: Int, height: Int, grey_at: fn(Int, Int) -> u8) -> Picture 
   Picture.new(width, height, pixels) catch e { panic("{e}") }
 }
 
+// A rectangle of one level of the inverted picture.
+pub data Bar { width: Int, height: Int, at: (Int, Int), level: u8 = 200 }
+
+// The background's level is 0, and a later bar covers an earlier one.
+pub fn with_bars(width: Int, height: Int, bars: [Bar]) -> Picture {
+  plotted(width, height, (x, y) => {
+    top = bars.last_where(bar => 0 <= x - bar.at.0 < bar.width and 0 <= y - bar.at.1 < bar.height)
+    255 - (top?.level else 0)
+  })
+}
+
 // Returns the picture whose pixels are the digits of `number` in base `greys`.
 pub fn numbered(width: Int, height: Int, greys: Int, number: Int) -> Picture {
   pixels = List.filled_by(width * height, i => u8(number / greys.pow(i) % greys))

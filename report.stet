@@ -1,0 +1,113 @@
+// Measures the flakes of a filtered picture, and lists them longest first.
+
+import parallel
+import ./full_tree { FullTree }
+import ./outlines { Extent, Outlines }
+import ./patches { Patches }
+import ./picture { Side }
+import ./scale { Scale, SizeClass }
+
+// A connected patch of the pixels that reach the graphite level in the filtered picture.
+pub data Flake {
+  first_pixel: (Int, Int),  // The column and row of its first pixel in reading order.
+  first_column: Int,
+  last_column: Int,
+  first_row: Int,
+  last_row: Int,
+  area: Int,  // In pixels, without its holes.
+  area_um2: F64,
+  elongation: F64,
+  length: F64,  // In pixels: the greatest distance between two corners of its pixels.
+  length_um: F64,
+  squared_length: Int,  // In pixels. It's exact, so the order and the class go by it.
+  size_class: SizeClass,
+  is_cut: Bool,       // It has a pixel in an outermost row or column of the picture.
+  is_fragment: Bool,  // Before filtering, it was only part of a larger patch.
+}
+
+// What's stored of a flake, in under half the room. The rest is worked out as it's read.
+data Measures { extent: Extent, area: u32, elongation: F64, is_fragment: Bool }
+
+// Flakes are numbered from 0, longest first, and equal lengths by first pixel in reading order.
+pub type Report {
+  pub readonly width: Side,
+  pub readonly height: Side,
+  scale: Scale,
+  patches: Patches,
+  measures: List<Measures>,  // For each patch.
+  listed: List<u32>,         // For each flake, its patch.
+  numbers: List<u32>,        // For each patch, its flake.
+} where width == patches.width and height == patches.height
+
+internal fn Report.new(
+  full: FullTree,
+  is_kept: [Bool],
+  graphite_level: u8,
+  scale: Scale,
+) -> Report {
+  require is_kept.size == full.count()
+
+  patches = Patches(full, is_kept, graphite_level)
+  measures = measure(full, patches, graphite_level)
+  var listed = List.filled_by(measures.size, patch => u32(patch))
+  parallel.sort_by(edit listed, patch => {
+    extent = measures[patch].extent
+    (-extent.squared_length, extent.first_row, extent.first_x)
+  })
+
+  var numbers = List.filled(listed.size, u32(0))
+  for number, patch in listed { numbers[patch] = u32(number) }
+  Report { width: patches.width, height: patches.height, scale, patches, measures, listed, numbers }
+}
+
+// A patch is a region, so the tree has its area and elongation. If that region's parent reaches the
+// graphite level too, then it was rejected, and the patch is a fragment of it.
+fn measure(full: FullTree, patches: Patches, graphite_level: u8) -> List<Measures> {
+  outlines = Outlines(patches)
+  parallel.filled_by(patches.count(), patch => {
+    region = full.region(patches.regions[patch])
+    Measures {
+      extent: outlines.extent(patch),
+      area: u32(region.area),
+      elongation: region.elongation,
+      is_fragment: region.parent is some(parent) and full.region(parent).level >= graphite_level,
+    }
+  })
+}
+
+// Fragments are listed too.
+pub fn Report.flake_count(self) -> Size { @listed.size }
+
+pub fn Report.flake(self, number: Int) -> Flake {
+  require 0 <= number < @flake_count()
+
+  Measures { extent, area, elongation, is_fragment } = @measures[@listed[number]]
+  Extent { first_x, first_column, last_column, first_row, last_row, squared_length } = extent
+  length = F64(squared_length).sqrt()
+  Flake {
+    first_pixel: (first_x, first_row),
+    first_column,
+    last_column,
+    first_row,
+    last_row,
+    area,
+    area_um2: @scale.area(area),
+    elongation,
+    length,
+    length_um: @scale.length(length),
+    squared_length,
+    size_class: @scale.size_class(squared_length),
+    is_cut: first_column == 0
+      or first_row == 0
+      or last_column == @width - 1
+      or last_row == @height - 1,
+    is_fragment,
+  }
+}
+
+// Returns the number of the flake that a pixel belongs to.
+pub fn Report.flake_at(self, x: Int, y: Int) -> Int? {
+  require 0 <= x < @width, 0 <= y < @height
+
+  Int(@numbers[try @patches.at(x, y)])
+}

@@ -1,0 +1,126 @@
+// Tests reports by the package's public calls.
+
+import flakes { Criteria, Flake, Picture, Report, Scale, Tree }
+import ./pictures { Bar, drawn, with_bars }
+
+fn listed(report: Report) -> List<Flake> {
+  List.filled_by(report.flake_count(), number => report.flake(number))
+}
+
+fn unfiltered(micrograph: Picture, scale: Scale) -> Report {
+  Tree(micrograph).report(Criteria {}, 128, scale)
+}
+
+test "a bar is measured in pixels and in micrometres" {
+  tree = Tree(with_bars(20, 10, [Bar { width: 4, height: 3, at: (2, 2) }]))
+  report = tree.report(Criteria {}, each(128, 200), Scale(3, 1))
+  expect listed(report) == [
+    Flake {
+      first_pixel: (2, 2),
+      first_column: 2,
+      last_column: 5,
+      first_row: 2,
+      last_row: 4,
+      area: 12,
+      area_um2: 108.0,
+      elongation: 25.0 / 12.0,
+      length: 5.0,
+      length_um: 15.0,
+      squared_length: 25,
+      size_class: 7,
+      is_cut: false,
+      is_fragment: false,
+    },
+  ]
+}
+
+test "nothing below the graphite level is a flake" {
+  tree = Tree(with_bars(20, 10, [Bar { width: 4, height: 3, at: (2, 2) }]))
+  report = tree.report(Criteria {}, 201, Scale(3, 1))
+  expect report.flake_count() == 0 and report.flake_at(2, 2) is none
+}
+
+test "a flake that's exactly on a bound is in the class that starts there" {
+  micrograph = with_bars(20, 10, [Bar { width: 12, height: 5, at: (2, 2) }])
+  expect unfiltered(micrograph, Scale(120, 13)).flake(0) is Flake { size_class: 4, .. }
+  expect unfiltered(micrograph, Scale(119_999, 13_000)).flake(0) is Flake { size_class: 5, .. }
+}
+
+test "flakes are listed longest first, and then in reading order" {
+  micrograph = with_bars(12, 10, [
+    Bar { width: 1, height: 1, at: (10, 1) },
+    Bar { width: 1, height: 1, at: (9, 2) },
+    Bar { width: 1, height: 1, at: (8, 3) },
+    Bar { width: 3, height: 3, at: (1, 2) },
+    Bar { width: 1, height: 1, at: (2, 3), level: 0 },
+    Bar { width: 6, height: 1, at: (1, 7) },
+  ])
+
+  report = unfiltered(micrograph, Scale(10, 1))
+  expect listed(report).map(flake => (flake.first_pixel, flake.area, flake.size_class))
+    == [((1, 7), 6, 5), ((10, 1), 3, 6), ((1, 2), 8, 6)]
+  expect listed(report).map(flake => flake.length) == [37.0, 18.0, 18.0].map(n => n.sqrt())
+
+  (diagonal, ring) = (report.flake(1), report.flake(2))
+  expect diagonal.first_column == 8 and diagonal.last_column == 10
+  expect diagonal.elongation == 6.0 and ring.elongation == 2.5
+  expect report.flake_at(9, 2) == 1 and report.flake_at(2, 3) is none
+}
+
+fn grain_in_a_pit() -> Tree {
+  pit = Bar { width: 11, height: 11, at: (2, 2), level: 150 }
+  Tree(with_bars(15, 15, [pit, Bar { width: 7, height: 1, at: (4, 7), level: 220 }]))
+}
+
+// The limit and the test that say the same give the same report.
+fn of_elongated(tree: Tree, level: u8) -> Report {
+  if each(true, false) {
+    return tree.report(Criteria { min_elongation: 4.0 }, level, Scale(1, 1))
+  }
+
+  tree.report_by(region => region.elongation >= 4.0, level, Scale(1, 1))
+}
+
+test "grain in a kept pit is part of it" {
+  report = grain_in_a_pit().report(Criteria {}, 128, Scale(1, 1))
+  expect listed(report) is [Flake { area: 121, is_fragment: false, .. }]
+}
+
+test "grain in a rejected pit is a fragment" {
+  report = of_elongated(grain_in_a_pit(), 128)
+  expect listed(report) is [Flake { area: 7, is_fragment: true, .. }]
+}
+
+test "it's no fragment if the pit is below the graphite level" {
+  report = of_elongated(grain_in_a_pit(), 151)
+  expect listed(report) is [Flake { area: 7, is_fragment: false, .. }]
+}
+
+test "a flake at the edge is cut, and is measured by what's inside the picture" {
+  bars = [Bar { width: 12, height: 5, at: (0, 1) }, Bar { width: 4, height: 3, at: (2, 8) }]
+  report = unfiltered(with_bars(20, 15, bars), Scale(10, 1))
+  expect listed(report).map(flake => (flake.is_cut, flake.length_um, flake.size_class))
+    == [(true, 130.0, 4), (false, 50.0, 6)]
+}
+
+test "each of the four edges cuts" {
+  at = (each(0..3), each(0..3))
+  report = unfiltered(with_bars(3, 3, [Bar { width: 1, height: 1, at }]), Scale(1, 1))
+  expect report.flake(0).is_cut == (at != (1, 1))
+}
+
+test "the whole picture is one cut flake if it reaches the level, whatever the limits" {
+  tree = Tree(with_bars(4, 3, [Bar { width: 4, height: 3, at: (0, 0) }]))
+  report = tree.report(Criteria { min_area: 1000 }, 128, Scale(1, 1))
+  expect listed(report) is [Flake { area: 12, is_cut: true, is_fragment: false, .. }]
+  expect report.flake(0).length == 5.0
+}
+
+test "flakes that cross are one, and a flake in another's hole is its own" {
+  cross = Tree(drawn(["050", "555", "050"])).report(Criteria {}, 5, Scale(1, 1))
+  expect listed(cross).map(flake => flake.area) == [5]
+
+  rings = drawn(["55555", "50005", "50505", "50005", "55555"])
+  report = Tree(rings).report(Criteria {}, 5, Scale(1, 1))
+  expect listed(report).map(flake => flake.area) == [16, 1] and report.flake_at(2, 2) == 1
+}
