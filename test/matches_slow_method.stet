@@ -1,9 +1,11 @@
-// Compares the built package with the slow method, on a specimen of fifteen tiles and on twelve
-// tiles of noise. A least area of 20 takes the path that leaves out the small regions.
+// Compares the built package's filters and reports with the slow method, on a specimen of fifteen
+// tiles and on twelve tiles of noise. A least area of 20 takes the path that leaves out the small
+// regions.
 
-import flakes { Criteria, Picture, Specimen, Tree }
+import flakes { Criteria, Picture, Scale, Specimen, Tree }
 import random
 import ../tests/slow_method
+import ../tests/slow_report
 
 // These limits are low, so that many regions fall on each side of them.
 fn check_against_slow_method(micrograph: Picture, min_area: Int) {
@@ -11,8 +13,16 @@ fn check_against_slow_method(micrograph: Picture, min_area: Int) {
     shape.area >= min_area and shape.elongation >= 4.0
   })
 
-  filtered = Tree(micrograph).filter(Criteria { min_area, min_elongation: 4.0 })
-  if filtered.pixels != expected { panic("the slow method gives another picture") }
+  (tree, limits) = (Tree(micrograph), Criteria { min_area, min_elongation: 4.0 })
+  if tree.filter(limits).pixels != expected { panic("the slow method gives another picture") }
+
+  scale = Scale(500, 93)
+  for level in [u8(128), 170] {
+    report = tree.report(limits, level, scale)
+    if slow_report.difference(report, micrograph, expected, level, scale) is some(difference) {
+      panic("the slow method gives another report: {difference}")
+    }
+  }
 }
 
 fn main() {

@@ -71,7 +71,7 @@ fn connected_to(start: Int, width: Int, edit is_unvisited: [Bool]) -> List<Int> 
 
 // Finds the centre first, and then adds up each pixel's inertia about it. Distances are multiplied
 // by the area to keep them whole, so that a tie with a threshold is still a tie.
-fn shape_of(pixels: [Int], width: Int) -> Shape {
+pub fn shape_of(pixels: [Int], width: Int) -> Shape {
   area = i128(pixels.size)
   centre_x = pixels.sum(pixel => pixel % width)
   centre_y = pixels.sum(pixel => pixel / width)
@@ -86,14 +86,19 @@ fn shape_of(pixels: [Int], width: Int) -> Shape {
   Shape { area: pixels.size, elongation: divide(scaled_inertia, area * area * area) }
 }
 
-// Tries every two corners of the pixels.
+// Tries every two corners of the pixels, apart from those that lie between two others in a column.
 pub fn squared_length(pixels: [Int], width: Int) -> Int {
-  var corners = Set<(Int, Int)>(), longest = 0
+  var columns = Map<Int, (Int, Int)>()
   for pixel in pixels {
     (x, y) = (pixel % width, pixel / width)
-    corners.extend([(x, y), (x + 1, y), (x, y + 1), (x + 1, y + 1)])
+    for column in [x, x + 1] {
+      (top, bottom) = columns.get(column) else (y, y + 1)
+      columns[column] = (min(top, y), max(bottom, y + 1))
+    }
   }
 
+  var corners = List<(Int, Int)>(), longest = 0
+  for x, (top, bottom) in columns { corners.extend([(x, top), (x, bottom)]) }
   for (x, y) in corners {
     for (far_x, far_y) in corners {
       longest = max(longest, (far_x - x) * (far_x - x) + (far_y - y) * (far_y - y))
