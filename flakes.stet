@@ -23,6 +23,10 @@ pub type ElongationLimit = criteria.ElongationLimit
 
 pub type Report = report.Report
 pub type Flake = report.Flake
+pub type Summary = report.Summary
+pub type Total = report.Total
+pub type Grade = report.Grade
+
 pub type Scale = scale.Scale
 pub type ScaleError = scale.ScaleError
 pub type SizeClass = scale.SizeClass

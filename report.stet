@@ -1,5 +1,7 @@
 // Measures the flakes of a filtered picture, and lists them longest first.
 
+part summary
+
 import parallel
 import ./full_tree { FullTree }
 import ./outlines { Extent, Outlines }

@@ -1,10 +1,21 @@
 // Tests reports by the package's public calls.
 
-import flakes { Criteria, Flake, Picture, Report, Scale, Tree }
+import flakes { Criteria, Flake, Grade, Picture, Report, Scale, Summary, Total, Tree }
 import ./pictures { Bar, drawn, with_bars }
 
 fn listed(report: Report) -> List<Flake> {
   List.filled_by(report.flake_count(), number => report.flake(number))
+}
+
+// The class, count and area of each class that has something in it.
+fn classes(summary: Summary) -> List<(Int, Int, Int)> {
+  var found = List<(Int, Int, Int)>()
+  for size_class in 1..=8 {
+    total = summary.in_class(size_class)
+    if total != Total {} { found.push((size_class, total.count, total.area)) }
+  }
+
+  found
 }
 
 fn unfiltered(micrograph: Picture, scale: Scale) -> Report {
@@ -32,12 +43,16 @@ test "a bar is measured in pixels and in micrometres" {
       is_fragment: false,
     },
   ]
+
+  expect report.summary().graphite_fraction == 0.06
+  expect report.summary().grade == Grade { size_class: 7, is_cut: false }
 }
 
 test "nothing below the graphite level is a flake" {
   tree = Tree(with_bars(20, 10, [Bar { width: 4, height: 3, at: (2, 2) }]))
   report = tree.report(Criteria {}, 201, Scale(3, 1))
   expect report.flake_count() == 0 and report.flake_at(2, 2) is none
+  expect report.summary().graphite_fraction == 0.0 and report.summary().grade is none
 }
 
 test "a flake that's exactly on a bound is in the class that starts there" {
@@ -65,6 +80,10 @@ test "flakes are listed longest first, and then in reading order" {
   expect diagonal.first_column == 8 and diagonal.last_column == 10
   expect diagonal.elongation == 6.0 and ring.elongation == 2.5
   expect report.flake_at(9, 2) == 1 and report.flake_at(2, 3) is none
+
+  summary = report.summary()
+  expect classes(summary) == [(5, 1, 6), (6, 2, 11)] and summary.graphite_fraction == 17.0 / 120.0
+  expect summary.grade == Grade { size_class: 5, is_cut: false }
 }
 
 fn grain_in_a_pit() -> Tree {
@@ -89,11 +108,28 @@ test "grain in a kept pit is part of it" {
 test "grain in a rejected pit is a fragment" {
   report = of_elongated(grain_in_a_pit(), 128)
   expect listed(report) is [Flake { area: 7, is_fragment: true, .. }]
+
+  summary = report.summary()
+  expect summary.fragment_count == 1 and summary.graphite_fraction == 0.0
+  expect classes(summary) == [] and summary.grade is none
 }
 
 test "it's no fragment if the pit is below the graphite level" {
   report = of_elongated(grain_in_a_pit(), 151)
   expect listed(report) is [Flake { area: 7, is_fragment: false, .. }]
+  expect report.summary().graphite_fraction == 7.0 / 225.0
+  expect report.summary().grade == Grade { size_class: 8, is_cut: false }
+}
+
+test "a fragment that's cut and longest is still only counted as a fragment" {
+  tree = Tree(drawn(["99999000", "55555000", "55555090", "55555000"]))
+  report = tree.report(Criteria { max_area: 5 }, 5, Scale(10, 1))
+  expect report.flake(0) is Flake { area: 5, is_cut: true, is_fragment: true, .. }
+
+  summary = report.summary()
+  expect summary.fragment_count == 1 and summary.cut_count == 0
+  expect classes(summary) == [(8, 1, 1)] and summary.graphite_fraction == 1.0 / 32.0
+  expect summary.grade == Grade { size_class: 8, is_cut: false }
 }
 
 test "a flake at the edge is cut, and is measured by what's inside the picture" {
@@ -101,6 +137,11 @@ test "a flake at the edge is cut, and is measured by what's inside the picture" 
   report = unfiltered(with_bars(20, 15, bars), Scale(10, 1))
   expect listed(report).map(flake => (flake.is_cut, flake.length_um, flake.size_class))
     == [(true, 130.0, 4), (false, 50.0, 6)]
+
+  summary = report.summary()
+  expect summary.cut_count == 1 and classes(summary) == [(6, 1, 12)]
+  expect summary.graphite_fraction == 0.24
+  expect summary.grade == Grade { size_class: 4, is_cut: true }
 }
 
 test "each of the four edges cuts" {
@@ -113,7 +154,8 @@ test "the whole picture is one cut flake if it reaches the level, whatever the l
   tree = Tree(with_bars(4, 3, [Bar { width: 4, height: 3, at: (0, 0) }]))
   report = tree.report(Criteria { min_area: 1000 }, 128, Scale(1, 1))
   expect listed(report) is [Flake { area: 12, is_cut: true, is_fragment: false, .. }]
-  expect report.flake(0).length == 5.0
+  expect report.flake(0).length == 5.0 and report.summary().graphite_fraction == 1.0
+  expect report.summary().grade == Grade { size_class: 8, is_cut: true }
 }
 
 test "flakes that cross are one, and a flake in another's hole is its own" {

@@ -1,7 +1,7 @@
 // A report made the slow way, which the package is tested against: threshold the filtered picture,
 // and measure each patch from a list of its pixels. It shares only its types with the package.
 
-import flakes { Flake, Picture, Report, Scale, SizeClass }
+import flakes { Flake, Grade, Picture, Report, Scale, SizeClass, Summary, Total }
 import ./slow_method
 
 data Measured { flake: Flake, pixels: List<Int> }
@@ -30,7 +30,23 @@ pub fn difference(
     if report.flake_at(x, y) != number { return "({x}, {y}) is in the wrong flake" }
   }
 
-  none
+  is_right = sums_up(report.summary(), expected.map(each => each.flake), filtered.size)
+  if is_right { none } else { "the summary is wrong" }
+}
+
+fn sums_up(summary: Summary, listed: [Flake], picture_area: Int) -> Bool {
+  real = listed.filter(flake => not flake.is_fragment)
+  for size_class in 1..=8 {
+    uncut = real.filter(flake => flake.size_class == size_class and not flake.is_cut)
+    total = Total { count: uncut.size, area: uncut.sum(flake => flake.area) }
+    if summary.in_class(size_class) != total { return false }
+  }
+
+  grade = real.first().map(flake => Grade { size_class: flake.size_class, is_cut: flake.is_cut })
+  summary.fragment_count == listed.size - real.size
+    and summary.graphite_fraction == F64(real.sum(flake => flake.area)) / F64(picture_area)
+    and summary.cut_count == real.count(flake => flake.is_cut)
+    and summary.grade == grade
 }
 
 fn measure_all(micrograph: Picture, filtered: [u8], level: u8, scale: Scale) -> List<Measured> {
