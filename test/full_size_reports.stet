@@ -1,0 +1,97 @@
+// Reports on sixteen million pixels with the built package, as a made-up micrograph and as the
+// shapes that are hardest on it. It prints the times, and fails if a report is wrong or slow.
+
+import flakes { Criteria, Flake, Picture, Report, Scale, Specimen, Total, Tree }
+import random
+
+const side = 4096
+const size = side * side
+
+fn plotted(width: Int, is_graphite: fn(Int, Int) -> Bool) -> Picture {
+  pixels = List.filled_by(size, i => if is_graphite(i % width, i / width) { u8(55) } else { 255 })
+  Picture.new(width, size / width, pixels)
+}
+
+fn timed(name: Str, micrograph: Picture, criteria: Criteria = Criteria {}) -> Report {
+  tree = Tree(micrograph)
+  start = Clock.monotonic()
+  report = tree.report(criteria, 128, Scale(1, 1))
+  summary = report.summary()
+  time = Clock.monotonic() - start
+  Console.print("{name}: {report.flake_count()} listed, {summary.cut_count} cut, in {time.ms()} ms")
+  if time > 30s { panic("that took more than seconds") }
+
+  check_pixels(report, tree.filter(criteria))
+  report
+}
+
+// Each flake has as many pixels as its area, and no other flake touches it.
+fn check_pixels(report: Report, filtered: Picture) {
+  var areas = List.filled(report.flake_count(), 0)
+  for y in 0..filtered.height {
+    for x in 0..filtered.width {
+      found = report.flake_at(x, y)
+      if (found is none) != (filtered.at(x, y) < 128) { panic("a pixel is misplaced") }
+      number = found else continue
+      areas[number] += 1
+      for (near_x, near_y) in [(x + 1, y), (x - 1, y + 1), (x, y + 1), (x + 1, y + 1)] {
+        is_inside = 0 <= near_x < filtered.width and near_y < filtered.height
+        if is_inside and report.flake_at(near_x, near_y) is some(near) and near != number {
+          panic("two flakes touch")
+        }
+      }
+    }
+  }
+
+  for number, area in areas {
+    if report.flake(number).area != area { panic("an area is wrong") }
+  }
+}
+
+fn check_one_bar() {
+  report = timed("one bar", plotted(side, (x, y) => 0 < x < side - 1 and 0 < y < side - 1))
+  is_right = report.flake_count() == 1
+    and report.flake(0) is Flake { area: 16_760_836, size_class: 1, is_cut: false, .. }
+    and report.flake(0).length == (2.0 * 4094.0 * 4094.0).sqrt()
+  if not is_right { panic("the bar is wrong") }
+}
+
+fn check_dots() {
+  report = timed("dots", plotted(side, (x, y) => x % 2 == 0 and y % 2 == 0))
+  if report.flake_count() != 4_194_304 { panic("a dot is missing") }
+  for number in 0..report.flake_count() {
+    flake = report.flake(number)
+    is_in_order = flake.first_pixel == (number % 2048 * 2, number / 2048 * 2)
+    if not is_in_order or flake.length != 2.0.sqrt() { panic("a dot is wrong") }
+  }
+
+  summary = report.summary()
+  is_right = summary.cut_count == 4095
+    and summary.in_class(8) == Total { count: 4_190_209, area: 4_190_209 }
+    and summary.graphite_fraction == 0.25
+  if not is_right { panic("the dots' summary is wrong") }
+}
+
+fn main() {
+  check_one_bar()
+  check_dots()
+
+  specimen = Specimen.draw(side, side, seed: 1).micrograph
+  _ = timed("specimen", specimen, Criteria { min_area: 60, min_elongation: 4.0 })
+
+  // Without its largest patches, noise has over a million flakes to sort.
+  var rng = random.new(1)
+  _ = timed("noise", Picture.new(side, side, rng.bytes(size)), Criteria { max_area: 8 })
+
+  // These flakes' boxes overlap, and rings have the most corners on their hulls.
+  _ = timed("diagonals", plotted(side, (x, y) => (x + y) % 3 == 0))
+  _ = timed(
+    "rings",
+    plotted(side, (x, y) => ((x - 2048).pow(2) + (y - 2048).pow(2)).isqrt() % 3 == 0),
+  )
+
+  // The most rows in one flake, and the most flakes.
+  column = timed("a column", plotted(1, (_, y) => y > 0))
+  if column.flake(0).squared_length != (size - 1).pow(2) + 1 { panic("the column is wrong") }
+  _ = timed("a row of dots", plotted(size, (x, _) => x % 2 == 0))
+}
