@@ -1,8 +1,11 @@
 // Draws a micrograph, filters its one tree in three ways, and saves the pictures in the working
-// folder.
+// folder. Then it prints a report on the flakes.
 
-import flakes { Criteria, Picture, Specimen, Tree }
+import flakes { Criteria, Flake, Picture, Report, Scale, Specimen, Summary, Tree }
 import io
+import unicode
+
+const flake_limits = Criteria { min_area: 60, min_elongation: 10.0 }
 
 // Saves a picture as a PGM file, which most picture viewers open.
 fn save(name: Str, picture: Picture) {
@@ -11,17 +14,67 @@ fn save(name: Str, picture: Picture) {
   Console.print("saved {name}.pgm")
 }
 
+fn summary_text(summary: Summary) -> Text {
+  grade = match summary.grade {
+    none => "none, since there's no flake"
+    some(found) if found.is_cut =>
+      "{found.size_class}, from a cut flake, so the iron may be coarser"
+    some(found) => "{found.size_class}"
+  }
+
+  var rows: List<List<Text>> = [["Class", "Uncut flakes", "Area (pixels)"]]
+  for size_class in 1..=8 {
+    total = summary.in_class(size_class)
+    rows.push(["{size_class}", "{total.count}", "{total.area}"])
+  }
+
+  """
+    Grade: {grade}
+    Graphite: {(100.0 * summary.graphite_fraction).to_fixed(2)}% of the picture
+    Cut flakes: {summary.cut_count}
+    Fragments, which are left out: {summary.fragment_count}
+
+    {unicode.format_table(rows, [:right, :right, :right])}
+    """
+}
+
+fn longest_text(report: Report) -> Text {
+  var rows: List<List<Text>> = [["Length (µm)", "Class", "Area (µm²)", "Elongation", "First pixel"]]
+  for number in 0..min(10, report.flake_count()) { rows.push(cells(report.flake(number))) }
+  "The longest flakes:\n{unicode.format_table(rows, [:right, :right, :right, :right])}"
+}
+
+fn cells(flake: Flake) -> List<Text> {
+  var row: List<Text> = [
+    flake.length_um.to_fixed(1),
+    "{flake.size_class}",
+    flake.area_um2.to_fixed(0),
+    flake.elongation.to_fixed(1),
+    "{flake.first_pixel}",
+  ]
+
+  if flake.is_cut { row.push("cut") }
+  if flake.is_fragment { row.push("fragment") }
+  row
+}
+
 fn main() {
   micrograph = Specimen.draw(960, 640, seed: 1).micrograph
   save("micrograph", micrograph)
 
   tree = Tree(micrograph)
   no_specks = tree.filter(Criteria { min_area: 60 })
-  long_flakes = tree.filter(Criteria { min_area: 60, min_elongation: 10.0 })
+  long_flakes = tree.filter(flake_limits)
   pits = tree.filter(Criteria { min_area: 60, max_area: 1000, max_elongation: 2.5 })
 
   // A filter's graphite is bright, so inverting it again makes it look like the micrograph.
   save("no-specks", no_specks.inverted())
   save("flakes", long_flakes.inverted())
   save("pits", pits.inverted())
+
+  scale = Scale(micrometres: 100, pixels: 80)
+  report = tree.report(flake_limits, graphite_level: 128, scale)
+  Console.print("\nThe flakes of flakes.pgm, at {scale.micrometres} µm to {scale.pixels} pixels")
+  Console.print(summary_text(report.summary()))
+  Console.print(longest_text(report))
 }
