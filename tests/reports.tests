@@ -1,6 +1,6 @@
 // Tests reports by the package's public calls.
 
-import flakes { Criteria, Flake, Grade, Picture, Report, Scale, Summary, Total, Tree }
+import flakes { Criteria, Flake, Grade, Picture, Report, Scale, Specimen, Summary, Total, Tree }
 import ./pictures { Bar, drawn, with_bars }
 
 fn listed(report: Report) -> List<Flake> {
@@ -165,4 +165,16 @@ test "flakes that cross are one, and a flake in another's hole is its own" {
   rings = drawn(["55555", "50005", "50505", "50005", "55555"])
   report = Tree(rings).report(Criteria {}, 5, Scale(1, 1))
   expect listed(report).map(flake => flake.area) == [16, 1] and report.flake_at(2, 2) == 1
+}
+
+test "a specimen has about 20 fragments, all in pits, beside about 50 flakes" {
+  specimen = Specimen.draw(1200, 900, seed: 1)
+  limits = Criteria { min_area: 60, min_elongation: 4.0 }
+  report = Tree(specimen.micrograph).report(limits, 128, Scale(1, 1))
+  expect report.summary().fragment_count == 20 and report.flake_count() == 20 + 54
+  for pixel, feature in specimen.features {
+    if feature is :pit | :flake and report.flake_at(pixel % 1200, pixel / 1200) is some(number) {
+      expect report.flake(number).is_fragment == (feature == :pit)
+    }
+  }
 }
