@@ -16,15 +16,44 @@ pub type Patches {
   pub readonly regions: List<u32>,  // For each patch, the region that it is.
   numbers: List<u32>,               // For each pixel, its patch or `no_patch`.
 } where numbers.size == width * height
+  claim every number in @numbers { number == no_patch or number < @regions.size }
+
+pub spec fn Patches.holds(self, x: Int, y: Int) -> Bool {
+  require 0 <= x < @width, 0 <= y < @height
+
+  @numbers[y * @width + x] != no_patch
+}
 
 pub fn Patches.new(full: FullTree, is_kept: [Bool], graphite_level: u8) -> Patches {
   require is_kept.size == full.count()
+  claim result.width == full.grid.width and result.height == full.grid.height
+  claim every y in 0..result.height {
+    every x in 0..result.width {
+      result.holds(x, y) == (full.lowered(is_kept, full.region_of(x, y)) >= graphite_level)
+    }
+  } by {
+    index_splits(y, x, result.width)
+  }
 
   var regions = List<u32>(), patch_of = List.filled(full.count(), no_patch)
 
   // Parents come later, so a region's parent already has its patch.
   for number in reverse 0..full.count() {
+    invariant patch_of.size == full.count() and regions.size <= full.count() - number
+    invariant every patch in patch_of { patch == no_patch or patch < regions.size }
+    invariant every i, patch in patch_of {
+      (patch != no_patch) == (i >= number and full.lowered(is_kept, i) >= graphite_level)
+    }
+
+    proof full.never_raised(is_kept, number)
+    proof full.never_raised(is_kept, full.parent_of(number))
     region = full.region(number)
+    prove if region.parent is some(parent) {
+      parent == full.parent_of(number) and full.level_of(parent) < region.level
+    } by {
+      full.parent_is_darker(number)
+    }
+
     if region.parent is some(parent) and patch_of[parent] != no_patch {
       patch_of[number] = patch_of[parent]
     } else if region.level >= graphite_level and (is_kept[number] or region.parent is none) {
@@ -43,6 +72,8 @@ pub fn Patches.count(self) -> Size { @regions.size }
 // Returns the number of a pixel's patch.
 pub inline fn Patches.at(self, x: Int, y: Int) -> Size? {
   require 0 <= x < @width, 0 <= y < @height
+  claim (result is not none) == @holds(x, y)
+  claim if result is some(patch) { patch < @count() }
 
   number = @numbers[y * @width + x]
   if number == no_patch { none } else { number }

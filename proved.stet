@@ -1,7 +1,7 @@
 // The rules as a caller would test them, from a micrograph to its filtered picture, by the
 // package's public calls alone. Each of these is proved to return true for every input.
 
-import ./flakes { Criteria, Picture, Tree }
+import ./flakes { Criteria, Picture, Scale, Tree }
 
 pub fn no_pixel_is_brightened(micrograph: Picture, criteria: Criteria, x: Int, y: Int) -> Bool {
   require 0 <= x < micrograph.width, 0 <= y < micrograph.height
@@ -44,4 +44,21 @@ pub fn just_rejected_regions_change(
     and criteria.min_elongation <= region.elongation <= criteria.max_elongation
   is_untouched = tree.filter(criteria).at(x, y) == 255 - micrograph.at(x, y)
   is_untouched == (is_within_limits or region.parent is none)
+}
+
+pub fn flakes_hold_just_the_graphite(
+  micrograph: Picture,
+  criteria: Criteria,
+  graphite_level: u8,
+  scale: Scale,
+  x: Int,
+  y: Int,
+) -> Bool {
+  require 0 <= x < micrograph.width, 0 <= y < micrograph.height
+  claim result
+
+  tree = Tree(micrograph)
+  report = tree.report(criteria, graphite_level, scale)
+  is_listed = report.flake_at(x, y) is some(number) and 0 <= number < report.flake_count()
+  is_listed == (tree.filter(criteria).at(x, y) >= graphite_level)
 }

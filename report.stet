@@ -40,6 +40,7 @@ pub type Report {
   listed: List<u32>,         // For each flake, its patch.
   numbers: List<u32>,        // For each patch, its flake.
 } where width == patches.width and height == patches.height
+  claim every number in @numbers { number < @listed.size }
 
 internal fn Report.new(
   full: FullTree,
@@ -48,6 +49,12 @@ internal fn Report.new(
   scale: Scale,
 ) -> Report {
   require is_kept.size == full.count()
+  claim result.width == full.grid.width and result.height == full.grid.height
+  claim every y in 0..result.height {
+    every x in 0..result.width {
+      result.holds(x, y) == (full.lowered(is_kept, full.region_of(x, y)) >= graphite_level)
+    }
+  }
 
   patches = Patches(full, is_kept, graphite_level)
   measures = measure(full, patches, graphite_level)
@@ -75,6 +82,11 @@ fn measure(full: FullTree, patches: Patches, graphite_level: u8) -> List<Measure
       is_fragment: region.parent is some(parent) and full.region(parent).level >= graphite_level,
     }
   })
+}
+
+// Whether a pixel is in a flake.
+pub spec fn Report.holds(self, x: Int, y: Int) -> Bool {
+  0 <= x < @width and 0 <= y < @height and @patches.holds(x, y)
 }
 
 // Fragments are listed too.
@@ -110,6 +122,8 @@ pub fn Report.flake(self, number: Int) -> Flake {
 // Returns the number of the flake that a pixel belongs to.
 pub fn Report.flake_at(self, x: Int, y: Int) -> Int? {
   require 0 <= x < @width, 0 <= y < @height
+  claim (result is not none) == @holds(x, y)
+  claim if result is some(number) { 0 <= number < @flake_count() }
 
   Int(@numbers[try @patches.at(x, y)])
 }

@@ -314,8 +314,21 @@ pub fn Tree.filter_by(self, keeps: pure fn(Region) -> Bool) -> Picture {
   @paint(judge(@full, keeps))
 }
 
+// A pixel is in a flake just if it reaches the graphite level in the filtered picture.
+pub spec fn is_thresholded(filtered: Picture, graphite_level: u8, report: Report) -> Bool {
+  report.width == filtered.width
+    and report.height == filtered.height
+    and every y in 0..filtered.height {
+      every x in 0..filtered.width {
+        report.holds(x, y) == (filtered.grey(x, y) >= graphite_level)
+      }
+    }
+}
+
 // Measures the patches that reach the graphite level in the picture that `filter` gives.
 pub fn Tree.report(self, criteria: Criteria, graphite_level: u8, scale: Scale) -> Report {
+  claim is_thresholded(@filter(criteria), graphite_level, result)
+
   @report_by(region => criteria.accepts(region.area, region.elongation), graphite_level, scale)
 }
 
@@ -326,7 +339,26 @@ pub fn Tree.report_by(
   graphite_level: u8,
   scale: Scale,
 ) -> Report {
-  Report(@full, judge(@full, keeps), graphite_level, scale)
+  claim if @filter_by(keeps) returns filtered { is_thresholded(filtered, graphite_level, result) }
+
+  @measure(judge(@full, keeps), graphite_level, scale)
+}
+
+fn Tree.measure(self, is_kept: [Bool], graphite_level: u8, scale: Scale) -> Report {
+  require is_kept.size == @region_count()
+  claim every filtered: Picture {
+    if @is_filtered(is_kept, filtered) { is_thresholded(filtered, graphite_level, result) }
+  } by {
+    prove every y in 0..@height {
+      every x in 0..@width {
+        filtered.grey(x, y) == @full.lowered(is_kept, @full.region_of(x, y))
+      }
+    } by {
+      @pixel_is_lowered(is_kept, filtered, x, y)
+    }
+  }
+
+  Report(@full, is_kept, graphite_level, scale)
 }
 
 // The smallest region that holds a pixel, counting row by row.
