@@ -1,7 +1,7 @@
 // The rules as a caller would test them, from a micrograph to its filtered picture, by the
 // package's public calls alone. Each of these is proved to return true for every input.
 
-import ./flakes { Criteria, Picture, Scale, Tree }
+import ./flakes { Criteria, Picture, Report, Scale, Tree }
 
 pub fn no_pixel_is_brightened(micrograph: Picture, criteria: Criteria, x: Int, y: Int) -> Bool {
   require 0 <= x < micrograph.width, 0 <= y < micrograph.height
@@ -61,4 +61,14 @@ pub fn flakes_hold_just_the_graphite(
   report = tree.report(criteria, graphite_level, scale)
   is_listed = report.flake_at(x, y) is some(number) and 0 <= number < report.flake_count()
   is_listed == (tree.filter(criteria).at(x, y) >= graphite_level)
+}
+
+pub fn longest_come_first(report: Report, earlier: Int, later: Int) -> Bool {
+  require 0 <= earlier < later < report.flake_count()
+  claim result
+
+  (one, other) = (report.flake(earlier), report.flake(later))
+  ((x, y), (other_x, other_y)) = (one.first_pixel, other.first_pixel)
+  one.squared_length > other.squared_length
+    or (one.squared_length == other.squared_length and (y, x) <= (other_y, other_x))
 }

@@ -34,13 +34,24 @@ data Measures { extent: Extent, area: u32, elongation: F64, is_fragment: Bool }
 pub type Report {
   pub readonly width: Side,
   pub readonly height: Side,
-  scale: Scale,
+  pub readonly scale: Scale,
   patches: Patches,
   measures: List<Measures>,  // For each patch.
   listed: List<u32>,         // For each flake, its patch.
   numbers: List<u32>,        // For each patch, its flake.
 } where width == patches.width and height == patches.height
+  claim @listed.size == @measures.size and @numbers.size == @measures.size
+  claim every patch in @listed { patch < @measures.size }
   claim every number in @numbers { number < @listed.size }
+  claim every later, patch in @listed {
+    every earlier in 0..later {
+      order_of(@measures[@listed[earlier]].extent) <= order_of(@measures[patch].extent)
+    }
+  }
+
+inline fn order_of(extent: Extent) -> (Int, u32, u32) {
+  (-extent.squared_length, extent.first_row, extent.first_x)
+}
 
 internal fn Report.new(
   full: FullTree,
@@ -49,7 +60,9 @@ internal fn Report.new(
   scale: Scale,
 ) -> Report {
   require is_kept.size == full.count()
-  claim result.width == full.grid.width and result.height == full.grid.height
+  claim result.width == full.grid.width
+    and result.height == full.grid.height
+    and result.scale == scale
   claim every y in 0..result.height {
     every x in 0..result.width {
       result.holds(x, y) == (full.lowered(is_kept, full.region_of(x, y)) >= graphite_level)
@@ -59,10 +72,7 @@ internal fn Report.new(
   patches = Patches(full, is_kept, graphite_level)
   measures = measure(full, patches, graphite_level)
   var listed = List.filled_by(measures.size, patch => u32(patch))
-  parallel.sort_by(edit listed, patch => {
-    extent = measures[patch].extent
-    (-extent.squared_length, extent.first_row, extent.first_x)
-  })
+  parallel.sort_by(edit listed, patch => order_of(measures[patch].extent))
 
   var numbers = List.filled(listed.size, u32(0))
   for number, patch in listed { numbers[patch] = u32(number) }
@@ -94,6 +104,8 @@ pub fn Report.flake_count(self) -> Size { @listed.size }
 
 pub fn Report.flake(self, number: Int) -> Flake {
   require 0 <= number < @flake_count()
+  claim never panics
+  claim result.size_class == @scale.class_of(result.squared_length)
 
   Measures { extent, area, elongation, is_fragment } = @measures[@listed[number]]
   Extent { first_x, first_column, last_column, first_row, last_row, squared_length } = extent

@@ -41,9 +41,34 @@ pub type SizeClass = Int where 1 <= it <= 8
 // The length in micrometres at which each class but the last starts.
 const class_starts: [Int; 7] = [1000, 500, 250, 120, 60, 30, 15]
 
+// Whether a length is at least so many micrometres, with both sides squared and nothing rounded.
+pub spec fn Scale.is_at_least(self, squared_length: Int, bound: Int) -> Bool {
+  squared_length * @micrometres * @micrometres >= bound * bound * @pixels * @pixels
+}
+
+pub spec fn Scale.class_of(self, squared_length: Int) -> Int {
+  if @is_at_least(squared_length, 1000) { return 1 }
+  if @is_at_least(squared_length, 500) { return 2 }
+  if @is_at_least(squared_length, 250) { return 3 }
+  if @is_at_least(squared_length, 120) { return 4 }
+  if @is_at_least(squared_length, 60) { return 5 }
+  if @is_at_least(squared_length, 30) { return 6 }
+  if @is_at_least(squared_length, 15) { return 7 }
+  8
+}
+
+// A longer flake is never taken for a finer one.
+pub proof fn longer_is_no_finer(scale: Scale, shorter: Int, longer: Int) {
+  require shorter <= longer
+  claim scale.size_class(longer) <= scale.size_class(shorter)
+}
+
 // Takes the square of a length in pixels, which is a whole number. As a float, a length that's
 // just short of a bound could be rounded up to it.
 pub fn Scale.size_class(self, squared_length: Int) -> SizeClass {
+  claim never panics
+  claim result == @class_of(squared_length)
+
   for i, start in class_starts {
     if @reaches(squared_length, start) { return i + 1 }
   }

@@ -22,10 +22,66 @@ pub data Grade { size_class: SizeClass, is_cut: Bool }
 // Returns the total of a class's uncut flakes.
 pub fn Summary.in_class(self, size_class: SizeClass) -> Total { @classes[size_class - 1] }
 
+// The flakes that are listed before a number.
+pub spec fn Report.flakes_before(self, end: Int) -> [Flake] {
+  require 0 <= end <= @flake_count()
+
+  range_list(0, end).map(number => @flake(number))
+}
+
+spec fn counts_in(flake: Flake, size_class: Int) -> Bool {
+  flake.size_class == size_class and not flake.is_cut and not flake.is_fragment
+}
+
 pub fn Report.summary(self) -> Summary {
+  spec all = @flakes_before(@flake_count())
+  claim result.fragment_count == all.count(flake => flake.is_fragment)
+  claim result.cut_count == all.count(flake => flake.is_cut and not flake.is_fragment)
+  claim every size_class in 1..9 {
+    result.in_class(size_class).count == all.count(flake => counts_in(flake, size_class))
+      and result.in_class(size_class).area
+        == all.sum(flake => if counts_in(flake, size_class) { flake.area } else { 0 })
+  }
+
+  spec real_area = all.sum(flake => if flake.is_fragment { 0 } else { flake.area })
+  claim identical(result.graphite_fraction, F64(real_area) / F64(@width * @height))
+
+  claim match all.find_where(flake => not flake.is_fragment) {
+    some(first) => result.grade
+      == Grade { size_class: all[first].size_class, is_cut: all[first].is_cut }
+    none => result.grade is none
+  }
+
+  // The iron is never graded finer than one of its flakes, nor left without a grade if it has one.
+  claim every number in 0..@flake_count() {
+    @flake(number).is_fragment
+      or (result.grade is some(found) and found.size_class <= @flake(number).size_class)
+  } by {
+    prove identical(all[number], @flake(number))
+    if all.find_where(flake => not flake.is_fragment) is some(first) and first < number {
+      @later_is_no_coarser(first, number)
+    }
+  }
+
   var fragment_count = 0, graphite_area = 0, cut_count = 0
   var grade: Grade? = none, classes = [Total {}; 8]
   for number in 0..@flake_count() {
+    invariant fragment_count == all[..number].count(flake => flake.is_fragment)
+    invariant cut_count == all[..number].count(flake => flake.is_cut and not flake.is_fragment)
+    invariant graphite_area
+      == all[..number].sum(flake => if flake.is_fragment { 0 } else { flake.area })
+    invariant every size_class in 1..9 {
+      classes[size_class - 1].count == all[..number].count(flake => counts_in(flake, size_class))
+        and classes[size_class - 1].area
+          == all[..number].sum(flake => if counts_in(flake, size_class) { flake.area } else { 0 })
+    }
+
+    invariant match all.find_where(flake => not flake.is_fragment) {
+      some(first) if first < number => grade
+        == Grade { size_class: all[first].size_class, is_cut: all[first].is_cut }
+      else => grade is none
+    }
+
     Flake { area, size_class, is_cut, is_fragment, .. } = @flake(number)
     if is_fragment {
       fragment_count += 1
@@ -44,4 +100,11 @@ pub fn Report.summary(self) -> Summary {
 
   graphite_fraction = F64(graphite_area) / F64(@width * @height)
   Summary { fragment_count, graphite_fraction, cut_count, grade, classes }
+}
+
+proof fn Report.later_is_no_coarser(self, earlier: Int, later: Int) {
+  require 0 <= earlier < later < @flake_count()
+  claim @flake(earlier).size_class <= @flake(later).size_class
+
+  scale.longer_is_no_finer(@scale, @flake(later).squared_length, @flake(earlier).squared_length)
 }
