@@ -68,7 +68,6 @@ pub fn squared_length(spans: [Span]) -> Int {
     invariant every k in 0..i { opposite(left[k], longest).holds_all(mirrored_right) }
 
     for j, other in mirrored_right {
-      invariant are_apart(spans, ends, longest)
       invariant every k in 0..i { opposite(left[k], longest).holds_all(mirrored_right) }
       invariant every k in 0..j { opposite(one, longest).holds(mirrored_right[k]) }
 
@@ -108,7 +107,6 @@ fn hull_side(spans: [Span], flank: Flank) -> List<Corner> {
 
   var side = List<Corner>()
   for y in 0..spans.size + 1 {
-    invariant y == 0 or side.size > 0
     invariant every corner in side {
       0 <= corner.y < y and corner == outermost(spans, flank, corner.y)
     }
@@ -117,13 +115,8 @@ fn hull_side(spans: [Span], flank: Flank) -> List<Corner> {
     invariant stands_for(side, spans, flank, y)
 
     next = outermost(spans, flank, y)
-    proof adding_stands(side, spans, flank, y)
     while side.size >= 2 and not sticks_out(side[side.size - 2], side[side.size - 1], next) {
-      invariant every corner in side {
-        0 <= corner.y < y and corner == outermost(spans, flank, corner.y)
-      }
-
-      invariant every i in 1..side.size { side[i - 1].y < side[i].y }
+      // A corner in a dent is never the only furthest one, so dropping it loses nothing.
       invariant stands_for(side + [next], spans, flank, y + 1)
       decreases side.size
 

@@ -31,8 +31,6 @@ pub fn Patches.new(full: FullTree, is_kept: [Bool], graphite_level: u8) -> Patch
     every x in 0..result.width {
       result.holds(x, y) == (full.lowered(is_kept, full.region_of(x, y)) >= graphite_level)
     }
-  } by {
-    index_splits(y, x, result.width)
   }
 
   var regions = List<u32>(), patch_of = List.filled(full.count(), no_patch)
@@ -46,7 +44,6 @@ pub fn Patches.new(full: FullTree, is_kept: [Bool], graphite_level: u8) -> Patch
     }
 
     proof full.never_raised(is_kept, number)
-    proof full.never_raised(is_kept, full.parent_of(number))
     region = full.region(number)
     prove if region.parent is some(parent) {
       parent == full.parent_of(number) and full.level_of(parent) < region.level

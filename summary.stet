@@ -22,11 +22,9 @@ pub data Grade { size_class: SizeClass, is_cut: Bool }
 // Returns the total of a class's uncut flakes.
 pub fn Summary.in_class(self, size_class: SizeClass) -> Total { @classes[size_class - 1] }
 
-// The flakes that are listed before a number.
-pub spec fn Report.flakes_before(self, end: Int) -> [Flake] {
-  require 0 <= end <= @flake_count()
-
-  range_list(0, end).map(number => @flake(number))
+// The whole list, for claims.
+pub spec fn Report.flakes(self) -> [Flake] {
+  range_list(0, @flake_count()).map(number => @flake(number))
 }
 
 spec fn counts_in(flake: Flake, size_class: Int) -> Bool {
@@ -34,7 +32,7 @@ spec fn counts_in(flake: Flake, size_class: Int) -> Bool {
 }
 
 pub fn Report.summary(self) -> Summary {
-  spec all = @flakes_before(@flake_count())
+  spec all = @flakes()
   claim result.fragment_count == all.count(flake => flake.is_fragment)
   claim result.cut_count == all.count(flake => flake.is_cut and not flake.is_fragment)
   claim every size_class in 1..9 {
@@ -57,7 +55,6 @@ pub fn Report.summary(self) -> Summary {
     @flake(number).is_fragment
       or (result.grade is some(found) and found.size_class <= @flake(number).size_class)
   } by {
-    prove identical(all[number], @flake(number))
     if all.find_where(flake => not flake.is_fragment) is some(first) and first < number {
       @later_is_no_coarser(first, number)
     }
@@ -105,6 +102,4 @@ pub fn Report.summary(self) -> Summary {
 proof fn Report.later_is_no_coarser(self, earlier: Int, later: Int) {
   require 0 <= earlier < later < @flake_count()
   claim @flake(earlier).size_class <= @flake(later).size_class
-
-  scale.longer_is_no_finer(@scale, @flake(later).squared_length, @flake(earlier).squared_length)
 }

@@ -59,7 +59,6 @@ proof fn squares_are_convex(a: Int, b: Int, first: Int, mean: Int, last: Int) {
   squares_rise((a + b) * mean, b * first + a * last)
   prove square(b * first + a * last) + a * b * square(first - last)
     == (a + b) * (b * square(first) + a * square(last))
-  prove a * b * square(first - last) >= 0
   prove (a + b) * ((a + b) * square(mean)) <= (a + b) * (b * square(first) + a * square(last))
 }
 
@@ -68,20 +67,9 @@ proof fn dent_is_nearer(upper: Corner, middle: Corner, lower: Corner, x: Int, y:
   claim reach(middle, x, y) <= max(reach(upper, x, y), reach(lower, x, y))
 
   (a, b) = (middle.y - upper.y, lower.y - middle.y)
-  prove (a + b) * (x - middle.x) <= b * (x - upper.x) + a * (x - lower.x)
   squares_are_convex(a, b, max(x - upper.x, 0), max(x - middle.x, 0), max(x - lower.x, 0))
   squares_are_convex(a, b, y - upper.y, y - middle.y, y - lower.y)
   prove (a + b) * reach(middle, x, y) <= b * reach(upper, x, y) + a * reach(lower, x, y)
-}
-
-proof fn adding_stands(side: [Corner], spans: [Span], flank: Flank, line: Int) {
-  require spans.size > 0, 0 <= line <= spans.size, stands_for(side, spans, flank, line)
-  claim stands_for(side + [outermost(spans, flank, line)], spans, flank, line + 1)
-
-  longer = side + [outermost(spans, flank, line)]
-  prove every circle: Circle {
-    if circle.holds_all(longer) { circle.holds_all(side) and circle.holds(longer[side.size]) }
-  }
 }
 
 proof fn dropping_stands(side: [Corner], next: Corner, spans: [Span], flank: Flank, end: Int) {
@@ -95,7 +83,6 @@ proof fn dropping_stands(side: [Corner], next: Corner, spans: [Span], flank: Fla
     if circle.holds_all(shorter) { circle.holds_all(side + [next]) }
   } by {
     dent_is_nearer(side[side.size - 2], side[side.size - 1], next, circle.x, circle.y)
-    prove circle.holds(shorter[side.size - 2]) and circle.holds(shorter[side.size - 1])
   }
 }
 
@@ -103,10 +90,6 @@ proof fn stands_at(side: [Corner], spans: [Span], flank: Flank, line: Int, circl
   require stands_for(side, spans, flank, spans.size + 1), 0 <= line <= spans.size
   require circle.holds_all(side)
   claim circle.holds(outermost(spans, flank, line))
-}
-
-proof fn reach_is_mutual(left: Corner, mirrored: Corner) {
-  claim reach(left, -mirrored.x, mirrored.y) == reach(mirrored, -left.x, left.y)
 }
 
 proof fn hull_bounds_pair(
@@ -129,7 +112,6 @@ proof fn hull_bounds_pair(
   (start, end) = (outermost(spans, :left, near.y), outermost(spans, :mirrored_right, far.y))
   prove every corner in left { opposite(end, limit).holds(corner) } by {
     stands_at(right, spans, :mirrored_right, far.y, opposite(corner, limit))
-    reach_is_mutual(corner, end)
   }
 
   stands_at(left, spans, :left, near.y, opposite(end, limit))
