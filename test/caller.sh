@@ -14,13 +14,22 @@ stet new caller tool empty
 cd caller
 stet add "$package" lab/flakes
 cat > src/main.stet <<'END'
-import lab/flakes { Criteria, Specimen, Tree }
+import lab/flakes { Criteria, Scale, Specimen, Tree }
 
 fn main() {
   tree = Tree(Specimen.draw(300, 300, seed: 1).micrograph)
   if tree.filter(Criteria { min_area: 60 }) != tree.filter_by(region => region.area >= 60) {
     panic("the two paths differ")
   }
+
+  summary = tree.report(Criteria { min_area: 60 }, 128, Scale(100, 80)).summary()
+  if tree.report_by(region => region.area >= 60, 128, Scale(100, 80)).summary() != summary {
+    panic("the two reports differ")
+  }
+
+  if summary.grade is none { panic("there's no grade") }
+  _ = Scale.new(0, 1) catch _ { return }
+  panic("a scale of 0 wasn't refused")
 }
 END
 
