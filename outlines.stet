@@ -18,7 +18,7 @@ pub data Extent {
   last_column: u32,
   first_row: u32,
   last_row: u32,
-  squared_length: Int where it >= 0,
+  squared_length: Int,
 }
 
 pub fn Outlines.new(patches: Patches) -> Outlines {

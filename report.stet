@@ -28,6 +28,7 @@ pub data Flake {
 }
 
 // What's stored of a flake, in under half the room. The rest is worked out as it's read.
+// A `where` here or in Extent would make `parallel.filled_by` allocate their list twice.
 data Measures { extent: Extent, area: u32, elongation: F64, is_fragment: Bool }
 
 // Flakes are numbered from 0, longest first, and equal lengths by first pixel in reading order.
@@ -49,8 +50,9 @@ pub type Report {
     }
   }
 
-inline fn order_of(extent: Extent) -> (Int, u32, u32) {
-  (-extent.squared_length, extent.first_row, extent.first_x)
+// The length is widened so that negating it can't overflow, which the proof of the order needs.
+inline fn order_of(extent: Extent) -> (i128, u32, u32) {
+  (-i128(extent.squared_length), extent.first_row, extent.first_x)
 }
 
 internal fn Report.new(
