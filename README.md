@@ -1,5 +1,5 @@
 # flakes
-Separates the long graphite flakes in a micrograph of cast iron from specks and round pits, and leaves their outlines sharp for measuring. It inverts the picture so that graphite is bright, and builds a *max-tree*, which nests the connected bright regions of every grey level. One tree can then be filtered with any number of settings.
+Separates the long graphite flakes in a micrograph of cast iron from specks and round pits, and leaves their outlines sharp for measuring. It inverts the picture so that graphite is bright, and builds a *max-tree*, which nests the connected bright regions of every grey level. One tree can then be filtered with any number of settings, and gives reports that measure the flakes and grade the iron.
 
 Add it to a program with `stet add DIR lab/flakes`, where DIR is this folder.
 
@@ -34,8 +34,54 @@ fn main() {
 - **Elongation is 12 × moment of inertia / area².** That's 1.91 for a disc, 2 for a square, and length / width + width / length for a bar, so 10 means about ten times as long as wide. It stays high for flakes that curl or cross.
 - **Ragged patches of grain are elongated too.** In the iron they leave faint smudges, but inside a rejected pit they keep the pit's full level. In a made-up micrograph with a `min_area` of 60, a quarter of the pits' area survives a `min_elongation` of 4, under 1% survives 7, and almost none 10.
 
+## Measuring and grading
+A report needs a tree, the filter's limits or your own test, a graphite level from 0 to 255, and a scale. A *flake* is a connected patch of the pixels that have the graphite level or more in the filtered picture.
+
+```stet
+import lab/flakes { Criteria, Scale, Specimen, Tree }
+
+fn main() {
+  tree = Tree(Specimen.draw(960, 640, seed: 1).micrograph)
+  scale = Scale(micrometres: 100, pixels: 80)
+  report = tree.report(Criteria { min_area: 60, min_elongation: 4.0 }, graphite_level: 128, scale)
+
+  if report.summary().grade is some(grade) {
+    Console.print("Grade {grade.size_class}")
+    if grade.is_cut { Console.print("That's from a cut flake, so the iron may be coarser") }
+  }
+
+  for number in 0..report.flake_count() {
+    flake = report.flake(number)
+    if flake.is_fragment { continue }
+    Console.print("{flake.length_um.to_fixed(1)} µm at {flake.first_pixel}")
+  }
+}
+```
+
+| Call | What it does |
+|-|-|
+| `Scale(micrometres, pixels)` | Takes a scale bar's two whole numbers, each from 1 to 1,000,000, or fails with a `ScaleError`. |
+| `tree.report(criteria, graphite_level, scale)` | Measures the flakes of the picture that `filter` gives. |
+| `tree.report_by(region => …, graphite_level, scale)` | The same for `filter_by`. |
+| `report.flake(number)`, `flake_count()` | Read the list, from 0. It's longest first, and equal lengths go by first pixel in reading order. |
+| `report.flake_at(x, y)` | Gives the number of a pixel's flake, or none. A pixel outside the picture panics. |
+| `report.summary()` | Gives `fragment_count`, `graphite_fraction`, `cut_count`, `grade`, and by `in_class(size_class)` the `count` and `area` in pixels of a class's uncut flakes. |
+
+| A flake's field | What it is |
+|-|-|
+| `first_pixel`, `first_column`, `last_column`, `first_row`, `last_row` | Where it is. A pixel is (column, row), counted from 0. |
+| `area`, `area_um2`, `elongation` | Its area in pixels and square micrometres, and the filter's elongation. Holes aren't part of it. |
+| `length`, `length_um`, `squared_length` | The greatest straight distance between two corners of its pixels, in pixels and micrometres. Its square in pixels is exact, so the order and the class go by that. |
+| `size_class` | By length in micrometres: 1 from 1000 up, 2 from 500, 3 from 250, 4 from 120, 5 from 60, 6 from 30, 7 from 15, and 8 below 15. |
+| `is_cut` | It has a pixel in an outermost row or column of the picture. |
+| `is_fragment` | In the unfiltered inverted picture, at the same level, it's only part of a larger patch, as grain in a rejected pit is. |
+
+- **Flakes that cross are measured as one,** and so are flakes that only touch at a corner.
+- **Fragments are listed and counted,** but left out of the rest of the summary. Cut flakes add to the graphite fraction, but not to the classes.
+- **The grade is the class of the longest flake that isn't a fragment.** If that flake is cut, the iron may be coarser. Without such a flake there's no grade.
+
 ## The demo
-demo/main.stet draws a micrograph, and saves it in the working folder with three filtered versions: micrograph.pgm, no-specks.pgm, flakes.pgm and pits.pgm.
+demo/main.stet draws a micrograph, and saves it in the working folder with three filtered versions: micrograph.pgm, no-specks.pgm, flakes.pgm and pits.pgm. Then it prints the micrograph's summary and its ten longest flakes.
 
     stet build demo/main.stet -o tmp/demo && cd tmp && ./demo
 
@@ -57,8 +103,10 @@ A tree holds 3 bytes for each pixel, 6 for each small region and about 40 for ea
 | A black dot in every fourth pixel | 4.2 million | 0.27 s | 0.8 s | 1 ms | 6 ms | 10 |
 | One row of ramps, the worst that was found | 16.7 million | 1.3 s | 1.5 s | 70 ms | 60 ms | 67 |
 
+A report takes its flakes from the tree, without painting a picture (patches.stet), and finds each one's length from its convex hull (outlines.stet, lengths.stet). It holds 4 bytes for each pixel and about 60 for each flake, and making it takes 8 more for each row of a flake. On 16.8 million pixels and 4 cores, a report and its summary take 0.2 s for a made-up micrograph, and about 1 s for noise or dots with millions of flakes.
+
 ## What's proved, and what's tested
-Filtering is proved. Finding and measuring the regions isn't, so it's partly checked as each tree is built, and otherwise tested.
+Filtering is proved, and so are parts of a report. Finding and measuring the regions isn't, so it's partly checked as each tree is built, and otherwise tested.
 
 **Proved,** for any tree that was built and any `Criteria`, on both of a filter's paths:
 - No pixel is brighter than in the inverted micrograph, and neighbours that were equal stay equal.
@@ -70,24 +118,35 @@ proved.stet states the first rule, and which pixels change, by the public calls 
 
 `filter_by` has the first two proofs too, with your test in place of the limits. Its painting is proved for any choice of regions. That it asks your test about the right regions is proved just for the tests that this project passes it.
 
+**Proved** of any report that's returned:
+- A pixel belongs to a listed flake just if it reaches the graphite level in the filtered picture. For `report_by`, that's proved just for the tests that this project passes it.
+- The list is in order of the lengths and first pixels that it reports.
+- A flake's class is the one that its squared length has at the report's scale, with nothing rounded.
+- The summary's counts, areas, fraction and grade are those of the listed flakes. The grade is never finer than a flake that isn't a fragment.
+- Given where a flake starts and ends in each row, its squared length is that of the greatest distance between those rows' corners. Finding the rows is only tested.
+- `Scale` accepts exactly the numbers above.
+
 It's also proved that:
 - Each pixel has a region, and the regions form one tree, with each before its darker parent.
 - The loops that build a tree all end.
 - The sums that are packed in a `Tally` never run into each other, and the step that packs a small region into three bytes keeps its area and elongation.
 - `Picture.new` and `Specimen.draw` accept exactly the sizes above, drawing never panics, and `inverted` gives the negative.
 
-**Checked as each tree is built.** The proofs about trees and filters rest on these checks, and `Tree(micrograph)` would panic if one failed (checks.stet, seam_check.stet).
+**Checked as each tree is built.** The proofs about trees, filters and reports rest on these checks, and `Tree(micrograph)` would panic if one failed (checks.stet, seam_check.stet).
 - Each pixel has a region, of that pixel's inverted level.
 - Equal neighbours have the same region, within a tile and across a seam.
 - Each region but the whole picture has a later and darker parent.
 
 **Only tested:**
 - That the tree has the picture's real regions. The checks would pass a region that wasn't connected, a parent that was the wrong darker region, or a wrong area or elongation. So "the same as the slow method" is tested, and not proved.
-- That building never panics. Its indexes and sums that aren't proved safe are checked as they run.
+- That two pixels are in the same flake just if they're connected, and that each flake is listed once.
+- A flake's place, area and elongation, its sizes as floats, and whether it's cut or a fragment.
+- That building and reporting never panic. Their indexes and sums that aren't proved safe are checked as they run.
 - That an elongation is the float nearest to its exact value, so that a tie with a limit stays a tie at any size.
 - That sixteen million pixels take seconds. A square micrograph, noise or dots take at most two words each, a square grating of ramps six, and the row of ramps nine.
+- That a report on as many takes seconds. With the picture and its tree, it takes at most nine words for each flake, plus two for each pixel of a square micrograph, stripes or dots. A row of dots takes three for each pixel, and a column of ramps nine.
 - What a made-up micrograph looks like.
 
-The tests compare trees and filtered pictures with the slow method of thresholding at every level (tests/slow_method.stet), on all tiny pictures of a few sizes and on random ones cut into small tiles. The scripts in test/ compare larger ones, time six pictures of sixteen million pixels, read the peak memory of six, and add the package to a new program. Those in slow/ are run by hand: one compares a micrograph of that size, and the other proves a new program whose own claims rest on the package's.
+The tests compare trees and filtered pictures with the slow method of thresholding at every level (tests/slow_method.stet), on all tiny pictures of a few sizes and on random ones cut into small tiles. They compare reports with a slow one too, which thresholds the filtered picture and measures each patch from its pixels (tests/slow_report.stet). The scripts in test/ compare larger ones, check the time and peak memory of trees and reports on sixteen million pixels, and add the package to a new program. Those in slow/ are run by hand: one compares a micrograph of that size, and the other proves a new program whose own claims rest on the package's.
 
-`stet add` reports about 200 guards and 9 loops as unproved, because it doesn't use the claims. Those rule out the loops, and every guard that `filter` can reach. The guards that are left are nearly all in nesting, stitching and measuring.
+`stet add` reports about 240 guards and 9 loops as unproved, because it doesn't use the claims. Those rule out the loops, and every guard that `filter` can reach. The guards that are left are nearly all in nesting, stitching, measuring and reporting.
