@@ -1,19 +1,21 @@
 # Notes
 
 ## Open questions
-None.
+- **May a background brighten a pixel?** The ticket sends all that isn't graphite to the background level, but SPEC.md and rule 2 say that filtering never brightens a pixel. For now rule 2 wins, so a pixel that's darker than the background in the inverted micrograph keeps its own level. The iron is then flat only if the background is no brighter than the darkest pixel, as 0 always is. A brighter one also takes longer, which strains rule 12.
 
 ## Rules that must always hold
-1. I get the same picture as if I had thresholded at every level and judged each connected region by itself.
-2. Filtering never brightens a pixel of the inverted picture.
+1. Without a background, I get the same picture as if I had thresholded at every level and judged each connected region by itself.
+2. Filtering never brightens a pixel of the inverted picture, even onto a background.
 3. Neighbours that were equal stay equal, so I never measure an edge that the filter made.
-4. A kept region's own pixels are untouched, and a rejected region's drop to the level of its nearest kept ancestor.
+4. Without a background, a kept region's own pixels are untouched, and a rejected region's drop to the level of its nearest kept ancestor.
 5. One tree serves any number of settings, and no filter or report affects a later one.
 6. Sixteen million pixels take seconds and a few words each, and no picture can overflow the stack. A micrograph stays under two words a pixel, and a picture that's all thin ramps may take nine.
 7. A report's flakes are exactly the patches that I'd get by thresholding the filtered picture: each such pixel is in one flake, and no other pixel is in any.
 8. A report on sixteen million pixels takes seconds, whatever the flakes' shapes, and a few words for each pixel and each flake. Building and filtering are no slower for it.
 9. A length that's exactly on a bound is in the size class that starts there, at any scale.
 10. A fragment is listed and counted, but never adds to the graphite fraction, the classes or the cut flakes, and never sets the grade.
+11. Thresholding a picture on a background at its graphite level gives exactly the pixels of the flakes in a report with the same settings.
+12. On sixteen million pixels, filtering onto a background takes about as long as a filter, and at most a byte a pixel more memory.
 
 ## Other rules
 - A flake that runs out of the picture is judged and measured by the part that's inside it.
