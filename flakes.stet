@@ -3,6 +3,7 @@
 
 pub module
 
+import ./background
 import ./criteria
 import ./full_tree
 import ./picture
@@ -20,6 +21,9 @@ pub type Region = full_tree.Region
 
 pub type Criteria = criteria.Criteria
 pub type ElongationLimit = criteria.ElongationLimit
+
+pub type Background = background.Background
+pub type BackgroundError = background.BackgroundError
 
 pub type Report = report.Report
 pub type Flake = report.Flake
