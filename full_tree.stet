@@ -1,8 +1,9 @@
 // Numbers all of a picture's regions as one tree, though they're stored in their tiles.
 
-part lowering, seam_check, proofs/full_tree
+part flattening, lowering, seam_check, proofs/full_tree
 
 import parallel
+import ./background { Background }
 import ./criteria { Criteria }
 import ./painting
 import ./picture { Picture, max_pixels }

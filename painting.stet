@@ -2,6 +2,7 @@
 
 import cpu/simd
 import cpu/simd512
+import ./background { Background }
 import ./nesting { Nesting }
 import ./picture { Side }
 import ./scan { gather }
@@ -79,4 +80,33 @@ inline fn paint_row(regions: [u16], levels: [u32], edit row: [u8]) {
   }
 
   for x in at..row.size { row[x] = u8(levels[regions[x]]) }
+}
+
+// Flattens filtered pixels, none of which is darker than the background in the inverted micrograph.
+internal simd fn flatten(background: Background, edit pixels: [u8]) {
+  simd512.enable()
+  for edit level in pixels { level = background.flattened(level, own: background.level) }
+}
+
+// Flattens a tile's filtered pixels, whatever their own levels. `pixels` is as for `by_region`.
+internal simd fn flatten_tile(
+  tile: Nesting,
+  background: Background,
+  width: Side,
+  start: Size,
+  edit pixels: [u8],
+) {
+  simd.enable_gathers()
+  simd512.enable()
+  wide_levels = tile.levels.map(level => u32(level))
+  frame = tile.frame
+  var own = List.filled(frame.width, u8(0))
+  for row in 0..frame.height {
+    tile.prefetch_below(row)
+    paint_row(tile.row(row), wide_levels, edit own)
+    at = (frame.top + row) * width + frame.left - start
+    for x, edit level in pixels[at..at + frame.width] {
+      level = background.flattened(level, own[x])
+    }
+  }
 }

@@ -84,6 +84,8 @@ pub inline fn Picture.run(self, left: Size, y: Size, count: Size) -> [u8] {
   @pixels.chunk(y, @width)[left..][..count]
 }
 
+internal fn Picture.into_pixels(take self) -> List<u8> { take @pixels }
+
 // Returns the negative, in which a micrograph's dark graphite is bright.
 pub fn Picture.inverted(self) -> Picture {
   claim result.width == @width and result.height == @height

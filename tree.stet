@@ -3,6 +3,7 @@
 part proofs/tree
 
 import parallel
+import ./background { Background }
 import ./criteria { Criteria }
 import ./full_tree { FullTree, Region }
 import ./judging { judge }
@@ -312,6 +313,21 @@ pub fn Tree.filter_by(self, keeps: pure fn(Region) -> Bool) -> Picture {
   claim never_brighter(@micrograph, result) and no_new_edge(@micrograph, result)
 
   @paint(judge(@full, keeps))
+}
+
+// Returns the graphite of the picture that `filter` gives, on a flat background. A pixel that's
+// darker than the background in the inverted micrograph keeps its own level.
+pub fn Tree.filter_onto(self, criteria: Criteria, background: Background) -> Picture {
+  @full.flatten(@filter(criteria), background)
+}
+
+// The same for the picture that `filter_by` gives.
+pub fn Tree.filter_onto_by(
+  self,
+  keeps: pure fn(Region) -> Bool,
+  background: Background,
+) -> Picture {
+  @full.flatten(@filter_by(keeps), background)
 }
 
 // A pixel is in a flake just if it reaches the graphite level in the filtered picture.
