@@ -1,4 +1,4 @@
-import ./tests/pictures { Hillside, Noise, drawn, numbered, plotted }
+import ./tests/pictures { Hillside, Noise, drawn, faded, numbered, plotted }
 import ./tests/slow_method
 import ./tests/slow_report
 
@@ -139,11 +139,7 @@ test "every 3 by 3 picture of two greys matches the slow method" {
   }
 }
 
-test "no pixel is brightened and no edge appears, whatever is kept" (noise: Noise, choices: u64) {
-  before = noise.picture().inverted()
-  after = Tree(noise.picture())
-    .filter_by(region => { ((choices >> ((region.area + region.level) % 64)) & 1) == 1 })
-
+fn expect_no_new_light_or_edge(before: Picture, after: Picture) {
   for y in 0..before.height {
     for x in 0..before.width {
       expect after.at(x, y) <= before.at(x, y)
@@ -155,6 +151,14 @@ test "no pixel is brightened and no edge appears, whatever is kept" (noise: Nois
       }
     }
   }
+}
+
+test "no pixel is brightened and no edge appears, whatever is kept" (noise: Noise, choices: u64) {
+  before = noise.picture().inverted()
+  after = Tree(noise.picture())
+    .filter_by(region => { ((choices >> ((region.area + region.level) % 64)) & 1) == 1 })
+
+  expect_no_new_light_or_edge(before, after)
 }
 
 test "a specimen's flakes keep their outlines, and its pits and specks fade into the iron" {
@@ -234,4 +238,50 @@ test "a report changes no later filter or report" (noise: Noise, settings: [Sett
   report = tree.report(limits, 150, Scale(1, 1))
   expect tree.filter(limits) == before
   expect slow_report.difference(report, noise.picture(), before.pixels, 150, Scale(1, 1)) == none
+}
+
+// Any two levels that a background can have.
+data Levels { one: u8 where it < 255, other: u8 where it < 255 }
+
+fn Levels.background(self) -> Background { Background(min(@one, @other), max(@one, @other) + 1) }
+
+fn expect_slow_background(micrograph: Picture, limits: Criteria, background: Background) {
+  filtered = slow_filter(micrograph, limits)
+  expect Tree(micrograph).filter_onto(limits, background).pixels
+    == slow_method.onto(micrograph.pixels, filtered, background.level, background.graphite_level)
+}
+
+test "noise on a background matches the slow method" (
+  noise: Noise,
+  setting: Setting,
+  pair: Levels,
+) {
+  expect_slow_background(noise.picture(), setting.criteria(), pair.background())
+}
+
+test "so does a hillside, on a background that's above or below its darkest pixel" (
+  hillside: Hillside,
+  min_area: MiddlingArea,
+  pair: Levels,
+) {
+  (micrograph, limits) = (faded(hillside.picture()), Criteria { min_area })
+  for background in [pair.background(), Background(64, 128), Background(65, 128)] {
+    expect_slow_background(micrograph, limits, background)
+  }
+}
+
+test "a background brightens no pixel, makes no edge, and leaves just a report's flakes" (
+  noise: Noise,
+  choices: u64,
+  pair: Levels,
+) {
+  (tree, background) = (Tree(noise.picture()), pair.background())
+  flat = tree.filter_onto_by(region => ((choices >> (region.area % 64)) & 1) == 1, background)
+  expect_no_new_light_or_edge(noise.picture().inverted(), flat)
+
+  level = background.graphite_level
+  report = tree.report_by(region => ((choices >> (region.area % 64)) & 1) == 1, level, Scale(1, 1))
+  for pixel, found in flat.pixels {
+    expect (found >= level) == (report.flake_at(pixel % flat.width, pixel / flat.width) is not none)
+  }
 }

@@ -129,6 +129,14 @@ test "stripes of several rows of tiles match the slow method" {
     == slow_method.filter(5, micrograph.pixels, shape => shape.area >= min_area)
 }
 
+test "seams and stripes change no picture on a background" {
+  (micrograph, min_area) = (pictures.noise(5, 271, 6, 1), each(3, 16))
+  filtered = slow_method.filter(5, micrograph.pixels, shape => shape.area >= min_area)
+  (tree, level) = (build(micrograph, each(1..=3)), each(u8(0), 60))
+  expect tree.filter_onto(Criteria { min_area }, Background(level, 128)).pixels
+    == slow_method.onto(micrograph.pixels, filtered, level, 128)
+}
+
 // Expects the patches to be those of the filtered picture, whatever `choices` keeps.
 fn expect_slow_patches(tree: Tree, choices: u64, level: u8) {
   is_kept = List.filled_by(tree.region_count(), number => ((choices >> (number % 64)) & 1) == 1)

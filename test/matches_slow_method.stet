@@ -2,7 +2,7 @@
 // tiles and on twelve tiles of noise. A least area of 20 takes the path that leaves out the small
 // regions.
 
-import flakes { Criteria, Picture, Scale, Specimen, Tree }
+import flakes { Background, Criteria, Picture, Scale, Specimen, Tree }
 import random
 import ../tests/slow_method
 import ../tests/slow_report
@@ -15,6 +15,13 @@ fn check_against_slow_method(micrograph: Picture, min_area: Int) {
 
   (tree, limits) = (Tree(micrograph), Criteria { min_area, min_elongation: 4.0 })
   if tree.filter(limits).pixels != expected { panic("the slow method gives another picture") }
+
+  for level in [u8(0), 60] {
+    flat = tree.filter_onto(limits, Background(level, graphite_level: 128))
+    if flat.pixels != slow_method.onto(micrograph.pixels, expected, level, 128) {
+      panic("the slow method gives another picture on a background of {level}")
+    }
+  }
 
   scale = Scale(500, 93)
   for level in [u8(128), 170] {

@@ -50,6 +50,11 @@ pub fn plotted(width: Int, height: Int, grey_at: fn(Int, Int) -> u8) -> Picture 
   Picture.new(width, height, pixels) catch e { panic("{e}") }
 }
 
+// Halves a picture's contrast, so that no level is below 64 once it's inverted.
+pub fn faded(picture: Picture) -> Picture {
+  plotted(picture.width, picture.height, (x, y) => 64 + picture.at(x, y) / 2)
+}
+
 // A rectangle of one level of the inverted picture.
 pub data Bar { width: Int, height: Int, at: (Int, Int), level: u8 = 200 }
 

@@ -19,6 +19,18 @@ pub fn filter(width: Int, micrograph: [u8], keeps: fn(Shape) -> Bool) -> List<u8
   filtered
 }
 
+// Fills a picture with the background, wherever that doesn't brighten the inverted micrograph, and
+// then copies the filtered picture's graphite onto it.
+pub fn onto(micrograph: [u8], filtered: [u8], background: u8, graphite_level: u8) -> List<u8> {
+  var flat =
+    micrograph.map(pixel => if 255 - pixel < background { 255 - pixel } else { background })
+  for pixel, level in filtered {
+    if level >= graphite_level { flat[pixel] = level }
+  }
+
+  flat
+}
+
 // Visits each distinct region once. A region that's the same at several thresholds is visited at
 // the highest of them, and darker regions come first.
 pub fn each_region(width: Int, micrograph: [u8], visit: fn(Found)) {
