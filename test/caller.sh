@@ -14,13 +14,26 @@ stet new caller tool empty
 cd caller
 stet add "$package" lab/flakes
 cat > src/main.stet <<'END'
-import lab/flakes { Criteria, Scale, Specimen, Tree }
+import lab/flakes { Background, Criteria, Scale, Specimen, Tree }
+
+fn is_refused(level: u8, graphite_level: u8) -> Bool {
+  _ = Background(level, graphite_level) catch _ { return true }
+  false
+}
 
 fn main() {
   tree = Tree(Specimen.draw(300, 300, seed: 1).micrograph)
   if tree.filter(Criteria { min_area: 60 }) != tree.filter_by(region => region.area >= 60) {
     panic("the two paths differ")
   }
+
+  black = Background(0, graphite_level: 128)
+  flat = tree.filter_onto(Criteria { min_area: 60 }, black)
+  if tree.filter_onto_by(region => region.area >= 60, black) != flat {
+    panic("the two flat pictures differ")
+  }
+
+  if not is_refused(128, graphite_level: 128) { panic("a background of 128 wasn't refused") }
 
   summary = tree.report(Criteria { min_area: 60 }, 128, Scale(100, 80)).summary()
   if tree.report_by(region => region.area >= 60, 128, Scale(100, 80)).summary() != summary {
