@@ -1,11 +1,12 @@
-// Draws a micrograph, filters its one tree in three ways, and saves the pictures in the working
+// Draws a micrograph, filters its one tree in four ways, and saves the pictures in the working
 // folder. Then it prints a report on the flakes.
 
-import flakes { Criteria, Flake, Picture, Report, Scale, Specimen, Summary, Tree }
+import flakes { Background, Criteria, Flake, Picture, Report, Scale, Specimen, Summary, Tree }
 import io
 import unicode
 
 const flake_limits = Criteria { min_area: 60, min_elongation: 10.0 }
+const graphite_level: u8 = 128
 
 // Saves a picture as a PGM file, which most picture viewers open.
 fn save(name: Str, picture: Picture) {
@@ -65,15 +66,17 @@ fn main() {
   tree = Tree(micrograph)
   no_specks = tree.filter(Criteria { min_area: 60 })
   long_flakes = tree.filter(flake_limits)
+  flat_flakes = tree.filter_onto(flake_limits, Background(0, graphite_level))
   pits = tree.filter(Criteria { min_area: 60, max_area: 1000, max_elongation: 2.5 })
 
   // A filter's graphite is bright, so inverting it again makes it look like the micrograph.
   save("no-specks", no_specks.inverted())
   save("flakes", long_flakes.inverted())
+  save("flakes-flat", flat_flakes.inverted())
   save("pits", pits.inverted())
 
   scale = Scale(micrometres: 100, pixels: 80)
-  report = tree.report(flake_limits, graphite_level: 128, scale)
+  report = tree.report(flake_limits, graphite_level, scale)
   Console.print("\nThe flakes of flakes.pgm, at {scale.micrometres} µm to {scale.pixels} pixels")
   Console.print(summary_text(report.summary()))
   Console.print(longest_text(report))
