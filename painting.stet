@@ -84,6 +84,10 @@ inline fn paint_row(regions: [u16], levels: [u32], edit row: [u8]) {
 
 // Flattens filtered pixels, none of which is darker than the background in the inverted micrograph.
 internal simd fn flatten(background: Background, edit pixels: [u8]) {
+  claim every i, level in pixels {
+    level == background.flattened((old pixels)[i], background.level)
+  }
+
   simd512.enable()
   for edit level in pixels { level = background.flattened(level, own: background.level) }
 }
@@ -96,17 +100,37 @@ internal simd fn flatten_tile(
   start: Size,
   edit pixels: [u8],
 ) {
+  proved require tile.frame.is_within(width, start, start + pixels.size)
+  claim every i, level in pixels {
+    (x, y) = ((start + i) % width, (start + i) / width)
+    flat = background.flattened((old pixels)[i], tile.levels[tile.region_at(x, y)])
+    level == if tile.frame.holds(x, y) { flat } else { (old pixels)[i] }
+  }
+
   simd.enable_gathers()
   simd512.enable()
   wide_levels = tile.levels.map(level => u32(level))
   frame = tile.frame
   var own = List.filled(frame.width, u8(0))
   for row in 0..frame.height {
+    // The tile's rows above this one are flat, and nothing else has changed.
+    invariant every i, level in pixels {
+      (x, y) = ((start + i) % width, (start + i) / width)
+      flat = background.flattened((old pixels)[i], tile.levels[tile.region_at(x, y)])
+      is_done = frame.holds(x, y) and y < frame.top + row
+      level == if is_done { flat } else { (old pixels)[i] }
+    }
+
     tile.prefetch_below(row)
     paint_row(tile.row(row), wide_levels, edit own)
     at = (frame.top + row) * width + frame.left - start
-    for x, edit level in pixels[at..at + frame.width] {
-      level = background.flattened(level, own[x])
-    }
+    flatten_row(background, own, edit pixels[at..at + frame.width])
   }
+}
+
+inline fn flatten_row(background: Background, own: [u8], edit row: [u8]) {
+  require row.size == own.size
+  claim every x, level in row { level == background.flattened((old row)[x], own[x]) }
+
+  for x, edit level in row { level = background.flattened(level, own[x]) }
 }

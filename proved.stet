@@ -1,7 +1,7 @@
 // The rules as a caller would test them, from a micrograph to its filtered picture, by the
 // package's public calls alone. Each of these is proved to return true for every input.
 
-import ./flakes { Criteria, Picture, Report, Scale, Tree }
+import ./flakes { Background, Criteria, Picture, Report, Scale, Tree }
 
 pub fn no_pixel_is_brightened(micrograph: Picture, criteria: Criteria, x: Int, y: Int) -> Bool {
   require 0 <= x < micrograph.width, 0 <= y < micrograph.height
@@ -61,6 +61,22 @@ pub fn flakes_hold_just_the_graphite(
   report = tree.report(criteria, graphite_level, scale)
   is_listed = report.flake_at(x, y) is some(number) and 0 <= number < report.flake_count()
   is_listed == (tree.filter(criteria).at(x, y) >= graphite_level)
+}
+
+pub fn just_the_flakes_stand_out(
+  micrograph: Picture,
+  criteria: Criteria,
+  background: Background,
+  scale: Scale,
+  x: Int,
+  y: Int,
+) -> Bool {
+  require 0 <= x < micrograph.width, 0 <= y < micrograph.height
+  claim result
+
+  tree = Tree(micrograph)
+  is_in_flake = tree.report(criteria, background.graphite_level, scale).flake_at(x, y) is not none
+  is_in_flake == (tree.filter_onto(criteria, background).at(x, y) >= background.graphite_level)
 }
 
 pub fn longest_come_first(report: Report, earlier: Int, later: Int) -> Bool {

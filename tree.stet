@@ -315,10 +315,31 @@ pub fn Tree.filter_by(self, keeps: pure fn(Region) -> Bool) -> Picture {
   @paint(judge(@full, keeps))
 }
 
+// The graphite has its filtered levels, and the rest has the background's, unless it was darker.
+pub spec fn is_flattened(
+  micrograph: Picture,
+  filtered: Picture,
+  background: Background,
+  flat: Picture,
+) -> Bool {
+  flat.width == filtered.width and flat.height == filtered.height and every y in 0..flat.height {
+    every x in 0..flat.width {
+      is_graphite = filtered.grey(x, y) >= background.graphite_level
+      rest = min(background.level, 255 - micrograph.grey(x, y))
+      flat.grey(x, y) == if is_graphite { filtered.grey(x, y) } else { rest }
+    }
+  }
+}
+
 // Returns the graphite of the picture that `filter` gives, on a flat background. A pixel that's
 // darker than the background in the inverted micrograph keeps its own level.
 pub fn Tree.filter_onto(self, criteria: Criteria, background: Background) -> Picture {
-  @full.flatten(@filter(criteria), background)
+  claim never panics
+  claim terminates
+  claim is_flattened(@micrograph, @filter(criteria), background, result)
+  claim never_brighter(@micrograph, result) and no_new_edge(@micrograph, result)
+
+  @flatten(@filter(criteria), background)
 }
 
 // The same for the picture that `filter_by` gives.
@@ -327,7 +348,32 @@ pub fn Tree.filter_onto_by(
   keeps: pure fn(Region) -> Bool,
   background: Background,
 ) -> Picture {
-  @full.flatten(@filter_by(keeps), background)
+  claim if @filter_by(keeps) returns filtered {
+    is_flattened(@micrograph, filtered, background, result)
+  }
+
+  claim never_brighter(@micrograph, result) and no_new_edge(@micrograph, result)
+
+  @flatten(@filter_by(keeps), background)
+}
+
+fn Tree.flatten(self, take filtered: Picture, background: Background) -> Picture {
+  proved require never_brighter(@micrograph, filtered) and no_new_edge(@micrograph, filtered)
+  claim is_flattened(@micrograph, old filtered, background, result)
+  claim never_brighter(@micrograph, result) and no_new_edge(@micrograph, result)
+
+  flat = @full.flatten(filtered, background)
+  prove every y in 0..@height {
+    every x in 0..@width {
+      flat.grey(x, y)
+        == background.flattened((old filtered).grey(x, y), 255 - @micrograph.grey(x, y))
+    }
+  } by {
+    index_splits(y, x, @width)
+    prove @full.own_level(y * @width + x) == 255 - @micrograph.grey(x, y)
+  }
+
+  flat
 }
 
 // A pixel is in a flake just if it reaches the graphite level in the filtered picture.

@@ -35,6 +35,17 @@ pub proof fn FullTree.parent_is_darker(self, number: Int) {
   claim @level_of(@parent_of(number)) < @level_of(number)
 }
 
+proof fn FullTree.root_is_darkest(self, number: Int) {
+  require 0 <= number < @count()
+  decreases @count() - number
+  claim @level_of(@count() - 1) <= @level_of(number)
+
+  if number < @count() - 1 {
+    @parent_is_darker(number)
+    @root_is_darkest(@parent_of(number))
+  }
+}
+
 proof fn FullTree.has_level(self, micrograph: Picture, x: Int, y: Int) {
   require 0 <= x < @grid.width, 0 <= y < @grid.height
   require every tile in @grid.tiles { tile.shows(micrograph) }
