@@ -368,9 +368,6 @@ fn Tree.flatten(self, take filtered: Picture, background: Background) -> Picture
       flat.grey(x, y)
         == background.flattened((old filtered).grey(x, y), 255 - @micrograph.grey(x, y))
     }
-  } by {
-    index_splits(y, x, @width)
-    prove @full.own_level(y * @width + x) == 255 - @micrograph.grey(x, y)
   }
 
   flat

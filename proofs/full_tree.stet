@@ -40,10 +40,7 @@ proof fn FullTree.root_is_darkest(self, number: Int) {
   decreases @count() - number
   claim @level_of(@count() - 1) <= @level_of(number)
 
-  if number < @count() - 1 {
-    @parent_is_darker(number)
-    @root_is_darkest(@parent_of(number))
-  }
+  if number < @count() - 1 { @root_is_darkest(@parent_of(number)) }
 }
 
 proof fn FullTree.has_level(self, micrograph: Picture, x: Int, y: Int) {
