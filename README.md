@@ -32,7 +32,33 @@ fn main() {
 - **A rejected region's own pixels drop to the level of its nearest kept ancestor.** The regions inside it are judged separately, and the whole picture is always kept.
 - **Pixels that touch at a corner are neighbours,** so a thin diagonal flake is one region. A pit that touches a flake is one region with it too.
 - **Elongation is 12 × moment of inertia / area².** That's 1.91 for a disc, 2 for a square, and length / width + width / length for a bar, so 10 means about ten times as long as wide. It stays high for flakes that curl or cross.
-- **Ragged patches of grain are elongated too.** In the iron they leave faint smudges, but inside a rejected pit they keep the pit's full level. In a made-up micrograph with a `min_area` of 60, a quarter of the pits' area survives a `min_elongation` of 4, under 1% survives 7, and almost none 10.
+- **Ragged patches of grain are elongated too.** In the iron they leave faint smudges, which a flat background removes, but inside a rejected pit they keep the pit's full level. In a made-up micrograph with a `min_area` of 60, a quarter of the pits' area survives a `min_elongation` of 4, under 1% survives 7, and almost none 10.
+
+## A flat background
+For a picture to print, filter onto a background. A pixel that has the graphite level or more in the filtered picture keeps that level. The rest goes to the background level: the iron, its smudges and what the filter removed.
+
+```stet
+import lab/flakes { Background, Criteria, Specimen, Tree }
+
+fn main() {
+  tree = Tree(Specimen.draw(960, 640, seed: 1).micrograph)
+  background = Background(0, graphite_level: 128)
+  flat = tree.filter_onto(Criteria { min_area: 60, min_elongation: 10.0 }, background)
+
+  // Inverted again, it has dark flakes on white.
+  white = flat.inverted().pixels.count(grey => grey == 255)
+  Console.print("{white} pixels are background")
+}
+```
+
+| Call | What it does |
+|-|-|
+| `Background(level, graphite_level)` | Takes two levels of the inverted picture, from 0 to 255. It fails with a `BackgroundError` unless the first is below the second. |
+| `tree.filter_onto(criteria, background)` | Puts the graphite of the picture that `filter` gives on the background. |
+| `tree.filter_onto_by(region => …, background)` | The same for `filter_by`. |
+
+- **What's left is just the flakes of a report** with the same settings, including cut flakes and fragments.
+- **Filtering never brightens, so a pixel that's darker than the background in the inverted micrograph keeps its own level.** For flat iron, choose a background that's no brighter than the darkest pixel, which is about 36 in a made-up micrograph. 0 always works. On one that's brighter than the iron, the iron's grain shows, and so do the removed pits and specks, at the background level.
 
 ## Measuring and grading
 A report needs a tree, the filter's limits or your own test, a graphite level from 0 to 255, and a scale. A *flake* is a connected patch of the pixels that have the graphite level or more in the filtered picture.
@@ -81,7 +107,7 @@ fn main() {
 - **The grade is the class of the longest flake that isn't a fragment.** If that flake is cut, the iron may be coarser. Without such a flake there's no grade.
 
 ## The demo
-demo/main.stet draws a micrograph, and saves it in the working folder with three filtered versions: micrograph.pgm, no-specks.pgm, flakes.pgm and pits.pgm. Then it prints the micrograph's summary and its ten longest flakes.
+demo/main.stet draws a micrograph, and saves it in the working folder with four filtered versions: micrograph.pgm, no-specks.pgm, flakes.pgm, flakes-flat.pgm and pits.pgm. They're inverted again to look like the micrograph, so the background of 0 in flakes-flat.pgm is white. Then it prints the micrograph's summary and its ten longest flakes.
 
     stet build demo/main.stet -o tmp/demo && cd tmp && ./demo
 
@@ -103,6 +129,8 @@ A tree holds 3 bytes for each pixel, 6 for each small region and about 40 for ea
 | A black dot in every fourth pixel | 4.2 million | 0.27 s | 0.8 s | 1 ms | 6 ms | 10 |
 | One row of ramps, the worst that was found | 16.7 million | 1.3 s | 1.5 s | 70 ms | 60 ms | 67 |
 
+A background is put into the filtered picture in place (flattening.stet), so there's no second picture. On 16.8 million pixels of a micrograph, that adds about 0.2 ms to a filter. If some pixel is darker than the background, each pixel's own level has to be looked up, which adds 2 to 3 ms.
+
 A report takes its flakes from the tree, without painting a picture (patches.stet), and finds each one's length from its convex hull (outlines.stet, lengths.stet). It holds 4 bytes for each pixel and about 60 for each flake, and making it takes 8 more for each row of a flake. On 16.8 million pixels and 4 cores, a report and its summary take 0.2 s for a made-up micrograph, and about 1 s for noise or dots with millions of flakes.
 
 ## What's proved, and what's tested
@@ -117,6 +145,15 @@ Filtering is proved, and so are parts of a report. Finding and measuring the reg
 proved.stet states the first rule, and which pixels change, by the public calls alone.
 
 `filter_by` has the first two proofs too, with your test in place of the limits. Its painting is proved for any choice of regions. That it asks your test about the right regions is proved just for the tests that this project passes it.
+
+**Proved** of `filter_onto`, for any tree, `Criteria` and `Background`:
+- A pixel that reaches the graphite level in the filtered picture has that same level. Any other has the background level, or its level in the inverted micrograph if that's darker.
+- The pixels that reach the graphite level are just those of the flakes in a report with the same settings.
+- No pixel is brighter than in the inverted micrograph, and neighbours that were equal stay equal.
+- It never panics and always ends, unless memory runs out.
+- `Background` accepts exactly the levels above.
+
+`filter_onto_by` has the first and third proofs too, for the tests that this project passes it.
 
 **Proved** of any report that's returned:
 - A pixel belongs to a listed flake just if it reaches the graphite level in the filtered picture. For `report_by`, that's proved just for the tests that this project passes it.
@@ -144,9 +181,10 @@ It's also proved that:
 - That building and reporting never panic. Their indexes and sums that aren't proved safe are checked as they run.
 - That an elongation is the float nearest to its exact value, so that a tie with a limit stays a tie at any size.
 - That sixteen million pixels take seconds. A square micrograph, noise or dots take at most two words each, a square grating of ramps six, and the row of ramps nine.
+- That a micrograph of that size goes onto a background in at most twice the time of a filter, with at most a byte a pixel more. If some pixel is darker than the background, that's compared with a filter that judges every region.
 - That a report on as many takes seconds. With the picture and its tree, it takes at most nine words for each flake, plus two for each pixel of a square micrograph, stripes or dots. A row of dots takes three for each pixel, and a column of ramps nine.
 - What a made-up micrograph looks like.
 
-The tests compare trees and filtered pictures with the slow method of thresholding at every level (tests/slow_method.stet), on all tiny pictures of a few sizes and on random ones cut into small tiles. They compare reports with a slow one too, which thresholds the filtered picture and measures each patch from its pixels (tests/slow_report.stet). The scripts in test/ compare larger ones, check the time and peak memory of trees and reports on sixteen million pixels, and add the package to a new program. Those in slow/ are run by hand: one compares a micrograph of that size, and the other proves a new program whose own claims rest on the package's.
+The tests compare trees and filtered pictures, with and without a background, with the slow method of thresholding at every level (tests/slow_method.stet), on all tiny pictures of a few sizes and on random ones cut into small tiles. They compare reports with a slow one too, which thresholds the filtered picture and measures each patch from its pixels (tests/slow_report.stet). The scripts in test/ compare larger ones, check the time and peak memory of trees, backgrounds and reports on sixteen million pixels, and add the package to a new program. Those in slow/ are run by hand: one compares a micrograph of that size, and the other proves a new program whose own claims rest on the package's.
 
 `stet add` reports about 240 guards and 9 loops as unproved, because it doesn't use the claims. Those rule out the loops, and every guard that `filter` can reach. The guards that are left are nearly all in nesting, stitching, measuring and reporting.
