@@ -22,6 +22,8 @@ pub fn filter(width: Int, micrograph: [u8], keeps: fn(Shape) -> Bool) -> List<u8
 // Fills a picture with the background, wherever that doesn't brighten the inverted micrograph, and
 // then copies the filtered picture's graphite onto it.
 pub fn onto(micrograph: [u8], filtered: [u8], background: u8, graphite_level: u8) -> List<u8> {
+  require filtered.size == micrograph.size
+
   var flat =
     micrograph.map(pixel => if 255 - pixel < background { 255 - pixel } else { background })
   for pixel, level in filtered {
