@@ -134,51 +134,45 @@ A background is put into the filtered picture in place (flattening.stet), so the
 A report takes its flakes from the tree, without painting a picture (patches.stet), and finds each one's length from its convex hull (outlines.stet, lengths.stet). It holds 4 bytes for each pixel and about 60 for each flake, and making it takes 8 more for each row of a flake. On 16.8 million pixels and 4 cores, a report and its summary take 0.2 s for a made-up micrograph, and about 1 s for noise or dots with millions of flakes.
 
 ## What's proved, and what's tested
-Filtering is proved, and so are parts of a report. Finding and measuring the regions isn't, so it's partly checked as each tree is built, and otherwise tested.
+Filtering is proved to follow the tree, and parts of a report are proved too. Finding and measuring the regions isn't, so it's partly checked as each tree is built, and otherwise tested.
 
-**Proved,** for any tree that was built and any `Criteria`, on both of a filter's paths:
-- No pixel is brighter than in the inverted micrograph, and neighbours that were equal stay equal.
-- A pixel keeps its level if its region is within the limits, or is the whole picture. Otherwise it drops to the level of the nearest such ancestor. These are the regions, areas and elongations that `region_at` and `region` report.
-- The faster path gives the same picture as judging every region.
-- `filter` never panics and always ends, unless memory runs out. The same goes for `region` and `region_at`, given a number or a pixel in range.
-
-proved.stet states the first rule, and which pixels change, by the public calls alone.
-
-`filter_by` has the first two proofs too, with your test in place of the limits. Its painting is proved for any choice of regions. That it asks your test about the right regions is proved just for the tests that this project passes it.
-
-**Proved** of `filter_onto`, for any tree, `Criteria` and `Background`:
-- A pixel that reaches the graphite level in the filtered picture has that same level. Any other has the background level, or its level in the inverted micrograph if that's darker.
-- The pixels that reach the graphite level are just those of the flakes in a report with the same settings.
-- No pixel is brighter than in the inverted micrograph, and neighbours that were equal stay equal.
-- It never panics and always ends, unless memory runs out.
-- `Background` accepts exactly the levels above.
-
-`filter_onto_by` has the first and third proofs too, for the tests that this project passes it.
+**Proved** of `filter` and `filter_onto`, for any tree that was built and any settings:
+- No pixel is brighter than in the inverted micrograph, and neighbours that were equal in the micrograph stay equal.
+- With `filter`, a pixel keeps its level if its region is within the limits, or is the whole picture. Otherwise it drops to the level of the nearest such region around it. These are the regions, areas and elongations that `region_at` and `region` report.
+- With `filter_onto`, a pixel that reaches the graphite level in `filter`'s picture has that same level. Any other has the background level, or its level in the inverted micrograph if that's darker.
+- On a background, the pixels that reach the graphite level are just those that a report with the same settings puts in a flake.
+- The faster path, for a `min_area` of 16 or more, gives the same picture as judging every region.
+- Both calls always end and never panic, unless memory runs out.
 
 **Proved** of any report that's returned:
-- A pixel belongs to a listed flake just if it reaches the graphite level in the filtered picture. For `report_by`, that's proved just for the tests that this project passes it.
-- The list is in order of the lengths and first pixels that it reports.
-- A flake's class is the one that its squared length has at the report's scale, with nothing rounded.
+- `flake_at` gives a flake for just the pixels that reach the graphite level in the filtered picture. That it's the right flake is only tested.
+- The list is longest first by `squared_length`, and then in reading order by `first_pixel`.
+- A flake's class is the one that its `squared_length` has at the report's scale, with nothing rounded.
 - The summary's counts, areas, fraction and grade are those of the listed flakes. The grade is never finer than a flake that isn't a fragment.
-- Given where a flake starts and ends in each row, its squared length is that of the greatest distance between those rows' corners. Finding the rows is only tested.
-- `Scale` accepts exactly the numbers above.
+- One step of measuring a length is right: given where a flake starts and ends in each row, it finds the greatest distance between those rows' corners. Finding the rows, and giving that length to the right flake, are only tested.
+
+**With your own test in place of the limits,** less is proved. Once the regions are chosen, the rules about pixels are proved for any choice. That `filter_by`, `filter_onto_by` and `report_by` choose just the regions that pass is proved for the tests that this package's own code gives them, and not for yours. Nor are these three proved to end or never to panic.
 
 It's also proved that:
 - Each pixel has a region, and the regions form one tree, with each before its darker parent.
+- `region` and `region_at` always end and never panic, given a number or a pixel in range.
 - The loops that build a tree all end.
-- The sums that are packed in a `Tally` never run into each other, and the step that packs a small region into three bytes keeps its area and elongation.
-- `Picture.new` and `Specimen.draw` accept exactly the sizes above, drawing never panics, and `inverted` gives the negative.
+- Two steps that save memory lose nothing: adding up pixels' positions in one word, and storing a small region's area and elongation in three bytes.
+- `Picture.new` and `Specimen.draw` accept exactly the sizes from 1 to 2^31 pixels, and `Picture.new` only with that many pixels. Drawing never panics, unless memory runs out, and `inverted` gives the negative.
+- `Background` accepts a level just if it's below the graphite level, and `Scale` accepts two numbers just if both are from 1 to 1,000,000.
+
+proved.stet states some of these rules by the public calls alone.
 
 **Checked as each tree is built.** The proofs about trees, filters and reports rest on these checks, and `Tree(micrograph)` would panic if one failed (checks.stet, seam_check.stet).
 - Each pixel has a region, of that pixel's inverted level.
-- Equal neighbours have the same region, within a tile and across a seam.
+- Equal neighbours have the same region.
 - Each region but the whole picture has a later and darker parent.
 
 **Only tested:**
 - That the tree has the picture's real regions. The checks would pass a region that wasn't connected, a parent that was the wrong darker region, or a wrong area or elongation. So "the same as the slow method" is tested, and not proved.
 - That two pixels are in the same flake just if they're connected, and that each flake is listed once.
-- A flake's place, area and elongation, its sizes as floats, and whether it's cut or a fragment.
-- That building and reporting never panic. Their indexes and sums that aren't proved safe are checked as they run.
+- A flake's place, area and elongation, its `length`, `length_um` and `area_um2`, and whether it's cut or a fragment. The grade and the graphite fraction rest on these, so they're proved to match the list, and only tested to match the picture.
+- That building a tree and making a report never panic. Their indexes and sums that aren't proved safe are checked as they run.
 - That an elongation is the float nearest to its exact value, so that a tie with a limit stays a tie at any size.
 - That sixteen million pixels take seconds. A square micrograph, noise or dots take at most two words each, a square grating of ramps six, and the row of ramps nine.
 - That a micrograph of that size goes onto a background in at most twice the time of a filter, with at most a byte a pixel more. If some pixel is darker than the background, that's compared with a filter that judges every region.
