@@ -8,6 +8,7 @@ pub type Summary {
   pub readonly graphite_fraction: F64,  // The share of the picture that's flakes, cut or not.
   pub readonly cut_count: Int,
   pub readonly grade: Grade?,  // There's none without a flake.
+  pub readonly may_be_too_fine: Bool,
   classes: [Total; 8],
 }
 
@@ -96,7 +97,7 @@ pub fn Report.summary(self) -> Summary {
   }
 
   graphite_fraction = F64(graphite_area) / F64(@width * @height)
-  Summary { fragment_count, graphite_fraction, cut_count, grade, classes }
+  Summary { fragment_count, graphite_fraction, cut_count, grade, may_be_too_fine: false, classes }
 }
 
 proof fn Report.later_is_no_coarser(self, earlier: Int, later: Int) {
