@@ -231,6 +231,23 @@ test "a report by any test is the slow one" (noise: Noise, choices: u64, level: 
   expect slow_report.difference(report, micrograph, filtered, level, scale) == none
 }
 
+test "the grade may be too fine just if no limits would give a coarser one, or the only one" (
+  noise: Noise,
+  setting: Setting,
+  choices: u64,
+  level: u8,
+) {
+  (tree, scale) = (Tree(noise.picture()), Scale(each(5, 20, 100), 1))
+  unlimited = tree.report(Criteria {}, level, scale).summary().grade
+  by_limits = tree.report(setting.criteria(), level, scale)
+  by_test = tree.report_by(region => ((choices >> (region.area % 64)) & 1) == 1, level, scale)
+  for summary in [by_limits.summary(), by_test.summary()] {
+    is_lost = unlimited is some(coarsest)
+      and not (summary.grade is some(grade) and grade.size_class <= coarsest.size_class)
+    expect summary.may_be_too_fine == is_lost
+  }
+}
+
 test "a report changes no later filter or report" (noise: Noise, settings: [Setting; 2]) {
   (tree, limits) = (Tree(noise.picture()), settings[0].criteria())
   before = tree.filter(limits)

@@ -79,6 +79,21 @@ pub fn just_the_flakes_stand_out(
   is_in_flake == (tree.filter_onto(criteria, background).at(x, y) >= background.graphite_level)
 }
 
+// Whatever the limits take out of the grade, they never do it without a warning.
+pub fn no_coarser_grade_goes_unwarned(
+  micrograph: Picture,
+  criteria: Criteria,
+  graphite_level: u8,
+  scale: Scale,
+) -> Bool {
+  claim result
+
+  tree = Tree(micrograph)
+  mine = tree.report(criteria, graphite_level, scale).summary()
+  unlimited = tree.report_by(_ => true, graphite_level, scale).summary().grade else return true
+  mine.may_be_too_fine or (mine.grade is some(grade) and grade.size_class <= unlimited.size_class)
+}
+
 pub fn longest_come_first(report: Report, earlier: Int, later: Int) -> Bool {
   require 0 <= earlier < later < report.flake_count()
   claim result
