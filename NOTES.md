@@ -11,11 +11,12 @@
 5. One tree serves any number of settings, and no filter or report affects a later one.
 6. Sixteen million pixels take seconds and a few words each, and no picture can overflow the stack. A micrograph stays under two words a pixel, and a picture that's all thin ramps may take nine.
 7. A report's flakes are exactly the patches that I'd get by thresholding the filtered picture: each such pixel is in one flake, and no other pixel is in any.
-8. A report on sixteen million pixels takes seconds, whatever the flakes' shapes, and a few words for each pixel and each flake. Building and filtering are no slower for it.
+8. A report on sixteen million pixels takes seconds, whatever the flakes' shapes, and a few words for each pixel and each flake, however much the filter rejects. Building and filtering are no slower for it.
 9. A length that's exactly on a bound is in the size class that starts there, at any scale.
 10. A fragment is listed and counted, but never adds to the graphite fraction, the classes or the cut flakes, and never sets the grade.
 11. Thresholding a picture on a background at its graphite level gives exactly the pixels of the flakes in a report with the same settings.
 12. On sixteen million pixels, filtering onto a background takes about as long as a filter, and at most a byte a pixel more memory.
+13. If a report with no limits would give a coarser grade, or a grade where I have none, I'm warned.
 
 ## Other rules
 - A flake that runs out of the picture is judged and measured by the part that's inside it.

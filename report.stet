@@ -8,6 +8,7 @@ import ./outlines { Extent, Outlines }
 import ./patches { Patches }
 import ./picture { Side }
 import ./scale { Scale, SizeClass }
+import ./unfiltered { Unfiltered }
 
 // A connected patch of the pixels that reach the graphite level in the filtered picture.
 pub data Flake {
@@ -40,6 +41,7 @@ pub type Report {
   measures: List<Measures>,  // For each patch.
   listed: List<u32>,         // For each flake, its patch.
   numbers: List<u32>,        // For each patch, its flake.
+  unfiltered: Unfiltered,
 } where width == patches.width and height == patches.height
   claim @listed.size == @measures.size and @numbers.size == @measures.size
   claim every patch in @listed { patch < @measures.size }
@@ -71,6 +73,9 @@ internal fn Report.new(
     }
   }
 
+  // This comes first, so that its memory is free again before the flakes take theirs.
+  unfiltered = Unfiltered(full, graphite_level, scale)
+
   patches = Patches(full, is_kept, graphite_level)
   measures = measure(full, patches, graphite_level)
   var listed = List.filled_by(measures.size, patch => u32(patch))
@@ -78,7 +83,8 @@ internal fn Report.new(
 
   var numbers = List.filled(listed.size, u32(0))
   for number, patch in listed { numbers[patch] = u32(number) }
-  Report { width: patches.width, height: patches.height, scale, patches, measures, listed, numbers }
+  (width, height) = (patches.width, patches.height)
+  Report { width, height, scale, patches, measures, listed, numbers, unfiltered }
 }
 
 // A patch is a region, so the tree has its area and elongation. If that region's parent reaches the

@@ -1,15 +1,20 @@
-// Adds up a report's flakes, and grades the iron.
+// Adds up a report's flakes, grades the iron, and says when to look at the picture again.
 
 part of report
 
-// Apart from their count, the fragments are left out of all of it.
+// Apart from their count, the fragments are left out of the flakes' figures.
 pub type Summary {
   pub readonly fragment_count: Int,
   pub readonly graphite_fraction: F64,  // The share of the picture that's flakes, cut or not.
   pub readonly cut_count: Int,
   pub readonly grade: Grade?,  // There's none without a flake.
-  pub readonly may_be_too_fine: Bool,
   classes: [Total; 8],
+
+  // Of the longest patch that reaches the graphite level before filtering, cut or not.
+  pub readonly unfiltered_class: SizeClass?,
+
+  // The unfiltered class is coarser than the grade, or there's such a class and no grade.
+  pub readonly may_be_too_fine: Bool,
 }
 
 Summary is Equal
@@ -97,7 +102,21 @@ pub fn Report.summary(self) -> Summary {
   }
 
   graphite_fraction = F64(graphite_area) / F64(@width * @height)
-  Summary { fragment_count, graphite_fraction, cut_count, grade, may_be_too_fine: false, classes }
+  Summary {
+    fragment_count,
+    graphite_fraction,
+    cut_count,
+    grade,
+    classes,
+    unfiltered_class: @unfiltered.size_class,
+    may_be_too_fine: is_coarser(@unfiltered.size_class, grade),
+  }
+}
+
+fn is_coarser(size_class: SizeClass?, grade: Grade?) -> Bool {
+  coarse = size_class else return false
+  found = grade else return true
+  coarse < found.size_class
 }
 
 proof fn Report.later_is_no_coarser(self, earlier: Int, later: Int) {

@@ -30,8 +30,30 @@ pub fn difference(
     if report.flake_at(x, y) != number { return "({x}, {y}) is in the wrong flake" }
   }
 
-  is_right = sums_up(report.summary(), expected.map(each => each.flake), filtered.size)
-  if is_right { none } else { "the summary is wrong" }
+  summary = report.summary()
+  if not sums_up(summary, expected.map(each => each.flake), filtered.size) {
+    return "the summary is wrong"
+  }
+
+  if not warns_rightly(summary, micrograph, level, scale) {
+    return "an unfiltered figure or a warning is wrong"
+  }
+
+  none
+}
+
+fn warns_rightly(summary: Summary, micrograph: Picture, level: u8, scale: Scale) -> Bool {
+  inverted = micrograph.pixels.map(pixel => 255 - pixel)
+  classes = slow_method.patches(micrograph.width, inverted, level).map(pixels => {
+    class_of(slow_method.squared_length(pixels, micrograph.width), scale)
+  })
+
+  may_be_too_fine = match summary.grade {
+    some(grade) => classes.any(size_class => size_class < grade.size_class)
+    none => not classes.is_empty()
+  }
+
+  summary.unfiltered_class == classes.min() and summary.may_be_too_fine == may_be_too_fine
 }
 
 fn sums_up(summary: Summary, listed: [Flake], picture_area: Int) -> Bool {

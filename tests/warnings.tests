@@ -23,6 +23,13 @@ fn specimen(seed: Int) -> Picture { Specimen.draw(960, 640, seed).micrograph }
 const short_flake = Bar { width: 40, height: 2, at: (10, 10) }
 const long_flake = Bar { width: 130, height: 3, at: (10, 49) }
 
+test "flakes that are all kept raise no warning" {
+  summary = summary_of(on_iron([short_flake, long_flake]))
+  expect summary.grade?.size_class == 4 and summary.unfiltered_class == 4
+  expect summary.graphite_fraction == 0.0235
+  expect not summary.may_be_too_fine
+}
+
 test "a pit that takes a long flake out of the grade raises a warning" {
   (flakes, pit_level) = (on_iron([short_flake, long_flake]), each(u8(150), 200))
   pitted = plotted(200, 100, (x, y) => {
@@ -32,6 +39,7 @@ test "a pit that takes a long flake out of the grade raises a warning" {
 
   summary = summary_of(pitted)
   expect summary.grade?.size_class == 6 and summary.graphite_fraction == 0.004
+  expect summary.unfiltered_class == 4
   expect summary.may_be_too_fine
 }
 
@@ -40,10 +48,17 @@ fn soft_edged() -> Picture {
   on_iron([short_flake, edge, Bar { width: 130, height: 10, at: (10, 44) }])
 }
 
-test "so does a thick flake's soft edge" {
+test "a thick flake that's rejected with its soft edge raises a warning" {
   summary = summary_of(soft_edged())
-  expect summary.grade?.size_class == 6
+  expect summary.grade?.size_class == 6 and summary.unfiltered_class == 4
   expect summary.may_be_too_fine
+}
+
+test "a graphite level above the soft edge brings the flake back" {
+  summary = summary_of(soft_edged(), 151)
+  expect summary.grade?.size_class == 4 and summary.unfiltered_class == 4
+  expect summary.graphite_fraction == 0.069
+  expect not summary.may_be_too_fine
 }
 
 // Four specimens laid over each other.
@@ -52,8 +67,43 @@ fn network() -> Picture {
   plotted(960, 640, (x, y) => min(min(a.at(x, y), b.at(x, y)), min(c.at(x, y), d.at(x, y))))
 }
 
-test "so does a network of flakes that's rejected as one" {
+test "a network of flakes that's rejected as one raises a warning" {
   summary = summary_of(network())
-  expect summary.grade?.size_class == 5
+  expect summary.grade?.size_class == 5 and summary.unfiltered_class == 1
   expect summary.may_be_too_fine
+}
+
+test "lost flakes that are no coarser than the grade raise none" {
+  summary = summary_of(specimen(209))
+  expect summary.grade?.size_class == 3 and summary.unfiltered_class == 3
+  expect percent(summary.graphite_fraction) == "4.5"
+  expect not summary.may_be_too_fine
+}
+
+test "a rejected patch that's longer, but in the grade's class, raises none" {
+  summary = summary_of(on_iron([short_flake, Bar { width: 47, height: 36, at: (100, 40) }]))
+  expect summary.grade?.size_class == 6 and summary.unfiltered_class == 6
+  expect not summary.may_be_too_fine
+}
+
+test "one that's exactly on the next bound raises a warning, cut or not" {
+  block = Bar { width: 48, height: 36, at: each((100, 40), (152, 64)) }
+  summary = summary_of(on_iron([short_flake, block]))
+  expect summary.grade?.size_class == 6 and summary.unfiltered_class == 5
+  expect summary.may_be_too_fine
+}
+
+fn lone_block() -> Picture { on_iron([Bar { width: 48, height: 36, at: (100, 40) }]) }
+
+test "a rejected patch and no grade raise a warning" {
+  summary = summary_of(lone_block())
+  expect summary.grade is none and summary.fragment_count == 0 and summary.unfiltered_class == 5
+  expect summary.may_be_too_fine
+}
+
+test "with nothing at the graphite level there's no class and no warning" {
+  summary = summary_of(lone_block(), 201)
+  expect summary.grade is none and summary.unfiltered_class is none
+  expect summary.graphite_fraction == 0.0
+  expect not summary.may_be_too_fine
 }
