@@ -15,6 +15,7 @@ pub type Summary {
 
   // The unfiltered class is coarser than the grade, or there's such a class and no grade.
   pub readonly may_be_too_fine: Bool,
+  pub readonly may_be_too_dark: Bool,
 }
 
 Summary is Equal
@@ -110,6 +111,7 @@ pub fn Report.summary(self) -> Summary {
     classes,
     unfiltered_class: @unfiltered.size_class,
     may_be_too_fine: is_coarser(@unfiltered.size_class, grade),
+    may_be_too_dark: false,
   }
 }
 

@@ -107,3 +107,21 @@ test "with nothing at the graphite level there's no class and no warning" {
   expect summary.graphite_fraction == 0.0
   expect not summary.may_be_too_fine
 }
+
+fn darkened(micrograph: Picture, percentage: Int) -> Picture {
+  plotted(micrograph.width, micrograph.height, (x, y) => u8(micrograph.at(x, y) * percentage / 100))
+}
+
+test "an exposure so dark that flakes become fragments of the iron raises both warnings" {
+  summary = summary_of(darkened(specimen(1), 66))
+  expect summary.grade?.size_class == 4 and summary.unfiltered_class == 2
+  expect percent(summary.graphite_fraction) == "0.7"
+  expect summary.may_be_too_fine and summary.may_be_too_dark
+}
+
+test "one so dark that the whole picture is a flake raises only the second" {
+  summary = summary_of(darkened(specimen(1), 55))
+  expect summary.grade?.size_class == 1 and summary.unfiltered_class == 1
+  expect summary.graphite_fraction == 1.0
+  expect not summary.may_be_too_fine and summary.may_be_too_dark
+}
