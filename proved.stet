@@ -94,6 +94,20 @@ pub fn no_coarser_grade_goes_unwarned(
   mine.may_be_too_fine or (mine.grade is some(grade) and grade.size_class <= unlimited.size_class)
 }
 
+// This goes by the micrograph's own pixels, so it holds whatever the filter makes of them.
+pub fn just_dark_pictures_are_warned_of(
+  micrograph: Picture,
+  criteria: Criteria,
+  graphite_level: u8,
+  scale: Scale,
+) -> Bool {
+  claim result
+
+  dark_count = micrograph.pixels.count(grey => 255 - grey >= graphite_level)
+  summary = Tree(micrograph).report(criteria, graphite_level, scale).summary()
+  summary.may_be_too_dark == (5 * dark_count > micrograph.pixels.size)
+}
+
 pub fn longest_come_first(report: Report, earlier: Int, later: Int) -> Bool {
   require 0 <= earlier < later < report.flake_count()
   claim result

@@ -125,3 +125,20 @@ test "one so dark that the whole picture is a flake raises only the second" {
   expect summary.graphite_fraction == 1.0
   expect not summary.may_be_too_fine and summary.may_be_too_dark
 }
+
+type Percentage = Int where 0 <= it <= 100
+
+test "iron that passes for graphite in a quarter of the picture is warned of, at any exposure" (
+  seed: u32,
+  exposure: Percentage,
+  level: u8,
+) {
+  Specimen { micrograph, features, .. } = Specimen.draw(60, 40, seed)
+  dark = darkened(micrograph, exposure)
+  var mistaken = 0
+  for pixel, feature in features {
+    if feature == :iron and 255 - dark.pixels[pixel] >= level { mistaken += 1 }
+  }
+
+  if 4 * mistaken >= features.size { expect summary_of(dark, level).may_be_too_dark }
+}
