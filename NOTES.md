@@ -17,6 +17,7 @@
 11. Thresholding a picture on a background at its graphite level gives exactly the pixels of the flakes in a report with the same settings.
 12. On sixteen million pixels, filtering onto a background takes about as long as a filter, and at most a byte a pixel more memory.
 13. If a report with no limits would give a coarser grade, or a grade where I have none, I'm warned.
+14. If more than a fifth of the picture reaches the graphite level, I'm warned, whatever the filter keeps.
 
 ## Other rules
 - A flake that runs out of the picture is judged and measured by the part that's inside it.

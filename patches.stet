@@ -66,6 +66,9 @@ pub fn Patches.new(full: FullTree, is_kept: [Bool], graphite_level: u8) -> Patch
 
 pub fn Patches.count(self) -> Size { @regions.size }
 
+// How many pixels the patches have in all.
+pub fn Patches.area(self) -> Size { @numbers.count(number => number != no_patch) }
+
 // Returns the number of a pixel's patch.
 pub inline fn Patches.at(self, x: Int, y: Int) -> Size? {
   require 0 <= x < @width, 0 <= y < @height

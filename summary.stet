@@ -10,11 +10,15 @@ pub type Summary {
   pub readonly grade: Grade?,  // There's none without a flake.
   classes: [Total; 8],
 
-  // Of the longest patch that reaches the graphite level before filtering, cut or not.
+  // The share of the picture that reaches the graphite level before filtering, and the class of the
+  // longest patch of those pixels, cut or not.
+  pub readonly unfiltered_fraction: F64,
   pub readonly unfiltered_class: SizeClass?,
 
   // The unfiltered class is coarser than the grade, or there's such a class and no grade.
   pub readonly may_be_too_fine: Bool,
+
+  // The unfiltered fraction is more than a fifth, so the graphite level may take in some iron.
   pub readonly may_be_too_dark: Bool,
 }
 
@@ -109,9 +113,10 @@ pub fn Report.summary(self) -> Summary {
     cut_count,
     grade,
     classes,
+    unfiltered_fraction: F64(@unfiltered.area) / F64(@width * @height),
     unfiltered_class: @unfiltered.size_class,
     may_be_too_fine: is_coarser(@unfiltered.size_class, grade),
-    may_be_too_dark: false,
+    may_be_too_dark: 5 * @unfiltered.area > @width * @height,
   }
 }
 

@@ -10,6 +10,7 @@ import ./patches { Patches }
 import ./scale { Scale, SizeClass }
 
 pub data Unfiltered {
+  area: Size,              // In pixels.
   size_class: SizeClass?,  // Of the longest patch, cut or not, if there's a patch.
 }
 
@@ -22,5 +23,8 @@ pub fn Unfiltered.new(full: FullTree, graphite_level: u8, scale: Scale) -> Unfil
     u8(scale.size_class(outlines.extent(patch).squared_length))
   })
 
-  Unfiltered { size_class: classes.min().map(coarsest => SizeClass(coarsest)) }
+  Unfiltered {
+    area: patches.area(),
+    size_class: classes.min().map(coarsest => SizeClass(coarsest)),
+  }
 }

@@ -53,7 +53,11 @@ fn warns_rightly(summary: Summary, micrograph: Picture, level: u8, scale: Scale)
     none => not classes.is_empty()
   }
 
-  summary.unfiltered_class == classes.min() and summary.may_be_too_fine == may_be_too_fine
+  reaching = inverted.count(pixel => pixel >= level)
+  summary.unfiltered_fraction == F64(reaching) / F64(inverted.size)
+    and summary.unfiltered_class == classes.min()
+    and summary.may_be_too_fine == may_be_too_fine
+    and summary.may_be_too_dark == (reaching > inverted.size / 5)
 }
 
 fn sums_up(summary: Summary, listed: [Flake], picture_area: Int) -> Bool {

@@ -12,6 +12,15 @@ fn summary_of(micrograph: Picture, level: u8 = 128) -> Summary {
   summary
 }
 
+type Warning = too_fine | too_dark
+
+fn warnings(summary: Summary) -> List<Warning> {
+  var raised = List<Warning>()
+  if summary.may_be_too_fine { raised.push(:too_fine) }
+  if summary.may_be_too_dark { raised.push(:too_dark) }
+  raised
+}
+
 fn percent(fraction: F64) -> Text { (100.0 * fraction).to_fixed(1) }
 
 fn on_iron(bars: [Bar]) -> Picture {
@@ -26,8 +35,8 @@ const long_flake = Bar { width: 130, height: 3, at: (10, 49) }
 test "flakes that are all kept raise no warning" {
   summary = summary_of(on_iron([short_flake, long_flake]))
   expect summary.grade?.size_class == 4 and summary.unfiltered_class == 4
-  expect summary.graphite_fraction == 0.0235
-  expect not summary.may_be_too_fine
+  expect summary.graphite_fraction == 0.0235 and summary.unfiltered_fraction == 0.0235
+  expect warnings(summary) == []
 }
 
 test "a pit that takes a long flake out of the grade raises a warning" {
@@ -39,8 +48,8 @@ test "a pit that takes a long flake out of the grade raises a warning" {
 
   summary = summary_of(pitted)
   expect summary.grade?.size_class == 6 and summary.graphite_fraction == 0.004
-  expect summary.unfiltered_class == 4
-  expect summary.may_be_too_fine
+  expect summary.unfiltered_class == 4 and summary.unfiltered_fraction == 0.0589
+  expect warnings(summary) == [:too_fine]
 }
 
 fn soft_edged() -> Picture {
@@ -51,14 +60,15 @@ fn soft_edged() -> Picture {
 test "a thick flake that's rejected with its soft edge raises a warning" {
   summary = summary_of(soft_edged())
   expect summary.grade?.size_class == 6 and summary.unfiltered_class == 4
-  expect summary.may_be_too_fine
+  expect summary.unfiltered_fraction == 0.095
+  expect warnings(summary) == [:too_fine]
 }
 
 test "a graphite level above the soft edge brings the flake back" {
   summary = summary_of(soft_edged(), 151)
   expect summary.grade?.size_class == 4 and summary.unfiltered_class == 4
-  expect summary.graphite_fraction == 0.069
-  expect not summary.may_be_too_fine
+  expect summary.graphite_fraction == 0.069 and summary.unfiltered_fraction == 0.069
+  expect warnings(summary) == []
 }
 
 // Four specimens laid over each other.
@@ -67,30 +77,32 @@ fn network() -> Picture {
   plotted(960, 640, (x, y) => min(min(a.at(x, y), b.at(x, y)), min(c.at(x, y), d.at(x, y))))
 }
 
-test "a network of flakes that's rejected as one raises a warning" {
+test "a network of flakes that's rejected as one raises both warnings" {
   summary = summary_of(network())
   expect summary.grade?.size_class == 5 and summary.unfiltered_class == 1
-  expect summary.may_be_too_fine
+  expect percent(summary.unfiltered_fraction) == "26.7"
+  expect warnings(summary) == [:too_fine, :too_dark]
 }
 
 test "lost flakes that are no coarser than the grade raise none" {
   summary = summary_of(specimen(209))
   expect summary.grade?.size_class == 3 and summary.unfiltered_class == 3
   expect percent(summary.graphite_fraction) == "4.5"
-  expect not summary.may_be_too_fine
+  expect percent(summary.unfiltered_fraction) == "7.4"
+  expect warnings(summary) == []
 }
 
 test "a rejected patch that's longer, but in the grade's class, raises none" {
   summary = summary_of(on_iron([short_flake, Bar { width: 47, height: 36, at: (100, 40) }]))
   expect summary.grade?.size_class == 6 and summary.unfiltered_class == 6
-  expect not summary.may_be_too_fine
+  expect warnings(summary) == []
 }
 
 test "one that's exactly on the next bound raises a warning, cut or not" {
   block = Bar { width: 48, height: 36, at: each((100, 40), (152, 64)) }
   summary = summary_of(on_iron([short_flake, block]))
   expect summary.grade?.size_class == 6 and summary.unfiltered_class == 5
-  expect summary.may_be_too_fine
+  expect warnings(summary) == [:too_fine]
 }
 
 fn lone_block() -> Picture { on_iron([Bar { width: 48, height: 36, at: (100, 40) }]) }
@@ -98,32 +110,62 @@ fn lone_block() -> Picture { on_iron([Bar { width: 48, height: 36, at: (100, 40)
 test "a rejected patch and no grade raise a warning" {
   summary = summary_of(lone_block())
   expect summary.grade is none and summary.fragment_count == 0 and summary.unfiltered_class == 5
-  expect summary.may_be_too_fine
+  expect summary.unfiltered_fraction == 0.0864
+  expect warnings(summary) == [:too_fine]
 }
 
 test "with nothing at the graphite level there's no class and no warning" {
   summary = summary_of(lone_block(), 201)
   expect summary.grade is none and summary.unfiltered_class is none
-  expect summary.graphite_fraction == 0.0
-  expect not summary.may_be_too_fine
+  expect summary.graphite_fraction == 0.0 and summary.unfiltered_fraction == 0.0
+  expect warnings(summary) == []
 }
 
 fn darkened(micrograph: Picture, percentage: Int) -> Picture {
   plotted(micrograph.width, micrograph.height, (x, y) => u8(micrograph.at(x, y) * percentage / 100))
 }
 
+test "a well exposed specimen raises no warning" {
+  summary = summary_of(specimen(1))
+  expect summary.grade?.size_class == 3 and summary.unfiltered_class == 3
+  expect percent(summary.graphite_fraction) == "5.9"
+  expect percent(summary.unfiltered_fraction) == "7.4"
+  expect warnings(summary) == []
+}
+
 test "an exposure so dark that flakes become fragments of the iron raises both warnings" {
   summary = summary_of(darkened(specimen(1), 66))
   expect summary.grade?.size_class == 4 and summary.unfiltered_class == 2
   expect percent(summary.graphite_fraction) == "0.7"
-  expect summary.may_be_too_fine and summary.may_be_too_dark
+  expect percent(summary.unfiltered_fraction) == "57.0"
+  expect warnings(summary) == [:too_fine, :too_dark]
 }
 
-test "one so dark that the whole picture is a flake raises only the second" {
+test "a graphite level that suits that exposure gives the grade again" {
+  summary = summary_of(darkened(specimen(1), 66), 172)
+  expect summary.grade?.size_class == 3 and warnings(summary) == []
+}
+
+test "an exposure so dark that the whole picture is a flake is only warned of as too dark" {
   summary = summary_of(darkened(specimen(1), 55))
   expect summary.grade?.size_class == 1 and summary.unfiltered_class == 1
-  expect summary.graphite_fraction == 1.0
-  expect not summary.may_be_too_fine and summary.may_be_too_dark
+  expect summary.graphite_fraction == 1.0 and summary.unfiltered_fraction == 1.0
+  expect warnings(summary) == [:too_dark]
+}
+
+test "exactly a fifth raises no warning, and one more pixel at the graphite level does" {
+  bars = [
+    Bar { width: 10, height: 10, at: (0, 0), level: 40 },
+    Bar { width: 5, height: 4, at: (2, 2) },
+  ]
+  fifth = Tree(with_bars(10, 10, bars)).report(Criteria {}, 128, Scale(1, 1)).summary()
+  expect fifth.graphite_fraction == 0.2 and fifth.unfiltered_fraction == 0.2
+  expect fifth.grade?.size_class == 8 and warnings(fifth) == []
+
+  speck = Bar { width: 1, height: 1, at: (8, 8), level: 128 }
+  more = Tree(with_bars(10, 10, bars + [speck])).report(Criteria {}, 128, Scale(1, 1)).summary()
+  expect more.graphite_fraction == 0.21 and more.unfiltered_fraction == 0.21
+  expect warnings(more) == [:too_dark]
 }
 
 type Percentage = Int where 0 <= it <= 100
