@@ -72,9 +72,25 @@ fn check_dots() {
   if not is_right { panic("the dots' summary is wrong") }
 }
 
+// The warnings have to measure four million patches that the list doesn't have.
+fn check_rejected_dots() {
+  limits = Criteria { min_area: 60, min_elongation: 10.0 }
+  dots = plotted(side, (x, y) => x % 2 == 0 and y % 2 == 0)
+  report = timed("rejected dots", dots, limits)
+  summary = report.summary()
+  is_right = report.flake_count() == 0
+    and summary.grade is none
+    and summary.unfiltered_class == 8
+    and summary.unfiltered_fraction == 0.25
+    and summary.may_be_too_fine
+    and summary.may_be_too_dark
+  if not is_right { panic("the rejected dots' summary is wrong") }
+}
+
 fn main() {
   check_one_bar()
   check_dots()
+  check_rejected_dots()
 
   specimen = Specimen.draw(side, side, seed: 1).micrograph
   _ = timed("specimen", specimen, Criteria { min_area: 60, min_elongation: 4.0 })
