@@ -15,6 +15,19 @@ fn save(name: Str, picture: Picture) {
   Console.print("saved {name}.pgm")
 }
 
+fn percent(fraction: F64) -> Text { "{(100.0 * fraction).to_fixed(2)}%" }
+
+// A line for each warning that applies.
+fn warnings_text(summary: Summary) -> Text {
+  var text = ""
+  if summary.may_be_too_fine { text.add("Warning: the grade may be too fine\n") }
+  if summary.may_be_too_dark {
+    text.add("Warning: the picture may be too dark for the graphite level\n")
+  }
+
+  text
+}
+
 fn summary_text(summary: Summary) -> Text {
   grade = match summary.grade {
     none => "none, since there's no flake"
@@ -31,10 +44,11 @@ fn summary_text(summary: Summary) -> Text {
 
   """
     Grade: {grade}
-    Graphite: {(100.0 * summary.graphite_fraction).to_fixed(2)}% of the picture
+    Graphite: {percent(summary.graphite_fraction)} of the picture
+    Unfiltered: {percent(summary.unfiltered_fraction)} of the picture
     Cut flakes: {summary.cut_count}
     Fragments, which are left out: {summary.fragment_count}
-
+    {warnings_text(summary)}
     {unicode.format_table(rows, [:right, :right, :right])}
     """
 }

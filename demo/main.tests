@@ -18,8 +18,11 @@ test "a summary is printed with a row for each class" {
   expect summary_text(small_report(5).summary()) == """
     Grade: 8
     Graphite: 3.13% of the picture
+    Unfiltered: 65.63% of the picture
     Cut flakes: 0
     Fragments, which are left out: 1
+    Warning: the grade may be too fine
+    Warning: the picture may be too dark for the graphite level
 
     Class  Uncut flakes  Area (pixels)
         1             0              0
@@ -37,6 +40,16 @@ test "a summary is printed with a row for each class" {
 test "a grade says if it's from a cut flake, or from none" {
   expect summary_text(small_report(6).summary()).starts_with("Grade: 6, from a cut flake")
   expect summary_text(small_report(10).summary()).starts_with("Grade: none")
+}
+
+test "each warning is printed just if it applies" {
+  expect not summary_text(small_report(6).summary()).contains("Warning")
+
+  tree = Tree(drawn(["0000000000", "0550000000"]))
+  expect warnings_text(tree.report(Criteria { min_area: 3 }, 5, Scale(1, 1)).summary())
+    == "Warning: the grade may be too fine\n"
+  expect warnings_text(tree.report(Criteria {}, 0, Scale(1, 1)).summary())
+    == "Warning: the picture may be too dark for the graphite level\n"
 }
 
 test "cut flakes and fragments are marked in the list" {

@@ -41,6 +41,12 @@ fn main() {
   }
 
   if summary.grade is none { panic("there's no grade") }
+  if summary.may_be_too_fine or summary.may_be_too_dark { panic("there's a needless warning") }
+
+  lost = tree.report_by(_ => false, 128, Scale(100, 80)).summary()
+  if not lost.may_be_too_fine or lost.unfiltered_class is none { panic("there's no warning") }
+  if lost.unfiltered_fraction != summary.unfiltered_fraction { panic("the fractions differ") }
+
   _ = Scale.new(0, 1) catch _ { return }
   panic("a scale of 0 wasn't refused")
 }
