@@ -3,9 +3,11 @@
 // A pixel reaches the level just if some kept region around it does, and two regions never touch
 // unless one holds the other. So the patches are the outermost kept regions that reach the level.
 
+part proofs/patches
+
 import parallel
 import ./full_tree { FullTree }
-import ./picture { Side }
+import ./picture { Picture, Side }
 
 // There are at most 2^31 regions, so no patch has this number.
 const no_patch: u32 = 0xffff_ffff

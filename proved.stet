@@ -105,7 +105,8 @@ pub fn just_dark_pictures_are_warned_of(
 
   dark_count = micrograph.pixels.count(grey => 255 - grey >= graphite_level)
   summary = Tree(micrograph).report(criteria, graphite_level, scale).summary()
-  summary.may_be_too_dark == (5 * dark_count > micrograph.pixels.size)
+  summary.unfiltered_fraction == F64(dark_count) / F64(micrograph.pixels.size)
+    and summary.may_be_too_dark == (5 * dark_count > micrograph.pixels.size)
 }
 
 pub fn longest_come_first(report: Report, earlier: Int, later: Int) -> Bool {

@@ -41,7 +41,7 @@ pub type Report {
   measures: List<Measures>,  // For each patch.
   listed: List<u32>,         // For each flake, its patch.
   numbers: List<u32>,        // For each patch, its flake.
-  unfiltered: Unfiltered,
+  internal readonly unfiltered: Unfiltered,
 } where width == patches.width and height == patches.height
   claim @listed.size == @measures.size and @numbers.size == @measures.size
   claim every patch in @listed { patch < @measures.size }
@@ -73,11 +73,24 @@ internal fn Report.new(
     }
   }
 
+  claim result.unfiltered == Unfiltered(full, graphite_level, scale)
+  claim result.unfiltered.has_area_of(full, graphite_level)
+  claim if is_kept.all(kept => kept) { result.is_within_unfiltered_class() }
+
   // This comes first, so that its memory is free again before the flakes take theirs.
   unfiltered = Unfiltered(full, graphite_level, scale)
 
   patches = Patches(full, is_kept, graphite_level)
   measures = measure(full, patches, graphite_level)
+  prove if is_kept.all(kept => kept) {
+    every patch in 0..measures.size {
+      unfiltered.size_class is some(coarsest)
+        and coarsest <= scale.class_of(measures[patch].extent.squared_length)
+    }
+  } by {
+    prove is_kept == List.filled(full.count(), true)
+  }
+
   var listed = List.filled_by(measures.size, patch => u32(patch))
   parallel.sort_by(edit listed, patch => order_of(measures[patch].extent))
 
@@ -90,6 +103,11 @@ internal fn Report.new(
 // A patch is a region, so the tree has its area and elongation. If that region's parent reaches the
 // graphite level too, then it was rejected, and the patch is a fragment of it.
 fn measure(full: FullTree, patches: Patches, graphite_level: u8) -> List<Measures> {
+  claim result.size == patches.count()
+  claim if Outlines(patches) returns all {
+    every patch, measures in result { measures.extent == all.extent(patch) }
+  }
+
   outlines = Outlines(patches)
   parallel.filled_by(patches.count(), patch => {
     region = full.region(patches.regions[patch])
@@ -105,6 +123,13 @@ fn measure(full: FullTree, patches: Patches, graphite_level: u8) -> List<Measure
 // Whether a pixel is in a flake.
 pub spec fn Report.holds(self, x: Int, y: Int) -> Bool {
   0 <= x < @width and 0 <= y < @height and @patches.holds(x, y)
+}
+
+// Whether no flake is coarser than the unfiltered class.
+pub spec fn Report.is_within_unfiltered_class(self) -> Bool {
+  every number in 0..@flake_count() {
+    @unfiltered.size_class is some(coarsest) and coarsest <= @flake(number).size_class
+  }
 }
 
 // Fragments are listed too.

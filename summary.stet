@@ -71,6 +71,15 @@ pub fn Report.summary(self) -> Summary {
     }
   }
 
+  claim result.unfiltered_class == @unfiltered.size_class
+  claim identical(result.unfiltered_fraction, F64(@unfiltered.area) / F64(@width * @height))
+  claim result.may_be_too_dark == (5 * @unfiltered.area > @width * @height)
+  claim result.may_be_too_fine == match (result.unfiltered_class, result.grade) {
+    (some(size_class), some(found)) => size_class < found.size_class
+    (some(_), none) => true
+    (none, _) => false
+  }
+
   var fragment_count = 0, graphite_area = 0, cut_count = 0
   var grade: Grade? = none, classes = [Total {}; 8]
   for number in 0..@flake_count() {

@@ -18,6 +18,7 @@ import ./seams
 import ./shapes { Measured, Shapes, least_large_area }
 import ./stripes { CoarseTile, Stripe }
 import ./tiles { Grid }
+import ./unfiltered { Unfiltered }
 
 pub type Tree {
   pub readonly width: Side,
@@ -387,6 +388,8 @@ pub spec fn is_thresholded(filtered: Picture, graphite_level: u8, report: Report
 // Measures the patches that reach the graphite level in the picture that `filter` gives.
 pub fn Tree.report(self, criteria: Criteria, graphite_level: u8, scale: Scale) -> Report {
   claim is_thresholded(@filter(criteria), graphite_level, result)
+  claim result.unfiltered == Unfiltered(@full, graphite_level, scale)
+  claim result.unfiltered.area == @micrograph.pixels.count(grey => 255 - grey >= graphite_level)
 
   @report_by(region => criteria.accepts(region.area, region.elongation), graphite_level, scale)
 }
@@ -399,6 +402,11 @@ pub fn Tree.report_by(
   scale: Scale,
 ) -> Report {
   claim if @filter_by(keeps) returns filtered { is_thresholded(filtered, graphite_level, result) }
+  claim result.unfiltered == Unfiltered(@full, graphite_level, scale)
+  claim result.unfiltered.area == @micrograph.pixels.count(grey => 255 - grey >= graphite_level)
+  claim if every number in 0..@region_count() { keeps(@full.described(number)) } {
+    result.is_within_unfiltered_class()
+  }
 
   @measure(judge(@full, keeps), graphite_level, scale)
 }
@@ -416,6 +424,10 @@ fn Tree.measure(self, is_kept: [Bool], graphite_level: u8, scale: Scale) -> Repo
       @pixel_is_lowered(is_kept, filtered, x, y)
     }
   }
+
+  claim result.unfiltered == Unfiltered(@full, graphite_level, scale)
+  claim result.unfiltered.area == @micrograph.pixels.count(grey => 255 - grey >= graphite_level)
+  claim if is_kept.all(kept => kept) { result.is_within_unfiltered_class() }
 
   Report(@full, is_kept, graphite_level, scale)
 }

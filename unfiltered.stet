@@ -7,6 +7,7 @@ import parallel
 import ./full_tree { FullTree }
 import ./outlines { Outlines }
 import ./patches { Patches }
+import ./picture { Picture }
 import ./scale { Scale, SizeClass }
 
 pub data Unfiltered {
@@ -14,8 +15,39 @@ pub data Unfiltered {
   size_class: SizeClass?,  // Of the longest patch, cut or not, if there's a patch.
 }
 
+// Whether the area is that of the pixels which reach the level, in the micrograph that a tree
+// shows.
+pub spec fn Unfiltered.has_area_of(self, full: FullTree, graphite_level: u8) -> Bool {
+  every micrograph: Picture {
+    if full.shows(micrograph) {
+      @area == micrograph.pixels.count(grey => 255 - grey >= graphite_level)
+    }
+  }
+}
+
 pub fn Unfiltered.new(full: FullTree, graphite_level: u8, scale: Scale) -> Unfiltered {
+  claim result.has_area_of(full, graphite_level)
+
+  // No patch is coarser than the class.
+  claim if Patches(full, List.filled(full.count(), true), graphite_level) returns all {
+    if Outlines(all) returns all_outlines {
+      every patch in 0..all.count() {
+        result.size_class is some(coarsest)
+          and coarsest <= scale.class_of(all_outlines.extent(patch).squared_length)
+      }
+    }
+  }
+
   patches = Patches(full, List.filled(full.count(), true), graphite_level)
+  area = patches.area()
+  prove every micrograph: Picture {
+    if full.shows(micrograph) {
+      area == micrograph.pixels.count(grey => 255 - grey >= graphite_level)
+    }
+  } by {
+    patches.area_is_count(micrograph, graphite_level)
+  }
+
   outlines = Outlines(patches)
 
   // These are bytes, since every other pixel can be a patch even where there's no flake.
@@ -23,8 +55,5 @@ pub fn Unfiltered.new(full: FullTree, graphite_level: u8, scale: Scale) -> Unfil
     u8(scale.size_class(outlines.extent(patch).squared_length))
   })
 
-  Unfiltered {
-    area: patches.area(),
-    size_class: classes.min().map(coarsest => SizeClass(coarsest)),
-  }
+  Unfiltered { area, size_class: classes.min().map(coarsest => SizeClass(coarsest)) }
 }

@@ -1,0 +1,31 @@
+// Why the patches' area is a count of the micrograph's pixels.
+
+part of patches
+
+pub proof fn Patches.area_is_count(self, micrograph: Picture, level: u8) {
+  require micrograph.width == @width, micrograph.height == @height
+  require every y in 0..@height {
+    every x in 0..@width { @holds(x, y) == (255 - micrograph.grey(x, y) >= level) }
+  }
+
+  claim @area() == micrograph.pixels.count(grey => 255 - grey >= level)
+
+  prove every i, grey in micrograph.pixels {
+    (@numbers[i] != no_patch) == (255 - grey >= level)
+  } by {
+    prove @holds(i % @width, i / @width) == (255 - micrograph.grey(i % @width, i / @width) >= level)
+  }
+
+  counts_alike(@numbers, micrograph.pixels, level)
+}
+
+proof fn counts_alike(numbers: [u32], greys: [u8], level: u8) {
+  require numbers.size == greys.size
+  require every i, grey in greys { (numbers[i] != no_patch) == (255 - grey >= level) }
+  decreases greys.size
+  claim numbers.count(number => number != no_patch) == greys.count(grey => 255 - grey >= level)
+
+  if greys.size > 0 {
+    counts_alike(numbers[..greys.size - 1], greys[..greys.size - 1], level)
+  }
+}
