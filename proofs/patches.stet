@@ -15,17 +15,4 @@ pub proof fn Patches.area_is_count(self, micrograph: Picture, level: u8) {
   } by {
     prove @holds(i % @width, i / @width) == (255 - micrograph.grey(i % @width, i / @width) >= level)
   }
-
-  counts_alike(@numbers, micrograph.pixels, level)
-}
-
-proof fn counts_alike(numbers: [u32], greys: [u8], level: u8) {
-  require numbers.size == greys.size
-  require every i, grey in greys { (numbers[i] != no_patch) == (255 - grey >= level) }
-  decreases greys.size
-  claim numbers.count(number => number != no_patch) == greys.count(grey => 255 - grey >= level)
-
-  if greys.size > 0 {
-    counts_alike(numbers[..greys.size - 1], greys[..greys.size - 1], level)
-  }
 }
