@@ -31,7 +31,8 @@ fn main() {
 
 - **A rejected region's own pixels drop to the level of its nearest kept ancestor.** The regions inside it are judged separately, and the whole picture is always kept.
 - **Pixels that touch at a corner are neighbours,** so a thin diagonal flake is one region. A pit that touches a flake is one region with it too.
-- **Elongation is 12 × moment of inertia / area².** That's 1.91 for a disc, 2 for a square, and length / width + width / length for a bar, so 10 means about ten times as long as wide. It stays high for flakes that curl or cross.
+- **Elongation is 12 × moment of inertia / area².** That's 1.91 for a disc, 2 for a square, and length / width + width / length for a bar, so 10 means about ten times as long as wide. It stays high for a flake that curls, but flakes that cross are one region, whose elongation falls as they cross more densely. So a dense network can be rejected as a whole.
+- **A thin ring counts as elongated.** So a round pit with a bright floor can be kept, and graded as a flake, without a warning. A ring of the pixels from 13 to 15 away from its centre has an elongation of 12.
 - **Ragged patches of grain are elongated too.** In the iron they leave faint smudges, which a flat background removes, but inside a rejected pit they keep the pit's full level. In a made-up micrograph with a `min_area` of 60, a quarter of the pits' area survives a `min_elongation` of 4, under 1% survives 7, and almost none 10.
 
 ## A flat background
@@ -63,6 +64,9 @@ fn main() {
 ## Measuring and grading
 A report needs a tree, the filter's limits or your own test, a graphite level from 0 to 255, and a scale. A *flake* is a connected patch of the pixels that have the graphite level or more in the filtered picture.
 
+- **Read the scale from the scale bar, and crop the picture to the iron before you build its tree.** A scale bar, a frame or a black edge is dark, long and thin, so it's graded as a flake, and may raise no warning. One black row along the top turns the example's micrograph from grade 3 into 2, at 1 µm to a pixel.
+- **Choose a graphite level about halfway between the iron's usual level and the flakes'.** These are levels of the inverted picture, so each is 255 minus a grey. A made-up micrograph has iron near 60 and flakes near 197, so 128 suits it. Another exposure needs another level: with each grey at 66% of that, they're near 128 and 217, and 172 suits it.
+
 ```stet
 import lab/flakes { Criteria, Scale, Specimen, Tree }
 
@@ -71,10 +75,15 @@ fn main() {
   scale = Scale(micrometres: 100, pixels: 80)
   report = tree.report(Criteria { min_area: 60, min_elongation: 4.0 }, graphite_level: 128, scale)
 
-  if report.summary().grade is some(grade) {
+  summary = report.summary()
+  if summary.grade is some(grade) {
     Console.print("Grade {grade.size_class}")
     if grade.is_cut { Console.print("That's from a cut flake, so the iron may be coarser") }
   }
+
+  // These can apply even where there's no grade.
+  if summary.may_be_too_fine { Console.print("The grade may be too fine") }
+  if summary.may_be_too_dark { Console.print("The picture may be too dark for the graphite level") }
 
   for number in 0..report.flake_count() {
     flake = report.flake(number)
@@ -86,12 +95,12 @@ fn main() {
 
 | Call | What it does |
 |-|-|
-| `Scale(micrometres, pixels)` | Takes a scale bar's two whole numbers, each from 1 to 1,000,000, or fails with a `ScaleError`. |
+| `Scale(micrometres, pixels)` | Takes a scale bar's two whole numbers, each from 1 to 1,000,000, or fails with a `ScaleError`. Crop the bar off the picture, or it's graded as a flake. |
 | `tree.report(criteria, graphite_level, scale)` | Measures the flakes of the picture that `filter` gives. |
 | `tree.report_by(region => …, graphite_level, scale)` | The same for `filter_by`. |
 | `report.flake(number)`, `flake_count()` | Read the list, from 0. It's longest first, and equal lengths go by first pixel in reading order. |
 | `report.flake_at(x, y)` | Gives the number of a pixel's flake, or none. A pixel outside the picture panics. |
-| `report.summary()` | Gives `fragment_count`, `graphite_fraction`, `cut_count`, `grade`, and by `in_class(size_class)` the `count` and `area` in pixels of a class's uncut flakes. |
+| `report.summary()` | Gives `fragment_count`, `graphite_fraction`, `cut_count`, `grade`, and by `in_class(size_class)` the `count` and `area` in pixels of a class's uncut flakes. It also has the warnings below. |
 
 | A flake's field | What it is |
 |-|-|
@@ -103,11 +112,34 @@ fn main() {
 | `is_fragment` | In the unfiltered inverted picture, at the same level, it's only part of a larger patch, as grain in a rejected pit is. |
 
 - **Flakes that cross are measured as one,** and so are flakes that only touch at a corner.
-- **Fragments are listed and counted,** but left out of the rest of the summary. Cut flakes add to the graphite fraction, but not to the classes.
+- **Fragments are listed and counted,** but left out of the graphite fraction, the cut flakes, the classes and the grade. Cut flakes add to the graphite fraction, but not to the classes.
 - **The grade is the class of the longest flake that isn't a fragment.** If that flake is cut, the iron may be coarser. Without such a flake there's no grade.
 
+## When to look again
+A picture can't always settle what's a flake, so a report doesn't guess. Its summary also measures what reaches the graphite level before filtering, and warns you. The two warnings are independent, and neither depends on whether a flake is cut.
+
+| A summary's field | What it is |
+|-|-|
+| `unfiltered_fraction` | The share of the inverted micrograph's pixels that reach the graphite level. |
+| `unfiltered_class` | The size class of the longest connected patch of those pixels, cut or not, measured as a flake is. Without such a pixel there's none. |
+| `may_be_too_fine` | The unfiltered class is coarser than the grade, or there's an unfiltered class and no grade. |
+| `may_be_too_dark` | The unfiltered fraction is more than a fifth. |
+
+**If the picture may be too dark,** deal with that first, since it can cause the other warning. Iron that reaches the graphite level turns the flakes in it into fragments, or is graded as one huge flake. Choose the level again, halfway between the iron's and the flakes', or take a brighter picture. If the level is already right, over a fifth of the picture really is dark, as a dense network of flakes can be.
+
+**If the grade may be too fine,** the limits rejected a patch that's coarser than the grade. To find it, make a report with no limits, `Criteria {}`, and look at its first flake in the micrograph.
+- If it's a thick flake with a soft edge, or a flake that touches a paler pit, raise the graphite level above the edge's or the pit's.
+- If it's flakes that cross densely, lower `min_elongation`.
+- If it's a flake that touches a pit as dark as itself, no setting parts them. Measure that flake by hand, or grade another field.
+- If it's only a pit, look at the next ones that are coarser than the grade. If they're all pits, the grade stands.
+
+The warnings have limits:
+- **A large pit can raise the first warning, `may_be_too_fine`, by itself.**
+- **A lost flake that's no coarser than the grade raises none.** It shows only in the gap between `graphite_fraction` and `unfiltered_fraction`, which pits and specks widen too. The made-up micrograph of 960 by 640 with seed 1 has 5.9% and 7.4% at the demo's limits, and that of seed 209, which loses some flakes, has 4.5% and 7.4%.
+- **An exposure that's only a little too dark may raise none,** and still move the graphite fraction. So choose the level for each exposure.
+
 ## The demo
-demo/main.stet draws a micrograph, and saves it in the working folder with four filtered versions: micrograph.pgm, no-specks.pgm, flakes.pgm, flakes-flat.pgm and pits.pgm. They're inverted again to look like the micrograph, so the background of 0 in flakes-flat.pgm is white. Then it prints the micrograph's summary and its ten longest flakes.
+demo/main.stet draws a micrograph, and saves it in the working folder with four filtered versions: micrograph.pgm, no-specks.pgm, flakes.pgm, flakes-flat.pgm and pits.pgm. They're inverted again to look like the micrograph, so the background of 0 in flakes-flat.pgm is white. Then it prints the micrograph's summary, with its unfiltered fraction and each warning that applies, and its ten longest flakes.
 
     stet build demo/main.stet -o tmp/demo && cd tmp && ./demo
 
@@ -131,7 +163,7 @@ A tree holds 3 bytes for each pixel, 6 for each small region and about 40 for ea
 
 A background is put into the filtered picture in place (flattening.stet), so there's no second picture. On 16.8 million pixels of a micrograph, that adds about 0.2 ms to a filter. If some pixel is darker than the background, each pixel's own level has to be looked up, which adds 2 to 3 ms.
 
-A report takes its flakes from the tree, without painting a picture (patches.stet), and finds each one's length from its convex hull (outlines.stet, lengths.stet). It holds 4 bytes for each pixel and about 60 for each flake, and making it takes 8 more for each row of a flake. On 16.8 million pixels and 4 cores, a report and its summary take 0.2 s for a made-up micrograph, and about 1 s for noise or dots with millions of flakes.
+A report takes its flakes from the tree, without painting a picture (patches.stet), and finds each one's length from its convex hull (outlines.stet, lengths.stet). It holds 4 bytes for each pixel and about 60 for each flake, and making it takes 8 more for each row of a flake. For the warnings, it first measures the unfiltered patches in the same way (unfiltered.stet), which takes about 12 bytes for each and 8 for each of its rows, and keeps just two figures. On 16.8 million pixels and 4 cores, a report and its summary take 0.5 s for a made-up micrograph, and up to about 1.5 s for noise or dots with millions of flakes.
 
 ## What's proved, and what's tested
 Filtering is proved to follow the tree, and parts of a report are proved too. Finding and measuring the regions isn't, so it's partly checked as each tree is built, and otherwise tested.
@@ -149,6 +181,9 @@ Filtering is proved to follow the tree, and parts of a report are proved too. Fi
 - The list is longest first by `squared_length`, and then in reading order by `first_pixel`.
 - A flake's class is the one that its `squared_length` has at the report's scale, with nothing rounded.
 - The summary's counts, areas, fraction and grade are those of the listed flakes. The grade is never finer than a flake that isn't a fragment.
+- The unfiltered fraction is the share of the micrograph's own pixels that reach the graphite level once it's inverted, and the picture may be too dark just if that's more than a fifth.
+- The grade may be too fine just if the unfiltered class is coarser than it, or there's such a class and no grade.
+- If a report that keeps every region would give a coarser grade, or a grade where yours has none, you're warned.
 - One step of measuring a length is right: given where a flake starts and ends in each row, it finds the greatest distance between those rows' corners. Finding the rows, and giving that length to the right flake, are only tested.
 
 **With your own test in place of the limits,** less is proved. Once the regions are chosen, the rules about pixels are proved for any choice. That `filter_by`, `filter_onto_by` and `report_by` choose just the regions that pass is proved for the tests that this package's own code gives them, and not for yours. Nor are these three proved to end or never to panic.
@@ -172,13 +207,14 @@ proved.stet states some of these rules by the public calls alone.
 - That the tree has the picture's real regions. The checks would pass a region that wasn't connected, a parent that was the wrong darker region, or a wrong area or elongation. So "the same as the slow method" is tested, and not proved.
 - That two pixels are in the same flake just if they're connected, and that each flake is listed once.
 - A flake's place, area and elongation, its `length`, `length_um` and `area_um2`, and whether it's cut or a fragment. The grade and the graphite fraction rest on these, so they're proved to match the list, and only tested to match the picture.
+- That the unfiltered class is that of the picture's longest patch, so that no warning is raised without one. Also that `Criteria {}` keeps every region, which needs each elongation to be right.
 - That building a tree and making a report never panic. Their indexes and sums that aren't proved safe are checked as they run.
 - That an elongation is the float nearest to its exact value, so that a tie with a limit stays a tie at any size.
 - That sixteen million pixels take seconds. A square micrograph, noise or dots take at most two words each, a square grating of ramps six, and the row of ramps nine.
 - That a micrograph of that size goes onto a background in at most twice the time of a filter, with at most a byte a pixel more. If some pixel is darker than the background, that's compared with a filter that judges every region.
-- That a report on as many takes seconds. With the picture and its tree, it takes at most nine words for each flake, plus two for each pixel of a square micrograph, stripes or dots. A row of dots takes three for each pixel, and a column of ramps nine.
+- That a report on as many takes seconds. With the picture and its tree, one with no limits takes at most nine words for each flake, plus two for each pixel of a square micrograph, stripes or dots. A row of dots takes three for each pixel, and a column of ramps nine. If everything is rejected, a micrograph takes at most two words a pixel, dots three, a row of dots four, and a column of ramps nine.
 - What a made-up micrograph looks like.
 
-The tests compare trees and filtered pictures, with and without a background, with the slow method of thresholding at every level (tests/slow_method.stet), on all tiny pictures of a few sizes and on random ones cut into small tiles. They compare reports with a slow one too, which thresholds the filtered picture and measures each patch from its pixels (tests/slow_report.stet). The scripts in test/ compare larger ones, check the time and peak memory of trees, backgrounds and reports on sixteen million pixels, and add the package to a new program. Those in slow/ are run by hand: one compares a micrograph of that size, and the other proves a new program whose own claims rest on the package's.
+The tests compare trees and filtered pictures, with and without a background, with the slow method of thresholding at every level (tests/slow_method.stet), on all tiny pictures of a few sizes and on random ones cut into small tiles. They compare reports with a slow one too, which thresholds the filtered and the unfiltered picture and measures each patch from its pixels (tests/slow_report.stet). The scripts in test/ compare larger ones, check the time and peak memory of trees, backgrounds and reports on sixteen million pixels, and add the package to a new program. Those in slow/ are run by hand: one compares a micrograph of that size, and the other proves a new program whose own claims rest on the package's.
 
 `stet add` reports about 240 guards and 9 loops as unproved, because it doesn't use the claims. Those rule out the loops, and every guard that `filter` can reach. The guards that are left are nearly all in nesting, stitching, measuring and reporting.

@@ -184,3 +184,21 @@ test "iron that passes for graphite in a quarter of the picture is warned of, at
 
   if 4 * mistaken >= features.size { expect summary_of(dark, level).may_be_too_dark }
 }
+
+// No picture can settle these two, so README.md warns of them instead.
+
+test "a black row along the top is graded as a flake, without a warning" {
+  iron = specimen(1)
+  summary = summary_of(plotted(960, 640, (x, y) => if y == 0 { 0 } else { iron.at(x, y) }))
+  expect summary.grade?.size_class == 2 and warnings(summary) == []
+}
+
+test "so is a thin ring" {
+  ring = plotted(100, 100, (x, y) => {
+    is_on_ring = 13 * 13 <= (x - 50).pow(2) + (y - 50).pow(2) <= 15 * 15
+    if is_on_ring { 255 - 200 } else { 255 - 40 }
+  })
+
+  summary = summary_of(ring)
+  expect summary.grade?.size_class == 6 and warnings(summary) == []
+}
