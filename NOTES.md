@@ -1,11 +1,8 @@
 # Notes
 
-## Open questions
-- **May a background brighten a pixel?** The ticket sends all that isn't graphite to the background level, but SPEC.md and rule 2 say that filtering never brightens a pixel. For now rule 2 wins, so a pixel that's darker than the background in the inverted micrograph keeps its own level. The iron is then flat only if the background is no brighter than the darkest pixel, as 0 always is. A brighter one also strains rule 12: on a micrograph it takes about 3 ms, where the same filter takes 1 ms and one that judges every region takes 5.
-
 ## Rules that must always hold
 1. Without a background, I get the same picture as if I had thresholded at every level and judged each connected region by itself.
-2. Filtering never brightens a pixel of the inverted picture, even onto a background.
+2. Filtering never brightens a pixel of the inverted picture, even onto a background. A pixel that's darker than the background keeps its own level.
 3. Neighbours that were equal stay equal, so I never measure an edge that the filter made.
 4. Without a background, a kept region's own pixels are untouched, and a rejected region's drop to the level of its nearest kept ancestor.
 5. One tree serves any number of settings, and no filter or report affects a later one.
@@ -15,7 +12,7 @@
 9. A length that's exactly on a bound is in the size class that starts there, at any scale.
 10. A fragment is listed and counted, but never adds to the graphite fraction, the classes or the cut flakes, and never sets the grade.
 11. Thresholding a picture on a background at its graphite level gives exactly the pixels of the flakes in a report with the same settings.
-12. On sixteen million pixels, filtering onto a background takes about as long as a filter, and at most a byte a pixel more memory.
+12. On sixteen million pixels, filtering onto a background takes about as long as a filter, and at most a byte a pixel more memory. If some pixel is darker than the background, it may take about as long as a filter that judges every region.
 13. If a report with no limits would give a coarser grade, or a grade where I have none, I'm warned.
 14. If more than a fifth of the picture reaches the graphite level, I'm warned, whatever the filter keeps.
 

@@ -1,4 +1,5 @@
 # Reviews
+The owner has since decided items 1 to 7 below. README.md and NOTES.md give the rules as they stand.
 
 ## 2027-01-07, at 087dabc: no bug found
 
