@@ -1,3 +1,4 @@
+import ./tests/harm { new_light_or_edge }
 import ./tests/pictures { Hillside, Noise, drawn, faded, numbered, plotted }
 import ./tests/slow_method
 import ./tests/slow_report
@@ -139,26 +140,11 @@ test "every 3 by 3 picture of two greys matches the slow method" {
   }
 }
 
-fn expect_no_new_light_or_edge(before: Picture, after: Picture) {
-  for y in 0..before.height {
-    for x in 0..before.width {
-      expect after.at(x, y) <= before.at(x, y)
-      for (near_x, near_y) in [(x + 1, y), (x - 1, y + 1), (x, y + 1), (x + 1, y + 1)] {
-        is_inside = 0 <= near_x < before.width and near_y < before.height
-        if is_inside and before.at(near_x, near_y) == before.at(x, y) {
-          expect after.at(near_x, near_y) == after.at(x, y)
-        }
-      }
-    }
-  }
-}
-
 test "no pixel is brightened and no edge appears, whatever is kept" (noise: Noise, choices: u64) {
-  before = noise.picture().inverted()
   after = Tree(noise.picture())
     .filter_by(region => { ((choices >> ((region.area + region.level) % 64)) & 1) == 1 })
 
-  expect_no_new_light_or_edge(before, after)
+  expect new_light_or_edge(noise.picture(), after) == none
 }
 
 test "a specimen's flakes keep their outlines, and its pits and specks fade into the iron" {
@@ -294,7 +280,7 @@ test "a background brightens no pixel, makes no edge, and leaves just a report's
 ) {
   (tree, background) = (Tree(noise.picture()), pair.background())
   flat = tree.filter_onto_by(region => ((choices >> (region.area % 64)) & 1) == 1, background)
-  expect_no_new_light_or_edge(noise.picture().inverted(), flat)
+  expect new_light_or_edge(noise.picture(), flat) == none
 
   level = background.graphite_level
   report = tree.report_by(region => ((choices >> (region.area % 64)) & 1) == 1, level, Scale(1, 1))

@@ -3,11 +3,12 @@
 //
 //     stet build slow/full_size_matches.stet -o tmp/matches && tmp/matches
 
-import flakes { Criteria, Specimen, Tree }
+import flakes { Criteria, Tree }
+import ../tests/full_size
 import ../tests/slow_method
 
 fn main() {
-  micrograph = Specimen.draw(4096, 4096, seed: 1).micrograph
+  micrograph = full_size.specimen()
   expected = slow_method.filter(micrograph.width, micrograph.pixels, shape => {
     shape.area >= 5 and shape.elongation >= 4.0
   })

@@ -1,17 +1,8 @@
 // Filters sixteen million pixels onto a background with the built package. It prints the times and
 // the memory, and fails if a picture is wrong, or takes much more of either than a filter does.
 
-import flakes { Background, Criteria, Picture, Scale, Specimen, Tree }
-import unix { Process }
-
-const side = 4096
-const size = side * side
-const long_flakes = Criteria { min_area: 60, min_elongation: 10.0 }
-
-fn peak() -> Int {
-  :ok(_, _, bytes) = Process.resource_usage() else panic("the peak can't be read")
-  bytes
-}
+import flakes { Background, Criteria, Picture, Scale, Tree }
+import ../tests/full_size { long_flakes, peak, side, size }
 
 fn check_memory(tree: Tree, backgrounds: [Background]) {
   // A process's peak never falls, so these lift it above that of building the tree.
@@ -58,7 +49,7 @@ fn check_pixels(micrograph: Picture, tree: Tree, background: Background) {
 }
 
 fn main() {
-  micrograph = Specimen.draw(side, side, seed: 1).micrograph
+  micrograph = full_size.specimen()
   tree = Tree(micrograph)
   (black, grey) = (Background(0, graphite_level: 128), Background(60, graphite_level: 128))
   check_memory(tree, [black, grey])

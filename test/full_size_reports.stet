@@ -1,16 +1,8 @@
 // Reports on sixteen million pixels with the built package, as a made-up micrograph and as the
 // shapes that are hardest on it. It prints the times, and fails if a report is wrong or slow.
 
-import flakes { Criteria, Flake, Picture, Report, Scale, Specimen, Total, Tree }
-import random
-
-const side = 4096
-const size = side * side
-
-fn plotted(width: Int, is_graphite: fn(Int, Int) -> Bool) -> Picture {
-  pixels = List.filled_by(size, i => if is_graphite(i % width, i / width) { u8(55) } else { 255 })
-  Picture.new(width, size / width, pixels)
-}
+import flakes { Criteria, Flake, Picture, Report, Scale, Total, Tree }
+import ../tests/full_size { black_where, long_flakes, side, size }
 
 fn timed(name: Str, micrograph: Picture, criteria: Criteria = Criteria {}) -> Report {
   tree = Tree(micrograph)
@@ -49,7 +41,7 @@ fn check_pixels(report: Report, filtered: Picture) {
 }
 
 fn check_one_bar() {
-  report = timed("one bar", plotted(side, (x, y) => 0 < x < side - 1 and 0 < y < side - 1))
+  report = timed("one bar", black_where(side, (x, y) => 0 < x < side - 1 and 0 < y < side - 1))
   is_right = report.flake_count() == 1
     and report.flake(0) is Flake { area: 16_760_836, size_class: 1, is_cut: false, .. }
     and report.flake(0).length == (2.0 * 4094.0 * 4094.0).sqrt()
@@ -57,7 +49,7 @@ fn check_one_bar() {
 }
 
 fn check_dots() {
-  report = timed("dots", plotted(side, (x, y) => x % 2 == 0 and y % 2 == 0))
+  report = timed("dots", full_size.dots())
   if report.flake_count() != 4_194_304 { panic("a dot is missing") }
   for number in 0..report.flake_count() {
     flake = report.flake(number)
@@ -74,9 +66,7 @@ fn check_dots() {
 
 // The warnings have to measure four million patches that the list doesn't have.
 fn check_rejected_dots() {
-  limits = Criteria { min_area: 60, min_elongation: 10.0 }
-  dots = plotted(side, (x, y) => x % 2 == 0 and y % 2 == 0)
-  report = timed("rejected dots", dots, limits)
+  report = timed("rejected dots", full_size.dots(), long_flakes)
   summary = report.summary()
   is_right = report.flake_count() == 0
     and summary.grade is none
@@ -92,22 +82,20 @@ fn main() {
   check_dots()
   check_rejected_dots()
 
-  specimen = Specimen.draw(side, side, seed: 1).micrograph
-  _ = timed("specimen", specimen, Criteria { min_area: 60, min_elongation: 4.0 })
+  _ = timed("specimen", full_size.specimen(), Criteria { min_area: 60, min_elongation: 4.0 })
 
   // Without its largest patches, noise has over a million flakes to sort.
-  var rng = random.new(1)
-  _ = timed("noise", Picture.new(side, side, rng.bytes(size)), Criteria { max_area: 8 })
+  _ = timed("noise", full_size.noise(), Criteria { max_area: 8 })
 
   // These flakes' boxes overlap, and rings have the most corners on their hulls.
-  _ = timed("diagonals", plotted(side, (x, y) => (x + y) % 3 == 0))
+  _ = timed("diagonals", black_where(side, (x, y) => (x + y) % 3 == 0))
   _ = timed(
     "rings",
-    plotted(side, (x, y) => ((x - 2048).pow(2) + (y - 2048).pow(2)).isqrt() % 3 == 0),
+    black_where(side, (x, y) => ((x - 2048).pow(2) + (y - 2048).pow(2)).isqrt() % 3 == 0),
   )
 
   // The most rows in one flake, and the most flakes.
-  column = timed("a column", plotted(1, (_, y) => y > 0))
+  column = timed("a column", black_where(1, (_, y) => y > 0))
   if column.flake(0).squared_length != (size - 1).pow(2) + 1 { panic("the column is wrong") }
-  _ = timed("a row of dots", plotted(size, (x, _) => x % 2 == 0))
+  _ = timed("a row of dots", full_size.row_of_dots())
 }

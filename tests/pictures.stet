@@ -1,7 +1,7 @@
-// Pictures for the tests.
+// Pictures for the tests. This isn't a .tests file, since the scripts in test/ can't import one.
 
+import flakes { Picture }
 import random
-import ../picture { Picture }
 
 // Makes a micrograph from rows of digits, each of which is a pixel's level once it's inverted.
 pub fn drawn(rows: [Str]) -> Picture {
