@@ -1,43 +1,67 @@
-// Checks that sixteen million pixels take a few words each. The peak counts the picture, its tree
-// and a result from each of the two paths.
+// Checks that filtering sixteen million pixels, or reporting on them, takes a few words for each
+// pixel and each flake. The peak counts the picture and its tree too.
 
-import flakes { Criteria, Picture, Specimen, Tree }
-import random
-import unix { Process }
+import flakes { Criteria, Picture, Scale, Tree }
+import ../tests/full_size { black_where, peak, side, size }
+import ../tests/pictures { plotted }
 
-const side = 4096
-const size = side * side
+const words_per_flake = 9
 
-fn check(name: Str, micrograph: Picture, max_words: Int) {
+fn check_peak(name: Str, words_per_pixel: Int, flake_count: Int = 0) {
+  bytes = peak()
+  Console.print("{name}: at most {(F64(bytes) / F64(size)).to_fixed(1)} bytes a pixel")
+  if bytes > 8 * (words_per_pixel * size + words_per_flake * flake_count) {
+    panic("that took more than a few words for each pixel and each flake")
+  }
+}
+
+// The two least areas take the two paths.
+fn check_filters(name: Str, micrograph: Picture, words_per_pixel: Int) {
   tree = Tree(micrograph)
   for min_area in [60, 5] {
     if tree.filter(Criteria { min_area }).pixels.size != size { panic("a pixel was lost") }
   }
 
-  :ok(_, _, peak) = Process.resource_usage() else panic("the peak can't be read")
-  Console.print("{name}: at most {(F64(peak) / F64(size)).to_fixed(1)} bytes a pixel")
-  if peak > 8 * max_words * size { panic("that took more than a few words for each pixel") }
+  check_peak("filtering {name}", words_per_pixel)
 }
 
-// A process's peak never falls, so the picture with the higher limit goes last.
+fn check_report(name: Str, micrograph: Picture, words_per_pixel: Int) {
+  count = Tree(micrograph).report(Criteria {}, 128, Scale(1, 1)).flake_count()
+  check_peak("reporting {count} flakes in {name}", words_per_pixel, count)
+}
+
+// There's no flake when the filter rejects everything, but the warnings still measure every patch.
+fn check_empty_report(name: Str, micrograph: Picture, words_per_pixel: Int) {
+  report = Tree(micrograph).report(Criteria { min_area: size }, 128, Scale(1, 1))
+  if report.flake_count() != 0 { panic("a patch wasn't rejected") }
+  check_peak("rejecting all of {name}", words_per_pixel)
+}
+
+fn vertical_lines() -> Picture { black_where(side, (x, _) => x % 2 == 0) }
+
+// The worst square that was found: half of its pixels are regions, and those reach a seam.
+fn grating_of_ramps() -> Picture {
+  plotted(side, side, (x, y) => if x % 2 == 0 { u8(y % 255) } else { 255 })
+}
+
+// A process's peak never falls, so these go from the lowest limit to the highest, counting what's
+// allowed for the flakes. One that's out of order can fail wrongly, but can't pass wrongly.
 fn main() {
-  check("one grey", Picture.new(side, side, List.filled(size, u8(90))), max_words: 2)
-  check("specimen", Specimen.draw(side, side, seed: 1).micrograph, max_words: 2)
+  check_filters("one grey", full_size.one_grey(), words_per_pixel: 2)
+  check_filters("a specimen", full_size.specimen(), words_per_pixel: 2)
+  check_filters("dots", full_size.dots(), words_per_pixel: 2)
+  check_filters("noise", full_size.noise(), words_per_pixel: 2)
+  check_empty_report("a specimen", full_size.specimen(), words_per_pixel: 2)
+  check_report("vertical lines", vertical_lines(), words_per_pixel: 2)
+  check_report("a specimen", full_size.specimen(), words_per_pixel: 2)
 
-  dots = List.filled_by(size, i => u8(255 * ((i | (i / side)) & 1)))
-  check("dots", Picture.new(side, side, dots), max_words: 2)
+  check_empty_report("dots", full_size.dots(), words_per_pixel: 3)
+  check_empty_report("a row of dots", full_size.row_of_dots(), words_per_pixel: 4)
+  check_report("dots", full_size.dots(), words_per_pixel: 2)  // 4.25 with the flakes.
+  check_filters("a grating of ramps", grating_of_ramps(), words_per_pixel: 6)
+  check_report("a row of dots", full_size.row_of_dots(), words_per_pixel: 3)  // 7.5 with them.
 
-  var rng = random.new(1)
-  check("noise", Picture.new(side, side, rng.bytes(size)), max_words: 2)
-
-  // The worst square that was found: half of its pixels are regions, and those reach a seam.
-  grating = List.filled_by(size, i => if i % 2 == 0 { u8(i / side % 255) } else { 255 })
-  check("a grating of ramps", Picture.new(side, side, grating), max_words: 6)
-
-  // The worst of any shape: nearly every pixel is a region, and every region reaches a seam.
-  check(
-    "a row of ramps",
-    Picture.new(size, 1, List.filled_by(size, i => u8(i % 256))),
-    max_words: 9,
-  )
+  check_filters("a row of ramps", full_size.row_of_ramps(), words_per_pixel: 9)
+  check_empty_report("a column of ramps", full_size.column_of_ramps(), words_per_pixel: 9)
+  check_report("a column of ramps", full_size.column_of_ramps(), words_per_pixel: 9)
 }
