@@ -58,11 +58,11 @@ pub fn faded(picture: Picture) -> Picture {
 // A rectangle of one level of the inverted picture.
 pub data Bar { width: Int, height: Int, at: (Int, Int), level: u8 = 200 }
 
-// The background's level is 0, and a later bar covers an earlier one.
-pub fn with_bars(width: Int, height: Int, bars: [Bar]) -> Picture {
+// Makes a micrograph of bars on iron of one level. A later bar covers an earlier one.
+pub fn with_bars(width: Int, height: Int, iron: u8, bars: [Bar]) -> Picture {
   plotted(width, height, (x, y) => {
     top = bars.last_where(bar => 0 <= x - bar.at.0 < bar.width and 0 <= y - bar.at.1 < bar.height)
-    255 - (top?.level else 0)
+    255 - (top?.level else iron)
   })
 }
 

@@ -23,7 +23,7 @@ fn unfiltered(micrograph: Picture, scale: Scale) -> Report {
 }
 
 test "a bar is measured in pixels and in micrometres" {
-  tree = Tree(with_bars(20, 10, [Bar { width: 4, height: 3, at: (2, 2) }]))
+  tree = Tree(with_bars(20, 10, iron: 0, [Bar { width: 4, height: 3, at: (2, 2) }]))
   report = tree.report(Criteria {}, each(128, 200), Scale(3, 1))
   expect listed(report) == [
     Flake {
@@ -49,20 +49,20 @@ test "a bar is measured in pixels and in micrometres" {
 }
 
 test "nothing below the graphite level is a flake" {
-  tree = Tree(with_bars(20, 10, [Bar { width: 4, height: 3, at: (2, 2) }]))
+  tree = Tree(with_bars(20, 10, iron: 0, [Bar { width: 4, height: 3, at: (2, 2) }]))
   report = tree.report(Criteria {}, 201, Scale(3, 1))
   expect report.flake_count() == 0 and report.flake_at(2, 2) is none
   expect report.summary().graphite_fraction == 0.0 and report.summary().grade is none
 }
 
 test "a flake that's exactly on a bound is in the class that starts there" {
-  micrograph = with_bars(20, 10, [Bar { width: 12, height: 5, at: (2, 2) }])
+  micrograph = with_bars(20, 10, iron: 0, [Bar { width: 12, height: 5, at: (2, 2) }])
   expect unfiltered(micrograph, Scale(120, 13)).flake(0) is Flake { size_class: 4, .. }
   expect unfiltered(micrograph, Scale(119_999, 13_000)).flake(0) is Flake { size_class: 5, .. }
 }
 
 test "flakes are listed longest first, and then in reading order" {
-  micrograph = with_bars(12, 10, [
+  micrograph = with_bars(12, 10, iron: 0, [
     Bar { width: 1, height: 1, at: (10, 1) },
     Bar { width: 1, height: 1, at: (9, 2) },
     Bar { width: 1, height: 1, at: (8, 3) },
@@ -88,7 +88,7 @@ test "flakes are listed longest first, and then in reading order" {
 
 fn grain_in_a_pit() -> Tree {
   pit = Bar { width: 11, height: 11, at: (2, 2), level: 150 }
-  Tree(with_bars(15, 15, [pit, Bar { width: 7, height: 1, at: (4, 7), level: 220 }]))
+  Tree(with_bars(15, 15, iron: 0, [pit, Bar { width: 7, height: 1, at: (4, 7), level: 220 }]))
 }
 
 // The limit and the test that say the same give the same report.
@@ -134,7 +134,7 @@ test "a fragment that's cut and longest is still only counted as a fragment" {
 
 test "a flake at the edge is cut, and is measured by what's inside the picture" {
   bars = [Bar { width: 12, height: 5, at: (0, 1) }, Bar { width: 4, height: 3, at: (2, 8) }]
-  report = unfiltered(with_bars(20, 15, bars), Scale(10, 1))
+  report = unfiltered(with_bars(20, 15, iron: 0, bars), Scale(10, 1))
   expect listed(report).map(flake => (flake.is_cut, flake.length_um, flake.size_class))
     == [(true, 130.0, 4), (false, 50.0, 6)]
 
@@ -146,12 +146,12 @@ test "a flake at the edge is cut, and is measured by what's inside the picture" 
 
 test "each of the four edges cuts" {
   at = (each(0..3), each(0..3))
-  report = unfiltered(with_bars(3, 3, [Bar { width: 1, height: 1, at }]), Scale(1, 1))
+  report = unfiltered(with_bars(3, 3, iron: 0, [Bar { width: 1, height: 1, at }]), Scale(1, 1))
   expect report.flake(0).is_cut == (at != (1, 1))
 }
 
 test "the whole picture is one cut flake if it reaches the level, whatever the limits" {
-  tree = Tree(with_bars(4, 3, [Bar { width: 4, height: 3, at: (0, 0) }]))
+  tree = Tree(with_bars(4, 3, iron: 200, []))
   report = tree.report(Criteria { min_area: 1000 }, 128, Scale(1, 1))
   expect listed(report) is [Flake { area: 12, is_cut: true, is_fragment: false, .. }]
   expect report.flake(0).length == 5.0 and report.summary().graphite_fraction == 1.0

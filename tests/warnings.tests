@@ -23,24 +23,21 @@ fn warnings(summary: Summary) -> List<Warning> {
 
 fn percent(fraction: F64) -> Text { (100.0 * fraction).to_fixed(1) }
 
-fn on_iron(bars: [Bar]) -> Picture {
-  with_bars(200, 100, [Bar { width: 200, height: 100, at: (0, 0), level: 40 }] + bars)
-}
-
 fn specimen(seed: Int) -> Picture { Specimen.draw(960, 640, seed).micrograph }
 
 const short_flake = Bar { width: 40, height: 2, at: (10, 10) }
 const long_flake = Bar { width: 130, height: 3, at: (10, 49) }
 
 test "flakes that are all kept raise no warning" {
-  summary = summary_of(on_iron([short_flake, long_flake]))
+  summary = summary_of(with_bars(200, 100, iron: 40, [short_flake, long_flake]))
   expect summary.grade?.size_class == 4 and summary.unfiltered_class == 4
   expect summary.graphite_fraction == 0.0235 and summary.unfiltered_fraction == 0.0235
   expect warnings(summary) == []
 }
 
 test "a pit that takes a long flake out of the grade raises a warning" {
-  (flakes, pit_level) = (on_iron([short_flake, long_flake]), each(u8(150), 200))
+  flakes = with_bars(200, 100, iron: 40, [short_flake, long_flake])
+  pit_level = each(u8(150), 200)
   pitted = plotted(200, 100, (x, y) => {
     is_pit = (x - 75).pow(2) + (y - 66).pow(2) <= 15 * 15
     if is_pit { min(flakes.at(x, y), 255 - pit_level) } else { flakes.at(x, y) }
@@ -54,7 +51,7 @@ test "a pit that takes a long flake out of the grade raises a warning" {
 
 fn soft_edged() -> Picture {
   edge = Bar { width: 130, height: 14, at: (10, 42), level: 150 }
-  on_iron([short_flake, edge, Bar { width: 130, height: 10, at: (10, 44) }])
+  with_bars(200, 100, iron: 40, [short_flake, edge, Bar { width: 130, height: 10, at: (10, 44) }])
 }
 
 test "a thick flake that's rejected with its soft edge raises a warning" {
@@ -93,19 +90,22 @@ test "lost flakes that are no coarser than the grade raise none" {
 }
 
 test "a rejected patch that's longer, but in the grade's class, raises none" {
-  summary = summary_of(on_iron([short_flake, Bar { width: 47, height: 36, at: (100, 40) }]))
+  block = Bar { width: 47, height: 36, at: (100, 40) }
+  summary = summary_of(with_bars(200, 100, iron: 40, [short_flake, block]))
   expect summary.grade?.size_class == 6 and summary.unfiltered_class == 6
   expect warnings(summary) == []
 }
 
 test "one that's exactly on the next bound raises a warning, cut or not" {
   block = Bar { width: 48, height: 36, at: each((100, 40), (152, 64)) }
-  summary = summary_of(on_iron([short_flake, block]))
+  summary = summary_of(with_bars(200, 100, iron: 40, [short_flake, block]))
   expect summary.grade?.size_class == 6 and summary.unfiltered_class == 5
   expect warnings(summary) == [:too_fine]
 }
 
-fn lone_block() -> Picture { on_iron([Bar { width: 48, height: 36, at: (100, 40) }]) }
+fn lone_block() -> Picture {
+  with_bars(200, 100, iron: 40, [Bar { width: 48, height: 36, at: (100, 40) }])
+}
 
 test "a rejected patch and no grade raise a warning" {
   summary = summary_of(lone_block())
@@ -154,16 +154,14 @@ test "an exposure so dark that the whole picture is a flake is only warned of as
 }
 
 test "exactly a fifth raises no warning, and one more pixel at the graphite level does" {
-  bars = [
-    Bar { width: 10, height: 10, at: (0, 0), level: 40 },
-    Bar { width: 5, height: 4, at: (2, 2) },
-  ]
-  fifth = Tree(with_bars(10, 10, bars)).report(Criteria {}, 128, Scale(1, 1)).summary()
+  bar = Bar { width: 5, height: 4, at: (2, 2) }
+  fifth = Tree(with_bars(10, 10, iron: 40, [bar])).report(Criteria {}, 128, Scale(1, 1)).summary()
   expect fifth.graphite_fraction == 0.2 and fifth.unfiltered_fraction == 0.2
   expect fifth.grade?.size_class == 8 and warnings(fifth) == []
 
   speck = Bar { width: 1, height: 1, at: (8, 8), level: 128 }
-  more = Tree(with_bars(10, 10, bars + [speck])).report(Criteria {}, 128, Scale(1, 1)).summary()
+  specked = with_bars(10, 10, iron: 40, [bar, speck])
+  more = Tree(specked).report(Criteria {}, 128, Scale(1, 1)).summary()
   expect more.graphite_fraction == 0.21 and more.unfiltered_fraction == 0.21
   expect warnings(more) == [:too_dark]
 }
