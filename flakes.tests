@@ -1,5 +1,6 @@
 import ./tests/harm { new_light_or_edge }
 import ./tests/pictures { Hillside, Noise, drawn, faded, numbered, plotted }
+import ./tests/settings { MiddlingArea, Quarters, Setting, is_chosen, slow_filter }
 import ./tests/slow_method
 import ./tests/slow_report
 
@@ -72,46 +73,16 @@ test "with no limits, the result is the inverted picture" (noise: Noise) {
   expect Tree(noise.picture()).filter(Criteria {}) == noise.picture().inverted()
 }
 
-type Quarters = Int where 7 <= it <= 20
-
-// Limits that small regions often fall on either side of, or exactly at.
-data Setting {
-  min_area: Int where 0 <= it <= 8,
-  max_area: u8?,
-  min_quarters: Quarters,
-  max_quarters: Quarters?,
-}
-
-fn Setting.criteria(self) -> Criteria {
-  Criteria {
-    min_area: @min_area,
-    max_area: @max_area else 1000,
-    min_elongation: F64(@min_quarters) / 4.0,
-    max_elongation: F64(@max_quarters else 1000) / 4.0,
-  }
-}
-
-fn slow_filter(micrograph: Picture, limits: Criteria) -> List<u8> {
-  slow_method.filter(micrograph.width, micrograph.pixels, shape => {
-    is_too_small = shape.area < limits.min_area or shape.elongation < limits.min_elongation
-    is_too_large = shape.area > limits.max_area or shape.elongation > limits.max_elongation
-    not is_too_small and not is_too_large
-  })
-}
-
 test "one tree matches the slow method for each of several settings" (
   noise: Noise,
-  settings: [Setting; 3],
+  several: [Setting; 3],
 ) {
   micrograph = noise.picture()
   tree = Tree(micrograph)
-  for setting in settings {
+  for setting in several {
     expect tree.filter(setting.criteria()).pixels == slow_filter(micrograph, setting.criteria())
   }
 }
-
-// From an area of 16 up, a filter leaves out the small regions without judging them.
-type MiddlingArea = Int where 12 <= it <= 24
 
 test "a hillside matches the slow method when its small regions are rejected" (
   hillside: Hillside,
@@ -141,9 +112,7 @@ test "every 3 by 3 picture of two greys matches the slow method" {
 }
 
 test "no pixel is brightened and no edge appears, whatever is kept" (noise: Noise, choices: u64) {
-  after = Tree(noise.picture())
-    .filter_by(region => { ((choices >> ((region.area + region.level) % 64)) & 1) == 1 })
-
+  after = Tree(noise.picture()).filter_by(region => is_chosen(choices, region.area + region.level))
   expect new_light_or_edge(noise.picture(), after) == none
 }
 
@@ -208,10 +177,9 @@ test "the report on every 3 by 2 picture of three greys is the slow one" {
 
 test "a report by any test is the slow one" (noise: Noise, choices: u64, level: u8) {
   (micrograph, scale) = (noise.picture(), Scale(100, 3))
-  report =
-    Tree(micrograph).report_by(region => ((choices >> (region.area % 64)) & 1) == 1, level, scale)
+  report = Tree(micrograph).report_by(region => is_chosen(choices, region.area), level, scale)
   filtered = slow_method.filter(micrograph.width, micrograph.pixels, shape => {
-    ((choices >> (shape.area % 64)) & 1) == 1
+    is_chosen(choices, shape.area)
   })
 
   expect slow_report.difference(report, micrograph, filtered, level, scale) == none
@@ -226,7 +194,7 @@ test "the grade may be too fine just if no limits would give a coarser one, or t
   (tree, scale) = (Tree(noise.picture()), Scale(each(5, 20, 100), 1))
   unlimited = tree.report(Criteria {}, level, scale).summary().grade
   by_limits = tree.report(setting.criteria(), level, scale)
-  by_test = tree.report_by(region => ((choices >> (region.area % 64)) & 1) == 1, level, scale)
+  by_test = tree.report_by(region => is_chosen(choices, region.area), level, scale)
   for summary in [by_limits.summary(), by_test.summary()] {
     is_lost = unlimited is some(coarsest)
       and not (summary.grade is some(grade) and grade.size_class <= coarsest.size_class)
@@ -234,10 +202,10 @@ test "the grade may be too fine just if no limits would give a coarser one, or t
   }
 }
 
-test "a report changes no later filter or report" (noise: Noise, settings: [Setting; 2]) {
-  (tree, limits) = (Tree(noise.picture()), settings[0].criteria())
+test "a report changes no later filter or report" (noise: Noise, two: [Setting; 2]) {
+  (tree, limits) = (Tree(noise.picture()), two[0].criteria())
   before = tree.filter(limits)
-  _ = tree.report(settings[1].criteria(), 100, Scale(7, 2))
+  _ = tree.report(two[1].criteria(), 100, Scale(7, 2))
   report = tree.report(limits, 150, Scale(1, 1))
   expect tree.filter(limits) == before
   expect slow_report.difference(report, noise.picture(), before.pixels, 150, Scale(1, 1)) == none
@@ -279,11 +247,11 @@ test "a background brightens no pixel, makes no edge, and leaves just a report's
   pair: Levels,
 ) {
   (tree, background) = (Tree(noise.picture()), pair.background())
-  flat = tree.filter_onto_by(region => ((choices >> (region.area % 64)) & 1) == 1, background)
+  flat = tree.filter_onto_by(region => is_chosen(choices, region.area), background)
   expect new_light_or_edge(noise.picture(), flat) == none
 
   level = background.graphite_level
-  report = tree.report_by(region => ((choices >> (region.area % 64)) & 1) == 1, level, Scale(1, 1))
+  report = tree.report_by(region => is_chosen(choices, region.area), level, Scale(1, 1))
   for pixel, found in flat.pixels {
     expect (found >= level) == (report.flake_at(pixel % flat.width, pixel / flat.width) is not none)
   }

@@ -1,6 +1,7 @@
 import ./patches { Patches }
 import ./sample
 import ./tests/pictures { Hillside, Noise, drawn, numbered, plotted }
+import ./tests/settings { is_chosen }
 import ./tests/slow_method
 
 // Expects the tree to have the slow method's regions and no others, nested in the same way.
@@ -139,7 +140,7 @@ test "seams and stripes change no picture on a background" {
 
 // Expects the patches to be those of the filtered picture, whatever `choices` keeps.
 fn expect_slow_patches(tree: Tree, choices: u64, level: u8) {
-  is_kept = List.filled_by(tree.region_count(), number => ((choices >> (number % 64)) & 1) == 1)
+  is_kept = List.filled_by(tree.region_count(), number => is_chosen(choices, number))
   filtered = tree.paint(is_kept).pixels
   patches = Patches(tree.full, is_kept, level)
   numbers = List.filled_by(filtered.size, i => patches.at(i % tree.width, i / tree.width))
