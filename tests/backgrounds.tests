@@ -1,7 +1,10 @@
 // Tests filtering onto a flat background by the package's public calls.
 
-import flakes { Background, Criteria, Picture, Tree }
-import ./pictures { Bar, plotted, with_bars }
+import flakes { Background, Criteria, Picture, Scale, Tree }
+import ./harm { new_light_or_edge }
+import ./pictures { Bar, Hillside, Noise, faded, plotted, with_bars }
+import ./settings { MiddlingArea, Setting, is_chosen, slow_filter }
+import ./slow_method
 
 fn row_of(levels: [u8]) -> Tree { Tree(plotted(levels.size, 1, (x, _) => 255 - levels[x])) }
 
@@ -70,4 +73,50 @@ test "a pixel that only the filter made darker than the background still goes to
   tree = row_of([40, 55, 40, 200, 40])
   expect tree.filter_onto(Criteria { min_area: each(2, 60) }, Background(60, 128)).pixels
     == [40, 55, 40, 60, 40]
+}
+
+// Any two levels that a background can have.
+data Levels { one: u8 where it < 255, other: u8 where it < 255 }
+
+fn Levels.background(self) -> Background { Background(min(@one, @other), max(@one, @other) + 1) }
+
+fn expect_slow_background(micrograph: Picture, limits: Criteria, background: Background) {
+  filtered = slow_filter(micrograph, limits)
+  expect Tree(micrograph).filter_onto(limits, background).pixels
+    == slow_method.onto(micrograph.pixels, filtered, background.level, background.graphite_level)
+}
+
+test "noise on a background matches the slow method" (
+  noise: Noise,
+  setting: Setting,
+  pair: Levels,
+) {
+  expect_slow_background(noise.picture(), setting.criteria(), pair.background())
+}
+
+test "so does a hillside, on a background that's above or below its darkest pixel" (
+  hillside: Hillside,
+  min_area: MiddlingArea,
+  pair: Levels,
+) {
+  (micrograph, limits) = (faded(hillside.picture()), Criteria { min_area })
+  for background in [pair.background(), Background(64, 128), Background(65, 128)] {
+    expect_slow_background(micrograph, limits, background)
+  }
+}
+
+test "a background brightens no pixel, makes no edge, and leaves just a report's flakes" (
+  noise: Noise,
+  choices: u64,
+  pair: Levels,
+) {
+  (tree, background) = (Tree(noise.picture()), pair.background())
+  flat = tree.filter_onto_by(region => is_chosen(choices, region.area), background)
+  expect new_light_or_edge(noise.picture(), flat) == none
+
+  level = background.graphite_level
+  report = tree.report_by(region => is_chosen(choices, region.area), level, Scale(1, 1))
+  for pixel, found in flat.pixels {
+    expect (found >= level) == (report.flake_at(pixel % flat.width, pixel / flat.width) is not none)
+  }
 }

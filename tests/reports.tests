@@ -1,7 +1,10 @@
 // Tests reports by the package's public calls.
 
 import flakes { Criteria, Flake, Grade, Picture, Report, Scale, Specimen, Summary, Total, Tree }
-import ./pictures { Bar, drawn, with_bars }
+import ./pictures { Bar, Hillside, Noise, drawn, numbered, with_bars }
+import ./settings { MiddlingArea, Quarters, Setting, is_chosen, slow_filter }
+import ./slow_method
+import ./slow_report
 
 fn listed(report: Report) -> List<Flake> {
   List.filled_by(report.flake_count(), number => report.flake(number))
@@ -177,4 +180,59 @@ test "a specimen has about 20 fragments, all in pits, beside about 50 flakes" {
       expect report.flake(number).is_fragment == (feature == :pit)
     }
   }
+}
+
+fn expect_slow_report(micrograph: Picture, limits: Criteria, level: u8, scale: Scale) {
+  report = Tree(micrograph).report(limits, level, scale)
+  filtered = slow_filter(micrograph, limits)
+  expect slow_report.difference(report, micrograph, filtered, level, scale) == none
+}
+
+type Reading = Int where 1 <= it <= 1_000_000
+
+test "a report on noise is the slow one, at any scale" (
+  noise: Noise,
+  setting: Setting,
+  level: u8,
+  bar: (Reading, Reading),
+) {
+  expect_slow_report(noise.picture(), setting.criteria(), level, Scale(bar.0, bar.1))
+  expect_slow_report(noise.picture(), setting.criteria(), 150, Scale(40, 1))
+}
+
+test "a report on a hillside is the slow one" (
+  hillside: Hillside,
+  min_area: MiddlingArea,
+  min_quarters: Quarters,
+) {
+  micrograph = hillside.picture()
+  limits = Criteria { min_area, min_elongation: F64(min_quarters) / 4.0 }
+  middle = micrograph.at(micrograph.width / 2, micrograph.height / 2)
+  expect_slow_report(micrograph, limits, 255 - middle, Scale(25, 2))
+}
+
+test "the report on every 3 by 2 picture of three greys is the slow one" {
+  (limits, level) = (each(Criteria {}, Criteria { max_area: 2 }), each(253..=255))
+  for number in 0..3.pow(6) {
+    expect_slow_report(numbered(3, 2, 3, number), limits, u8(level), Scale(10, 1))
+  }
+}
+
+test "a report by any test is the slow one" (noise: Noise, choices: u64, level: u8) {
+  (micrograph, scale) = (noise.picture(), Scale(100, 3))
+  report = Tree(micrograph).report_by(region => is_chosen(choices, region.area), level, scale)
+  filtered = slow_method.filter(micrograph.width, micrograph.pixels, shape => {
+    is_chosen(choices, shape.area)
+  })
+
+  expect slow_report.difference(report, micrograph, filtered, level, scale) == none
+}
+
+test "a report changes no later filter or report" (noise: Noise, two: [Setting; 2]) {
+  (tree, limits) = (Tree(noise.picture()), two[0].criteria())
+  before = tree.filter(limits)
+  _ = tree.report(two[1].criteria(), 100, Scale(7, 2))
+  report = tree.report(limits, 150, Scale(1, 1))
+  expect tree.filter(limits) == before
+  expect slow_report.difference(report, noise.picture(), before.pixels, 150, Scale(1, 1)) == none
 }

@@ -1,7 +1,8 @@
 // Tests a summary's warnings by the package's public calls.
 
 import flakes { Criteria, Picture, Scale, Specimen, Summary, Tree }
-import ./pictures { Bar, plotted, with_bars }
+import ./pictures { Bar, Noise, plotted, with_bars }
+import ./settings { Setting, is_chosen }
 
 // The limits and the test that say the same give the same summary.
 fn summary_of(micrograph: Picture, level: u8 = 128) -> Summary {
@@ -119,6 +120,23 @@ test "with nothing at the graphite level there's no class and no warning" {
   expect summary.grade is none and summary.unfiltered_class is none
   expect summary.graphite_fraction == 0.0 and summary.unfiltered_fraction == 0.0
   expect warnings(summary) == []
+}
+
+test "the grade may be too fine just if no limits would give a coarser one, or the only one" (
+  noise: Noise,
+  setting: Setting,
+  choices: u64,
+  level: u8,
+) {
+  (tree, scale) = (Tree(noise.picture()), Scale(each(5, 20, 100), 1))
+  unlimited = tree.report(Criteria {}, level, scale).summary().grade
+  by_limits = tree.report(setting.criteria(), level, scale)
+  by_test = tree.report_by(region => is_chosen(choices, region.area), level, scale)
+  for summary in [by_limits.summary(), by_test.summary()] {
+    is_lost = unlimited is some(coarsest)
+      and not (summary.grade is some(grade) and grade.size_class <= coarsest.size_class)
+    expect summary.may_be_too_fine == is_lost
+  }
 }
 
 fn darkened(micrograph: Picture, percentage: Int) -> Picture {

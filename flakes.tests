@@ -1,258 +1,0 @@
-import ./tests/harm { new_light_or_edge }
-import ./tests/pictures { Hillside, Noise, drawn, faded, numbered, plotted }
-import ./tests/settings { MiddlingArea, Quarters, Setting, is_chosen, slow_filter }
-import ./tests/slow_method
-import ./tests/slow_report
-
-// The rows are the filtered picture's levels.
-fn levels(rows: [Str]) -> Picture { drawn(rows).inverted() }
-
-// A flake, a pit and a speck.
-const three_shapes: [Str] = [
-  "11111111111",
-  "17777777711",
-  "11111111111",
-  "18881111111",
-  "18881111911",
-  "18881111111",
-]
-
-test "elongation keeps the flake, and removes the pit and the speck" {
-  expect Tree(drawn(three_shapes)).filter(Criteria { min_elongation: 4.0 }) == levels([
-    "11111111111",
-    "17777777711",
-    "11111111111",
-    "11111111111",
-    "11111111111",
-    "11111111111",
-  ])
-}
-
-test "the limits can also keep only the pit" {
-  expect Tree(drawn(three_shapes)).filter(Criteria { min_area: 2, max_elongation: 4.0 }) == levels([
-    "11111111111",
-    "11111111111",
-    "11111111111",
-    "18881111111",
-    "18881111111",
-    "18881111111",
-  ])
-}
-
-test "a region that's exactly at a limit is kept" {
-  tree = Tree(drawn(["05555555555"]))
-  exact = Criteria { min_area: 10, max_area: 10, min_elongation: 10.1, max_elongation: 10.1 }
-  expect tree.filter(exact) == levels(["05555555555"])
-  expect tree.filter(Criteria { min_area: 11 }) == levels(["00000000000"])
-  expect tree.filter(Criteria { max_area: 9 }) == levels(["00000000000"])
-}
-
-test "a large region that's exactly at a limit is kept too" {
-  (length, width, elongation) = each((698, 349, 2.5), (1570, 157, 10.1))
-  bar = plotted(length + 1, width, (x, _) => if x == 0 { 255 } else { 0 })
-  exact = Criteria { min_elongation: elongation, max_elongation: elongation }
-  expect Tree(bar).filter(exact).at(1, 0) == 255
-}
-
-test "a rejected region drops to its nearest kept ancestor, past any rejected ones" {
-  expect Tree(drawn(["1335795331"])).filter(Criteria { min_area: 5 }) == levels(["1333333331"])
-}
-
-test "a kept flake inside a rejected blot keeps its own level" {
-  tree = Tree(drawn(["0444440", "0444440", "0999990", "0444440"]))
-  expect tree.filter(Criteria { min_elongation: 4.0 })
-    == levels(["0000000", "0000000", "0999990", "0000000"])
-}
-
-test "the whole picture is kept even if everything is rejected" {
-  expect Tree(drawn(["395"])).filter_by(_ => false) == levels(["333"])
-  expect Tree(drawn(["7"])).filter(Criteria { min_area: 2 }) == levels(["7"])
-}
-
-test "with no limits, the result is the inverted picture" (noise: Noise) {
-  expect Tree(noise.picture()).filter(Criteria {}) == noise.picture().inverted()
-}
-
-test "one tree matches the slow method for each of several settings" (
-  noise: Noise,
-  several: [Setting; 3],
-) {
-  micrograph = noise.picture()
-  tree = Tree(micrograph)
-  for setting in several {
-    expect tree.filter(setting.criteria()).pixels == slow_filter(micrograph, setting.criteria())
-  }
-}
-
-test "a hillside matches the slow method when its small regions are rejected" (
-  hillside: Hillside,
-  min_area: MiddlingArea,
-  min_quarters: Quarters,
-) {
-  micrograph = hillside.picture()
-  limits = Criteria { min_area, min_elongation: F64(min_quarters) / 4.0 }
-  expect Tree(micrograph).filter(limits).pixels == slow_filter(micrograph, limits)
-}
-
-test "rows with hundreds of large regions match the slow method" {
-  micrograph = plotted(200, 7, (x, y) => if y % 2 == 0 { u8(x + y) } else { 255 })
-  tree = Tree(micrograph)
-  for min_area in 15..=17 {
-    limits = Criteria { min_area, max_area: 150 }
-    expect tree.filter(limits).pixels == slow_filter(micrograph, limits)
-  }
-}
-
-test "every 3 by 3 picture of two greys matches the slow method" {
-  for number in 0..2.pow(9) {
-    micrograph = numbered(3, 3, 2, number)
-    limits = Criteria { min_area: 2, min_elongation: 3.0 }
-    expect Tree(micrograph).filter(limits).pixels == slow_filter(micrograph, limits)
-  }
-}
-
-test "no pixel is brightened and no edge appears, whatever is kept" (noise: Noise, choices: u64) {
-  after = Tree(noise.picture()).filter_by(region => is_chosen(choices, region.area + region.level))
-  expect new_light_or_edge(noise.picture(), after) == none
-}
-
-test "a specimen's flakes keep their outlines, and its pits and specks fade into the iron" {
-  specimen = Specimen.draw(400, 300, seed: 3)
-  before = specimen.micrograph.inverted()
-  after = Tree(specimen.micrograph).filter(Criteria { min_area: 60, min_elongation: 10.0 })
-
-  // The frame cuts one flake down to a stub of 33 pixels, which is too small to keep.
-  var stub_area = 0
-  for pixel, feature in specimen.features {
-    is_stub = feature == :flake and 136 <= pixel % 400 <= 142 and pixel / 400 >= 287
-    if is_stub { stub_area += 1 }
-
-    if feature is :pit | :speck or is_stub {
-      expect after.pixels[pixel] < 90
-    } else if feature == :flake {
-      expect (after.pixels[pixel] >= 128) == (before.pixels[pixel] >= 128)
-    }
-  }
-
-  expect stub_area == 33
-}
-
-test "NaN can't be a limit" { expect ElongationLimit.of(0.0 / 0.0) is none }
-
-fn expect_slow_report(micrograph: Picture, limits: Criteria, level: u8, scale: Scale) {
-  report = Tree(micrograph).report(limits, level, scale)
-  filtered = slow_filter(micrograph, limits)
-  expect slow_report.difference(report, micrograph, filtered, level, scale) == none
-}
-
-type Reading = Int where 1 <= it <= 1_000_000
-
-test "a report on noise is the slow one, at any scale" (
-  noise: Noise,
-  setting: Setting,
-  level: u8,
-  bar: (Reading, Reading),
-) {
-  expect_slow_report(noise.picture(), setting.criteria(), level, Scale(bar.0, bar.1))
-  expect_slow_report(noise.picture(), setting.criteria(), 150, Scale(40, 1))
-}
-
-test "a report on a hillside is the slow one" (
-  hillside: Hillside,
-  min_area: MiddlingArea,
-  min_quarters: Quarters,
-) {
-  micrograph = hillside.picture()
-  limits = Criteria { min_area, min_elongation: F64(min_quarters) / 4.0 }
-  middle = micrograph.at(micrograph.width / 2, micrograph.height / 2)
-  expect_slow_report(micrograph, limits, 255 - middle, Scale(25, 2))
-}
-
-test "the report on every 3 by 2 picture of three greys is the slow one" {
-  (limits, level) = (each(Criteria {}, Criteria { max_area: 2 }), each(253..=255))
-  for number in 0..3.pow(6) {
-    expect_slow_report(numbered(3, 2, 3, number), limits, u8(level), Scale(10, 1))
-  }
-}
-
-test "a report by any test is the slow one" (noise: Noise, choices: u64, level: u8) {
-  (micrograph, scale) = (noise.picture(), Scale(100, 3))
-  report = Tree(micrograph).report_by(region => is_chosen(choices, region.area), level, scale)
-  filtered = slow_method.filter(micrograph.width, micrograph.pixels, shape => {
-    is_chosen(choices, shape.area)
-  })
-
-  expect slow_report.difference(report, micrograph, filtered, level, scale) == none
-}
-
-test "the grade may be too fine just if no limits would give a coarser one, or the only one" (
-  noise: Noise,
-  setting: Setting,
-  choices: u64,
-  level: u8,
-) {
-  (tree, scale) = (Tree(noise.picture()), Scale(each(5, 20, 100), 1))
-  unlimited = tree.report(Criteria {}, level, scale).summary().grade
-  by_limits = tree.report(setting.criteria(), level, scale)
-  by_test = tree.report_by(region => is_chosen(choices, region.area), level, scale)
-  for summary in [by_limits.summary(), by_test.summary()] {
-    is_lost = unlimited is some(coarsest)
-      and not (summary.grade is some(grade) and grade.size_class <= coarsest.size_class)
-    expect summary.may_be_too_fine == is_lost
-  }
-}
-
-test "a report changes no later filter or report" (noise: Noise, two: [Setting; 2]) {
-  (tree, limits) = (Tree(noise.picture()), two[0].criteria())
-  before = tree.filter(limits)
-  _ = tree.report(two[1].criteria(), 100, Scale(7, 2))
-  report = tree.report(limits, 150, Scale(1, 1))
-  expect tree.filter(limits) == before
-  expect slow_report.difference(report, noise.picture(), before.pixels, 150, Scale(1, 1)) == none
-}
-
-// Any two levels that a background can have.
-data Levels { one: u8 where it < 255, other: u8 where it < 255 }
-
-fn Levels.background(self) -> Background { Background(min(@one, @other), max(@one, @other) + 1) }
-
-fn expect_slow_background(micrograph: Picture, limits: Criteria, background: Background) {
-  filtered = slow_filter(micrograph, limits)
-  expect Tree(micrograph).filter_onto(limits, background).pixels
-    == slow_method.onto(micrograph.pixels, filtered, background.level, background.graphite_level)
-}
-
-test "noise on a background matches the slow method" (
-  noise: Noise,
-  setting: Setting,
-  pair: Levels,
-) {
-  expect_slow_background(noise.picture(), setting.criteria(), pair.background())
-}
-
-test "so does a hillside, on a background that's above or below its darkest pixel" (
-  hillside: Hillside,
-  min_area: MiddlingArea,
-  pair: Levels,
-) {
-  (micrograph, limits) = (faded(hillside.picture()), Criteria { min_area })
-  for background in [pair.background(), Background(64, 128), Background(65, 128)] {
-    expect_slow_background(micrograph, limits, background)
-  }
-}
-
-test "a background brightens no pixel, makes no edge, and leaves just a report's flakes" (
-  noise: Noise,
-  choices: u64,
-  pair: Levels,
-) {
-  (tree, background) = (Tree(noise.picture()), pair.background())
-  flat = tree.filter_onto_by(region => is_chosen(choices, region.area), background)
-  expect new_light_or_edge(noise.picture(), flat) == none
-
-  level = background.graphite_level
-  report = tree.report_by(region => is_chosen(choices, region.area), level, Scale(1, 1))
-  for pixel, found in flat.pixels {
-    expect (found >= level) == (report.flake_at(pixel % flat.width, pixel / flat.width) is not none)
-  }
-}
