@@ -3,12 +3,12 @@ test "a background has to be below the graphite level" {
   expect Background(level, graphite_level) fails BackgroundError { .. }
 }
 
-test "any lower one will do" {
+test "a background can have any level below the graphite level" {
   (level, graphite_level) = each((u8(127), u8(128)), (0, 1), (254, 255))
   expect Background(level, graphite_level).level == level
 }
 
-test "the error gives both levels" {
+test "a refused background's error gives both levels" {
   _ = Background(200, graphite_level: 128) catch e {
     expect "{e}" == "a background has to be below the graphite level of 128, but found 200"
     return

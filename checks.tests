@@ -7,6 +7,6 @@ test "a parent has to be later and darker, and the last region has to be its own
   expect not nests([], [])
 }
 
-test "each pixel has to have a region" {
+test "the check of a tile refuses a pixel without a region" {
   expect all_below([0, 2, 1], 3) and not all_below([0, 3, 1], 3)
 }

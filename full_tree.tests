@@ -36,7 +36,7 @@ test "the check of the seams notices equal neighbours that weren't joined" {
   expect not unstitched(micrograph).seams_fit(micrograph)
 }
 
-test "it passes where there was nothing to join" {
+test "the check of the seams passes where there was nothing to join" {
   micrograph = drawn(["0500", "0000", "0000", "0050"])
   expect unstitched(micrograph).seams_fit(micrograph)
 }

@@ -15,7 +15,7 @@ test "a bar's length is its diagonal" {
   expect squared_length(List.filled(3, Span { start: 2, end: 6 })) == 25
 }
 
-test "the longest row doesn't overflow" {
+test "the longest row's length doesn't overflow" {
   expect squared_length([Span { start: 0, end: 1 << 31 }]) == (1 << 62) + 1
 }
 
@@ -27,7 +27,7 @@ test "any rows have the length that trying every two corners gives" (rows: Rows)
   expect squared_length(spans) == slow_squared_length(spans)
 }
 
-test "so does a leaning oval, whose hull has many corners" {
+test "a leaning oval, whose hull has many corners, has the slow method's length" {
   lean = each(-2..=2)
   spans = List.filled_by(61, y => {
     (middle, half) = (100 + lean * (y - 30) / 3, (900 - (y - 30) * (y - 30)).isqrt())

@@ -91,7 +91,7 @@ test "no precision is lost at the far end of the longest row" {
   expect rectangle((1 << 31) - 10, 0, 10, 1).elongation() == 10.1
 }
 
-test "the longest row doesn't overflow" {
+test "the longest row's moments don't overflow" {
   n = 1 << 31
   expect large_rectangle(0, 0, n, 1).elongation() == F64(n)
 }

@@ -19,7 +19,7 @@ test "inverting swaps black and white" {
   expect Picture.new(3, 1, [0, 100, 255]).inverted() == Picture.new(3, 1, [255, 155, 0])
 }
 
-test "a refusal says what's wrong" {
+test "a refused picture's error says what's wrong" {
   expect "{PictureError.empty}" == "a picture's width and height have to be at least 1"
   expect "{PictureError.too_large}" == "a picture can have at most 2147483648 pixels"
   expect "{PictureError.wrong_pixel_count(4, 3)}" == "expected 4 pixels, but found 3"

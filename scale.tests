@@ -5,7 +5,7 @@ test "a scale's numbers are from 1 to a million" {
   expect Scale.new(micrometres, pixels) fails ScaleError { .. }
 }
 
-test "a refusal says what's wrong" {
+test "a refused scale's error says what's wrong" {
   expect "{ScaleError { micrometres: 0, pixels: 7 }}"
     == "a scale's numbers have to be from 1 to 1000000, but found 0 to 7"
 }

@@ -167,7 +167,7 @@ test "the patches of noise are those of its filtered picture" (
   expect_slow_patches(tree, ~choices, 255 - level)
 }
 
-test "so are those of every 5 by 1 picture of three greys, whatever is kept" {
+test "every 5 by 1 picture of three greys has the slow method's patches, whatever is kept" {
   for number in 0..3.pow(5) {
     tree = Tree(numbered(5, 1, 3, number))
     for choices in 0..1 << tree.region_count() {

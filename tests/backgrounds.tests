@@ -24,7 +24,7 @@ test "whatever is below the graphite level goes to the background" {
   expect tree.filter_onto(Criteria {}, Background(0, 128)).pixels == [0, 0, 0, 0, 128, 200, 0, 0]
 }
 
-test "so do a smudge and a rejected pit, and a later filter is as it was" {
+test "a smudge and a rejected pit go to the background, and a later filter is as it was" {
   flake = Bar { width: 10, height: 1, at: (2, 2), level: 200 }
   smudge = Bar { width: 10, height: 1, at: (2, 4), level: 70 }
   pit = Bar { width: 4, height: 4, at: (2, 8), level: 220 }
@@ -35,7 +35,7 @@ test "so do a smudge and a rejected pit, and a later filter is as it was" {
     == with_bars(20, 15, iron: 40, [flake, smudge])
 }
 
-test "a fragment keeps its level" {
+test "a fragment keeps its level on a background" {
   pit = Bar { width: 11, height: 11, at: (2, 2), level: 150 }
   grain = Bar { width: 7, height: 1, at: (4, 7), level: 220 }
   tree = Tree(with_bars(15, 15, iron: 40, [pit, grain]))
@@ -94,7 +94,7 @@ test "noise on a background matches the slow method" (
   expect_slow_background(noise.picture(), setting.criteria(), pair.background())
 }
 
-test "so does a hillside, on a background that's above or below its darkest pixel" (
+test "a hillside matches the slow method on a background above or below its darkest pixel" (
   hillside: Hillside,
   min_area: MiddlingArea,
   pair: Levels,

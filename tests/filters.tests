@@ -29,7 +29,7 @@ test "elongation keeps the flake, and removes the pit and the speck" {
   ])
 }
 
-test "the limits can also keep only the pit" {
+test "a least area and a greatest elongation keep only the pit" {
   expect Tree(drawn(three_shapes)).filter(Criteria { min_area: 2, max_elongation: 4.0 }) == levels([
     "11111111111",
     "11111111111",
@@ -48,7 +48,7 @@ test "a region that's exactly at a limit is kept" {
   expect tree.filter(Criteria { max_area: 9 }) == levels(["00000000000"])
 }
 
-test "a large region that's exactly at a limit is kept too" {
+test "a large region that's exactly at a limit of elongation is kept" {
   (length, width, elongation) = each((698, 349, 2.5), (1570, 157, 10.1))
   bar = plotted(length + 1, width, (x, _) => if x == 0 { 255 } else { 0 })
   exact = Criteria { min_elongation: elongation, max_elongation: elongation }

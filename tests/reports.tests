@@ -117,7 +117,7 @@ test "grain in a rejected pit is a fragment" {
   expect classes(summary) == [] and summary.grade is none
 }
 
-test "it's no fragment if the pit is below the graphite level" {
+test "grain in a rejected pit is no fragment if the pit is below the graphite level" {
   report = of_elongated(grain_in_a_pit(), 151)
   expect listed(report) is [Flake { area: 7, is_fragment: false, .. }]
   expect report.summary().graphite_fraction == 7.0 / 225.0
@@ -147,7 +147,7 @@ test "a flake at the edge is cut, and is measured by what's inside the picture" 
   expect summary.grade == Grade { size_class: 4, is_cut: true }
 }
 
-test "each of the four edges cuts" {
+test "a flake at any of the picture's four edges is cut" {
   at = (each(0..3), each(0..3))
   report = unfiltered(with_bars(3, 3, iron: 0, [Bar { width: 1, height: 1, at }]), Scale(1, 1))
   expect report.flake(0).is_cut == (at != (1, 1))

@@ -62,7 +62,7 @@ test "a thick flake that's rejected with its soft edge raises a warning" {
   expect warnings(summary) == [:too_fine]
 }
 
-test "a graphite level above the soft edge brings the flake back" {
+test "a graphite level above a thick flake's soft edge brings the flake back" {
   summary = summary_of(soft_edged(), 151)
   expect summary.grade?.size_class == 4 and summary.unfiltered_class == 4
   expect summary.graphite_fraction == 0.069 and summary.unfiltered_fraction == 0.069
@@ -82,7 +82,7 @@ test "a network of flakes that's rejected as one raises both warnings" {
   expect warnings(summary) == [:too_fine, :too_dark]
 }
 
-test "lost flakes that are no coarser than the grade raise none" {
+test "lost flakes that are no coarser than the grade raise no warning" {
   summary = summary_of(specimen(209))
   expect summary.grade?.size_class == 3 and summary.unfiltered_class == 3
   expect percent(summary.graphite_fraction) == "4.5"
@@ -90,14 +90,14 @@ test "lost flakes that are no coarser than the grade raise none" {
   expect warnings(summary) == []
 }
 
-test "a rejected patch that's longer, but in the grade's class, raises none" {
+test "a rejected patch that's longer, but in the grade's class, raises no warning" {
   block = Bar { width: 47, height: 36, at: (100, 40) }
   summary = summary_of(with_bars(200, 100, iron: 40, [short_flake, block]))
   expect summary.grade?.size_class == 6 and summary.unfiltered_class == 6
   expect warnings(summary) == []
 }
 
-test "one that's exactly on the next bound raises a warning, cut or not" {
+test "a rejected patch that's exactly on the next class's bound raises a warning, cut or not" {
   block = Bar { width: 48, height: 36, at: each((100, 40), (152, 64)) }
   summary = summary_of(with_bars(200, 100, iron: 40, [short_flake, block]))
   expect summary.grade?.size_class == 6 and summary.unfiltered_class == 5
@@ -159,7 +159,7 @@ test "an exposure so dark that flakes become fragments of the iron raises both w
   expect warnings(summary) == [:too_fine, :too_dark]
 }
 
-test "a graphite level that suits that exposure gives the grade again" {
+test "a graphite level that suits a dark exposure gives the right grade" {
   summary = summary_of(darkened(specimen(1), 66), 172)
   expect summary.grade?.size_class == 3 and warnings(summary) == []
 }
@@ -171,7 +171,7 @@ test "an exposure so dark that the whole picture is a flake is only warned of as
   expect warnings(summary) == [:too_dark]
 }
 
-test "exactly a fifth raises no warning, and one more pixel at the graphite level does" {
+test "exactly a fifth at the graphite level raises no warning, and one more pixel does" {
   bar = Bar { width: 5, height: 4, at: (2, 2) }
   fifth = Tree(with_bars(10, 10, iron: 40, [bar])).report(Criteria {}, 128, Scale(1, 1)).summary()
   expect fifth.graphite_fraction == 0.2 and fifth.unfiltered_fraction == 0.2
@@ -209,7 +209,7 @@ test "a black row along the top is graded as a flake, without a warning" {
   expect summary.grade?.size_class == 2 and warnings(summary) == []
 }
 
-test "so is a thin ring" {
+test "a thin ring is graded as a flake, without a warning" {
   ring = plotted(100, 100, (x, y) => {
     is_on_ring = 13 * 13 <= (x - 50).pow(2) + (y - 50).pow(2) <= 15 * 15
     if is_on_ring { 255 - 200 } else { 255 - 40 }
