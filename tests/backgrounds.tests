@@ -2,11 +2,9 @@
 
 import flakes { Background, Criteria, Picture, Scale, Tree }
 import ./harm { new_light_or_edge }
-import ./pictures { Bar, Hillside, Noise, faded, plotted, with_bars }
+import ./pictures { Bar, Hillside, Noise, faded, row_of, with_bars }
 import ./settings { MiddlingArea, Setting, is_chosen, slow_filter }
 import ./slow_method
-
-fn row_of(levels: [u8]) -> Tree { Tree(plotted(levels.size, 1, (x, _) => 255 - levels[x])) }
 
 // The limit and the test that say the same give the same picture.
 fn elongated_onto(tree: Tree, background: Background) -> Picture {
@@ -18,7 +16,7 @@ fn elongated_onto(tree: Tree, background: Background) -> Picture {
 }
 
 test "whatever is below the graphite level goes to the background" {
-  tree = row_of([40, 55, 40, 127, 128, 200, 90, 40])
+  tree = Tree(row_of([40, 55, 40, 127, 128, 200, 90, 40]))
   expect tree.filter_onto(Criteria {}, Background(30, 128)).pixels
     == [30, 30, 30, 30, 128, 200, 30, 30]
   expect tree.filter_onto(Criteria {}, Background(0, 128)).pixels == [0, 0, 0, 0, 128, 200, 0, 0]
@@ -60,7 +58,7 @@ test "the whole picture is graphite if it reaches the level, whatever the limits
 }
 
 test "a pixel that's darker than the background keeps its level" {
-  tree = row_of([40, 55, 40, 127, 128, 200, 90, 40])
+  tree = Tree(row_of([40, 55, 40, 127, 128, 200, 90, 40]))
   expect tree.filter_onto(Criteria {}, Background(40, 128)).pixels
     == [40, 40, 40, 40, 128, 200, 40, 40]
   expect tree.filter_onto(Criteria {}, Background(41, 128)).pixels
@@ -70,9 +68,17 @@ test "a pixel that's darker than the background keeps its level" {
 }
 
 test "a pixel that only the filter made darker than the background still goes to it" {
-  tree = row_of([40, 55, 40, 200, 40])
+  tree = Tree(row_of([40, 55, 40, 200, 40]))
   expect tree.filter_onto(Criteria { min_area: each(2, 60) }, Background(60, 128)).pixels
     == [40, 55, 40, 60, 40]
+}
+
+test "the brightest background leaves only the kept pixels of the top level above it" {
+  (tree, background) = (Tree(row_of([40, 200, 40, 255, 255, 40])), Background(254, 255))
+  expect tree.filter_onto(Criteria { min_area: 2 }, background).pixels
+    == [40, 200, 40, 255, 255, 40]
+  expect tree.filter_onto(Criteria { min_area: 3 }, background).pixels
+    == [40, 200, 40, 254, 254, 40]
 }
 
 // Any two levels that a background can have.

@@ -2,7 +2,7 @@
 
 import flakes { Criteria, ElongationLimit, Picture, Specimen, Tree }
 import ./harm { new_light_or_edge }
-import ./pictures { Hillside, Noise, drawn, numbered, plotted }
+import ./pictures { Hillside, Noise, drawn, numbered, plotted, row_of }
 import ./settings { MiddlingArea, Quarters, Setting, is_chosen, slow_filter }
 
 // The rows are the filtered picture's levels.
@@ -68,6 +68,30 @@ test "a kept flake inside a rejected blot keeps its own level" {
 test "the whole picture is kept even if everything is rejected" {
   expect Tree(drawn(["395"])).filter_by(_ => false) == levels(["333"])
   expect Tree(drawn(["7"])).filter(Criteria { min_area: 2 }) == levels(["7"])
+}
+
+const stepped_peak: [u8] = [40, 100, 110, 200, 110, 100, 40]
+
+test "a least limit that's above the greatest rejects every region" {
+  limits = each(
+    Criteria { min_area: 5, max_area: 3 },
+    Criteria { min_elongation: 5.0, max_elongation: 3.0 },
+  )
+
+  expect Tree(row_of(stepped_peak)).filter(limits).pixels == [40, 40, 40, 40, 40, 40, 40]
+}
+
+test "a negative least area rejects nothing" {
+  expect Tree(row_of(stepped_peak)).filter(Criteria { min_area: -1 }).pixels == stepped_peak
+}
+
+test "a caller's own test can read a region's parent from the tree that it filters" {
+  tree = Tree(row_of(stepped_peak))
+  filtered = tree.filter_by(region => {
+    region.parent is some(parent) and Int(region.level) - tree.region(parent).level >= 50
+  })
+
+  expect filtered.pixels == [40, 100, 100, 200, 100, 100, 40]
 }
 
 test "with no limits, the result is the inverted picture" (noise: Noise) {

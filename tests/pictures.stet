@@ -9,6 +9,9 @@ pub fn drawn(rows: [Str]) -> Picture {
   Picture.new(rows[0].size, rows.size, pixels) catch e { panic("{e}") }
 }
 
+// Makes a micrograph of one row, which has these levels once it's inverted.
+pub fn row_of(levels: [u8]) -> Picture { plotted(levels.size, 1, (x, _) => 255 - levels[x]) }
+
 // Noise with few greys has plateaus and ties, and noise with many nests deeply.
 pub data Noise {
   width: Int where 1 <= it <= 14,

@@ -1,13 +1,15 @@
 // Tests a summary's warnings by the package's public calls.
 
-import flakes { Criteria, Picture, Scale, Specimen, Summary, Tree }
-import ./pictures { Bar, Noise, plotted, with_bars }
+import flakes { Criteria, Flake, Grade, Picture, Scale, Specimen, Summary, Tree }
+import ./pictures { Bar, Noise, plotted, row_of, with_bars }
 import ./settings { Setting, is_chosen }
+
+const long_flakes = Criteria { min_area: 60, min_elongation: 10.0 }
 
 // The limits and the test that say the same give the same summary.
 fn summary_of(micrograph: Picture, level: u8 = 128) -> Summary {
   (tree, scale) = (Tree(micrograph), Scale(1, 1))
-  summary = tree.report(Criteria { min_area: 60, min_elongation: 10.0 }, level, scale).summary()
+  summary = tree.report(long_flakes, level, scale).summary()
   by_test = tree.report_by(region => region.area >= 60 and region.elongation >= 10.0, level, scale)
   expect by_test.summary() == summary
   summary
@@ -104,6 +106,40 @@ test "a rejected patch that's exactly on the next class's bound raises a warning
   expect warnings(summary) == [:too_fine]
 }
 
+fn flake_and_block() -> Tree {
+  block = Bar { width: 48, height: 36, at: (100, 40) }
+  Tree(with_bars(200, 100, iron: 40, [short_flake, block]))
+}
+
+test "the scale decides whether a rejected patch is coarser than the grade" {
+  same = flake_and_block().report(long_flakes, 128, Scale(3, 4)).summary()
+  expect same.grade?.size_class == 6 and same.unfiltered_class == 6
+  expect warnings(same) == []
+
+  coarser = flake_and_block().report(long_flakes, 128, Scale(1, 2)).summary()
+  expect coarser.grade?.size_class == 7 and coarser.unfiltered_class == 6
+  expect warnings(coarser) == [:too_fine]
+}
+
+test "a greatest area that takes a long flake out of the grade raises a warning" {
+  tree = Tree(with_bars(200, 100, iron: 40, [long_flake, short_flake]))
+  kept = tree.report(Criteria { ..long_flakes, max_area: 390 }, 128, Scale(1, 1)).summary()
+  expect kept.grade?.size_class == 4 and warnings(kept) == []
+
+  lost = tree.report(Criteria { ..long_flakes, max_area: 389 }, 128, Scale(1, 1)).summary()
+  expect lost.grade?.size_class == 6 and lost.unfiltered_class == 4
+  expect warnings(lost) == [:too_fine]
+}
+
+test "the first of two equally long flakes says if the grade is cut, and neither raises a warning" {
+  (upper, lower, is_cut) = each(((0, 2), (10, 10), true), ((10, 2), (0, 10), false))
+  bars = [Bar { width: 12, height: 5, at: upper }, Bar { width: 12, height: 5, at: lower }]
+  summary = Tree(with_bars(30, 20, iron: 40, bars)).report(Criteria {}, 128, Scale(10, 1)).summary()
+  expect summary.grade == Grade { size_class: 4, is_cut }
+  expect summary.cut_count == 1 and summary.graphite_fraction == 0.2
+  expect warnings(summary) == []
+}
+
 fn lone_block() -> Picture {
   with_bars(200, 100, iron: 40, [Bar { width: 48, height: 36, at: (100, 40) }])
 }
@@ -182,6 +218,34 @@ test "exactly a fifth at the graphite level raises no warning, and one more pixe
   more = Tree(specked).report(Criteria {}, 128, Scale(1, 1)).summary()
   expect more.graphite_fraction == 0.21 and more.unfiltered_fraction == 0.21
   expect warnings(more) == [:too_dark]
+}
+
+test "at a graphite level of 0 the whole picture is one cut flake, and may be too dark" {
+  report = flake_and_block().report(long_flakes, 0, Scale(1, 1))
+  expect report.flake_count() == 1 and report.flake(0) is Flake { area: 20_000, is_cut: true, .. }
+
+  summary = report.summary()
+  expect summary.grade?.size_class == 4 and summary.unfiltered_class == 4
+  expect summary.graphite_fraction == 1.0 and summary.unfiltered_fraction == 1.0
+  expect warnings(summary) == [:too_dark]
+}
+
+test "a picture of one pixel at the graphite level is a cut flake, and may be too dark" {
+  report = Tree(row_of([200])).report(long_flakes, 128, Scale(1, 1))
+  expect report.flake_count() == 1 and report.flake(0).elongation == 2.0
+  expect report.flake(0) is Flake { area: 1, squared_length: 2, is_cut: true, .. }
+
+  summary = report.summary()
+  expect summary.grade?.size_class == 8 and summary.unfiltered_class == 8
+  expect summary.graphite_fraction == 1.0 and summary.unfiltered_fraction == 1.0
+  expect warnings(summary) == [:too_dark]
+}
+
+test "a picture of one pixel below the graphite level has no flake, no grade and no warning" {
+  report = Tree(row_of([200])).report(long_flakes, 201, Scale(1, 1))
+  summary = report.summary()
+  expect report.flake_count() == 0 and summary.grade is none and summary.unfiltered_class is none
+  expect warnings(summary) == []
 }
 
 type Percentage = Int where 0 <= it <= 100
