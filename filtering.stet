@@ -131,56 +131,27 @@ fn Tree.filter_stripe(self, criteria: Criteria, start: Size, edit pixels: [u8]) 
   wanted: ProofOnly<List<u8>> = proof_only(@full.filtered_pixels(@full.accepted_by(criteria)))
   levels = stripe.filtered_levels(criteria)
   (first, end) = grid.rows_of(number)
-  first_tile = first * grid.columns
-  spec end_tile = end * grid.columns
-  prove stripe.is_of(@full, @picks, first_tile, end_tile)
-    and stripe.palettes.size == end_tile - first_tile
   for row in first..end {
     invariant 0 <= grid.start_of(row) - start <= pixels.size
     invariant every i in 0..grid.start_of(row) - start { wanted.get(start + i) == pixels[i] }
 
-    prove first_tile <= row * grid.columns and (row + 1) * grid.columns <= end_tile
-    leftmost = row * grid.columns
-    tiles = @picks[leftmost..leftmost + grid.columns]
-    regions = stripe.palettes[leftmost - first_tile..][..grid.columns]
-    prove every column, tile in tiles {
-      tile.frame == grid.tiles[leftmost + column].frame
-        and tile.frame.left == column * grid.side
-        and tile.frame.left + tile.frame.width
-          == if column + 1 < grid.columns { (column + 1) * grid.side } else { @width }
-        and tile.frame.left + tile.frame.width <= @width
-        and tile.frame.top == row * grid.side
-        and tile.frame.top + tile.frame.height == min((row + 1) * grid.side, @height)
-    } by {
-      grid.frame_in_row(row, column)
-    }
-
-    prove every column, tile in tiles { tile.gives(regions[column], levels, wanted, width) } by {
-      stripe.gives_filtered(
-        @full,
-        @picks,
-        first_tile,
-        end_tile,
-        criteria,
-        levels,
-        leftmost + column,
-      )
-    }
-
+    proof @row_fills_its_pixels(row, end)
+    proof @row_gives_filtered(number, row, criteria, levels)
+    tiles = @picks_in(row)
+    regions = stripe.palettes[(row - first) * grid.columns..][..grid.columns]
     frame = tiles[0].frame
-    prove grid.start_of(row) == frame.top * @width
-    prove grid.start_of(row + 1) == frame.top * @width + frame.height * @width
-    prove grid.start_of(row + 1) <= grid.start_of(end)
     at = frame.top * @width - start
-    palettes.paint(
-      tiles,
-      regions,
-      levels,
-      width,
-      wanted,
-      edit pixels[at..at + frame.height * @width],
-    )
+    edit painted = pixels[at..at + frame.height * @width]
+    palettes.paint(tiles, regions, levels, width, wanted, edit painted)
   }
+}
+
+// The picks of one row of tiles.
+fn Tree.picks_in(self, row: Int) -> [Picks] {
+  require 0 <= row < @full.grid.rows
+
+  leftmost = row * @full.grid.columns
+  @picks[leftmost..leftmost + @full.grid.columns]
 }
 
 fn Tree.flatten(self, take filtered: Picture, background: Background) -> Picture {

@@ -48,3 +48,55 @@ proof fn Tree.only_rejected_change(self, is_kept: [Bool], picture: Picture, x: I
   @pixel_is_lowered(is_kept, picture, x, y)
   @full.never_raised(is_kept, @full.parent_of(number))
 }
+
+// A row of tiles lies right across the picture, and has just the pixels before the next row's.
+proof fn Tree.row_fills_its_pixels(self, row: Int, end: Int) {
+  spec grid = @full.grid
+
+  require 0 <= row < end <= grid.rows
+
+  spec tiles = @picks_in(row)
+  claim tiles.size == grid.columns and palettes.is_row(tiles, @width)
+  claim grid.start_of(row) == tiles[0].frame.top * @width
+  claim grid.start_of(row + 1) == tiles[0].frame.top * @width + tiles[0].frame.height * @width
+  claim grid.start_of(row + 1) <= grid.start_of(end)
+
+  prove every column, tile in tiles {
+    tile.frame == grid.tiles[row * grid.columns + column].frame
+      and tile.frame.left == column * grid.side
+      and tile.frame.left + tile.frame.width
+        == if column + 1 < grid.columns { (column + 1) * grid.side } else { @width }
+      and tile.frame.left + tile.frame.width <= @width
+      and tile.frame.top == row * grid.side
+      and tile.frame.top + tile.frame.height == min((row + 1) * grid.side, @height)
+  } by {
+    grid.frame_in_row(row, column)
+  }
+}
+
+// Each tile in one of a stripe's rows picks the levels that judging every region would give.
+proof fn Tree.row_gives_filtered(self, number: Int, row: Int, criteria: Criteria, levels: [u8]) {
+  spec grid = @full.grid
+
+  require 0 <= number < grid.stripe_count(), criteria.min_area >= least_large_area
+
+  spec (stripe, rows) = (@stripes[number], grid.rows_of(number))
+
+  require rows.0 <= row < rows.1, stripe.is_filtered(criteria, levels)
+
+  spec before = (row - rows.0) * grid.columns
+  spec wanted = @full.filtered_pixels(@full.accepted_by(criteria))
+  claim 0 <= before and before + grid.columns <= stripe.palettes.size
+  claim every column, tile in @picks_in(row) {
+    tile.gives(stripe.palettes[before + column], levels, wanted, @width)
+  }
+
+  (first, end) = (rows.0 * grid.columns, rows.1 * grid.columns)
+  prove stripe.is_of(@full, @picks, first, end) and stripe.palettes.size == end - first
+  prove first <= row * grid.columns and (row + 1) * grid.columns <= end
+  prove every column, tile in @picks_in(row) {
+    tile.gives(stripe.palettes[before + column], levels, wanted, @width)
+  } by {
+    stripe.gives_filtered(@full, @picks, first, end, criteria, levels, row * grid.columns + column)
+  }
+}
