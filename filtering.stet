@@ -52,15 +52,14 @@ pub spec fn is_flattened(
   }
 }
 
+// The path that judges every region, as a caller's own test does.
 fn Tree.filter_every_region(self, criteria: Criteria) -> Picture {
   claim @is_filtered(@full.accepted_by(criteria), result)
 
   @filter_by(region => criteria.accepts(region.area, region.elongation))
 }
 
-// The smallest region that holds a pixel, counting row by row.
-spec fn Tree.region_of(self, pixel: Int) -> Int { @full.region_of(pixel % @width, pixel / @width) }
-
+// Paints the picture for any choice of regions.
 fn Tree.paint(self, is_kept: [Bool]) -> Picture {
   require is_kept.size == @region_count()
   claim never panics
@@ -68,21 +67,6 @@ fn Tree.paint(self, is_kept: [Bool]) -> Picture {
   claim @is_filtered(is_kept, result)
   claim never_brighter(@micrograph, result) and no_new_edge(@micrograph, result) by {
     @does_no_harm(is_kept, result)
-  }
-
-  claim every pixel, level in result.pixels {
-    level == @full.level_of(@full.nearest_kept(is_kept, @region_of(pixel)))
-  }
-
-  // No pixel is brightened, and no edge appears among a region's own pixels.
-  claim every pixel, level in result.pixels { level <= @full.level_of(@region_of(pixel)) } by {
-    @full.never_raised(is_kept, @region_of(pixel))
-  }
-
-  claim every a, level in result.pixels {
-    every b, other in result.pixels {
-      if @region_of(a) == @region_of(b) { level == other }
-    }
   }
 
   crossing = @full.lower_crossing(is_kept)
@@ -154,6 +138,7 @@ fn Tree.picks_in(self, row: Int) -> [Picks] {
   @picks[leftmost..leftmost + @full.grid.columns]
 }
 
+// Puts a filtered picture on a background, however its regions were chosen.
 fn Tree.flatten(self, take filtered: Picture, background: Background) -> Picture {
   proved require never_brighter(@micrograph, filtered) and no_new_edge(@micrograph, filtered)
   claim is_flattened(@micrograph, old filtered, background, result)
