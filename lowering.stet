@@ -14,6 +14,13 @@ pub spec fn FullTree.accepted_by(self, criteria: Criteria) -> [Bool] {
   range_list(0, @count()).map(number => criteria.accepts(@area_of(number), @elongation_of(number)))
 }
 
+// The choice that keeps every region, and so filters nothing out.
+pub fn FullTree.all_kept(self) -> List<Bool> {
+  claim result.size == @count() and every is_kept in result { is_kept }
+
+  List.filled(@count(), true)
+}
+
 // The first of a region and its ancestors that's kept, or else the root.
 pub spec fn FullTree.nearest_kept(self, is_kept: [Bool], number: Int) -> Int {
   require is_kept.size == @count(), 0 <= number < @count()

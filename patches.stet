@@ -7,7 +7,7 @@ part proofs/patches
 
 import parallel
 import ./full_tree { FullTree }
-import ./picture { Picture, Side }
+import ./picture { Picture, Side, area_reaching }
 
 // There are at most 2^31 regions, so no patch has this number.
 const no_patch: u32 = 0xffff_ffff

@@ -75,6 +75,11 @@ pub spec fn Picture.are_equal_neighbours(self, x: Int, y: Int, near_x: Int, near
     and @grey(x, y) == @grey(near_x, near_y)
 }
 
+// How many of a micrograph's pixels reach the graphite level once it's inverted.
+pub spec fn area_reaching(micrograph: Picture, graphite_level: u8) -> Int {
+  micrograph.pixels.count(grey => 255 - grey >= graphite_level)
+}
+
 // Returns `count` pixels of a row.
 pub inline fn Picture.run(self, left: Size, y: Size, count: Size) -> [u8] {
   require left + count <= @width, y < @height

@@ -88,7 +88,7 @@ internal fn Report.new(
         and coarsest <= scale.class_of(measures[patch].extent.squared_length)
     }
   } by {
-    prove is_kept == List.filled(full.count(), true)
+    prove is_kept == full.all_kept()
   }
 
   var listed = List.filled_by(measures.size, patch => u32(patch))

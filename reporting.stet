@@ -28,7 +28,7 @@ fn Tree.measure(self, is_kept: [Bool], graphite_level: u8, scale: Scale) -> Repo
   }
 
   claim result.unfiltered == Unfiltered(@full, graphite_level, scale)
-  claim result.unfiltered.area == @micrograph.pixels.count(grey => 255 - grey >= graphite_level)
+  claim result.unfiltered.area == area_reaching(@micrograph, graphite_level)
   claim if is_kept.all(kept => kept) { result.is_within_unfiltered_class() }
 
   Report(@full, is_kept, graphite_level, scale)

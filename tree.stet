@@ -10,7 +10,7 @@ import ./full_tree { FullTree, Region }
 import ./judging { judge }
 import ./moments { TileMoments }
 import ./palettes { Picks }
-import ./picture { Picture, Side }
+import ./picture { Picture, Side, area_reaching }
 import ./regions { Regions }
 import ./relief { TileSide, max_tile_side }
 import ./report { Report }
@@ -145,7 +145,7 @@ pub fn Tree.filter_onto_by(
 pub fn Tree.report(self, criteria: Criteria, graphite_level: u8, scale: Scale) -> Report {
   claim is_thresholded(@filter(criteria), graphite_level, result)
   claim result.unfiltered == Unfiltered(@full, graphite_level, scale)
-  claim result.unfiltered.area == @micrograph.pixels.count(grey => 255 - grey >= graphite_level)
+  claim result.unfiltered.area == area_reaching(@micrograph, graphite_level)
 
   @report_by(region => criteria.accepts(region.area, region.elongation), graphite_level, scale)
 }
@@ -159,7 +159,7 @@ pub fn Tree.report_by(
 ) -> Report {
   claim if @filter_by(keeps) returns filtered { is_thresholded(filtered, graphite_level, result) }
   claim result.unfiltered == Unfiltered(@full, graphite_level, scale)
-  claim result.unfiltered.area == @micrograph.pixels.count(grey => 255 - grey >= graphite_level)
+  claim result.unfiltered.area == area_reaching(@micrograph, graphite_level)
   claim if every number in 0..@region_count() { keeps(@full.described(number)) } {
     result.is_within_unfiltered_class()
   }

@@ -7,7 +7,7 @@ import parallel
 import ./full_tree { FullTree }
 import ./outlines { Outlines }
 import ./patches { Patches }
-import ./picture { Picture }
+import ./picture { Picture, area_reaching }
 import ./scale { Scale, SizeClass }
 
 pub data Unfiltered {
@@ -19,9 +19,7 @@ pub data Unfiltered {
 // shows.
 pub spec fn Unfiltered.has_area_of(self, full: FullTree, graphite_level: u8) -> Bool {
   every micrograph: Picture {
-    if full.shows(micrograph) {
-      @area == micrograph.pixels.count(grey => 255 - grey >= graphite_level)
-    }
+    if full.shows(micrograph) { @area == area_reaching(micrograph, graphite_level) }
   }
 }
 
@@ -29,7 +27,7 @@ pub fn Unfiltered.new(full: FullTree, graphite_level: u8, scale: Scale) -> Unfil
   claim result.has_area_of(full, graphite_level)
 
   // No patch is coarser than the class.
-  claim if Patches(full, List.filled(full.count(), true), graphite_level) returns all {
+  claim if Patches(full, full.all_kept(), graphite_level) returns all {
     if Outlines(all) returns all_outlines {
       every patch in 0..all.count() {
         result.size_class is some(coarsest)
@@ -38,12 +36,10 @@ pub fn Unfiltered.new(full: FullTree, graphite_level: u8, scale: Scale) -> Unfil
     }
   }
 
-  patches = Patches(full, List.filled(full.count(), true), graphite_level)
+  patches = Patches(full, full.all_kept(), graphite_level)
   area = patches.area()
   prove every micrograph: Picture {
-    if full.shows(micrograph) {
-      area == micrograph.pixels.count(grey => 255 - grey >= graphite_level)
-    }
+    if full.shows(micrograph) { area == area_reaching(micrograph, graphite_level) }
   } by {
     patches.area_is_count(micrograph, graphite_level)
   }

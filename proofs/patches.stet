@@ -8,7 +8,7 @@ pub proof fn Patches.area_is_count(self, micrograph: Picture, level: u8) {
     every x in 0..@width { @holds(x, y) == (255 - micrograph.grey(x, y) >= level) }
   }
 
-  claim @area() == micrograph.pixels.count(grey => 255 - grey >= level)
+  claim @area() == area_reaching(micrograph, level)
 
   prove every i, grey in micrograph.pixels {
     (@numbers[i] != no_patch) == (255 - grey >= level)
