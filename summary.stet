@@ -1,4 +1,4 @@
-// Adds up a report's flakes, grades the iron, and says when to look at the picture again.
+// Adds up a report's flakes and grades the iron. The warnings come from unfiltered.stet.
 
 part of report
 
@@ -38,66 +38,87 @@ pub spec fn Report.flakes(self) -> [Flake] {
   range_list(0, @flake_count()).map(number => @flake(number))
 }
 
-spec fn counts_in(flake: Flake, size_class: Int) -> Bool {
-  flake.size_class == size_class and not flake.is_cut and not flake.is_fragment
-}
-
 pub fn Report.summary(self) -> Summary {
   spec all = @flakes()
-  claim result.fragment_count == all.count(flake => flake.is_fragment)
-  claim result.cut_count == all.count(flake => flake.is_cut and not flake.is_fragment)
-  claim every size_class in 1..9 {
-    result.in_class(size_class).count == all.count(flake => counts_in(flake, size_class))
-      and result.in_class(size_class).area
-        == all.sum(flake => if counts_in(flake, size_class) { flake.area } else { 0 })
-  }
-
-  spec real_area = all.sum(flake => if flake.is_fragment { 0 } else { flake.area })
-  claim identical(result.graphite_fraction, F64(real_area) / F64(@width * @height))
-
-  claim match all.find_where(flake => not flake.is_fragment) {
-    some(first) => result.grade
-      == Grade { size_class: all[first].size_class, is_cut: all[first].is_cut }
-    none => result.grade is none
-  }
-
-  // The iron is never graded finer than one of its flakes, nor left without a grade if it has one.
-  claim every number in 0..@flake_count() {
-    @flake(number).is_fragment
-      or (result.grade is some(found) and found.size_class <= @flake(number).size_class)
-  } by {
-    if all.find_where(flake => not flake.is_fragment) is some(first) and first < number {
-      @later_is_no_coarser(first, number)
-    }
-  }
+  claim result.fragment_count == fragment_count_of(all) and result.cut_count == cut_count_of(all)
+  claim are_classes_of(result.classes, all)
+  claim identical(result.graphite_fraction, F64(graphite_area_of(all)) / F64(@width * @height))
+  claim is_grade_of(result.grade, all) and @is_never_finer(result.grade)
 
   claim result.unfiltered_class == @unfiltered.size_class
   claim identical(result.unfiltered_fraction, F64(@unfiltered.area) / F64(@width * @height))
-  claim result.may_be_too_dark == (5 * @unfiltered.area > @width * @height)
+  claim result.may_be_too_dark == is_over_a_fifth(@unfiltered.area, @width * @height)
   claim result.may_be_too_fine == match (result.unfiltered_class, result.grade) {
     (some(size_class), some(found)) => size_class < found.size_class
     (some(_), none) => true
     (none, _) => false
   }
 
-  var fragment_count = 0, graphite_area = 0, cut_count = 0
-  var grade: Grade? = none, classes = [Total {}; 8]
-  for number in 0..@flake_count() {
-    invariant fragment_count == all[..number].count(flake => flake.is_fragment)
-    invariant cut_count == all[..number].count(flake => flake.is_cut and not flake.is_fragment)
-    invariant graphite_area
-      == all[..number].sum(flake => if flake.is_fragment { 0 } else { flake.area })
-    invariant every size_class in 1..9 {
-      classes[size_class - 1].count == all[..number].count(flake => counts_in(flake, size_class))
-        and classes[size_class - 1].area
-          == all[..number].sum(flake => if counts_in(flake, size_class) { flake.area } else { 0 })
-    }
+  (sums, picture_area) = (@add_up(), @width * @height)
+  grade = @grade_by(sums.longest)
+  Summary {
+    fragment_count: sums.fragment_count,
+    graphite_fraction: F64(sums.graphite_area) / F64(picture_area),
+    cut_count: sums.cut_count,
+    grade,
+    classes: sums.classes,
+    unfiltered_fraction: F64(@unfiltered.area) / F64(picture_area),
+    unfiltered_class: @unfiltered.size_class,
+    may_be_too_fine: @unfiltered.is_coarser_than(grade?.size_class),
+    may_be_too_dark: @unfiltered.covers_too_much(picture_area),
+  }
+}
 
-    invariant match all.find_where(flake => not flake.is_fragment) {
-      some(first) if first < number => grade
-        == Grade { size_class: all[first].size_class, is_cut: all[first].is_cut }
-      else => grade is none
-    }
+spec fn is_over_a_fifth(part: Int, all: Int) -> Bool { 5 * part > all }
+
+spec fn fragment_count_of(flakes: [Flake]) -> Int { flakes.count(flake => flake.is_fragment) }
+
+spec fn cut_count_of(flakes: [Flake]) -> Int {
+  flakes.count(flake => flake.is_cut and not flake.is_fragment)
+}
+
+spec fn graphite_area_of(flakes: [Flake]) -> Int {
+  flakes.sum(flake => if flake.is_fragment { 0 } else { flake.area })
+}
+
+spec fn counts_in(flake: Flake, size_class: Int) -> Bool {
+  flake.size_class == size_class and not flake.is_cut and not flake.is_fragment
+}
+
+spec fn are_classes_of(classes: [Total; 8], flakes: [Flake]) -> Bool {
+  every size_class in 1..9 {
+    classes[size_class - 1].count == flakes.count(flake => counts_in(flake, size_class))
+      and classes[size_class - 1].area
+        == flakes.sum(flake => if counts_in(flake, size_class) { flake.area } else { 0 })
+  }
+}
+
+// The list is longest first, so this is the number of the longest flake that isn't a fragment.
+spec fn longest_of(flakes: [Flake]) -> Int? { flakes.find_where(flake => not flake.is_fragment) }
+
+data Sums {
+  fragment_count: Int,
+  cut_count: Int,
+  graphite_area: Int,
+  classes: [Total; 8],
+  longest: Int?,  // It's found in the same pass, since millions of fragments can come before it.
+}
+
+fn Report.add_up(self) -> Sums {
+  spec all = @flakes()
+  claim result.fragment_count == fragment_count_of(all) and result.cut_count == cut_count_of(all)
+  claim result.graphite_area == graphite_area_of(all) and are_classes_of(result.classes, all)
+  claim result.longest == longest_of(all)
+
+  var fragment_count = 0, cut_count = 0, graphite_area = 0, classes = [Total {}; 8]
+  var longest: Int? = none
+  for number in 0..@flake_count() {
+    invariant fragment_count == fragment_count_of(all[..number])
+    invariant cut_count == cut_count_of(all[..number])
+    invariant graphite_area == graphite_area_of(all[..number])
+    invariant are_classes_of(classes, all[..number])
+    invariant longest
+      == if longest_of(all) is some(first) and first < number { first } else { none }
 
     Flake { area, size_class, is_cut, is_fragment, .. } = @flake(number)
     if is_fragment {
@@ -106,7 +127,7 @@ pub fn Report.summary(self) -> Summary {
     }
 
     graphite_area += area
-    if grade is none { grade = Grade { size_class, is_cut } }
+    if longest is none { longest = number }
     if is_cut {
       cut_count += 1
     } else {
@@ -115,24 +136,36 @@ pub fn Report.summary(self) -> Summary {
     }
   }
 
-  graphite_fraction = F64(graphite_area) / F64(@width * @height)
-  Summary {
-    fragment_count,
-    graphite_fraction,
-    cut_count,
-    grade,
-    classes,
-    unfiltered_fraction: F64(@unfiltered.area) / F64(@width * @height),
-    unfiltered_class: @unfiltered.size_class,
-    may_be_too_fine: is_coarser(@unfiltered.size_class, grade),
-    may_be_too_dark: 5 * @unfiltered.area > @width * @height,
+  Sums { fragment_count, cut_count, graphite_area, classes, longest }
+}
+
+spec fn is_grade_of(grade: Grade?, flakes: [Flake]) -> Bool {
+  match longest_of(flakes) {
+    some(first) => grade
+      == Grade { size_class: flakes[first].size_class, is_cut: flakes[first].is_cut }
+    none => grade is none
   }
 }
 
-fn is_coarser(size_class: SizeClass?, grade: Grade?) -> Bool {
-  coarse = size_class else return false
-  found = grade else return true
-  coarse < found.size_class
+// The iron is never graded finer than one of its flakes, nor left without a grade if it has one.
+spec fn Report.is_never_finer(self, grade: Grade?) -> Bool {
+  every number in 0..@flake_count() {
+    @flake(number).is_fragment
+      or (grade is some(found) and found.size_class <= @flake(number).size_class)
+  }
+}
+
+fn Report.grade_by(self, longest: Int?) -> Grade? {
+  proved require longest == longest_of(@flakes())
+  claim is_grade_of(result, @flakes()) and @is_never_finer(result)
+
+  first = try longest
+  Flake { size_class, is_cut, .. } = @flake(first)
+  prove every later in first + 1..@flake_count() { size_class <= @flake(later).size_class } by {
+    @later_is_no_coarser(first, later)
+  }
+
+  Grade { size_class, is_cut }
 }
 
 proof fn Report.later_is_no_coarser(self, earlier: Int, later: Int) {

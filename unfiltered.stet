@@ -1,4 +1,4 @@
-// Measures what reaches the graphite level before anything is filtered out.
+// Measures what reaches the graphite level before anything is filtered out, and says when to warn.
 //
 // A filter can reject real flakes, as when they touch a pit or each other, and they may then leave
 // no trace in the list. So a summary's warnings go by these figures, which no limit can change.
@@ -52,4 +52,18 @@ pub fn Unfiltered.new(full: FullTree, graphite_level: u8, scale: Scale) -> Unfil
   })
 
   Unfiltered { area, size_class: classes.min().map(coarsest => SizeClass(coarsest)) }
+}
+
+// Whether there's a patch that's coarser than the grade, or a patch and no grade.
+pub fn Unfiltered.is_coarser_than(self, grade: SizeClass?) -> Bool {
+  coarsest = @size_class else return false
+  graded = grade else return true
+  coarsest < graded
+}
+
+// Graphite seldom covers more than a fifth of a picture, so a greater share may take in some iron.
+const max_graphite_percent = 20
+
+pub fn Unfiltered.covers_too_much(self, picture_area: Size) -> Bool {
+  100 * @area > max_graphite_percent * picture_area
 }
