@@ -46,36 +46,22 @@ fn FullTree.flatten_stripe(self, background: Background, start: Size, edit pixel
     level == background.flattened((old pixels)[i], @own_level(start + i))
   }
 
-  stripe = @grid.stripe_at(start, pixels.size)
-  (first, end) = @grid.tiles_of(stripe)
-  spec rows = @grid.rows_of(stripe)
-  width = @grid.width
-  prove every i in 0..pixels.size {
-    (start + i) / width < @grid.height
-      and first <= @grid.tile_at((start + i) % width, (start + i) / width) < end
-  } by {
-    @grid.rows_hold(rows.0, rows.1, start + i)
-  }
-
+  (first, end) = @grid.tiles_covering(start, pixels.size)
   for number in first..end {
     invariant every i, level in pixels {
       flat = background.flattened((old pixels)[i], @own_level(start + i))
-      is_done = @grid.tile_at((start + i) % width, (start + i) / width) < number
-      level == if is_done { flat } else { (old pixels)[i] }
+      level == if @grid.tile_of_pixel(start + i) < number { flat } else { (old pixels)[i] }
     }
 
     tile = @grid.tiles[number]
-    proof @grid.rows_surround(rows.0, rows.1, number)
+    prove @grid.has_share(number, start, pixels.size)
     prove every i in 0..pixels.size {
-      (x, y) = ((start + i) % width, (start + i) / width)
-      tile.frame.holds(x, y) == (@grid.tile_at(x, y) == number)
-        and if tile.frame.holds(x, y) { tile.levels[tile.region_at(x, y)] == @own_level(start + i) }
+      (x, y) = ((start + i) % @grid.width, (start + i) / @grid.width)
+      if tile.frame.holds(x, y) { tile.levels[tile.region_at(x, y)] == @own_level(start + i) }
     } by {
-      (x, y) = ((start + i) % width, (start + i) / width)
-      if tile.frame.holds(x, y) { @grid.tile_owns(number, x, y) }
-      @tile_agrees(number, tile.region_at(x, y))
+      @tile_agrees(number, tile.region_at((start + i) % @grid.width, (start + i) / @grid.width))
     }
 
-    painting.flatten_tile(tile, background, width, start, edit pixels)
+    painting.flatten_tile(tile, background, @grid.width, start, edit pixels)
   }
 }

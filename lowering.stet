@@ -122,35 +122,16 @@ pub fn FullTree.paint_stripe(
     every i, level in pixels { level == @filtered(is_kept, start + i) }
   }
 
-  stripe = @grid.stripe_at(start, pixels.size)
-  (first, end) = @grid.tiles_of(stripe)
-  spec rows = @grid.rows_of(stripe)
-  width = @grid.width
-  prove every i in 0..pixels.size {
-    (start + i) / width < @grid.height
-      and first <= @grid.tile_at((start + i) % width, (start + i) / width) < end
-  } by {
-    @grid.rows_hold(rows.0, rows.1, start + i)
-  }
-
+  (first, end) = @grid.tiles_covering(start, pixels.size)
   for number in first..end {
     invariant every i, level in pixels {
-      if @is_lowered(is_kept, crossing)
-          and @grid.tile_at((start + i) % width, (start + i) / width) < number {
+      if @is_lowered(is_kept, crossing) and @grid.tile_of_pixel(start + i) < number {
         level == @filtered(is_kept, start + i)
       }
     }
 
-    tile = @grid.tiles[number]
-    proof @grid.rows_surround(rows.0, rows.1, number)
-    prove every i in 0..pixels.size {
-      (x, y) = ((start + i) % width, (start + i) / width)
-      tile.frame.holds(x, y) == (@grid.tile_at(x, y) == number)
-    } by {
-      (x, y) = ((start + i) % width, (start + i) / width)
-      if tile.frame.holds(x, y) { @grid.tile_owns(number, x, y) }
-    }
-
-    painting.by_region(tile, @lower_tile(number, is_kept, crossing), width, start, edit pixels)
+    prove @grid.has_share(number, start, pixels.size)
+    levels = @lower_tile(number, is_kept, crossing)
+    painting.by_region(@grid.tiles[number], levels, @grid.width, start, edit pixels)
   }
 }

@@ -128,6 +128,9 @@ pub spec fn Grid.tile_at(self, x: Int, y: Int) -> Int {
   y / @side * @columns + x / @side
 }
 
+// The same for a pixel, counting row by row.
+pub spec fn Grid.tile_of_pixel(self, pixel: Int) -> Int { @tile_at(pixel % @width, pixel / @width) }
+
 // Returns the number of a pixel's tile, and of its region there.
 pub fn Grid.find(self, x: Int, y: Int) -> (Int, u16) {
   require 0 <= x < @width, 0 <= y < @height
@@ -209,6 +212,44 @@ pub fn Grid.stripe_at(self, start: Size, size: Size) -> Size {
   prove stripe < @stripe_count()
   prove start + @stripe_size() == (first + @rows_per_stripe()) * @side * @width
   stripe
+}
+
+// Returns the first tile of the stripe that has the `size` pixels from `start`, and the one after
+// its last. So a loop that paints each of those tiles paints each of the pixels just once.
+pub fn Grid.tiles_covering(self, start: Size, size: Size) -> (Int, Int) {
+  require @is_chunk(start, size)
+  claim 0 <= result.0 < result.1 <= @tiles.size
+  claim every i in 0..size {
+    (start + i) / @width < @height and result.0 <= @tile_of_pixel(start + i) < result.1
+  }
+
+  claim every tile in result.0..result.1 { @has_share(tile, start, size) }
+
+  stripe = @stripe_at(start, size)
+  spec (first, end) = @rows_of(stripe)
+  prove every i in 0..size {
+    (start + i) / @width < @height
+      and first * @columns <= @tile_of_pixel(start + i) < end * @columns
+  } by {
+    @rows_hold(first, end, start + i)
+  }
+
+  prove every tile in first * @columns..end * @columns { @has_share(tile, start, size) } by {
+    @rows_surround(first, end, tile)
+    @holds_its_own(tile, start, size)
+  }
+
+  @tiles_of(stripe)
+}
+
+// Whether a tile lies among the `size` pixels from `start`, and holds just those that are its own.
+pub spec fn Grid.has_share(self, tile: Int, start: Int, size: Int) -> Bool {
+  0 <= tile < @tiles.size
+    and @tiles[tile].frame.is_within(@width, start, start + size)
+    and every i in 0..size {
+      (x, y) = ((start + i) % @width, (start + i) / @width)
+      @tiles[tile].frame.holds(x, y) == (@tile_at(x, y) == tile)
+    }
 }
 
 // Makes a picture of the grid's size.

@@ -28,7 +28,7 @@ pub proof fn Grid.only_seams_part(self, x: Int, y: Int, near_x: Int, near_y: Int
 }
 
 // The pixels of some rows of tiles are in those tiles.
-pub proof fn Grid.rows_hold(self, first: Int, end: Int, pixel: Int) {
+proof fn Grid.rows_hold(self, first: Int, end: Int, pixel: Int) {
   require 0 <= first <= end <= @rows, @start_of(first) <= pixel < @start_of(end)
   claim 0 <= pixel and pixel / @width < @height
   claim first * @columns <= @tile_at(pixel % @width, pixel / @width) < end * @columns
@@ -38,7 +38,7 @@ pub proof fn Grid.rows_hold(self, first: Int, end: Int, pixel: Int) {
 }
 
 // A tile lies within the pixels of the rows of tiles that it's among.
-pub proof fn Grid.rows_surround(self, first: Int, end: Int, tile: Int) {
+proof fn Grid.rows_surround(self, first: Int, end: Int, tile: Int) {
   require 0 <= first <= end <= @rows, first * @columns <= tile < end * @columns
   claim 0 <= tile < @tiles.size
   claim @tiles[tile].frame.is_within(@width, @start_of(first), @start_of(end))
@@ -46,6 +46,21 @@ pub proof fn Grid.rows_surround(self, first: Int, end: Int, tile: Int) {
   frame = @tiles[tile].frame
   prove is_placed(frame, tile, @columns, @side, @width, @height)
   prove first <= tile / @columns < end
+}
+
+// Of some pixels of the picture, a tile's frame holds just those that are the tile's.
+proof fn Grid.holds_its_own(self, tile: Int, start: Int, size: Int) {
+  require 0 <= tile < @tiles.size, start >= 0
+  require every i in 0..size { (start + i) / @width < @height }
+
+  spec frame = @tiles[tile].frame
+  claim every i in 0..size {
+    (x, y) = ((start + i) % @width, (start + i) / @width)
+    frame.holds(x, y) == (@tile_at(x, y) == tile)
+  } by {
+    (x, y) = ((start + i) % @width, (start + i) / @width)
+    if frame.holds(x, y) { @tile_owns(tile, x, y) }
+  }
 }
 
 pub proof fn Grid.frame_in_row(self, row: Int, column: Int) {
