@@ -30,8 +30,7 @@ internal fn lower(edit levels: [u8], parents: [u16], is_kept: [Bool]) {
   }
 }
 
-// Gives each of a tile's pixels its region's level. `pixels` is the part from `start` of a picture
-// that's `width` wide.
+// Gives each of a tile's pixels its region's level. `pixels` is as for `blend_tile`.
 internal simd fn by_region(
   tile: Nesting,
   levels: [u8],
@@ -48,38 +47,7 @@ internal simd fn by_region(
 
   simd.enable_gathers()
   simd512.enable()
-  wide_levels = levels.map(level => u32(level))
-  frame = tile.frame
-  for row in 0..frame.height {
-    // The tile's rows above this one are painted, and nothing else has changed.
-    invariant every i, level in pixels {
-      (x, y) = ((start + i) % width, (start + i) / width)
-      is_done = frame.holds(x, y) and y < frame.top + row
-      level == if is_done { levels[tile.region_at(x, y)] } else { (old pixels)[i] }
-    }
-
-    tile.prefetch_below(row)
-    regions = tile.row(row)
-    at = (frame.top + row) * width + frame.left - start
-    paint_row(regions, wide_levels, edit pixels[at..at + frame.width])
-  }
-}
-
-inline fn paint_row(regions: [u16], levels: [u32], edit row: [u8]) {
-  require row.size == regions.size
-  proved require every region in regions { region < levels.size and levels[region] < 256 }
-  claim every x, level in row { level == levels[regions[x]] }
-
-  var at: Size = 0
-  while at + 16 <= row.size {
-    var wide = [u32(0); 16]
-    for k in 0..16 { wide[k] = regions[at + k] }
-    found = gather(levels, wide)
-    for k in 0..16 { row[at + k] = u8(found[k]) }
-    at += 16
-  }
-
-  for x in at..row.size { row[x] = u8(levels[regions[x]]) }
+  blend_tile(tile, levels, width, start, edit pixels, (_, level) => level)
 }
 
 // Flattens filtered pixels, none of which is darker than the background in the inverted micrograph.
@@ -92,7 +60,7 @@ internal simd fn flatten(background: Background, edit pixels: [u8]) {
   for edit level in pixels { level = background.flattened(level, own: background.level) }
 }
 
-// Flattens a tile's filtered pixels, whatever their own levels. `pixels` is as for `by_region`.
+// Flattens a tile's filtered pixels, whatever their own levels. `pixels` is as for `blend_tile`.
 internal simd fn flatten_tile(
   tile: Nesting,
   background: Background,
@@ -109,28 +77,59 @@ internal simd fn flatten_tile(
 
   simd.enable_gathers()
   simd512.enable()
-  wide_levels = tile.levels.map(level => u32(level))
+  blend_tile(tile, tile.levels, width, start, edit pixels, (filtered, own) => {
+    background.flattened(filtered, own)
+  })
+}
+
+// Replaces each of a tile's pixels by what `blend` makes of it and of its region's level. `pixels`
+// is the part from `start` of a picture that's `width` wide.
+inline fn blend_tile(
+  tile: Nesting,
+  levels: [u8],
+  width: Side,
+  start: Size,
+  edit pixels: [u8],
+  blend: pure fn(u8, u8) -> u8,
+) {
+  proved require levels.size == tile.parents.size
+  proved require tile.frame.is_within(width, start, start + pixels.size)
+  claim every i, level in pixels {
+    (x, y) = ((start + i) % width, (start + i) / width)
+    blended = blend((old pixels)[i], levels[tile.region_at(x, y)])
+    level == if tile.frame.holds(x, y) { blended } else { (old pixels)[i] }
+  }
+
+  wide_levels = levels.map(level => u32(level))
   frame = tile.frame
-  var own = List.filled(frame.width, u8(0))
   for row in 0..frame.height {
-    // The tile's rows above this one are flat, and nothing else has changed.
+    // The tile's rows above this one are done, and nothing else has changed.
     invariant every i, level in pixels {
       (x, y) = ((start + i) % width, (start + i) / width)
-      flat = background.flattened((old pixels)[i], tile.levels[tile.region_at(x, y)])
+      blended = blend((old pixels)[i], levels[tile.region_at(x, y)])
       is_done = frame.holds(x, y) and y < frame.top + row
-      level == if is_done { flat } else { (old pixels)[i] }
+      level == if is_done { blended } else { (old pixels)[i] }
     }
 
     tile.prefetch_below(row)
-    paint_row(tile.row(row), wide_levels, edit own)
     at = (frame.top + row) * width + frame.left - start
-    flatten_row(background, own, edit pixels[at..at + frame.width])
+    blend_row(tile.row(row), wide_levels, edit pixels[at..at + frame.width], blend)
   }
 }
 
-inline fn flatten_row(background: Background, own: [u8], edit row: [u8]) {
-  require row.size == own.size
-  claim every x, level in row { level == background.flattened((old row)[x], own[x]) }
+inline fn blend_row(regions: [u16], levels: [u32], edit row: [u8], blend: pure fn(u8, u8) -> u8) {
+  require row.size == regions.size
+  proved require every region in regions { region < levels.size and levels[region] < 256 }
+  claim every x, level in row { level == blend((old row)[x], u8(levels[regions[x]])) }
 
-  for x, edit level in row { level = background.flattened(level, own[x]) }
+  var at: Size = 0
+  while at + 16 <= row.size {
+    var wide = [u32(0); 16]
+    for k in 0..16 { wide[k] = regions[at + k] }
+    found = gather(levels, wide)
+    for k in 0..16 { row[at + k] = blend(row[at + k], u8(found[k])) }
+    at += 16
+  }
+
+  for x in at..row.size { row[x] = blend(row[x], u8(levels[regions[x]])) }
 }
