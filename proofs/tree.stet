@@ -10,8 +10,12 @@ proof fn Tree.is_one_picture(self, is_kept: [Bool], one: Picture, other: Picture
   claim one == other
 }
 
+// The `about` lines let a caller's proof see inside `is_filtered`, for any pixel that it reads.
 proof fn Tree.pixel_is_lowered(self, is_kept: [Bool], picture: Picture, x: Int, y: Int) {
+  about @is_filtered(is_kept, picture), picture.grey(x, y)
+
   require @is_filtered(is_kept, picture)
+
   claim if picture.holds(x, y) {
     picture.grey(x, y) == @full.lowered(is_kept, @full.region_of(x, y))
   }
@@ -20,6 +24,18 @@ proof fn Tree.pixel_is_lowered(self, is_kept: [Bool], picture: Picture, x: Int, 
     index_splits(y, x, @width)
     prove picture.grey(x, y) == @full.filtered(is_kept, y * @width + x)
   }
+}
+
+// The same for a pixel that a caller reads from the list, counting row by row.
+proof fn Tree.item_is_lowered(self, is_kept: [Bool], picture: Picture, pixel: Int) {
+  about @is_filtered(is_kept, picture), picture.pixels[pixel]
+
+  require @is_filtered(is_kept, picture), 0 <= pixel < picture.pixels.size
+
+  spec number = @full.region_of(pixel % @width, pixel / @width)
+  claim picture.pixels[pixel] == @full.lowered(is_kept, number) <= @full.level_of(number)
+
+  @full.never_raised(is_kept, number)
 }
 
 // Whatever is kept, filtering does no harm.
