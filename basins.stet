@@ -115,20 +115,20 @@ pub simd fn Basins.saddles(self, land: Relief) -> List<Saddle> {
   var counts = [0; 256]
   for pixel in pixels { counts[levels[pixel]] += hills_of[pixel].count_ones() - 1 }
 
-  var saddles = List.filled(counts.sum(), Saddle {}), places = starts_from_highest(counts)
+  var saddles = List.filled(counts.sum(), Saddle {}), slots = starts_from_highest(counts)
   for pixel in pixels {
     level = levels[pixel]
-    var hills = hills_of[pixel], place = places[level]
+    var hills = hills_of[pixel], slot = slots[level]
     one: Basin = basin_of[start + pixel + offsets[hills.trailing_zeros()]]
     hills &= hills - 1
     while hills != 0 {
       other = basin_of[start + pixel + offsets[hills.trailing_zeros()]]
-      saddles[place] = Saddle { one, other, level }
-      place += 1
+      saddles[slot] = Saddle { one, other, level }
+      slot += 1
       hills &= hills - 1
     }
 
-    places[level] = place
+    slots[level] = slot
   }
 
   saddles
@@ -139,12 +139,12 @@ inline fn highest_first<T: Plain>(items: [T], blank: T, level_of: fn(T) -> u8) -
   var counts = [0; 256]
   for item in items { counts[level_of(item)] += 1 }
 
-  var sorted = List.filled(items.size, blank), places = starts_from_highest(counts)
+  var sorted = List.filled(items.size, blank), slots = starts_from_highest(counts)
   for item in items {
     level = level_of(item)
-    place = places[level]
-    places[level] = place + 1
-    sorted[place] = item
+    slot = slots[level]
+    slots[level] = slot + 1
+    sorted[slot] = item
   }
 
   sorted

@@ -17,39 +17,39 @@ pub data Chain { branch: u16 = 0, top: u8 = 0, floor: u8 = 0 }
 pub type Branches {
   pub readonly chains: List<Chain>,  // Each branch that has rungs, in the rungs' order.
   pub readonly rung_count: Size,
-  spans: List<Span>,
+  ladders: List<Ladder>,
 
   // For each basin, the 16 branches that hold it at its floor, one level below that, and so on.
   lineages: List<u32>,
-} where lineages.size == 16 * spans.size
+} where lineages.size == 16 * ladders.size
   // Following lineages leads to ever higher peaks, and the highest one's branch has every level.
   claim every at, branch in @lineages { leads_up(at, branch) }
-  claim @spans.is_empty() or floor(@spans[0]) == 0
+  claim @ladders.is_empty() or floor(@ladders[0]) == 0
 
 spec fn leads_up(at: Int, branch: Int) -> Bool {
   branch < at / 16 or branch == 0 or (branch == at / 16 and at % 16 == 0)
 }
 
-// A branch's floor, which is its lowest level, in 9 bits, and above that the rung that its level 0
-// would have. They share a word so that one gather reads both.
-type Span = u32
+// Where a branch's rungs are: its floor, which is its lowest level, in 9 bits, and above that the
+// rung that its level 0 would have. They share a word so that one gather reads both.
+type Ladder = u32
 
-inline fn floor(span: Span) -> u32 { span & 511 }
-inline fn rung(span: Span, level: u32) -> u32 { (span >> 9) - level }
+inline fn floor(ladder: Ladder) -> u32 { ladder & 511 }
+inline fn rung(ladder: Ladder, level: u32) -> u32 { (ladder >> 9) - level }
 
 // Where to look for a level in a branch's lineage. If it's deeper, the search goes on from the end.
-inline fn depth(span: Span, level: u32) -> u32 { min(max(floor(span), level) - level, 15) }
+inline fn depth(ladder: Ladder, level: u32) -> u32 { min(max(floor(ladder), level) - level, 15) }
 
 pub simd fn Branches.new(peaks: [u8], saddles: [Saddle]) -> Branches {
   require peaks.size <= max_basins
 
   simd512.enable()
   joins = join_basins(peaks.size, saddles)
-  var spans = List.filled(peaks.size, Span(0)), rung_count = 0
+  var ladders = List.filled(peaks.size, Ladder(0)), rung_count = 0
   var chains = List.filled(peaks.size, Chain {}), chain_count = 0
   for join in joins {
     top = peaks[join.branch]
-    spans[join.branch] = u32(((rung_count + top) << 9) | join.floor)
+    ladders[join.branch] = u32(((rung_count + top) << 9) | join.floor)
     rung_count += Int(top) + 1 - join.floor
 
     // A peak that joins another at its own level has no rungs, so the next chain overwrites it.
@@ -65,7 +65,7 @@ pub simd fn Branches.new(peaks: [u8], saddles: [Saddle]) -> Branches {
     invariant every at, branch in lineages { leads_up(at, branch) }
 
     (from, to) = (16 * Int(join.elder), 16 * Int(join.branch))
-    drop = u32(join.floor) - floor(spans[join.elder])
+    drop = u32(join.floor) - floor(ladders[join.elder])
     var elders = [u32(0); 16], lineage = [u32(0); 16]
     for k in 0..16 { elders[k] = lineages[from + k] }
     for k in 0..16 {
@@ -78,7 +78,7 @@ pub simd fn Branches.new(peaks: [u8], saddles: [Saddle]) -> Branches {
     for k in 0..16 { lineages[to + k] = lineage[k] }
   }
 
-  Branches { chains, rung_count, spans, lineages }
+  Branches { chains, rung_count, ladders, lineages }
 }
 
 const depths: [u32; 16] = [0, 1, 2, 3, 4, 5, 6, 7, 8, 9, 10, 11, 12, 13, 14, 15]
@@ -152,21 +152,23 @@ pub inline fn Branches.branch_at(self, basin: u16, level: u8) -> u32 {
   loop {
     decreases branch
 
-    branch = @lineages[16 * Int(branch) + depth(@spans[branch], level)]
-    if level >= floor(@spans[branch]) { return branch }
+    branch = @lineages[16 * Int(branch) + depth(@ladders[branch], level)]
+    if level >= floor(@ladders[branch]) { return branch }
   }
 }
 
 // Returns the branch that holds a chain just below its floor. That's its own, if it was cut short.
 pub inline fn Branches.below(self, chain: Chain) -> u32 {
-  @lineages[16 * Int(chain.branch) + Int(chain.floor == floor(@spans[chain.branch]))]
+  @lineages[16 * Int(chain.branch) + Int(chain.floor == floor(@ladders[chain.branch]))]
 }
 
 inline fn Branches.rung_at(self, basin: u16, level: u8) -> u32 {
   @rung_on(@branch_at(basin, level), level)
 }
 
-pub inline fn Branches.rung_on(self, branch: u32, level: u8) -> u32 { rung(@spans[branch], level) }
+pub inline fn Branches.rung_on(self, branch: u32, level: u8) -> u32 {
+  rung(@ladders[branch], level)
+}
 
 // Returns `rung_at` for each pixel.
 pub simd fn Branches.rungs(self, basin_of: [u16], levels: [u8]) -> List<u32> {
@@ -175,27 +177,27 @@ pub simd fn Branches.rungs(self, basin_of: [u16], levels: [u8]) -> List<u32> {
 
   simd.enable_gathers()
   simd512.enable()
-  (spans, lineages) = (@spans[..], @lineages[..])
+  (ladders, lineages) = (@ladders[..], @lineages[..])
   var rungs = List<u32>(), unfinished = List.filled(levels.size / 64 + 1, u64(0)), at: Size = 0
   rungs.reserve_exact(levels.size)
   while at + 64 <= levels.size {
-    var basin = [u32(0); 64], level = [u32(0); 64], place = [u32(0); 64], found = [u32(0); 64]
+    var basin = [u32(0); 64], level = [u32(0); 64], slot = [u32(0); 64], found = [u32(0); 64]
     for k in 0..64 { (basin[k], level[k]) = (basin_of[at + k], levels[at + k]) }
-    own = gather(spans, basin)
+    own = gather(ladders, basin)
     for k in 0..64 {
-      place[k] = 16 * u32(basin_of[at + k]) + depth(own[k], level[k])
+      slot[k] = 16 * u32(basin_of[at + k]) + depth(own[k], level[k])
     }
 
-    branch = gather(lineages, place)
-    span = gather(spans, branch)
+    branch = gather(lineages, slot)
+    ladder = gather(ladders, branch)
 
     // A pixel that lies below the end of the lineage holds the branch there, for the loop below.
     for k in 0..64 {
-      on_branch = rung(span[k], level[k])
-      found[k] = if level[k] < floor(span[k]) { branch[k] } else { on_branch }
+      on_branch = rung(ladder[k], level[k])
+      found[k] = if level[k] < floor(ladder[k]) { branch[k] } else { on_branch }
     }
 
-    unfinished[at / 64] = masks.bitmask_x64(k => level[k] < floor(span[k]))
+    unfinished[at / 64] = masks.bitmask_x64(k => level[k] < floor(ladder[k]))
     rungs.extend(found)
     at += 64
   }

@@ -10,14 +10,14 @@ fn build(micrograph: Picture, tile_side: TileSide) -> Tree {
   contacts = seams.contacts(grid)
 
   // The work on the seams takes one core, so the others get on with the tiles meanwhile.
-  (stitched, measured) = parallel.both_complete(
+  (stitched, tile_shapes) = parallel.both_complete(
     () => seams.stitch(grid, contacts),
-    () => parallel.filled_by(grid.tiles.size, tile => shapes.measure(grid.tiles[tile])),
+    () => parallel.filled_by(grid.tiles.size, tile => TileShapes(grid.tiles[tile])),
   )
 
-  var (whole, pieces) = unzip(grid, measured)
+  var (whole, pieces) = unzip(grid, tile_shapes)
   ((areas, elongations), coarse) = parallel.both_complete(
-    () => stitched.measure(grid, pieces),
+    () => stitched.areas_and_elongations(grid, pieces),
     () => parallel.filled_by(whole.size, tile => CoarseTile(grid.tiles[tile], whole[tile])),
   )
 
@@ -30,14 +30,17 @@ fn build(micrograph: Picture, tile_side: TileSide) -> Tree {
 }
 
 // This and `with_stripes` are kept out of `build`, whose proof is otherwise too long for a caller.
-fn unzip(grid: Grid, take measured: List<Measured>) -> (List<Shapes>, List<List<TileMoments>>) {
-  require measured.size == grid.tiles.size
-  proved require every i, tile in measured { tile.whole.count() == grid.tiles[i].whole_count }
+fn unzip(
+  grid: Grid,
+  take tile_shapes: List<TileShapes>,
+) -> (List<Shapes>, List<List<TileMoments>>) {
+  require tile_shapes.size == grid.tiles.size
+  proved require every i, tile in tile_shapes { tile.whole.count() == grid.tiles[i].whole_count }
   claim result.0.size == grid.tiles.size
   claim every i, whole in result.0 { whole.count() == grid.tiles[i].whole_count }
 
   var whole = List<Shapes>(), pieces = List<List<TileMoments>>()
-  for tile in take measured {
+  for tile in take tile_shapes {
     whole.push(take tile.whole)
     pieces.push(take tile.pieces)
   }

@@ -122,7 +122,7 @@ fn Tree.filter_stripe(self, criteria: Criteria, start: Size, edit pixels: [u8]) 
     proof @row_fills_its_pixels(row, end)
     proof @row_gives_filtered(number, row, criteria, levels)
     tiles = @picks_in(row)
-    regions = stripe.palettes[(row - first) * grid.columns..][..grid.columns]
+    regions = stripe.entry_regions[(row - first) * grid.columns..][..grid.columns]
     frame = tiles[0].frame
     at = frame.top * @width - start
     edit painted = pixels[at..at + frame.height * @width]

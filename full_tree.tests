@@ -16,7 +16,7 @@ fn unstitched(micrograph: Picture) -> FullTree {
     elongations: List.filled(levels.size + 1, 2.0),
   }
 
-  FullTree(grid, grid.tiles.map(tile => shapes.measure(tile).whole), crossing, crossing_of)
+  FullTree(grid, grid.tiles.map(tile => shapes.TileShapes(tile).whole), crossing, crossing_of)
 }
 
 test "the check of the seams notices equal neighbours that weren't joined" {

@@ -227,29 +227,31 @@ pub spec fn Picks.gives(self, regions: [u32], levels: [u8], wanted: [u8], width:
     }
 }
 
-// Paints a row of tiles, by giving each pixel the level of its region in its tile's `palettes`.
-// `wanted` is the whole filtered picture.
+// Paints a row of tiles, by giving each pixel the level of the region that it picks from its tile's
+// `entry_regions`. `wanted` is the whole filtered picture.
 internal simd fn paint(
   tiles: [Picks],
-  palettes: [List<u32>],
+  entry_regions: [List<u32>],
   levels: [u8],
   width: ProofOnly<Int>,
   wanted: ProofOnly<List<u8>>,
   edit pixels: [u8],
 ) {
-  require palettes.size == tiles.size > 0
+  require entry_regions.size == tiles.size > 0
   proved require is_row(tiles, width)
   proved require pixels.size == tiles[0].frame.height * width
-  proved require every i, tile in tiles { tile.gives(palettes[i], levels, wanted, width) }
+  proved require every i, tile in tiles { tile.gives(entry_regions[i], levels, wanted, width) }
   claim every i, level in pixels { wanted.get(tiles[0].frame.top * width + i) == level }
 
   simd512.enable()
-  var greys = List<List<u8>>()
-  for i, regions in palettes {
-    invariant greys.size == i
-    invariant every done, of_tile in greys { are_greys(of_tile, palettes[done], levels) }
+  var tile_levels = List<List<u8>>()
+  for i, regions in entry_regions {
+    invariant tile_levels.size == i
+    invariant every done, of_tile in tile_levels {
+      are_entry_levels(of_tile, entry_regions[done], levels)
+    }
 
-    greys.push(greys_of(regions, levels))
+    tile_levels.push(levels_of_entries(regions, levels))
   }
 
   spec top = tiles[0].frame.top
@@ -265,9 +267,10 @@ internal simd fn paint(
         pixels.prefetch(at + 1024 + 64 * line)
       }
 
-      prove 256 * tile.palette_of[y] <= tile.entry(tile.frame.left, top + y) < palettes[i].size
+      prove 256 * tile.palette_of[y] <= tile.entry(tile.frame.left, top + y) < entry_regions[i].size
       prove at + tile_width <= pixels.size
-      (picks, palette) = (tile.picks.chunk(y, tile_width), greys[i].chunk(tile.palette_of[y], 256))
+      (picks, palette) =
+        (tile.picks.chunk(y, tile_width), tile_levels[i].chunk(tile.palette_of[y], 256))
       prove every x in 0..tile_width { wanted.get(top * width + at + x) == palette[picks[x]] } by {
         entry = tile.entry(tile.frame.left + x, top + y)
         prove entry == 256 * tile.palette_of[y] + picks[x]
@@ -279,46 +282,46 @@ internal simd fn paint(
   }
 }
 
-spec fn are_greys(greys: [u8], regions: [u32], levels: [u8]) -> Bool {
-  greys.size % 256 == 0
-    and greys.size >= regions.size
-    and every i, region in regions { region < levels.size and greys[i] == levels[region] }
+spec fn are_entry_levels(entry_levels: [u8], regions: [u32], levels: [u8]) -> Bool {
+  entry_levels.size % 256 == 0
+    and entry_levels.size >= regions.size
+    and every i, region in regions { region < levels.size and entry_levels[i] == levels[region] }
 }
 
-// Returns each region's level, and pads the last palette to its full size.
-fn greys_of(regions: [u32], levels: [u8]) -> List<u8> {
+// Returns the level of each entry's region, and pads the last palette to its full size.
+fn levels_of_entries(regions: [u32], levels: [u8]) -> List<u8> {
   proved require every region in regions { region < levels.size }
-  claim are_greys(result, regions, levels)
+  claim are_entry_levels(result, regions, levels)
 
-  var greys = List.filled(regions.size.round_up(256), u8(0))
+  var entry_levels = List.filled(regions.size.round_up(256), u8(0))
   var at: Size = 0
   while at + 16 <= regions.size {
     regions.prefetch(at + 256)
-    for k in 0..16 { greys[at + k] = levels[regions[at + k]] }
+    for k in 0..16 { entry_levels[at + k] = levels[regions[at + k]] }
     at += 16
   }
 
-  for i in at..regions.size { greys[i] = levels[regions[i]] }
-  greys
+  for i in at..regions.size { entry_levels[i] = levels[regions[i]] }
+  entry_levels
 }
 
-inline fn translate(picks: [u8], greys: [u8], edit row: [u8]) {
-  require greys.size == 256, row.size == picks.size
-  claim every x, level in row { level == greys[picks[x]] }
+inline fn translate(picks: [u8], palette: [u8], edit row: [u8]) {
+  require palette.size == 256, row.size == picks.size
+  claim every x, level in row { level == palette[picks[x]] }
 
   // Only an array of up to 64 bytes is read by shuffles.
   var quarters = [[u8(0); 64]; 4]
   for q in 0..4 {
     invariant every done in 0..q {
-      every k in 0..64 { quarters[done][k] == greys[64 * done + k] }
+      every k in 0..64 { quarters[done][k] == palette[64 * done + k] }
     }
 
-    for k in 0..64 { quarters[q][k] = greys[64 * q + k] }
+    for k in 0..64 { quarters[q][k] = palette[64 * q + k] }
   }
 
   var at: Size = 0
   while at + 64 <= picks.size {
-    invariant at <= picks.size and every x in 0..at { row[x] == greys[picks[x]] }
+    invariant at <= picks.size and every x in 0..at { row[x] == palette[picks[x]] }
 
     for k in 0..64 {
       pick = picks[at + k]
@@ -331,5 +334,5 @@ inline fn translate(picks: [u8], greys: [u8], edit row: [u8]) {
     at += 64
   }
 
-  for x in at..picks.size { row[x] = greys[picks[x]] }
+  for x in at..picks.size { row[x] = palette[picks[x]] }
 }

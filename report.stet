@@ -30,7 +30,7 @@ pub data Flake {
 
 // What's stored of a flake, in under half the room. The rest is worked out as it's read.
 // A `where` here or in Extent would make `parallel.filled_by` allocate their list twice.
-data Measures { extent: Extent, area: u32, elongation: F64, is_fragment: Bool }
+data StoredFlake { extent: Extent, area: u32, elongation: F64, is_fragment: Bool }
 
 // Flakes are numbered from 0, longest first, and equal lengths by first pixel in reading order.
 pub type Report {
@@ -38,17 +38,17 @@ pub type Report {
   pub readonly height: Side,
   pub readonly scale: Scale,
   patches: Patches,
-  measures: List<Measures>,  // For each patch.
-  listed: List<u32>,         // For each flake, its patch.
-  numbers: List<u32>,        // For each patch, its flake.
+  stored: List<StoredFlake>,  // For each patch.
+  listed: List<u32>,          // For each flake, its patch.
+  numbers: List<u32>,         // For each patch, its flake.
   internal readonly unfiltered: Unfiltered,
 } where width == patches.width and height == patches.height
-  claim @listed.size == @measures.size and @numbers.size == @measures.size
-  claim every patch in @listed { patch < @measures.size }
+  claim @listed.size == @stored.size and @numbers.size == @stored.size
+  claim every patch in @listed { patch < @stored.size }
   claim every number in @numbers { number < @listed.size }
   claim every later, patch in @listed {
     every earlier in 0..later {
-      order_of(@measures[@listed[earlier]].extent) <= order_of(@measures[patch].extent)
+      order_of(@stored[@listed[earlier]].extent) <= order_of(@stored[patch].extent)
     }
   }
 
@@ -81,37 +81,37 @@ internal fn Report.new(
   unfiltered = Unfiltered(full, graphite_level, scale)
 
   patches = Patches(full, is_kept, graphite_level)
-  measures = measure(full, patches, graphite_level)
+  stored = stored_flakes(full, patches, graphite_level)
   prove if is_kept.all(kept => kept) {
-    every patch in 0..measures.size {
+    every patch in 0..stored.size {
       unfiltered.size_class is some(coarsest)
-        and coarsest <= scale.class_of(measures[patch].extent.squared_length)
+        and coarsest <= scale.class_of(stored[patch].extent.squared_length)
     }
   } by {
     prove is_kept == full.all_kept()
   }
 
-  var listed = List.filled_by(measures.size, patch => u32(patch))
-  parallel.sort_by(edit listed, patch => order_of(measures[patch].extent))
+  var listed = List.filled_by(stored.size, patch => u32(patch))
+  parallel.sort_by(edit listed, patch => order_of(stored[patch].extent))
 
   var numbers = List.filled(listed.size, u32(0))
   for number, patch in listed { numbers[patch] = u32(number) }
   (width, height) = (patches.width, patches.height)
-  Report { width, height, scale, patches, measures, listed, numbers, unfiltered }
+  Report { width, height, scale, patches, stored, listed, numbers, unfiltered }
 }
 
 // A patch is a region, so the tree has its area and elongation. If that region's parent reaches the
 // graphite level too, then it was rejected, and the patch is a fragment of it.
-fn measure(full: FullTree, patches: Patches, graphite_level: u8) -> List<Measures> {
+fn stored_flakes(full: FullTree, patches: Patches, graphite_level: u8) -> List<StoredFlake> {
   claim result.size == patches.count()
   claim if Outlines(patches) returns all {
-    every patch, measures in result { measures.extent == all.extent(patch) }
+    every patch, flake in result { flake.extent == all.extent(patch) }
   }
 
   outlines = Outlines(patches)
   parallel.filled_by(patches.count(), patch => {
     region = full.region(patches.regions[patch])
-    Measures {
+    StoredFlake {
       extent: outlines.extent(patch),
       area: u32(region.area),
       elongation: region.elongation,
@@ -140,7 +140,7 @@ pub fn Report.flake(self, number: Int) -> Flake {
   claim never panics
   claim result.size_class == @scale.class_of(result.squared_length)
 
-  Measures { extent, area, elongation, is_fragment } = @measures[@listed[number]]
+  StoredFlake { extent, area, elongation, is_fragment } = @stored[@listed[number]]
   Extent { first_x, first_column, last_column, first_row, last_row, squared_length } = extent
   length = F64(squared_length).sqrt()
   Flake {

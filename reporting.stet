@@ -13,7 +13,8 @@ pub spec fn is_thresholded(filtered: Picture, graphite_level: u8, report: Report
     }
 }
 
-fn Tree.measure(self, is_kept: [Bool], graphite_level: u8, scale: Scale) -> Report {
+// Makes the report for any choice of regions.
+fn Tree.report_on(self, is_kept: [Bool], graphite_level: u8, scale: Scale) -> Report {
   require is_kept.size == @region_count()
   claim every filtered: Picture {
     if @is_filtered(is_kept, filtered) { is_thresholded(filtered, graphite_level, result) }

@@ -10,9 +10,9 @@ pub inline fn positions<T: Plain>(items: [T], passes: fn(T) -> Bool) -> List<u32
     if passes(item) { result.has(u32(at)) }
   }
 
-  whole = items.size / 64
-  var found = List.filled(whole + 1, u64(0))
-  for i in 0..whole {
+  block_count = items.size / 64
+  var found = List.filled(block_count + 1, u64(0))
+  for i in 0..block_count {
     invariant every at in 0..64 * i { is_set(found, at) == passes(items[at]) }
 
     block = items[64 * i..64 * i + 64]
@@ -20,15 +20,15 @@ pub inline fn positions<T: Plain>(items: [T], passes: fn(T) -> Bool) -> List<u32
   }
 
   var last: u64 = 0
-  for k, item in items[64 * whole..] {
+  for k, item in items[64 * block_count..] {
     invariant every bit in 0..64 {
-      has_bit(last, bit) == (bit < k and passes(items[64 * whole + bit]))
+      has_bit(last, bit) == (bit < k and passes(items[64 * block_count + bit]))
     }
 
     last |= u64(Int(passes(item))) << k
   }
 
-  found[whole] = last
+  found[block_count] = last
 
   set_bits(found)
 }
@@ -86,10 +86,10 @@ pub simd fn set_bits(found: [u64]) -> List<u32> {
   }
 
   total = found.sum(mask => mask.count_ones())
-  var places = List.filled(total + batch, u32(0)), count = 0
+  var slots = List.filled(total + batch, u32(0)), count = 0
   for i, all in found {
-    invariant places.size == total + batch and 0 <= count <= total
-    invariant places[..count] == all_bits_of(found, i)
+    invariant slots.size == total + batch and 0 <= count <= total
+    invariant slots[..count] == all_bits_of(found, i)
 
     var mask = all, at = count
     first = u32(64 * i)
@@ -98,11 +98,11 @@ pub simd fn set_bits(found: [u64]) -> List<u32> {
     prove wanted == all_bits_of(found, i) + bits_of(all, first)
     prove count == wanted.size <= total
     while at < count {
-      invariant places.size == total + batch and at >= 0
-      invariant every j in 0..min(at, count) { places[j] == wanted[j] }
+      invariant slots.size == total + batch and at >= 0
+      invariant every j in 0..min(at, count) { slots[j] == wanted[j] }
       invariant bits_of(mask, first) == wanted[min(at, count)..]
 
-      edit room = places[at..at + batch]
+      edit room = slots[at..at + batch]
       for k in 0..batch {
         invariant every j in 0..min(k, count - at) { room[j] == wanted[at + j] }
         invariant bits_of(mask, first) == wanted[min(at + k, count)..]
@@ -115,8 +115,8 @@ pub simd fn set_bits(found: [u64]) -> List<u32> {
     }
   }
 
-  places.truncate(total)
-  places
+  slots.truncate(total)
+  slots
 }
 
 const batch = 8

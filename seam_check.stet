@@ -37,10 +37,10 @@ internal fn FullTree.seams_fit(self, micrograph: Picture) -> Bool {
   claim terminates
   claim if result { @shows(micrograph) }
 
-  upright =
+  vertical =
     parallel.filled_by(@grid.columns, column => @fits_left_of(micrograph, column * @grid.side))
-  level = parallel.filled_by(@grid.rows, row => @fits_above(micrograph, row * @grid.side))
-  if upright.has(false) or level.has(false) { return false }
+  horizontal = parallel.filled_by(@grid.rows, row => @fits_above(micrograph, row * @grid.side))
+  if vertical.has(false) or horizontal.has(false) { return false }
 
   prove every y in 0..@grid.height {
     every x in 0..@grid.width { @level_of(@region_of(x, y)) == 255 - micrograph.grey(x, y) }

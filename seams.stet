@@ -15,10 +15,10 @@ pub data Contact { one: u32, other: u32 }
 // Returns the contacts along each seam, on all cores. A seam runs right across the picture, so it
 // covers the tiles that only meet at a corner too.
 pub fn contacts(grid: Grid) -> List<List<Contact>> {
-  upright = grid.columns - 1
-  parallel.filled_by(upright + grid.tiles.size / grid.columns - 1, seam => {
-    if seam < upright { return contacts_after_column(grid, seam) }
-    contacts_below_row(grid, seam - upright)
+  vertical = grid.columns - 1
+  parallel.filled_by(vertical + grid.tiles.size / grid.columns - 1, seam => {
+    if seam < vertical { return contacts_after_column(grid, seam) }
+    contacts_below_row(grid, seam - vertical)
   })
 }
 
@@ -264,8 +264,12 @@ fn Forest.finish(take self) -> Stitched {
   }
 }
 
-// Returns each region's area and elongation. `pieces` has the moments of each tile's pieces.
-pub fn Stitched.measure(self, grid: Grid, pieces: [List<TileMoments>]) -> (List<u32>, List<F64>) {
+// Measures each region. `pieces` has the moments of each tile's pieces.
+pub fn Stitched.areas_and_elongations(
+  self,
+  grid: Grid,
+  pieces: [List<TileMoments>],
+) -> (List<u32>, List<F64>) {
   require pieces.size == grid.tiles.size
 
   moments.measure_tree(@parents, visit => {

@@ -57,10 +57,10 @@ pub spec fn Shapes.elongation_of(self, region: Int) -> F64 {
 }
 
 // A piece's moments cover its own pixels and the whole regions inside it, but no other piece.
-pub data Measured { whole: Shapes, pieces: List<TileMoments> }
+pub data TileShapes { whole: Shapes, pieces: List<TileMoments> }
 
 // Adds each pixel to its region, and then each whole region to its parent.
-pub simd fn measure(tile: Nesting) -> Measured {
+pub simd fn TileShapes.new(tile: Nesting) -> TileShapes {
   claim terminates
   claim result.whole.count() == tile.whole_count and result.pieces.size == tile.piece_count()
 
@@ -101,7 +101,10 @@ pub simd fn measure(tile: Nesting) -> Measured {
   for i, edit piece in pieces { piece.add(TileMoments(tallies[tile.whole_count + i])) }
   large_areas = sums.map(sum => sum.area)
   large_elongations = sums.map(sum => sum.elongation())
-  Measured { whole: Shapes { small_areas, details, large, large_areas, large_elongations }, pieces }
+  TileShapes {
+    whole: Shapes { small_areas, details, large, large_areas, large_elongations },
+    pieces,
+  }
 }
 
 // Some of a region's pixels, for which its tally had no room.

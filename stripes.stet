@@ -52,8 +52,8 @@ pub spec fn CoarseTile.is_of(self, tile: Nesting, shapes: Shapes) -> Bool {
 
 pub type Stripe {
   regions: Regions,
-  pub readonly palettes: List<List<u32>>,  // For each tile.
-  sources: ProofOnly<List<Int>>,           // What each region is called in the full tree.
+  pub readonly entry_regions: List<List<u32>>,  // For each tile, what its palettes' entries are.
+  sources: ProofOnly<List<Int>>,                // What each region is called in the full tree.
 }
   where regions.is_tree()
     and regions.levels.size == regions.parents.size
@@ -114,18 +114,18 @@ spec fn picks_sources(
   sources: [Int],
   tile: Int,
   picks: Picks,
-  palettes: [u32],
+  entry_regions: [u32],
 ) -> Bool {
   opaque
 
   require 0 <= tile < full.grid.tiles.size
 
   picks.frame == full.grid.tiles[tile].frame
-    and (every region in palettes { region < sources.size })
+    and (every region in entry_regions { region < sources.size })
     and every y in picks.frame.top..picks.frame.top + picks.frame.height {
       every x in picks.frame.left..picks.frame.left + picks.frame.width {
-        picks.entry(x, y) < palettes.size
-          and sources[palettes[picks.entry(x, y)]] == around(full, full.region_of(x, y))
+        picks.entry(x, y) < entry_regions.size
+          and sources[entry_regions[picks.entry(x, y)]] == around(full, full.region_of(x, y))
       }
     }
 }
@@ -138,9 +138,9 @@ pub spec fn Stripe.is_of(self, full: FullTree, picks: [Picks], first: Int, end: 
     and picks.size == full.grid.tiles.size
     and @sources.size == @regions.count()
     and are_copies(full, @sources, @regions)
-    and @palettes.size == end - first
+    and @entry_regions.size == end - first
     and every tile in first..end {
-      picks_sources(full, @sources, tile, picks[tile], @palettes[tile - first])
+      picks_sources(full, @sources, tile, picks[tile], @entry_regions[tile - first])
     }
 }
 
@@ -192,14 +192,14 @@ internal fn Stripe.new(full: FullTree, tiles: [CoarseTile], first: Size, end: Si
   }
 
   var regions = Regions.with_room_for(whole_count + crossing.members.size)
-  var palettes = List<List<u32>>()
+  var entry_regions = List<List<u32>>()
   for number in first..end {
     invariant are_copies(full, sources, regions)
     invariant regions.count() + large_regions(full, number, end).size == whole_count
     invariant sources[regions.count()..whole_count] == large_regions(full, number, end)
-    invariant palettes.size == number - first and regions.count() <= whole_count
+    invariant entry_regions.size == number - first and regions.count() <= whole_count
     invariant every done in first..number {
-      picks_sources(full, sources, done, tiles[done].palettes.picks, palettes[done - first])
+      picks_sources(full, sources, done, tiles[done].palettes.picks, entry_regions[done - first])
     }
 
     tile = tiles[number]
@@ -218,7 +218,7 @@ internal fn Stripe.new(full: FullTree, tiles: [CoarseTile], first: Size, end: Si
       crossing,
     )
     prove is_numbering(full, sources, number, numbers)
-    palettes.push(renumbered_palettes(full, sources, number, tile, numbers))
+    entry_regions.push(regions_of_entries(full, sources, number, tile, numbers))
     add_tile(edit regions, full, sources, number, tile, numbers)
   }
 
@@ -243,7 +243,7 @@ internal fn Stripe.new(full: FullTree, tiles: [CoarseTile], first: Size, end: Si
   }
 
   if not regions.is_tree() { is_not_a_tree() }
-  Stripe { regions, palettes, sources }
+  Stripe { regions, entry_regions, sources }
 }
 
 fn is_not_a_tree() -> never { panic("a stripe's regions don't form a tree") }
@@ -280,7 +280,7 @@ spec fn is_numbering(full: FullTree, sources: [Int], tile: Int, numbers: [u32]) 
     }
 }
 
-fn renumbered_palettes(
+fn regions_of_entries(
   full: FullTree,
   sources: ProofOnly<List<Int>>,
   number: Int,
@@ -291,12 +291,12 @@ fn renumbered_palettes(
   proved require tile.is_of(full.grid.tiles[number], full.shapes[number])
   claim picks_sources(full, sources, number, tile.palettes.picks, result)
 
-  palettes = tile.palettes.places.map(place => numbers[place])
+  entry_regions = tile.palettes.places.map(place => numbers[place])
   spec (frame, picks) = (full.grid.tiles[number].frame, tile.palettes.picks)
   prove every y in frame.top..frame.top + frame.height {
     every x in frame.left..frame.left + frame.width {
-      picks.entry(x, y) < palettes.size
-        and sources[palettes[picks.entry(x, y)]] == around(full, full.region_of(x, y))
+      picks.entry(x, y) < entry_regions.size
+        and sources[entry_regions[picks.entry(x, y)]] == around(full, full.region_of(x, y))
     }
   } by {
     full.grid.tile_owns(number, x, y)
@@ -305,7 +305,7 @@ fn renumbered_palettes(
     prove full.region_of(x, y) == full.number_of(number, region)
   }
 
-  palettes
+  entry_regions
 }
 
 // Adds a tile's large regions.

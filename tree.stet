@@ -16,7 +16,7 @@ import ./relief { TileSide, max_tile_side }
 import ./report { Report }
 import ./scale { Scale }
 import ./seams
-import ./shapes { Measured, Shapes, least_large_area }
+import ./shapes { Shapes, TileShapes, least_large_area }
 import ./stripes { CoarseTile, Stripe }
 import ./tiles { Grid }
 import ./unfiltered { Unfiltered }
@@ -164,5 +164,5 @@ pub fn Tree.report_by(
     result.is_within_unfiltered_class()
   }
 
-  @measure(judge(@full, keeps), graphite_level, scale)
+  @report_on(judge(@full, keeps), graphite_level, scale)
 }

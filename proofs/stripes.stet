@@ -62,18 +62,18 @@ pub proof fn Stripe.gives_filtered(
   require criteria.min_area >= least_large_area, @is_filtered(criteria, levels)
   claim 0 <= tile < picks.size
     and picks.size == full.grid.tiles.size
-    and @palettes.size == end - first
+    and @entry_regions.size == end - first
   claim picks[tile].gives(
-    @palettes[tile - first],
+    @entry_regions[tile - first],
     levels,
     full.filtered_pixels(full.accepted_by(criteria)),
     full.grid.width,
   )
 
-  prove picks_sources(full, @sources, tile, picks[tile], @palettes[tile - first])
+  prove picks_sources(full, @sources, tile, picks[tile], @entry_regions[tile - first])
 
   (frame, regions, is_kept) =
-    (picks[tile].frame, @palettes[tile - first], full.accepted_by(criteria))
+    (picks[tile].frame, @entry_regions[tile - first], full.accepted_by(criteria))
   prove every y in frame.top..frame.top + frame.height {
     every x in frame.left..frame.left + frame.width {
       picks[tile].entry(x, y) < regions.size

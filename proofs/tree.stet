@@ -102,16 +102,16 @@ proof fn Tree.row_gives_filtered(self, number: Int, row: Int, criteria: Criteria
 
   spec before = (row - rows.0) * grid.columns
   spec wanted = @full.filtered_pixels(@full.accepted_by(criteria))
-  claim 0 <= before and before + grid.columns <= stripe.palettes.size
+  claim 0 <= before and before + grid.columns <= stripe.entry_regions.size
   claim every column, tile in @picks_in(row) {
-    tile.gives(stripe.palettes[before + column], levels, wanted, @width)
+    tile.gives(stripe.entry_regions[before + column], levels, wanted, @width)
   }
 
   (first, end) = (rows.0 * grid.columns, rows.1 * grid.columns)
-  prove stripe.is_of(@full, @picks, first, end) and stripe.palettes.size == end - first
+  prove stripe.is_of(@full, @picks, first, end) and stripe.entry_regions.size == end - first
   prove first <= row * grid.columns and (row + 1) * grid.columns <= end
   prove every column, tile in @picks_in(row) {
-    tile.gives(stripe.palettes[before + column], levels, wanted, @width)
+    tile.gives(stripe.entry_regions[before + column], levels, wanted, @width)
   } by {
     stripe.gives_filtered(@full, @picks, first, end, criteria, levels, row * grid.columns + column)
   }

@@ -4,7 +4,7 @@
 import flakes { Flake, Grade, Picture, Report, Scale, SizeClass, Summary, Total }
 import ./slow_method
 
-data Measured { flake: Flake, pixels: List<Int> }
+data FoundFlake { flake: Flake, pixels: List<Int> }
 
 // Says how a report differs from the slow one, given the filtered picture's levels.
 pub fn difference(
@@ -14,13 +14,13 @@ pub fn difference(
   level: u8,
   scale: Scale,
 ) -> Text? {
-  expected = measure_all(micrograph, filtered, level, scale)
+  expected = find_flakes(micrograph, filtered, level, scale)
   if report.flake_count() != expected.size {
     return "there are {report.flake_count()} flakes, and not {expected.size}"
   }
 
   var numbers = List<Int?>.filled(filtered.size, none)
-  for number, Measured { flake, pixels } in expected {
+  for number, FoundFlake { flake, pixels } in expected {
     if report.flake(number) != flake { return "{report.flake(number)} isn't {flake}" }
     for pixel in pixels { numbers[pixel] = number }
   }
@@ -75,22 +75,22 @@ fn sums_up(summary: Summary, listed: [Flake], picture_area: Int) -> Bool {
     and summary.grade == grade
 }
 
-fn measure_all(micrograph: Picture, filtered: [u8], level: u8, scale: Scale) -> List<Measured> {
+fn find_flakes(micrograph: Picture, filtered: [u8], level: u8, scale: Scale) -> List<FoundFlake> {
   var unfiltered_areas = List.filled(filtered.size, 0)
   inverted = micrograph.pixels.map(pixel => 255 - pixel)
   for pixels in slow_method.patches(micrograph.width, inverted, level) {
     for pixel in pixels { unfiltered_areas[pixel] = pixels.size }
   }
 
-  measured = slow_method.patches(micrograph.width, filtered, level).map(pixels => {
+  found = slow_method.patches(micrograph.width, filtered, level).map(pixels => {
     is_fragment = unfiltered_areas[pixels[0]] > pixels.size
-    Measured { flake: measure(pixels, micrograph, scale, is_fragment), pixels }
+    FoundFlake { flake: flake_of(pixels, micrograph, scale, is_fragment), pixels }
   })
 
-  measured.sorted_by(each => (-each.flake.squared_length, each.pixels[0]))
+  found.sorted_by(each => (-each.flake.squared_length, each.pixels[0]))
 }
 
-fn measure(pixels: [Int], micrograph: Picture, scale: Scale, is_fragment: Bool) -> Flake {
+fn flake_of(pixels: [Int], micrograph: Picture, scale: Scale, is_fragment: Bool) -> Flake {
   (width, height) = (micrograph.width, micrograph.height)
   columns = pixels.map(pixel => pixel % width).sorted()
   rows = pixels.map(pixel => pixel / width).sorted()
