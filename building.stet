@@ -29,6 +29,8 @@ fn build(micrograph: Picture, tile_side: TileSide) -> Tree {
   with_stripes(micrograph, full, coarse)
 }
 
+// Parts the tiles' whole regions from their pieces, so that the pieces can be freed first.
+//
 // This and `with_stripes` are kept out of `build`, whose proof is otherwise too long for a caller.
 fn unzip(
   grid: Grid,

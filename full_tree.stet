@@ -29,6 +29,8 @@ pub type FullTree {
   pub readonly crossing: Regions,
   pub readonly crossing_of: List<u32>,  // For each piece, its place in `crossing`.
 }
+  // `is_tree` gives the three sizes too, but the compiler doesn't look inside it to remove a guard.
+  // Without them, each read of a crossing region would test its index.
   where crossing.is_tree()
     and crossing.levels.size == crossing.parents.size
     and crossing.areas.size == crossing.parents.size

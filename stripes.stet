@@ -55,6 +55,7 @@ pub type Stripe {
   pub readonly entry_regions: List<List<u32>>,  // For each tile, what its palettes' entries are.
   sources: ProofOnly<List<Int>>,                // What each region is called in the full tree.
 }
+  // `is_tree` gives these sizes too. They're repeated to remove guards, as they are in FullTree.
   where regions.is_tree()
     and regions.levels.size == regions.parents.size
     and regions.areas.size == regions.parents.size
@@ -246,6 +247,7 @@ internal fn Stripe.new(full: FullTree, tiles: [CoarseTile], first: Size, end: Si
   Stripe { regions, entry_regions, sources }
 }
 
+// This is a function so that `Stripe.new` can claim that it has no other panic.
 fn is_not_a_tree() -> never { panic("a stripe's regions don't form a tree") }
 
 // Returns what the region in each of a tile's places is called in the stripe. Its large regions

@@ -68,10 +68,10 @@ proof fn FullTree.tiles_and_seams_join(
 
   if not micrograph.are_equal_neighbours(x, y, near_x, near_y) { return }
   @grid.only_seams_part(x, y, near_x, near_y)
+  if @grid.tile_at(x, y) == @grid.tile_at(near_x, near_y) { return }
+
   (column, row) = (max(x, near_x) / @grid.side, max(y, near_y) / @grid.side)
-  if @grid.tile_at(x, y) == @grid.tile_at(near_x, near_y) {} else if x != near_x
-      and column < @grid.columns
-      and max(x, near_x) == column * @grid.side {
+  if x != near_x and column < @grid.columns and max(x, near_x) == column * @grid.side {
     prove @joins_left_of(micrograph, column * @grid.side)
   } else {
     prove @joins_above(micrograph, row * @grid.side)
