@@ -65,7 +65,6 @@ pub fn squared_length(spans: [Span]) -> Int {
   spec var ends = (left[0], left[0])
   for i, one in left {
     invariant are_apart(spans, ends, longest)
-    invariant every k in 0..i { opposite(left[k], longest).holds_all(mirrored_right) }
 
     for j, other in mirrored_right {
       invariant every k in 0..i { opposite(left[k], longest).holds_all(mirrored_right) }

@@ -18,14 +18,6 @@ fn Tree.report_on(self, is_kept: [Bool], graphite_level: u8, scale: Scale) -> Re
   require is_kept.size == @region_count()
   claim every filtered: Picture {
     if @is_filtered(is_kept, filtered) { is_thresholded(filtered, graphite_level, result) }
-  } by {
-    prove every y in 0..@height {
-      every x in 0..@width {
-        filtered.grey(x, y) == @full.lowered(is_kept, @full.region_of(x, y))
-      }
-    } by {
-      @pixel_is_lowered(is_kept, filtered, x, y)
-    }
   }
 
   claim result.unfiltered == Unfiltered(@full, graphite_level, scale)

@@ -209,7 +209,6 @@ pub fn Grid.stripe_at(self, start: Size, size: Size) -> Size {
   prove start == first * @side * @width
   prove first * @side < @height
   prove first < @rows
-  prove stripe < @stripe_count()
   prove start + @stripe_size() == (first + @rows_per_stripe()) * @side * @width
   stripe
 }

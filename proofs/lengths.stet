@@ -62,6 +62,7 @@ proof fn squares_are_convex(a: Int, b: Int, first: Int, mean: Int, last: Int) {
   prove (a + b) * ((a + b) * square(mean)) <= (a + b) * (b * square(first) + a * square(last))
 }
 
+// A corner in a dent reaches no further than a weighted mean of the corners on either side of it.
 proof fn dent_is_nearer(upper: Corner, middle: Corner, lower: Corner, x: Int, y: Int) {
   require upper.y < middle.y < lower.y, not is_left_of_line(upper, middle, lower)
   claim reach(middle, x, y) <= max(reach(upper, x, y), reach(lower, x, y))
@@ -69,7 +70,6 @@ proof fn dent_is_nearer(upper: Corner, middle: Corner, lower: Corner, x: Int, y:
   (a, b) = (middle.y - upper.y, lower.y - middle.y)
   squares_are_convex(a, b, max(x - upper.x, 0), max(x - middle.x, 0), max(x - lower.x, 0))
   squares_are_convex(a, b, y - upper.y, y - middle.y, y - lower.y)
-  prove (a + b) * reach(middle, x, y) <= b * reach(upper, x, y) + a * reach(lower, x, y)
 }
 
 proof fn dropping_stands(side: [Corner], next: Corner, spans: [Span], flank: Flank, end: Int) {

@@ -42,16 +42,6 @@ proof fn Tree.item_is_lowered(self, is_kept: [Bool], picture: Picture, pixel: In
 proof fn Tree.does_no_harm(self, is_kept: [Bool], picture: Picture) {
   require @is_filtered(is_kept, picture)
   claim never_brighter(@micrograph, picture) and no_new_edge(@micrograph, picture)
-
-  prove every y in 0..@height {
-    every x in 0..@width {
-      picture.grey(x, y) == @full.lowered(is_kept, @full.region_of(x, y))
-        and picture.grey(x, y) <= @full.level_of(@full.region_of(x, y))
-    }
-  } by {
-    @pixel_is_lowered(is_kept, picture, x, y)
-    @full.never_raised(is_kept, @full.region_of(x, y))
-  }
 }
 
 proof fn Tree.only_rejected_change(self, is_kept: [Bool], picture: Picture, x: Int, y: Int) {
@@ -61,7 +51,6 @@ proof fn Tree.only_rejected_change(self, is_kept: [Bool], picture: Picture, x: I
   claim (picture.grey(x, y) == 255 - @micrograph.grey(x, y))
     == (is_kept[number] or number == @full.count() - 1)
 
-  @pixel_is_lowered(is_kept, picture, x, y)
   @full.never_raised(is_kept, @full.parent_of(number))
 }
 
@@ -108,8 +97,6 @@ proof fn Tree.row_gives_filtered(self, number: Int, row: Int, criteria: Criteria
   }
 
   (first, end) = (rows.0 * grid.columns, rows.1 * grid.columns)
-  prove stripe.is_of(@full, @picks, first, end) and stripe.entry_regions.size == end - first
-  prove first <= row * grid.columns and (row + 1) * grid.columns <= end
   prove every column, tile in @picks_in(row) {
     tile.gives(stripe.entry_regions[before + column], levels, wanted, @width)
   } by {
