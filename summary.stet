@@ -41,7 +41,7 @@ pub spec fn Report.flakes(self) -> [Flake] {
 pub fn Report.summary(self) -> Summary {
   spec all = @flakes()
   claim result.fragment_count == fragment_count_of(all) and result.cut_count == cut_count_of(all)
-  claim are_classes_of(result.classes, all)
+  claim every size_class in 1..9 { is_total_of(result.in_class(size_class), all, size_class) }
   claim identical(result.graphite_fraction, F64(graphite_area_of(all)) / F64(@width * @height))
   claim is_grade_of(result.grade, all) and @is_never_finer(result.grade)
 
@@ -85,12 +85,13 @@ spec fn counts_in(flake: Flake, size_class: Int) -> Bool {
   flake.size_class == size_class and not flake.is_cut and not flake.is_fragment
 }
 
+spec fn is_total_of(total: Total, flakes: [Flake], size_class: Int) -> Bool {
+  total.count == flakes.count(flake => counts_in(flake, size_class))
+    and total.area == flakes.sum(flake => if counts_in(flake, size_class) { flake.area } else { 0 })
+}
+
 spec fn are_classes_of(classes: [Total; 8], flakes: [Flake]) -> Bool {
-  every size_class in 1..9 {
-    classes[size_class - 1].count == flakes.count(flake => counts_in(flake, size_class))
-      and classes[size_class - 1].area
-        == flakes.sum(flake => if counts_in(flake, size_class) { flake.area } else { 0 })
-  }
+  every size_class in 1..9 { is_total_of(classes[size_class - 1], flakes, size_class) }
 }
 
 // The list is longest first, so this is the number of the longest flake that isn't a fragment.
