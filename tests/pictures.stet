@@ -10,7 +10,11 @@ pub fn drawn(rows: [Str]) -> Picture {
 }
 
 // Makes a micrograph of one row, which has these levels once it's inverted.
-pub fn row_of(levels: [u8]) -> Picture { plotted(levels.size, 1, (x, _) => 255 - levels[x]) }
+pub fn row_of(levels: [u8]) -> Picture {
+  require levels.size > 0
+
+  plotted(levels.size, 1, (x, _) => 255 - levels[x])
+}
 
 // Noise with few greys has plateaus and ties, and noise with many nests deeply.
 pub data Noise {
